@@ -1,0 +1,24 @@
+// What the teams would like to send.
+
+import json { Json }
+
+// How much a message is worth to its reader, on a scale that all teams share.
+pub type Value = Int where it >= 0
+
+pub data Message {
+  id: Text,
+  team: Text,
+  topic: Text,
+  value: Value,
+  expires: Moment,  // The first moment at which it may no longer be sent.
+}
+
+// An account safety notice. It has no team, topic or expiry, so it can't be muted, can't expire and
+// can't be charged to a team.
+pub data SafetyNotice { id: Text }
+
+pub type Candidate = ordinary(Message) | safety(SafetyNotice)
+
+pub Candidate is Json { tag = :member("kind") }
+
+pub fn Message.has_expired(self, now: Moment) -> Bool { @expires <= now }

@@ -1,0 +1,48 @@
+// Times as the person's own clock shows them.
+
+import time
+import tzdata
+import zone
+
+pub const minutes_per_day = 1440
+
+// Minutes since midnight on the clock's face, whether or not the clocks changed that day.
+pub type Minute = Int where 0 <= it < minutes_per_day
+
+pub data ClockTime { hour: time.Hour, minute: time.MinuteOrSecond = 0 }
+
+internal fn ClockTime.since_midnight(self) -> Minute { @hour * 60 + @minute }
+
+pub ClockTime is Shown, FromText {
+  misfit = "must be a time such as 07:30"
+
+  fn text(self) -> Text { "{@hour.zero_pad(2)}:{@minute.zero_pad(2)}" }
+
+  fn read(text: Str) -> ClockTime? {
+    parsed = try time.TimeOfDay.parse(text)
+    if parsed.second != 0 or parsed.ms != 0 { return none }
+    ClockTime { hour: parsed.hour, minute: parsed.minute }
+  }
+}
+
+pub type TimeZone { name: Text, rules: zone.Zone }
+
+pub fn TimeZone.utc() -> TimeZone { TimeZone { name: "UTC", rules: zone.Zone.new_utc() } }
+
+// Finds a zone by its IANA name, such as Europe/Berlin.
+pub fn TimeZone.named(name: Str) -> TimeZone? { TimeZone { name, rules: try tzdata.load(name) } }
+
+pub TimeZone is Shown, FromText {
+  misfit = "must be a time zone such as Europe/Berlin"
+
+  fn text(self) -> Text { @name }
+
+  fn read(text: Str) -> TimeZone? { TimeZone.named(text) }
+}
+
+internal fn TimeZone.date(self, at: Moment) -> time.Date { @rules.to_local(at).date }
+
+internal fn TimeZone.minute(self, at: Moment) -> Minute {
+  shown = @rules.to_local(at).time
+  shown.hour * 60 + shown.minute
+}

@@ -1,0 +1,33 @@
+import ./samples { clock, message, quiet }
+
+fn covers(hours: QuietHours, clock_time: Str) -> Bool {
+  hours.covers(clock(clock_time).since_midnight())
+}
+
+test "quiet hours can run past midnight" {
+  night = quiet("22:00", "07:30")
+  expect covers(night, each("22:00", "23:59", "00:00", "07:29"))
+  expect not covers(night, each("07:30", "12:00", "21:59"))
+}
+
+test "quiet hours can be in the daytime" {
+  daytime = quiet("08:00", "16:00")
+  expect covers(daytime, each("08:00", "15:59"))
+  expect not covers(daytime, each("00:00", "07:59", "16:00", "23:59"))
+}
+
+test "a message is muted by its team or by its topic" {
+  preferences = json.decode<Preferences>(`{"muted_teams":["ads"],"muted_topics":["likes"]}`)
+  expect preferences.mutes(message("a", 1, team: "ads"))
+  expect preferences.mutes(message("a", 1, topic: "likes"))
+  expect not preferences.mutes(message("a", 1, team: "likes", topic: "ads"))
+}
+
+test "preferences with no clear meaning are refused" {
+  text = each(
+    `{"zone":"Berlin"}`,
+    `{"quiet_hours":{"from":"08:00","until":"08:00"}}`,
+    `{"daily_limit":-1}`,
+  )
+  expect json.decode<Preferences>(text) fails json.Error { .. }
+}
