@@ -1,20 +1,72 @@
 // Shares one person's few daily notifications among competing teams.
+//
+// Keep an Allowance for each person, and call `decide` whenever candidates arrive for them.
 
 pub module
 
 import ./candidates
+import ./contests { Contest }
+import ./days { Day }
+import ./decisions
+import ./history { History }
 import ./local_time
 import ./person
+import ./policies
+import ./screening
 
-pub type DailyLimit = person.DailyLimit
-
-pub type QuietHours = person.QuietHours
-
-pub type Value = candidates.Value
-
+// What the service supplies.
 pub type Candidate = candidates.Candidate
 pub type Message = candidates.Message
 pub type SafetyNotice = candidates.SafetyNotice
+pub type Value = candidates.Value
+pub type Policy = policies.Policy
 pub type Preferences = person.Preferences
+pub type DailyLimit = person.DailyLimit
+pub type QuietHours = person.QuietHours
 pub type ClockTime = local_time.ClockTime
 pub type TimeZone = local_time.TimeZone
+
+// What it gets back.
+pub type Decision = decisions.Decision
+pub type RunnerUp = decisions.RunnerUp
+pub type Dropped = decisions.Dropped
+pub type DropCause = decisions.DropCause
+pub type Obstacle = decisions.Obstacle
+pub type Rival = decisions.Rival
+pub type UsedUp = decisions.UsedUp
+
+// What one person has been sent lately, and what's waiting for them.
+pub type Allowance { past: History, pub readonly waiting: List<RunnerUp> }
+
+pub fn Allowance.new() -> Allowance { Allowance { past: History.new(), waiting: [] } }
+
+// Decides what to do at `now` with the new arrivals and with all that's waiting. Whatever the
+// decision says to send is counted as sent.
+pub fn Allowance.decide(
+  edit self,
+  policy: Policy,
+  preferences: Preferences,
+  now: Moment,
+  arrivals: [Candidate] = [],
+) -> Decision {
+  @past.forget_old(now)
+  screened = screening.screen(@waiting, arrivals, preferences, now)
+  minute = preferences.zone.minute(now)
+  var day = Day.at(now, policy, preferences, @past)
+  var contest = Contest.new(screened.entrants)
+
+  var sent = List<Message>()
+  while day.closed_by(minute) is none {
+    sent.push(contest.award_slot() else break)
+    day.use_slot()
+  }
+
+  @past.record(now, sent)
+  @waiting = contest.runners_up(day.closed_by(minute))
+  Decision {
+    safety_notices: screened.safety_notices,
+    sent,
+    delayed: @waiting,
+    dropped: screened.dropped,
+  }
+}

@@ -1,0 +1,49 @@
+// What the service is told to do with each candidate, and why.
+
+import json { Json }
+import ./candidates { Message, SafetyNotice }
+import ./person { DailyLimit }
+
+// Each candidate that was offered or was waiting is in just one of these lists.
+pub data Decision {
+  safety_notices: List<SafetyNotice>,  // Send each of these now.
+  sent: List<Message>,                 // Send each of these now, as a notification of its own.
+  delayed: List<RunnerUp>,             // The allowance keeps these, so don't offer them again.
+  dropped: List<Dropped>,
+}
+
+pub data RunnerUp { message: Message, beaten_by: Obstacle }
+
+// What kept a message from being sent on its own.
+pub type Obstacle =
+  | outscored(Rival)  // A message that scored at least as much took the slot.
+  | daily_limit(UsedUp)
+  | quiet_hours
+
+pub data Rival { id: Text, team: Text }
+pub data UsedUp { limit: DailyLimit }
+
+pub data Dropped {
+  message: Message,
+  cause: DropCause,
+  beaten_by: Obstacle?,  // What had kept it waiting. It's none if it was dropped as it arrived.
+}
+
+pub type DropCause = muted | expired
+
+pub Decision is Json
+pub Obstacle is Json { tag = :member("kind") }
+
+// A message that lost to a rival at noon was beaten by that rival, and not by the night that
+// followed. So a later obstacle replaces an earlier one only if it says as much.
+internal fn more_telling(earlier: Obstacle?, latest: Obstacle) -> Obstacle {
+  if earlier is some(kept) and detail(kept) > detail(latest) { kept } else { latest }
+}
+
+fn detail(obstacle: Obstacle) -> Int {
+  match obstacle {
+    :outscored(_) => 2
+    :daily_limit(_) => 1
+    :quiet_hours => 0
+  }
+}
