@@ -33,6 +33,7 @@ pub type Dropped = decisions.Dropped
 pub type DropCause = decisions.DropCause
 pub type Obstacle = decisions.Obstacle
 pub type Rival = decisions.Rival
+pub type Shortfall = decisions.Shortfall
 pub type UsedUp = decisions.UsedUp
 
 // What one person has been sent lately, and what's waiting for them.
@@ -56,13 +57,13 @@ pub fn Allowance.decide(
   var contest = Contest.new(screened.entrants)
 
   var sent = List<Message>()
-  while day.closed_by(minute) is none {
-    sent.push(contest.award_slot() else break)
+  while day.gate(minute) is :open(bar) {
+    sent.push(contest.award_slot(bar) else break)
     day.use_slot()
   }
 
   @past.record(now, sent)
-  @waiting = contest.runners_up(day.closed_by(minute))
+  @waiting = contest.runners_up(day.gate(minute))
   Decision {
     safety_notices: screened.safety_notices,
     sent,

@@ -11,7 +11,9 @@ fn Phone.offer(edit self, now: Moment, messages: [Message] = []) -> Decision {
 }
 
 // Any message is good enough for this phone, while it has a slot.
-fn eager_phone(daily_limit: DailyLimit) -> Phone { Phone { policy: Policy { daily_limit } } }
+fn eager_phone(daily_limit: DailyLimit) -> Phone {
+  Phone { policy: Policy { daily_limit, highest_bar: 0, lowest_bar: 0 } }
+}
 
 fn zone_named(name: Str) -> TimeZone { TimeZone.named(name) else panic("that's a zone") }
 
@@ -110,4 +112,31 @@ test "a message that expires still names the rival that beat it" {
   beaten_by = Obstacle.outscored(Rival { id: "a", team: "feed" })
   expect phone.offer(at("23:00")).dropped
     == [Dropped { message: loser, cause: :expired, beaten_by }]
+}
+
+// It's awake for 1,000 minutes, so the bar for its last slot falls by a point every 10 minutes.
+fn choosy_phone(daily_limit: DailyLimit) -> Phone {
+  Phone {
+    policy: Policy { daily_limit, highest_bar: 110, lowest_bar: 10 },
+    preferences: Preferences { quiet_hours: quiet("22:40", "06:00") },
+  }
+}
+
+test "a middling message goes out once the bar has fallen to it" {
+  var phone = choosy_phone(1)
+  early = phone.offer(at("06:00"), [message("a", 49)])
+  expect delayed_by(early, "a") == :below_bar(Shortfall { score: 49, bar: 109 })
+  expect phone.offer(at("15:59")).sent == []
+  expect sent_ids(phone.offer(at("16:00"))) == ["a"]
+}
+
+test "the last slot is held for a better message that comes later" {
+  var phone = choosy_phone(2)
+  expect sent_ids(phone.offer(at("06:00"), [message("a", 62), message("b", 61)])) == ["a"]
+  expect sent_ids(phone.offer(at("12:00"), [message("better", 95)])) == ["better"]
+}
+
+test "the bar ends the day at its lowest, and no lower" {
+  var phone = choosy_phone(2)
+  expect sent_ids(phone.offer(at("22:39"), [message("a", 10), message("b", 9)])) == ["a"]
 }

@@ -1,7 +1,7 @@
 // What the service is told to do with each candidate, and why.
 
 import json { Json }
-import ./candidates { Message, SafetyNotice }
+import ./candidates { Message, SafetyNotice, Value }
 import ./person { DailyLimit }
 
 // Each candidate that was offered or was waiting is in just one of these lists.
@@ -16,11 +16,13 @@ pub data RunnerUp { message: Message, beaten_by: Obstacle }
 
 // What kept a message from being sent on its own.
 pub type Obstacle =
-  | outscored(Rival)  // A message that scored at least as much took the slot.
+  | outscored(Rival)      // A message that scored at least as much took the slot.
+  | below_bar(Shortfall)  // The slot is being held for something better.
   | daily_limit(UsedUp)
   | quiet_hours
 
 pub data Rival { id: Text, team: Text }
+pub data Shortfall { score: Value, bar: Value }
 pub data UsedUp { limit: DailyLimit }
 
 pub data Dropped {
@@ -43,7 +45,7 @@ internal fn more_telling(earlier: Obstacle?, latest: Obstacle) -> Obstacle {
 fn detail(obstacle: Obstacle) -> Int {
   match obstacle {
     :outscored(_) => 2
-    :daily_limit(_) => 1
+    :below_bar(_) | :daily_limit(_) => 1
     :quiet_hours => 0
   }
 }

@@ -2,7 +2,7 @@
 
 import json { Json }
 import ./candidates { Message }
-import ./local_time { ClockTime, Minute, TimeZone }
+import ./local_time { ClockTime, Minute, TimeZone, minutes_per_day }
 
 pub type DailyLimit = Int where it >= 0
 
@@ -17,6 +17,18 @@ internal fn QuietHours.covers(self, minute: Minute) -> Bool {
   if from < until { from <= minute < until } else { minute >= from or minute < until }
 }
 
+// Counts the quiet minutes from `start` up to midnight.
+fn QuietHours.minutes_from(self, start: Int) -> Int {
+  require 0 <= start <= minutes_per_day
+
+  from = @from.since_midnight()
+  until = @until.since_midnight()
+  if from < until { return max(until, start) - max(from, start) }
+  in_morning = max(until - start, 0)
+  in_evening = minutes_per_day - max(from, start)
+  in_morning + in_evening
+}
+
 pub data Preferences {
   zone: TimeZone = TimeZone.utc(),
   quiet_hours: QuietHours? = none,
@@ -29,6 +41,13 @@ pub Preferences is Json
 
 internal fn Preferences.is_quiet(self, minute: Minute) -> Bool {
   @quiet_hours is some(hours) and hours.covers(minute)
+}
+
+// Counts the minutes from `start` up to midnight that aren't quiet.
+internal fn Preferences.waking_minutes_from(self, start: Int) -> Int {
+  require 0 <= start <= minutes_per_day
+
+  minutes_per_day - start - (@quiet_hours?.minutes_from(start) else 0)
 }
 
 pub fn Preferences.mutes(self, message: Message) -> Bool {

@@ -31,3 +31,13 @@ test "preferences with no clear meaning are refused" {
   )
   expect json.decode<Preferences>(text) fails json.Error { .. }
 }
+
+test "the waking minutes are those that aren't quiet" (quiet_hours: QuietHours?, start: Minute) {
+  preferences = Preferences { quiet_hours }
+  var counted = 0
+  for minute in start..1440 {
+    if not preferences.is_quiet(minute) { counted += 1 }
+  }
+
+  expect preferences.waking_minutes_from(start) == counted
+}

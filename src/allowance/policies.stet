@@ -1,8 +1,27 @@
 // The notification service's settings, which are the same for everyone.
 
 import json { Json }
+import ./candidates { Value }
 import ./person { DailyLimit }
 
-pub data Policy { daily_limit: DailyLimit }
+// The defaults suit values from 0 to 100.
+pub data Policy {
+  daily_limit: DailyLimit,
+  highest_bar: Value = 90,  // A score this high takes any free slot at once.
+  lowest_bar: Value = 20,   // A score below this never gets a notification of its own.
+} where lowest_bar <= highest_bar, "lowest_bar can't be above highest_bar"
 
 pub Policy is Json
+
+// The minutes of a day that aren't quiet, and how many of them are still to come.
+pub data WakingMinutes { left: Int, total: Int } where 0 <= left <= total and total >= 1
+
+// Returns the score that a message needs for a slot. The more of the day that each free slot has to
+// cover, the likelier it is that something better will want it, and so the higher the bar.
+internal fn Policy.bar(self, waking: WakingMinutes, free_slots: Int) -> Value {
+  require free_slots >= 1
+
+  spread = @highest_bar - @lowest_bar
+  for_last_slot = spread.mul_div(waking.left, waking.total, :floor) else never
+  @lowest_bar + for_last_slot / free_slots
+}
