@@ -20,6 +20,7 @@ pub type Message = candidates.Message
 pub type SafetyNotice = candidates.SafetyNotice
 pub type Value = candidates.Value
 pub type Policy = policies.Policy
+pub type Percent = policies.Percent
 pub type Preferences = person.Preferences
 pub type DailyLimit = person.DailyLimit
 pub type QuietHours = person.QuietHours
@@ -53,8 +54,9 @@ pub fn Allowance.decide(
   @past.forget_old(now)
   screened = screening.screen(@waiting, arrivals, preferences, now)
   minute = preferences.zone.minute(now)
-  var day = Day.at(now, policy, preferences, @past)
-  var contest = Contest.new(screened.entrants)
+  today = @past.on_same_day(preferences.zone, now)
+  var day = Day.new(policy, preferences, today)
+  var contest = Contest.new(policy, screened.entrants, today.map(each => each.message))
 
   var sent = List<Message>()
   while day.gate(minute) is :open(bar) {

@@ -140,3 +140,24 @@ test "the bar ends the day at its lowest, and no lower" {
   var phone = choosy_phone(2)
   expect sent_ids(phone.offer(at("22:39"), [message("a", 10), message("b", 9)])) == ["a"]
 }
+
+test "a fresh topic overtakes a repeat that's worth more" {
+  var phone = eager_phone(2)
+  offered = [message("a", 90, topic: "likes"), message("b", 80, topic: "likes"), message("c", 50)]
+  expect sent_ids(phone.offer(at("09:00"), offered)) == ["a", "c"]
+}
+
+test "a repeat that falls below the bar names the message that it followed" {
+  var phone = choosy_phone(3)
+  _ = phone.offer(at("06:00"), [message("a", 90, team: "photos", topic: "likes")])
+  decision =
+    phone.offer(at("06:05"), [message("b", 80, topic: "likes"), message("c", 50, topic: "likes")])
+  expect delayed_by(decision, "b") == :repeated_topic(Rival { id: "a", team: "photos" })
+  expect delayed_by(decision, "c") == :below_bar(Shortfall { score: 30, bar: 59 })
+}
+
+test "a topic is fresh again the next day" {
+  var phone = choosy_phone(2)
+  _ = phone.offer(at("20:00"), [message("a", 90, topic: "likes")])
+  expect sent_ids(phone.offer(at("06:00") + 24h, [message("b", 60, topic: "likes")])) == ["b"]
+}

@@ -2,17 +2,16 @@
 
 import ./candidates { Value }
 import ./decisions { Obstacle, UsedUp }
-import ./history { History }
+import ./history { Interruption }
 import ./local_time { Minute }
 import ./person { DailyLimit, Preferences }
 import ./policies { Policy, WakingMinutes }
 
 pub type Day { policy: read Policy, preferences: read Preferences, pub readonly used: Size }
 
-pub fn Day.at(now: Moment, policy: Policy, preferences: Preferences, past: History) -> Day {
+pub fn Day.new(policy: Policy, preferences: Preferences, today: [Interruption]) -> Day {
   from policy, preferences
 
-  today = past.on_same_day(preferences.zone, now)
   Day { policy, preferences, used: today.size }
 }
 

@@ -16,8 +16,9 @@ pub data RunnerUp { message: Message, beaten_by: Obstacle }
 
 // What kept a message from being sent on its own.
 pub type Obstacle =
-  | outscored(Rival)      // A message that scored at least as much took the slot.
-  | below_bar(Shortfall)  // The slot is being held for something better.
+  | outscored(Rival)       // A message that scored at least as much took the slot.
+  | below_bar(Shortfall)   // The slot is being held for something better.
+  | repeated_topic(Rival)  // Only the discount for following this message put it below the bar.
   | daily_limit(UsedUp)
   | quiet_hours
 
@@ -33,6 +34,8 @@ pub data Dropped {
 
 pub type DropCause = muted | expired
 
+internal fn Rival.of(message: Message) -> Rival { Rival { id: message.id, team: message.team } }
+
 pub Decision is Json
 pub Obstacle is Json { tag = :member("kind") }
 
@@ -45,7 +48,7 @@ internal fn more_telling(earlier: Obstacle?, latest: Obstacle) -> Obstacle {
 fn detail(obstacle: Obstacle) -> Int {
   match obstacle {
     :outscored(_) => 2
-    :below_bar(_) | :daily_limit(_) => 1
+    :below_bar(_) | :repeated_topic(_) | :daily_limit(_) => 1
     :quiet_hours => 0
   }
 }

@@ -4,11 +4,15 @@ import json { Json }
 import ./candidates { Value }
 import ./person { DailyLimit }
 
+pub type Percent = Int where 0 <= it <= 100
+
 // The defaults suit values from 0 to 100.
 pub data Policy {
   daily_limit: DailyLimit,
   highest_bar: Value = 90,  // A score this high takes any free slot at once.
   lowest_bar: Value = 20,   // A score below this never gets a notification of its own.
+  // What a score loses each time its topic comes up in a day.
+  repeat_discount_percent: Percent = 40,
 } where lowest_bar <= highest_bar, "lowest_bar can't be above highest_bar"
 
 pub Policy is Json
@@ -24,4 +28,14 @@ internal fn Policy.bar(self, waking: WakingMinutes, free_slots: Int) -> Value {
   spread = @highest_bar - @lowest_bar
   for_last_slot = spread.mul_div(waking.left, waking.total, :floor) else never
   @lowest_bar + for_last_slot / free_slots
+}
+
+// Returns what's left of a score after this many messages on its topic, rounding down each time.
+internal fn Policy.discounted(self, score: Value, repeats: Size) -> Value {
+  var left: Value = score
+  for _ in 0..repeats {
+    left = left.mul_div(100 - @repeat_discount_percent, 100, :floor) else never
+  }
+
+  left
 }
