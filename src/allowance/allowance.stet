@@ -13,6 +13,7 @@ import ./local_time
 import ./person
 import ./policies
 import ./screening
+import ./shares { Ledger }
 
 // What the service supplies.
 pub type Candidate = candidates.Candidate
@@ -20,6 +21,7 @@ pub type Message = candidates.Message
 pub type SafetyNotice = candidates.SafetyNotice
 pub type Value = candidates.Value
 pub type Policy = policies.Policy
+pub type Share = policies.Share
 pub type Percent = policies.Percent
 pub type Preferences = person.Preferences
 pub type DailyLimit = person.DailyLimit
@@ -56,7 +58,8 @@ pub fn Allowance.decide(
   minute = preferences.zone.minute(now)
   today = @past.on_same_day(preferences.zone, now)
   var day = Day.new(policy, preferences, today)
-  var contest = Contest.new(policy, screened.entrants, today.map(each => each.message))
+  ledger = Ledger.new(policy.shares, @past.interruptions.map(each => each.message))
+  var contest = Contest.new(policy, ledger, screened.entrants, today.map(each => each.message))
 
   var sent = List<Message>()
   while day.gate(minute) is :open(bar) {

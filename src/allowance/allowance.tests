@@ -161,3 +161,65 @@ test "a topic is fresh again the next day" {
   _ = phone.offer(at("20:00"), [message("a", 90, topic: "likes")])
   expect sent_ids(phone.offer(at("06:00") + 24h, [message("b", 60, topic: "likes")])) == ["b"]
 }
+
+// The feed has had a notification on this phone, and groups hasn't.
+fn phone_that_owes_groups() -> Phone {
+  var phone = eager_phone(1)
+  phone.policy.shares = Map.of_pairs([("feed", 1), ("groups", 1)])
+  _ = phone.offer(at("09:00") - 24h, [message("yesterday", 50)])
+  phone
+}
+
+test "an underserved team wins a close call" {
+  var phone = phone_that_owes_groups()
+  decision =
+    phone.offer(at("09:00"), [message("a", 100), message("b", each(90, 100), team: "groups")])
+  expect sent_ids(decision) == ["b"]
+  expect delayed_by(decision, "a") == :underserved_team(Rival { id: "b", team: "groups" })
+}
+
+test "a share doesn't make up for a clearly worse message" {
+  var phone = phone_that_owes_groups()
+  offered = [message("a", 100), message("b", 89, team: "groups")]
+  expect sent_ids(phone.offer(at("09:00"), offered)) == ["a"]
+}
+
+test "a share doesn't lift a message over the bar" {
+  var phone = phone_that_owes_groups()
+  phone.policy = Policy { ..phone.policy, highest_bar: 100, lowest_bar: 100 }
+  offered = [message("a", 100), message("b", 99, team: "groups")]
+  expect sent_ids(phone.offer(at("09:00"), offered)) == ["a"]
+}
+
+test "a team with no share has no edge, but can win on its score" {
+  var phone = phone_that_owes_groups()
+  (value, winner) = each((99, "a"), (101, "b"))
+  offered = [message("a", 100), message("b", value, team: "unlisted")]
+  expect sent_ids(phone.offer(at("09:00"), offered)) == [winner]
+}
+
+test "what a team is owed lapses after seven days" {
+  var phone = phone_that_owes_groups()
+  (clock_time, winner) = each(("08:59", "b"), ("09:00", "a"))
+  offered = [message("a", 100), message("b", 95, team: "groups")]
+  expect sent_ids(phone.offer(at(clock_time) + 6 * 24h, offered)) == [winner]
+}
+
+test "over a week of close calls, each team gets its share" {
+  unit = each(1, Int.max_value() / 4)
+  var phone = eager_phone(2), teams = List<Text>()
+  phone.policy.shares = Map.of_pairs([("feed", unit), ("groups", 2 * unit), ("events", 4 * unit)])
+  for day in 0..7 {
+    now = at("09:00") + day * 24h
+    var offered = List<Message>()
+    for (team, value) in [("feed", 100), ("groups", 97), ("events", 94)] {
+      for n in 0..2 {
+        offered.push(message("{team}-{day}-{n}", value, team, expires: now + 1h))
+      }
+    }
+
+    for sent in phone.offer(now, offered).sent { teams.push(sent.team) }
+  }
+
+  expect ["feed", "groups", "events"].map(team => teams.count(each => each == team)) == [2, 4, 8]
+}

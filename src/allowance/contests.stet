@@ -4,6 +4,7 @@ import ./candidates { Message, Value }
 import ./days { Gate }
 import ./decisions { Obstacle, Rival, RunnerUp, Shortfall, more_telling }
 import ./policies { Policy }
+import ./shares { Ledger }
 
 // `beaten_by` is none for a message that has only just arrived.
 pub data Entrant { message: Message, beaten_by: Obstacle? }
@@ -16,12 +17,18 @@ type Contender {
 
 pub type Contest {
   policy: read Policy,
+  ledger: Ledger,
   contenders: List<Contender>,                   // In the order that they arrived.
   delivered_by_topic: Map<Text, List<Message>>,  // What the person has had today.
 }
 
-pub fn Contest.new(policy: Policy, entrants: [Entrant], delivered_today: [Message]) -> Contest {
-  from policy
+pub fn Contest.new(
+  policy: Policy,
+  take ledger: Ledger,
+  entrants: [Entrant],
+  delivered_today: [Message],
+) -> Contest {
+  from policy, ledger
 
   delivered_by_topic = delivered_today.group_by(message => copy message.topic)
   contenders = entrants.map(each => {
@@ -30,7 +37,7 @@ pub fn Contest.new(policy: Policy, entrants: [Entrant], delivered_today: [Messag
     Contender { message: each.message, beaten_by: each.beaten_by, score }
   })
 
-  Contest { policy, contenders, delivered_by_topic }
+  Contest { policy, ledger, contenders, delivered_by_topic }
 }
 
 // The least comes first: the highest score, and then the soonest to expire.
@@ -38,17 +45,37 @@ fn Contender.rank(self) -> (Int, Moment) { (-@score, @message.expires) }
 
 // Gives one slot away, and returns the message that won it, or none if no score reaches the bar.
 pub fn Contest.award_slot(edit self, bar: Value) -> Message? {
-  best = try @contenders.find_min_by(each => each.rank())
-  if @contenders[best].score < bar { return none }
-  winner = @contenders.remove(best)
-  rival = Rival.of(winner.message)
+  winner = @contenders.remove(try @find_winner(bar))
   for edit loser in @contenders {
     // One that's below the bar wouldn't have had the slot anyway.
-    if loser.score >= bar { loser.beaten_by = :outscored(rival) }
+    if loser.score >= bar { loser.beaten_by = defeat(loser, winner, @ledger) }
   }
 
+  @ledger.charge(winner.message.team)
   @discount_topic_of(winner.message)
   winner.message
+}
+
+// Among the contenders that reach the bar and are close to the best, the team that's owed the most
+// wins.
+fn Contest.find_winner(self, bar: Value) -> Int? {
+  best = try @contenders.max_by(each => each.score)
+  var finalists = List<Int>()
+  for index, each in @contenders {
+    if each.score >= bar and @policy.is_close_call(each.score, best.score) { finalists.push(index) }
+  }
+
+  try finalists.min_by(index => {
+    finalist = @contenders[index]
+    (-@ledger.owed(finalist.message.team), finalist.rank())
+  })
+}
+
+fn defeat(loser: Contender, winner: Contender, ledger: Ledger) -> Obstacle {
+  is_settled_by_shares = loser.score >= winner.score
+    and ledger.owed(loser.message.team) < ledger.owed(winner.message.team)
+  rival = Rival.of(winner.message)
+  if is_settled_by_shares { :underserved_team(rival) } else { :outscored(rival) }
 }
 
 fn Contest.discount_topic_of(edit self, delivered: Message) {

@@ -16,9 +16,10 @@ pub data RunnerUp { message: Message, beaten_by: Obstacle }
 
 // What kept a message from being sent on its own.
 pub type Obstacle =
-  | outscored(Rival)       // A message that scored at least as much took the slot.
-  | below_bar(Shortfall)   // The slot is being held for something better.
-  | repeated_topic(Rival)  // Only the discount for following this message put it below the bar.
+  | outscored(Rival)         // A message that scored at least as much took the slot.
+  | underserved_team(Rival)  // It lost a close call to a team that was further behind its share.
+  | below_bar(Shortfall)     // The slot is being held for something better.
+  | repeated_topic(Rival)    // Only the discount for following this message put it below the bar.
   | daily_limit(UsedUp)
   | quiet_hours
 
@@ -47,7 +48,7 @@ internal fn more_telling(earlier: Obstacle?, latest: Obstacle) -> Obstacle {
 
 fn detail(obstacle: Obstacle) -> Int {
   match obstacle {
-    :outscored(_) => 2
+    :outscored(_) | :underserved_team(_) => 2
     :below_bar(_) | :repeated_topic(_) | :daily_limit(_) => 1
     :quiet_hours => 0
   }

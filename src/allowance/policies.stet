@@ -6,13 +6,18 @@ import ./person { DailyLimit }
 
 pub type Percent = Int where 0 <= it <= 100
 
+// A weight: a team with 2 is due twice as many notifications as a team with 1.
+pub type Share = Int where it >= 0
+
 // The defaults suit values from 0 to 100.
 pub data Policy {
   daily_limit: DailyLimit,
-  highest_bar: Value = 90,  // A score this high takes any free slot at once.
-  lowest_bar: Value = 20,   // A score below this never gets a notification of its own.
+  shares: Map<Text, Share> = Map(),  // A team that isn't listed competes on its scores alone.
+  highest_bar: Value = 90,           // A score this high takes any free slot at once.
+  lowest_bar: Value = 20,            // A score below this never gets a notification of its own.
   // What a score loses each time its topic comes up in a day.
   repeat_discount_percent: Percent = 40,
+  close_call_percent: Percent = 10,  // How far below the best score an underserved team can win.
 } where lowest_bar <= highest_bar, "lowest_bar can't be above highest_bar"
 
 pub Policy is Json
@@ -38,4 +43,8 @@ internal fn Policy.discounted(self, score: Value, repeats: Size) -> Value {
   }
 
   left
+}
+
+internal fn Policy.is_close_call(self, score: Value, best_score: Value) -> Bool {
+  i128(score) * 100 >= i128(best_score) * (100 - @close_call_percent)
 }
