@@ -15,6 +15,8 @@ import ./policies
 import ./screening
 import ./shares { Ledger }
 
+pub type DigestSize = policies.DigestSize
+
 // What the service supplies.
 pub type Candidate = candidates.Candidate
 pub type Message = candidates.Message
@@ -58,8 +60,8 @@ pub fn Allowance.decide(
   minute = preferences.zone.minute(now)
   today = @past.on_same_day(preferences.zone, now)
   var day = Day.new(policy, preferences, today)
-  ledger = Ledger.new(policy.shares, @past.interruptions.map(each => each.message))
-  var contest = Contest.new(policy, ledger, screened.entrants, today.map(each => each.message))
+  ledger = Ledger.new(policy.shares, @past.charged_messages())
+  var contest = Contest.new(policy, ledger, screened.entrants, history.all_messages(today))
 
   var sent = List<Message>()
   while day.gate(minute) is :open(bar) {
@@ -67,11 +69,14 @@ pub fn Allowance.decide(
     day.use_slot()
   }
 
-  @past.record(now, sent)
-  @waiting = contest.runners_up(day.gate(minute))
+  contest.close_slots(day.gate(minute))
+  folded: List<RunnerUp> = if day.is_digest_due(minute) { contest.fold_digest() } else { [] }
+  @past.record(now, sent, folded.map(each => each.message))
+  @waiting = contest.runners_up()
   Decision {
     safety_notices: screened.safety_notices,
     sent,
+    folded,
     delayed: @waiting,
     dropped: screened.dropped,
   }

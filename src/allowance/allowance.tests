@@ -1,4 +1,4 @@
-import ./samples { at, message, moment, quiet }
+import ./samples { at, clock, message, moment, quiet }
 
 type Phone {
   policy: Policy,
@@ -222,4 +222,81 @@ test "over a week of close calls, each team gets its share" {
   }
 
   expect ["feed", "groups", "events"].map(team => teams.count(each => each == team)) == [2, 4, 8]
+}
+
+fn digest_phone(daily_limit: DailyLimit) -> Phone {
+  Phone { ..eager_phone(daily_limit), preferences: Preferences { digest_at: clock("18:00") } }
+}
+
+fn folded_ids(decision: Decision) -> List<Text> { decision.folded.map(each => each.message.id) }
+
+test "the runners-up are folded into a digest, which takes the last slot" {
+  var phone = digest_phone(2)
+  expect sent_ids(phone.offer(at("09:00"), [message("a", 30), message("b", 10)])) == ["a"]
+  expect delayed_by(phone.offer(at("17:59"), [message("c", 20)]), "c") == :digest_slot
+  expect phone.offer(at("18:00")).folded == [
+    RunnerUp { message: message("c", 20), beaten_by: :digest_slot },
+    RunnerUp { message: message("b", 10), beaten_by: :outscored(Rival { id: "a", team: "feed" }) },
+  ]
+  over = phone.offer(at("18:01"), [message("d", 99)])
+  expect delayed_by(over, "d") == :daily_limit(UsedUp { limit: 2 })
+}
+
+test "a digest leaves out what was muted or expired while it waited" {
+  var phone = digest_phone(1)
+  offered = [message("muted", 3), message("expired", 2, expires: at("18:00")), message("fine", 1)]
+  _ = phone.offer(at("09:00"), offered)
+  phone.preferences.muted_topics.add("muted")
+  decision = phone.offer(at("18:00"))
+  expect folded_ids(decision) == ["fine"]
+  expect decision.dropped.map(each => each.cause) == [:muted, :expired]
+}
+
+test "a full digest favors variety, and what's left waits for tomorrow's" {
+  var phone = digest_phone(3)
+  phone.policy = Policy { daily_limit: 3, highest_bar: 99, lowest_bar: 99, digest_size: 2 }
+  offered = [message("a", 90, topic: "likes"), message("b", 80, topic: "likes"), message("c", 50)]
+  decision = phone.offer(at("18:00"), offered)
+  expect folded_ids(decision) == ["a", "c"]
+  expect delayed_by(decision, "b") == :digest_full(Rival { id: "c", team: "feed" })
+  expect phone.offer(at("18:01")).folded == []
+  expect folded_ids(phone.offer(at("18:00") + 24h)) == ["b"]
+}
+
+test "a digest can be up to an hour late, and then gives up its slot" {
+  var late = digest_phone(1), too_late = digest_phone(1)
+  expect folded_ids(late.offer(at("18:59"), [message("a", 1)])) == ["a"]
+  expect sent_ids(too_late.offer(at("19:00"), [message("a", 1)])) == ["a"]
+}
+
+test "an empty digest takes no slot" {
+  var phone = digest_phone(1)
+  _ = phone.offer(at("18:00"))
+  expect sent_ids(phone.offer(at("20:00"), [message("a", 1)])) == ["a"]
+}
+
+test "a limit of 0 allows no digest" {
+  var phone = digest_phone(0)
+  expect phone.offer(at("18:00"), [message("a", 1)]).folded == []
+}
+
+test "a digest that's set for quiet hours comes when they end" {
+  var phone = digest_phone(1)
+  phone.preferences.quiet_hours = quiet("17:00", "07:00")
+  expect phone.offer(at("18:00"), [message("a", 1)]).folded == []
+  expect folded_ids(phone.offer(at("07:00") + 24h)) == ["a"]
+}
+
+test "a late digest doesn't run into quiet hours" {
+  var phone = digest_phone(1)
+  phone.preferences.quiet_hours = quiet("18:30", "07:00")
+  expect phone.offer(at("18:30"), [message("a", 1)]).folded == []
+}
+
+test "a line in a digest uses none of a team's share" {
+  var phone = phone_that_owes_groups()
+  phone.preferences.digest_at = clock("18:00")
+  expect folded_ids(phone.offer(at("18:00"), [message("line", 1, team: "groups")])) == ["line"]
+  offered = [message("a", 100), message("b", 95, team: "groups")]
+  expect sent_ids(phone.offer(at("20:00") + 24h, offered)) == ["b"]
 }

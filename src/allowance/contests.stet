@@ -85,12 +85,13 @@ fn Contest.discount_topic_of(edit self, delivered: Message) {
   }
 }
 
-// Returns the messages that won nothing, once `gate` lets no more through.
-pub fn Contest.runners_up(self, gate: Gate) -> List<RunnerUp> {
-  @contenders.map(each => RunnerUp {
-    message: each.message,
-    beaten_by: more_telling(each.beaten_by, @obstacle_for(each, gate)),
-  })
+// Tells each contender what has stopped it, once `gate` lets no more through.
+pub fn Contest.close_slots(edit self, gate: Gate) {
+  for index in 0..@contenders.size {
+    latest = @obstacle_for(@contenders[index], gate)
+    edit contender = @contenders[index]
+    contender.beaten_by = more_telling(contender.beaten_by, latest)
+  }
 }
 
 fn Contest.obstacle_for(self, contender: Contender, gate: Gate) -> Obstacle {
@@ -109,4 +110,27 @@ fn Contest.obstacle_for(self, contender: Contender, gate: Gate) -> Obstacle {
 fn Contest.latest_on(self, topic: Str) -> Rival? {
   delivered = try @delivered_by_topic.get(topic)
   Rival.of(try delivered.last())
+}
+
+// Takes out the best runners-up. Topics are discounted here too, so that one can't crowd out the
+// rest.
+pub fn Contest.fold_digest(edit self) -> List<RunnerUp> {
+  var folded = List<RunnerUp>()
+  while folded.size < @policy.digest_size {
+    best = @contenders.remove(@contenders.find_min_by(each => each.rank()) else break)
+    @discount_topic_of(best.message)
+    folded.push(best.runner_up())
+  }
+
+  if folded.last() is some(last) {
+    for edit left_out in @contenders { left_out.beaten_by = :digest_full(Rival.of(last.message)) }
+  }
+
+  folded
+}
+
+pub fn Contest.runners_up(self) -> List<RunnerUp> { @contenders.map(each => each.runner_up()) }
+
+fn Contender.runner_up(self) -> RunnerUp {
+  RunnerUp { message: @message, beaten_by: @beaten_by else panic("the slots have been closed") }
 }

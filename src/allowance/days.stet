@@ -7,12 +7,22 @@ import ./local_time { Minute }
 import ./person { DailyLimit, Preferences }
 import ./policies { Policy, WakingMinutes }
 
-pub type Day { policy: read Policy, preferences: read Preferences, pub readonly used: Size }
+// A digest can go out up to this long after its time, so that a service that's a little late
+// doesn't miss it. After that, its slot is free for any message.
+const digest_window_minutes = 60
+
+pub type Day {
+  policy: read Policy,
+  preferences: read Preferences,
+  used: Size,
+  has_had_digest: Bool,
+}
 
 pub fn Day.new(policy: Policy, preferences: Preferences, today: [Interruption]) -> Day {
   from policy, preferences
 
-  Day { policy, preferences, used: today.size }
+  has_had_digest = today.any(each => each.content is :digest(_))
+  Day { policy, preferences, used: today.size, has_had_digest }
 }
 
 fn Day.limit(self) -> DailyLimit {
@@ -24,14 +34,26 @@ pub type Gate = open(bar: Value) | closed(Obstacle)
 
 pub fn Day.gate(self, minute: Minute) -> Gate {
   if @preferences.is_quiet(minute) { return :closed(:quiet_hours) }
-  free_slots = @limit() - @used
-  if free_slots <= 0 { return :closed(:daily_limit(UsedUp { limit: @limit() })) }
+  if @used >= @limit() { return :closed(:daily_limit(UsedUp { limit: @limit() })) }
+  held_slots = if @holds_digest_slot(minute) { 1 } else { 0 }
+  free_slots = @limit() - @used - held_slots
+  if free_slots == 0 { return :closed(:digest_slot) }
   waking = WakingMinutes {
     left: @preferences.waking_minutes_from(minute + 1),
     total: @preferences.waking_minutes_from(0),
   }
 
   :open(@policy.bar(waking, free_slots))
+}
+
+fn Day.holds_digest_slot(self, minute: Minute) -> Bool {
+  start = @preferences.digest_minute() else return false
+  not @has_had_digest and @used < @limit() and minute < start + digest_window_minutes
+}
+
+pub fn Day.is_digest_due(self, minute: Minute) -> Bool {
+  start = @preferences.digest_minute() else return false
+  minute >= start and @holds_digest_slot(minute) and not @preferences.is_quiet(minute)
 }
 
 pub fn Day.use_slot(edit self) { @used += 1 }

@@ -7,8 +7,9 @@ import ./person { DailyLimit }
 // Each candidate that was offered or was waiting is in just one of these lists.
 pub data Decision {
   safety_notices: List<SafetyNotice>,  // Send each of these now.
-  sent: List<Message>,                 // Send each of these now, as a notification of its own.
-  delayed: List<RunnerUp>,             // The allowance keeps these, so don't offer them again.
+  sent: List<Message>,  // Send each of these now, as a notification of its own.
+  folded: List<RunnerUp>,  // If there are any, send them now as one digest, in this order.
+  delayed: List<RunnerUp>,  // The allowance keeps these, so don't offer them again.
   dropped: List<Dropped>,
 }
 
@@ -20,6 +21,8 @@ pub type Obstacle =
   | underserved_team(Rival)  // It lost a close call to a team that was further behind its share.
   | below_bar(Shortfall)     // The slot is being held for something better.
   | repeated_topic(Rival)    // Only the discount for following this message put it below the bar.
+  | digest_slot              // The last slot is being held for the digest.
+  | digest_full(Rival)       // This message took the last place in the digest.
   | daily_limit(UsedUp)
   | quiet_hours
 
@@ -48,8 +51,8 @@ internal fn more_telling(earlier: Obstacle?, latest: Obstacle) -> Obstacle {
 
 fn detail(obstacle: Obstacle) -> Int {
   match obstacle {
-    :outscored(_) | :underserved_team(_) => 2
-    :below_bar(_) | :repeated_topic(_) | :daily_limit(_) => 1
+    :outscored(_) | :underserved_team(_) | :digest_full(_) => 2
+    :below_bar(_) | :repeated_topic(_) | :digest_slot | :daily_limit(_) => 1
     :quiet_hours => 0
   }
 }

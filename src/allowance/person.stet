@@ -32,6 +32,7 @@ fn QuietHours.minutes_from(self, start: Int) -> Int {
 pub data Preferences {
   zone: TimeZone = TimeZone.utc(),
   quiet_hours: QuietHours? = none,
+  digest_at: ClockTime? = none,     // With none, they get no digest.
   daily_limit: DailyLimit? = none,  // This can lower the policy's limit, but can't raise it.
   muted_teams: Set<Text> = Set(),
   muted_topics: Set<Text> = Set(),
@@ -48,6 +49,13 @@ internal fn Preferences.waking_minutes_from(self, start: Int) -> Int {
   require 0 <= start <= minutes_per_day
 
   minutes_per_day - start - (@quiet_hours?.minutes_from(start) else 0)
+}
+
+// A digest that's set for a time in quiet hours comes when they end.
+internal fn Preferences.digest_minute(self) -> Minute? {
+  asked_for = (try @digest_at).since_midnight()
+  if @quiet_hours is some(hours) and hours.covers(asked_for) { return hours.until.since_midnight() }
+  asked_for
 }
 
 pub fn Preferences.mutes(self, message: Message) -> Bool {

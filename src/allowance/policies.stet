@@ -9,6 +9,8 @@ pub type Percent = Int where 0 <= it <= 100
 // A weight: a team with 2 is due twice as many notifications as a team with 1.
 pub type Share = Int where it >= 0
 
+pub type DigestSize = Int where it >= 1
+
 // The defaults suit values from 0 to 100.
 pub data Policy {
   daily_limit: DailyLimit,
@@ -18,6 +20,7 @@ pub data Policy {
   // What a score loses each time its topic comes up in a day.
   repeat_discount_percent: Percent = 40,
   close_call_percent: Percent = 10,  // How far below the best score an underserved team can win.
+  digest_size: DigestSize = 5,       // The most messages that one digest holds.
 } where lowest_bar <= highest_bar, "lowest_bar can't be above highest_bar"
 
 pub Policy is Json
