@@ -56,7 +56,8 @@ pub fn Allowance.decide(
   arrivals: [Candidate] = [],
 ) -> Decision {
   @past.forget_old(now)
-  screened = screening.screen(@waiting, arrivals, preferences, now)
+  delivered = history.all_messages(@past.interruptions)
+  screened = screening.screen(@waiting, arrivals, delivered, preferences, now)
   minute = preferences.zone.minute(now)
   today = @past.on_same_day(preferences.zone, now)
   var day = Day.new(policy, preferences, today)

@@ -300,3 +300,28 @@ test "a line in a digest uses none of a team's share" {
   offered = [message("a", 100), message("b", 95, team: "groups")]
   expect sent_ids(phone.offer(at("20:00") + 24h, offered)) == ["b"]
 }
+
+test "a message that's offered again isn't sent, folded or kept twice" {
+  var phone = digest_phone(2)
+  phone.policy.digest_size = 1
+  offered = [message("sent", 3), message("folded", 2), message("waiting", 1)]
+  expect phone.offer(at("18:00"), offered[..] + offered[..]).dropped.size == 3
+  again = phone.offer(at("18:00") + 24h, offered)
+  expect again.dropped.map(each => each.cause) == [:duplicate, :duplicate, :duplicate]
+  expect sent_ids(again) == ["waiting"]
+  expect again.folded == [] and again.delayed == []
+}
+
+test "the id of a dropped message can be used again" {
+  var phone = eager_phone(1)
+  offered = [message("a", 1, expires: at("08:00")), message("a", 1)]
+  expect sent_ids(phone.offer(at("09:00"), offered)) == ["a"]
+}
+
+test "a safety notice goes out even if its id has been used" {
+  var allowance = Allowance.new()
+  notice = SafetyNotice { id: "a" }
+  arrivals: List<Candidate> = [:ordinary(message("a", 99)), :safety(notice), :safety(notice)]
+  decision = allowance.decide(Policy { daily_limit: 1 }, Preferences {}, at("09:00"), arrivals)
+  expect decision.safety_notices == [notice, notice]
+}

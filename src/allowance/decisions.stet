@@ -36,7 +36,11 @@ pub data Dropped {
   beaten_by: Obstacle?,  // What had kept it waiting. It's none if it was dropped as it arrived.
 }
 
-pub type DropCause = muted | expired
+pub type DropCause =
+  | muted
+  | expired
+  // A message with its id is waiting, or went out in the last seven days. That one stands.
+  | duplicate
 
 internal fn Rival.of(message: Message) -> Rival { Rival { id: message.id, team: message.team } }
 
