@@ -60,7 +60,7 @@ pub fn Allowance.decide(
   screened = screening.screen(@waiting, arrivals, delivered, preferences, now)
   minute = preferences.zone.minute(now)
   today = @past.on_same_day(preferences.zone, now)
-  var day = Day.new(policy, preferences, today)
+  var day = Day.new(policy, preferences, today, @past.may_have_forgotten(preferences.zone, now))
   ledger = Ledger.new(policy.shares, @past.charged_messages())
   var contest = Contest.new(policy, ledger, screened.entrants, history.all_messages(today))
 

@@ -325,3 +325,18 @@ test "a safety notice goes out even if its id has been used" {
   decision = allowance.decide(Policy { daily_limit: 1 }, Preferences {}, at("09:00"), arrivals)
   expect decision.safety_notices == [notice, notice]
 }
+
+test "a clock that slips back past midnight finds that day's count as it was" {
+  var phone = eager_phone(2)
+  _ = phone.offer(at("23:58"), [message("a", 1)])
+  _ = phone.offer(at("00:01") + 24h)
+  expect sent_ids(phone.offer(at("23:57"), [message("b", 1), message("c", 1)])) == ["b"]
+}
+
+test "a clock that jumps far ahead and back doesn't refill the allowance" {
+  var phone = digest_phone(2)
+  _ = phone.offer(at("18:00"), [message("a", 1), message("b", 1)])
+  _ = phone.offer(moment("2099-01-01T00:00:00Z"))
+  expect delayed_by(phone.offer(at("18:05"), [message("c", 1)]), "c") == :clock_went_back
+  expect sent_ids(phone.offer(at("09:00") + 24h)) == ["c"]
+}

@@ -16,13 +16,19 @@ pub type Day {
   preferences: read Preferences,
   used: Size,
   has_had_digest: Bool,
+  is_count_lost: Bool,
 }
 
-pub fn Day.new(policy: Policy, preferences: Preferences, today: [Interruption]) -> Day {
+pub fn Day.new(
+  policy: Policy,
+  preferences: Preferences,
+  today: [Interruption],
+  is_count_lost: Bool,
+) -> Day {
   from policy, preferences
 
   has_had_digest = today.any(each => each.content is :digest(_))
-  Day { policy, preferences, used: today.size, has_had_digest }
+  Day { policy, preferences, used: today.size, has_had_digest, is_count_lost }
 }
 
 fn Day.limit(self) -> DailyLimit {
@@ -33,6 +39,7 @@ fn Day.limit(self) -> DailyLimit {
 pub type Gate = open(bar: Value) | closed(Obstacle)
 
 pub fn Day.gate(self, minute: Minute) -> Gate {
+  if @is_count_lost { return :closed(:clock_went_back) }
   if @preferences.is_quiet(minute) { return :closed(:quiet_hours) }
   if @used >= @limit() { return :closed(:daily_limit(UsedUp { limit: @limit() })) }
   held_slots = if @holds_digest_slot(minute) { 1 } else { 0 }
@@ -53,7 +60,8 @@ fn Day.holds_digest_slot(self, minute: Minute) -> Bool {
 
 pub fn Day.is_digest_due(self, minute: Minute) -> Bool {
   start = @preferences.digest_minute() else return false
-  minute >= start and @holds_digest_slot(minute) and not @preferences.is_quiet(minute)
+  if @is_count_lost or @preferences.is_quiet(minute) { return false }
+  minute >= start and @holds_digest_slot(minute)
 }
 
 pub fn Day.use_slot(edit self) { @used += 1 }

@@ -25,6 +25,7 @@ pub type Obstacle =
   | digest_full(Rival)       // This message took the last place in the digest.
   | daily_limit(UsedUp)
   | quiet_hours
+  | clock_went_back  // The clock has gone back to a day whose count was already forgotten.
 
 pub data Rival { id: Text, team: Text }
 pub data Shortfall { score: Value, bar: Value }
@@ -57,6 +58,6 @@ fn detail(obstacle: Obstacle) -> Int {
   match obstacle {
     :outscored(_) | :underserved_team(_) | :digest_full(_) => 2
     :below_bar(_) | :repeated_topic(_) | :digest_slot | :daily_limit(_) => 1
-    :quiet_hours => 0
+    :quiet_hours | :clock_went_back => 0
   }
 }

@@ -20,7 +20,10 @@ pub fn all_messages(interruptions: [Interruption]) -> List<Message> {
   messages
 }
 
-pub type History { pub readonly interruptions: List<Interruption> }
+pub type History {
+  pub readonly interruptions: List<Interruption>,
+  latest_forgotten: Moment? = none,
+}
 
 pub fn History.new() -> History { History { interruptions: [] } }
 
@@ -36,15 +39,24 @@ pub fn History.record(edit self, now: Moment, sent: [Message], take folded: List
 
 // Only a notification of its own counts toward a team's share, and a line in a digest doesn't.
 pub fn History.charged_messages(self) -> List<Message> {
-  @interruptions.filter_map(each => if each.content is :single(message) {
-    some(copy message)
-  } else {
-    none
-  })
+  all_messages(@interruptions.filter(each => each.content is :single(_)))
 }
 
 pub fn History.forget_old(edit self, now: Moment) {
-  @interruptions.retain(each => each.at > now - memory)
+  cutoff = now - memory
+  for each in @interruptions {
+    if each.at <= cutoff {
+      @latest_forgotten = max(each.at, @latest_forgotten else each.at)
+    }
+  }
+
+  @interruptions.retain(each => each.at > cutoff)
+}
+
+// This is only true if the clock has gone back by days, as when it was set far ahead by mistake and
+// then put right. The day's count may then be short, so it can't be trusted to keep to the limit.
+pub fn History.may_have_forgotten(self, zone: TimeZone, now: Moment) -> Bool {
+  @latest_forgotten is some(at) and zone.date(at) >= zone.date(now)
 }
 
 // The dates are worked out afresh each time, so that a change of zone doesn't reset the count.
