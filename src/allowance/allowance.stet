@@ -1,6 +1,7 @@
 // Shares one person's few daily notifications among competing teams.
 //
-// Keep an Allowance for each person, and call `decide` whenever candidates arrive for them.
+// Keep an Allowance for each person, and call `decide` when candidates arrive for them, when their
+// preferences or the policy change, and at the last decision's `next_check`.
 
 pub module
 
@@ -14,6 +15,7 @@ import ./person
 import ./policies
 import ./screening
 import ./shares { Ledger }
+import ./wakeups
 
 pub type DigestSize = policies.DigestSize
 
@@ -72,6 +74,7 @@ pub fn Allowance.decide(
 
   contest.close_slots(day.gate(minute))
   folded: List<RunnerUp> = if day.is_digest_due(minute) { contest.fold_digest() } else { [] }
+  if not folded.is_empty() { day.use_digest_slot() }
   @past.record(now, sent, folded.map(each => each.message))
   @waiting = contest.runners_up()
   Decision {
@@ -80,5 +83,6 @@ pub fn Allowance.decide(
     folded,
     delayed: @waiting,
     dropped: screened.dropped,
+    next_check: wakeups.next_check(@waiting, contest.best_score(), day, preferences.zone, now),
   }
 }

@@ -340,3 +340,36 @@ test "a clock that jumps far ahead and back doesn't refill the allowance" {
   expect delayed_by(phone.offer(at("18:05"), [message("c", 1)]), "c") == :clock_went_back
   expect sent_ids(phone.offer(at("09:00") + 24h)) == ["c"]
 }
+
+test "the next check is when the bar falls to the best waiting message" {
+  var phone = choosy_phone(1)
+  expect phone.offer(at("03:00") + 17s, [message("a", 49), message("b", 20)]).next_check
+    == at("16:00")
+  expect phone.offer(at("16:00")).next_check == at("00:00") + 24h
+}
+
+test "the next check is at the digest or the first expiry, or never if nothing waits" {
+  var phone = digest_phone(1)
+  offered = [message("a", 1), message("b", 1, expires: at("12:00"))]
+  expect phone.offer(at("09:00"), offered).next_check == at("12:00")
+  expect phone.offer(at("12:00")).next_check == at("18:00")
+  expect phone.offer(at("18:00")).next_check is none
+}
+
+test "a message that could never go out is left until it expires" {
+  var phone = choosy_phone(1)
+  expires = moment("9999-01-01T00:00:00Z")
+  expect phone.offer(at("09:00"), [message("a", 9, expires: expires)]).next_check == expires
+}
+
+test "quiet hours that end in a skipped hour end when the clocks change" {
+  var phone = eager_phone(1)
+  phone.preferences = Preferences {
+    zone: zone_named("Europe/Berlin"),
+    quiet_hours: quiet("22:00", "02:30"),
+  }
+
+  change = moment("2027-03-28T03:00:00+02:00")
+  expect phone.offer(moment("2027-03-28T01:00:00+01:00"), [message("a", 1)]).next_check == change
+  expect sent_ids(phone.offer(change)) == ["a"]
+}

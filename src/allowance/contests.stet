@@ -43,6 +43,8 @@ pub fn Contest.new(
 // The least comes first: the highest score, and then the soonest to expire.
 fn Contender.rank(self) -> (Int, Moment) { (-@score, @message.expires) }
 
+pub fn Contest.best_score(self) -> Value? { @contenders.max_by(each => each.score)?.score }
+
 // Gives one slot away, and returns the message that won it, or none if no score reaches the bar.
 pub fn Contest.award_slot(edit self, bar: Value) -> Message? {
   winner = @contenders.remove(try @find_winner(bar))
@@ -59,10 +61,10 @@ pub fn Contest.award_slot(edit self, bar: Value) -> Message? {
 // Among the contenders that reach the bar and are close to the best, the team that's owed the most
 // wins.
 fn Contest.find_winner(self, bar: Value) -> Int? {
-  best = try @contenders.max_by(each => each.score)
+  best_score = try @best_score()
   var finalists = List<Int>()
   for index, each in @contenders {
-    if each.score >= bar and @policy.is_close_call(each.score, best.score) { finalists.push(index) }
+    if each.score >= bar and @policy.is_close_call(each.score, best_score) { finalists.push(index) }
   }
 
   try finalists.min_by(index => {

@@ -31,6 +31,10 @@ pub fn Day.new(
   Day { policy, preferences, used: today.size, has_had_digest, is_count_lost }
 }
 
+pub fn Day.tomorrow(self) -> Day {
+  Day.new(@policy, @preferences, today: [], is_count_lost: false)
+}
+
 fn Day.limit(self) -> DailyLimit {
   min(@policy.daily_limit, @preferences.daily_limit else @policy.daily_limit)
 }
@@ -65,3 +69,8 @@ pub fn Day.is_digest_due(self, minute: Minute) -> Bool {
 }
 
 pub fn Day.use_slot(edit self) { @used += 1 }
+
+pub fn Day.use_digest_slot(edit self) {
+  @used += 1
+  @has_had_digest = true
+}

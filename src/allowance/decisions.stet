@@ -11,6 +11,9 @@ pub data Decision {
   folded: List<RunnerUp>,  // If there are any, send them now as one digest, in this order.
   delayed: List<RunnerUp>,  // The allowance keeps these, so don't offer them again.
   dropped: List<Dropped>,
+
+  // When to call again if nothing else happens first. It's none if no message is delayed.
+  next_check: Moment?,
 }
 
 pub data RunnerUp { message: Message, beaten_by: Obstacle }

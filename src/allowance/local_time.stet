@@ -46,3 +46,13 @@ internal fn TimeZone.minute(self, at: Moment) -> Minute {
   shown = @rules.to_local(at).time
   shown.hour * 60 + shown.minute
 }
+
+// Returns when the clock will reach a later minute of today, or its end. If the clocks change
+// before that, it returns the moment of the change, since the minute may be skipped or put off.
+internal fn TimeZone.wait_for(self, minute: Int, now: Moment) -> Moment {
+  require @minute(now) < minute <= minutes_per_day
+
+  since_midnight = Duration.from_ms(@rules.to_local(now).time.ms_since_midnight())
+  reached = now.round_down(1ms) + (minute * 1m - since_midnight)
+  min(reached, @rules.next_change(now) else reached)
+}
