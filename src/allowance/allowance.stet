@@ -5,6 +5,7 @@
 
 pub module
 
+import json { Json }
 import ./candidates
 import ./contests { Contest }
 import ./days { Day }
@@ -45,6 +46,9 @@ pub type UsedUp = decisions.UsedUp
 
 // What one person has been sent lately, and what's waiting for them.
 pub type Allowance { past: History, pub readonly waiting: List<RunnerUp> }
+
+// A service has to save it, or a restart would refill the day's allowance.
+pub Allowance is Json { is_saved = true }
 
 pub fn Allowance.new() -> Allowance { Allowance { past: History.new(), waiting: [] } }
 

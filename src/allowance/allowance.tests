@@ -373,3 +373,14 @@ test "quiet hours that end in a skipped hour end when the clocks change" {
   expect phone.offer(moment("2027-03-28T01:00:00+01:00"), [message("a", 1)]).next_check == change
   expect sent_ids(phone.offer(change)) == ["a"]
 }
+
+test "a saved allowance keeps the day's count and the waiting messages" {
+  var phone = digest_phone(2)
+  phone.policy.digest_size = 1
+  _ = phone.offer(at("18:00") + 1us, [message("a", 3), message("b", 2), message("c", 1)])
+  restored = json.decode_saved<Allowance>(json.encode(phone.allowance))
+  expect restored == phone.allowance
+  phone.allowance = restored
+  expect phone.offer(at("20:00")).sent == []
+  expect sent_ids(phone.offer(at("09:00") + 24h)) == ["c"]
+}

@@ -1,5 +1,6 @@
 // The ordinary notifications that a person has had lately. Safety notices are never in it.
 
+import json { Json }
 import ./candidates { Message }
 import ./local_time { TimeZone }
 
@@ -24,6 +25,8 @@ pub type History {
   pub readonly interruptions: List<Interruption>,
   latest_forgotten: Moment? = none,
 }
+
+pub History is Json
 
 pub fn History.new() -> History { History { interruptions: [] } }
 
