@@ -87,6 +87,6 @@ pub fn Allowance.decide(
     folded,
     delayed: @waiting,
     dropped: screened.dropped,
-    next_check: wakeups.next_check(@waiting, contest.best_score(), day, preferences.zone, now),
+    next_check: wakeups.next_check(@waiting, contest.best_score(), day, preferences, now),
   }
 }

@@ -343,7 +343,7 @@ test "a clock that jumps far ahead and back doesn't refill the allowance" {
 
 test "the next check is when the bar falls to the best waiting message" {
   var phone = choosy_phone(1)
-  expect phone.offer(at("03:00") + 17s, [message("a", 49), message("b", 20)]).next_check
+  expect phone.offer(at("07:00") + 17s, [message("a", 49), message("b", 20)]).next_check
     == at("16:00")
   expect phone.offer(at("16:00")).next_check == at("00:00") + 24h
 }
@@ -383,4 +383,14 @@ test "a saved allowance keeps the day's count and the waiting messages" {
   phone.allowance = restored
   expect phone.offer(at("20:00")).sent == []
   expect sent_ids(phone.offer(at("09:00") + 24h)) == ["c"]
+}
+
+test "a message that came at night is judged in the morning, so that it names what really beat it" {
+  var phone = choosy_phone(1)
+  offered = [message("a", 9, expires: at("12:00"))]
+  expect phone.offer(at("23:00") - 24h, offered).next_check == at("00:00")
+  expect phone.offer(at("00:00")).next_check == at("06:00")
+  expect phone.offer(at("06:00")).next_check == at("12:00")
+  expect phone.offer(at("12:00")).dropped[0].beaten_by
+    == :below_bar(Shortfall { score: 9, bar: 109 })
 }

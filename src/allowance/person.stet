@@ -44,6 +44,14 @@ internal fn Preferences.is_quiet(self, minute: Minute) -> Bool {
   @quiet_hours is some(hours) and hours.covers(minute)
 }
 
+// If this minute is quiet, returns when the quiet ends, or the day does if that's sooner.
+internal fn Preferences.end_of_quiet(self, minute: Minute) -> Int? {
+  hours = try @quiet_hours
+  if not hours.covers(minute) { return none }
+  until = hours.until.since_midnight()
+  if until > minute { until } else { minutes_per_day }
+}
+
 // Counts the minutes from `start` up to midnight that aren't quiet.
 internal fn Preferences.waking_minutes_from(self, start: Int) -> Int {
   require 0 <= start <= minutes_per_day

@@ -3,7 +3,8 @@
 import ./candidates { Value }
 import ./days { Day }
 import ./decisions { RunnerUp }
-import ./local_time { TimeZone, minutes_per_day }
+import ./local_time { minutes_per_day }
+import ./person { Preferences }
 
 // `best_score` is that of the waiting messages after today's discounts. Returns none if nothing is
 // waiting.
@@ -11,18 +12,25 @@ pub fn next_check(
   waiting: [RunnerUp],
   best_score: Value?,
   day: Day,
-  zone: TimeZone,
+  preferences: Preferences,
   now: Moment,
 ) -> Moment? {
   first_expiry = try waiting.map(each => each.message.expires).min()
-  if first_chance(day, zone.minute(now) + 1, try best_score) is some(minute) {
-    return min(first_expiry, zone.wait_for(minute, now))
-  }
-
-  // Messages that even a fresh day wouldn't let through aren't worth waking for every midnight.
+  minute = preferences.zone.minute(now)
   best_value = try waiting.map(each => each.message.value).max()
-  if first_chance(day.tomorrow(), 0, best_value) is none { return first_expiry }
-  min(first_expiry, zone.wait_for(minutes_per_day, now))
+  next_minute = preferences.end_of_quiet(minute)
+    else first_chance(day, minute + 1, try best_score)
+    else midnight_if_worthwhile(day, best_value)
+  if next_minute is some(next) {
+    min(first_expiry, preferences.zone.wait_for(next, now))
+  } else {
+    first_expiry
+  }
+}
+
+// Messages that even a fresh day wouldn't let through aren't worth waking for every midnight.
+fn midnight_if_worthwhile(day: Day, best_value: Value) -> Int? {
+  if first_chance(day.tomorrow(), 0, best_value) is none { none } else { minutes_per_day }
 }
 
 // Returns the first minute from `start` at which this score would go out, alone or in a digest.
