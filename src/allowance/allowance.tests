@@ -1,4 +1,4 @@
-import ./samples { at, clock, message, moment, quiet }
+import ./samples { at, clock, message, moment, quiet, zone_named }
 
 type Phone {
   policy: Policy,
@@ -14,8 +14,6 @@ fn Phone.offer(edit self, now: Moment, messages: [Message] = []) -> Decision {
 fn eager_phone(daily_limit: DailyLimit) -> Phone {
   Phone { policy: Policy { daily_limit, highest_bar: 0, lowest_bar: 0 } }
 }
-
-fn zone_named(name: Str) -> TimeZone { TimeZone.named(name) else panic("that's a zone") }
 
 fn sent_ids(decision: Decision) -> List<Text> { decision.sent.map(each => each.id) }
 

@@ -2,7 +2,7 @@
 
 import time
 import ./candidates { Message, Value }
-import ./local_time { ClockTime }
+import ./local_time { ClockTime, TimeZone }
 import ./person { QuietHours }
 
 pub fn moment(text: Str) -> Moment { time.parse(text) else panic("that's a time") }
@@ -11,6 +11,8 @@ pub fn moment(text: Str) -> Moment { time.parse(text) else panic("that's a time"
 pub fn at(clock_time: Str) -> Moment { moment("2027-01-08T{clock_time}:00Z") }
 
 pub fn clock(text: Str) -> ClockTime { ClockTime.read(text) else panic("that's a clock time") }
+
+pub fn zone_named(name: Str) -> TimeZone { TimeZone.named(name) else panic("that's a zone") }
 
 pub fn quiet(from: Str, until: Str) -> QuietHours {
   QuietHours { from: clock(from), until: clock(until) }

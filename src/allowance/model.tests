@@ -1,0 +1,156 @@
+// A slow, plain version of the rules, which calls none of the library's functions. It forgets
+// nothing, and works every score and share out again from all that it has sent.
+
+import tzdata
+import zone
+import ./candidates { Message }
+import ./person { Preferences }
+import ./policies { Policy }
+
+pub data Fates {
+  sent: List<Message> = [],
+  folded: List<Message> = [],
+  delayed: List<Message> = [],
+  dropped: List<Message> = [],
+}
+
+pub data Delivery { at: Moment, message: Message, is_folded: Bool }
+
+pub data Model {
+  policy: Policy,
+  preferences: Preferences,
+  now: Moment,
+  deliveries: List<Delivery> = [],
+  digests: List<Moment> = [],
+  waiting: List<Message> = [],
+}
+
+pub fn Model.decide(edit self, arrivals: [Message]) -> Fates {
+  clock = tzdata.load("{@preferences.zone}") else panic("that's a zone")
+  var fates = Fates {}
+  for message in replace(edit @waiting, []) + arrivals {
+    if @must_drop(message) { fates.dropped.push(message) } else { @waiting.push(message) }
+  }
+
+  while @find_winner(clock) is some(index) { fates.sent.push(@deliver(index, is_folded: false)) }
+
+  if @is_digest_due(clock) and not @waiting.is_empty() {
+    @digests.push(@now)
+    while fates.folded.size < @policy.digest_size and not @waiting.is_empty() {
+      fates.folded.push(@deliver(@ranking(clock)[0], is_folded: true))
+    }
+  }
+
+  Fates { ..fates, delayed: @waiting }
+}
+
+fn Model.deliver(edit self, index: Int, is_folded: Bool) -> Message {
+  message = @waiting.remove(index)
+  @deliveries.push(Delivery { at: @now, message, is_folded })
+  message
+}
+
+fn Model.this_week(self) -> List<Delivery> { @deliveries.filter(past => @now - past.at < 168h) }
+
+fn Model.must_drop(self, message: Message) -> Bool {
+  @now >= message.expires
+    or @preferences.muted_teams.has(message.team)
+    or @preferences.muted_topics.has(message.topic)
+    or @waiting.any(other => other.id == message.id)
+    or @this_week().any(past => past.message.id == message.id)
+}
+
+fn Model.is_today(self, clock: zone.Zone, at: Moment) -> Bool {
+  clock.to_local(at).date == clock.to_local(@now).date
+}
+
+fn Model.minute(self, clock: zone.Zone) -> Int {
+  clock.to_local(@now).time.ms_since_midnight() / 60_000
+}
+
+fn Model.is_quiet(self, minute: Int) -> Bool {
+  hours = @preferences.quiet_hours else return false
+  start = hours.from.hour * 60 + hours.from.minute
+  end = hours.until.hour * 60 + hours.until.minute
+  (minute - start).floor_mod(1440) < (end - start).floor_mod(1440)
+}
+
+fn Model.unused_slots(self, clock: zone.Zone) -> Int {
+  var limit: Int = @policy.daily_limit
+  if @preferences.daily_limit is some(own) and own < limit { limit = own }
+  singles = @deliveries.count(past => not past.is_folded and @is_today(clock, past.at))
+  limit - singles - @digests.count(at => @is_today(clock, at))
+}
+
+// It's none if no digest is still to come today.
+fn Model.minutes_to_digest(self, clock: zone.Zone) -> Int? {
+  asked_for = try @preferences.digest_at
+  var start: Int = asked_for.hour * 60 + asked_for.minute
+  while @is_quiet(start) { start = (start + 1) % 1440 }
+  wait = start - @minute(clock)
+  if wait <= -60 or @digests.any(at => @is_today(clock, at)) { none } else { wait }
+}
+
+fn Model.is_digest_due(self, clock: zone.Zone) -> Bool {
+  wait = @minutes_to_digest(clock) else return false
+  wait <= 0 and @unused_slots(clock) > 0 and not @is_quiet(@minute(clock))
+}
+
+fn Model.bar(self, clock: zone.Zone) -> Int? {
+  this_minute = @minute(clock)
+  free = @unused_slots(clock) - (if @minutes_to_digest(clock) is none { 0 } else { 1 })
+  if free <= 0 or @is_quiet(this_minute) { return none }
+  var waking = 0, left = 0
+  for minute in 0..1440 {
+    if @is_quiet(minute) { continue }
+    waking += 1
+    if minute > this_minute { left += 1 }
+  }
+
+  @policy.lowest_bar + (@policy.highest_bar - @policy.lowest_bar) * left / (waking * free)
+}
+
+fn Model.score(self, clock: zone.Zone, index: Int) -> Int {
+  var score: Int = @waiting[index].value
+  for past in @deliveries {
+    if past.message.topic == @waiting[index].topic and @is_today(clock, past.at) {
+      score = score * (100 - @policy.repeat_discount_percent) / 100
+    }
+  }
+
+  score
+}
+
+fn Model.shortfall(self, team: Str) -> Int {
+  var shortfall = 0
+  for past in @this_week() {
+    if past.is_folded { continue }
+    shortfall += @policy.shares.get(team) else 0
+    if past.message.team == team {
+      shortfall -= @policy.shares.values().sum(share => Int(share))
+    }
+  }
+
+  max(shortfall, 0)
+}
+
+// The positions of the waiting messages, best first.
+fn Model.ranking(self, clock: zone.Zone) -> List<Int> {
+  positions = List.filled_by(@waiting.size, index => Int(index))
+  positions.sorted_by(index => @waiting[index].expires).sorted_by(index => -@score(clock, index))
+}
+
+fn Model.find_winner(self, clock: zone.Zone) -> Int? {
+  ranking = @ranking(clock)
+  var winner: Int = try ranking.first()
+  best = @score(clock, winner)
+  bar = try @bar(clock)
+  if best < bar { return none }
+  for index in ranking {
+    score = @score(clock, index)
+    if score < bar or (best - score) * 100 > best * @policy.close_call_percent { break }
+    if @shortfall(@waiting[index].team) > @shortfall(@waiting[winner].team) { winner = index }
+  }
+
+  winner
+}

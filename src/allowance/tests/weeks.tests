@@ -1,0 +1,176 @@
+// Runs the library through generated weeks of offers, mutes, travel and changes of mind.
+
+import ../allowance { Allowance, Candidate, Decision, Message, Policy, Preferences }
+import ../model { Fates, Model }
+import ../samples { clock, moment, quiet, zone_named }
+
+// With so few of each, steps often name the same one.
+type Team = feed | groups | events | unlisted
+type Topic = likes | friends | birthdays
+
+// The values are close enough together to make close calls common.
+data Offer { team: Team, topic: Topic, value: u8, hours_to_live: u8, reuses_id: Bool }
+
+table Place  | zone: Str {
+  berlin     | "Europe/Berlin"
+  kathmandu  | "Asia/Kathmandu"
+  azores     | "Atlantic/Azores"  // Its clocks change at midnight.
+  kiritimati | "Pacific/Kiritimati"
+  pago_pago  | "Pacific/Pago_Pago"
+}
+
+table Sleep   | from: Str | until: Str {
+  night       | "22:00"   | "07:00"
+  night_shift | "08:00"   | "18:30"
+  short       | "00:00"   | "02:30"
+}
+
+table DigestTime | text: Str {
+  early          | "02:15"
+  evening        | "18:00"
+  last_thing     | "23:30"
+}
+
+type Step =
+  | offer(Offer, Offer, Offer)
+  | wait(quarter_hours: u8)
+  | outage(hours: u8)  // The service misses its checks.
+  | mute(Team?, Topic?)
+  | travel(Place)
+  | sleep(Sleep?)
+  | digest(DigestTime?)
+  | limit(u8)
+
+type Run {
+  model: Model,
+  allowance: Allowance = Allowance.new(),
+  next_check: Moment? = none,
+  ids: Int = 0,
+}
+
+// Every run starts shortly before Europe changes its clocks.
+fn Run.new(starts_in_autumn: Bool) -> Run {
+  shares: Map<Text, allowance.Share> = Map.of_pairs([("feed", 3), ("groups", 2), ("events", 1)])
+  Run {
+    model: Model {
+      policy: Policy { daily_limit: 4, shares, close_call_percent: 25, digest_size: 2 },
+      preferences: Preferences {
+        zone: zone_named(Place.berlin.zone),
+        quiet_hours: quiet("22:00", "07:00"),
+        digest_at: clock("18:00"),
+      },
+      now: moment(if starts_in_autumn { "2027-10-30T08:00:20Z" } else { "2027-03-27T08:00:00Z" }),
+    },
+  }
+}
+
+fn Run.decide(edit self, messages: [Message] = []) {
+  arrivals = messages.map(message => Candidate.ordinary(message))
+  decision = @allowance.decide(@model.policy, @model.preferences, @model.now, arrivals)
+  expected = @model.decide(messages)
+  expect fates(decision) == expected
+  @next_check = decision.next_check
+  expect (@next_check is none) == decision.delayed.is_empty()
+  if @next_check is some(next) { @expect_nothing_before(next) }
+}
+
+fn fates(decision: Decision) -> Fates {
+  Fates {
+    sent: decision.sent,
+    folded: decision.folded.map(each => each.message),
+    delayed: decision.delayed.map(each => each.message),
+    dropped: decision.dropped.map(each => each.message),
+  }
+}
+
+fn Run.expect_nothing_before(self, next_check: Moment) {
+  expect next_check > @model.now
+  for now in [@model.now + (next_check - @model.now) / 2, next_check - 1us] {
+    var early = Model { ..@model, now }
+    expect early.decide([]) == Fates { delayed: @model.waiting }
+  }
+}
+
+fn Run.message(edit self, offer: Offer) -> Message {
+  if not offer.reuses_id or offer.team != :unlisted { @ids += 1 }
+  Message {
+    id: "m{@ids}",
+    team: offer.team.name,
+    topic: offer.topic.name,
+    value: (Int(offer.value) * 7 + 60) % 101,
+    expires: @model.now + (Int(offer.hours_to_live) * 5 % 73) * 1h,
+  }
+}
+
+fn Run.wait(edit self, duration: Duration) {
+  end = @model.now + duration
+  while @next_check is some(next) and next < end {
+    @model.now = next
+    @decide()
+  }
+
+  @model.now = end
+}
+
+fn Run.take_step(edit self, step: Step) {
+  match step {
+    :offer(a, b, c) => {
+      var messages = List<Message>()
+      for offer in [a, b, c] { messages.push(@message(offer)) }
+      return @decide(messages)
+    }
+    :wait(quarter_hours) => @wait(Int(quarter_hours) * 15m)
+    :outage(hours) => @model.now += Int(hours) * 1h
+    :mute(team, topic) => {
+      @model.preferences.muted_teams = Set()
+      @model.preferences.muted_topics = Set()
+      if team is some(muted) { @model.preferences.muted_teams.add(muted.name) }
+      if topic is some(muted) { @model.preferences.muted_topics.add(muted.name) }
+    }
+    :travel(place) => @model.preferences.zone = zone_named(place.zone)
+    :sleep(hours) => @model.preferences.quiet_hours =
+      hours.map(some_hours => quiet(some_hours.from, some_hours.until))
+    :digest(choice) => @model.preferences.digest_at = choice.map(chosen => clock(chosen.text))
+    :limit(limit) => @model.preferences.daily_limit = 5 - Int(limit) % 6
+  }
+
+  @decide()
+}
+
+// Each step comes after an offer, so that there's always something at stake.
+test "the library agrees with the plain model, and never checks too late" (
+  starts_in_autumn: Bool,
+  turns: List<(Offer, Step)>,
+) {
+  set_time_limit(120s)
+  var run = Run.new(starts_in_autumn)
+  for (offer, step) in turns {
+    message = run.message(offer)
+    run.decide([message])
+    run.take_step(step)
+  }
+}
+
+data Call {
+  place: Place,
+  quiet_hours: allowance.QuietHours?,
+  digest_at: allowance.ClockTime?,
+  now: Moment,
+  arrivals: List<Candidate>,
+}
+
+test "any settings and any clock get a decision on every candidate" (
+  policy: Policy,
+  calls: List<Call>,
+) {
+  var person = Allowance.new()
+  for call in calls {
+    Call { place, quiet_hours, digest_at, now, arrivals } = call
+    preferences = Preferences { zone: zone_named(place.zone), quiet_hours, digest_at }
+    considered = person.waiting.size + arrivals.size
+    decision = person.decide(policy, preferences, now, arrivals)
+    delivered = decision.safety_notices.size + decision.sent.size + decision.folded.size
+    expect delivered + decision.delayed.size + decision.dropped.size == considered
+    if decision.next_check is some(next) { expect next > now }
+  }
+}
