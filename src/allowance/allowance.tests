@@ -176,6 +176,13 @@ test "an underserved team wins a close call" {
   expect delayed_by(decision, "a") == :underserved_team(Rival { id: "b", team: "groups" })
 }
 
+test "a slot counts toward a share before the next one is given away" {
+  var phone = eager_phone(2)
+  phone.policy.shares = Map.of_pairs([("feed", 1), ("groups", 1)])
+  offered = [message("a", 100), message("b", 99), message("c", 95, team: "groups")]
+  expect sent_ids(phone.offer(at("09:00"), offered)) == ["a", "c"]
+}
+
 test "a share doesn't make up for a clearly worse message" {
   var phone = phone_that_owes_groups()
   offered = [message("a", 100), message("b", 89, team: "groups")]

@@ -1,5 +1,6 @@
 // Runs the library through generated weeks of offers, mutes, travel and changes of mind.
 
+import random
 import ../allowance { Allowance, Candidate, Decision, Message, Policy, Preferences }
 import ../model { Fates, Model }
 import ../samples { clock, moment, quiet, zone_named }
@@ -149,6 +150,42 @@ test "the library agrees with the plain model, and never checks too late" (
     run.decide([message])
     run.take_step(step)
   }
+}
+
+fn pick<T: Copy + Owned>(edit rng: random.Rng, choices: [T]) -> T {
+  choices[rng.below(choices.size)]
+}
+
+fn random_offer(edit rng: random.Rng) -> Offer {
+  Offer {
+    team: pick(edit rng, Team.all),
+    topic: pick(edit rng, Topic.all),
+    value: u8(rng.below(256)),
+    hours_to_live: u8(rng.below(4)),
+    reuses_id: rng.below(4) == 0,
+  }
+}
+
+fn random_step(edit rng: random.Rng) -> Step {
+  match rng.below(40) {
+    0 => :outage(u8(rng.below(256)))
+    1 => :mute(pick(edit rng, Team.all), none)
+    2 => :mute(none, pick(edit rng, Topic.all))
+    3 => :travel(pick(edit rng, Place.all))
+    4 => :sleep(pick(edit rng, Sleep.all))
+    5 => :digest(pick(edit rng, DigestTime.all))
+    6 => :limit(u8(rng.below(6)))
+    7..=19 => :wait(u8(rng.below(48)))
+    else => :offer(random_offer(edit rng), random_offer(edit rng), random_offer(edit rng))
+  }
+}
+
+// Generated lists are short, and seldom build up a week of shares.
+test "the library agrees with the plain model over busy months" {
+  set_time_limit(120s)
+  seed = each(0..10)
+  var rng = random.new(seed), run = Run.new(starts_in_autumn: seed % 2 == 0)
+  for _ in 0..600 { run.take_step(random_step(edit rng)) }
 }
 
 data Call {
