@@ -56,3 +56,6 @@ internal fn TimeZone.wait_for(self, minute: Int, now: Moment) -> Moment {
   reached = now.round_down(1ms) + (minute * 1m - since_midnight)
   min(reached, @rules.next_change(now) else reached)
 }
+
+// Writes a moment as the person's clock shows it, such as 2027-01-08 07:30.
+pub fn TimeZone.format(self, at: Moment) -> Text { @rules.format("%F %H:%M", at) }
