@@ -10,7 +10,7 @@
 2027-01-08 14:00 ann sent    club-vote
 2027-01-08 14:00 ann delayed comment: beaten by club-vote in a close call, as groups was underserved
 2027-01-08 14:00 ann delayed meetup: beaten by the digest, which had the last slot
-2027-01-08 16:00 ann dropped people-you-know: muted, beaten by the digest, which had the last slot
+2027-01-08 16:00 ann dropped people-you-know: muted, beaten by a bar of 71, with a score of 15
 2027-01-08 19:00 ann folded  comment: beaten by club-vote in a close call, as groups was underserved
 2027-01-08 19:00 ann folded  meetup: beaten by the digest, which had the last slot
-2027-01-08 19:00 ann folded  concert: beaten by the digest, which had the last slot
+2027-01-08 19:00 ann folded  concert: beaten by a bar of 71, with a score of 30

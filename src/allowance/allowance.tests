@@ -134,6 +134,13 @@ test "the last slot is held for a better message that comes later" {
   expect sent_ids(phone.offer(at("12:00"), [message("better", 95)])) == ["better"]
 }
 
+test "a message that missed the bar still says so once the slots have gone" {
+  var phone = choosy_phone(1)
+  _ = phone.offer(at("06:00"), [message("a", 9)])
+  decision = phone.offer(at("12:00"), [message("better", 95)])
+  expect delayed_by(decision, "a") == :below_bar(Shortfall { score: 9, bar: 109 })
+}
+
 test "the bar ends the day at its lowest, and no lower" {
   var phone = choosy_phone(2)
   expect sent_ids(phone.offer(at("22:39"), [message("a", 10), message("b", 9)])) == ["a"]

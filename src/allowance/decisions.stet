@@ -59,8 +59,9 @@ internal fn more_telling(earlier: Obstacle?, latest: Obstacle) -> Obstacle {
 
 fn detail(obstacle: Obstacle) -> Int {
   match obstacle {
-    :outscored(_) | :underserved_team(_) | :digest_full(_) => 2
-    :below_bar(_) | :repeated_topic(_) | :digest_slot | :daily_limit(_) => 1
+    :outscored(_) | :underserved_team(_) | :digest_full(_) => 3
+    :below_bar(_) | :repeated_topic(_) => 2
+    :digest_slot | :daily_limit(_) => 1
     :quiet_hours | :clock_went_back => 0
   }
 }
