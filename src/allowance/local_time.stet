@@ -50,10 +50,7 @@ internal fn TimeZone.minute(self, at: Moment) -> Minute {
 // Returns when the clock will reach a later minute of today, or its end. If the clocks change
 // before that, it returns the moment of the change, since the minute may be skipped or put off.
 internal fn TimeZone.wait_for(self, minute: Int, now: Moment) -> Moment {
-  require @minute(now) < minute <= minutes_per_day
-
-  since_midnight = Duration.from_ms(@rules.to_local(now).time.ms_since_midnight())
-  reached = now.round_down(1ms) + (minute * 1m - since_midnight)
+  reached = now.round_down(1m) + (minute - @minute(now)) * 1m
   min(reached, @rules.next_change(now) else reached)
 }
 

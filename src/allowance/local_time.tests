@@ -15,3 +15,9 @@ test "a zone gives the date and minute on the person's clock" {
   expect kathmandu.minute(at) == 5
   expect TimeZone.named("Mars/Olympus") is none
 }
+
+test "a wait is a whole minute even where the calendar has run out" {
+  kiritimati = TimeZone.named("Pacific/Kiritimati") else panic("that's a zone")
+  now = time.parse("9999-12-31T20:00:00Z") else panic("that's a time")
+  expect kiritimati.wait_for(minutes_per_day, now) == now + 1m
+}
