@@ -14,6 +14,7 @@ import ./history { History }
 import ./local_time
 import ./person
 import ./policies
+import ./promises { count_at, count_today, interruptions }
 import ./screening
 import ./shares { Ledger }
 import ./wakeups
@@ -61,6 +62,26 @@ pub fn Allowance.decide(
   now: Moment,
   arrivals: [Candidate] = [],
 ) -> Decision {
+  // Nothing ordinary goes out that would take the day's count over either limit.
+  claim if interruptions(result) > 0 {
+    count_today(@past, preferences.zone, now) <= policy.daily_limit
+  }
+
+  claim if interruptions(result) > 0 and preferences.daily_limit is some(own) {
+    count_today(@past, preferences.zone, now) <= own
+  }
+
+  // That count misses nothing from the last week, and only ordinary notifications add to it.
+  claim every at: Moment {
+    if at > now - 168h {
+      count_at(@past, at)
+        == count_at(old @past, at) + (if at == now { interruptions(result) } else { 0 })
+    }
+  }
+
+  claim if promises.is_quiet(preferences, now) { interruptions(result) == 0 }
+  claim result.safety_notices == promises.safety_notices(arrivals)
+
   @past.forget_old(now)
   delivered = history.all_messages(@past.interruptions)
   screened = screening.screen(@waiting, arrivals, delivered, preferences, now)
@@ -70,13 +91,7 @@ pub fn Allowance.decide(
   ledger = Ledger.new(policy.shares, @past.charged_messages())
   var contest = Contest.new(policy, ledger, screened.entrants, history.all_messages(today))
 
-  var sent = List<Message>()
-  while day.gate(minute) is :open(bar) {
-    sent.push(contest.award_slot(bar) else break)
-    day.use_slot()
-  }
-
-  contest.close_slots(day.gate(minute))
+  sent = contest.award_slots(edit day, minute)
   folded: List<RunnerUp> = if day.is_digest_due(minute) { contest.fold_digest() } else { [] }
   if not folded.is_empty() { day.use_digest_slot() }
   @past.record(now, sent, folded.map(each => each.message))

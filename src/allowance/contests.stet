@@ -1,8 +1,9 @@
 // Chooses among the messages that may be sent, and tells each of the others what beat it.
 
 import ./candidates { Message, Value }
-import ./days { Gate }
+import ./days { Day, Gate }
 import ./decisions { Obstacle, Rival, RunnerUp, Shortfall, more_telling }
+import ./local_time { Minute }
 import ./policies { Policy }
 import ./shares { Ledger }
 
@@ -45,8 +46,23 @@ fn Contender.rank(self) -> (Int, Moment) { (-@score, @message.expires) }
 
 pub fn Contest.best_score(self) -> Value? { @contenders.max_by(each => each.score)?.score }
 
+// Gives slots away for as long as the day has one and a score reaches its bar.
+pub fn Contest.award_slots(edit self, edit day: Day, minute: Minute) -> List<Message> {
+  claim day.used == old day.used + result.size
+  claim result.is_empty() or (day.used <= day.limit() and not day.preferences.is_quiet(minute))
+
+  var sent = List<Message>()
+  while day.gate(minute) is :open(bar) {
+    sent.push(@award_slot(bar) else break)
+    day.use_slot()
+  }
+
+  @close_slots(day.gate(minute))
+  sent
+}
+
 // Gives one slot away, and returns the message that won it, or none if no score reaches the bar.
-pub fn Contest.award_slot(edit self, bar: Value) -> Message? {
+fn Contest.award_slot(edit self, bar: Value) -> Message? {
   winner = @contenders.remove(try @find_winner(bar))
   for edit loser in @contenders {
     // One that's below the bar wouldn't have had the slot anyway.
@@ -88,7 +104,7 @@ fn Contest.discount_topic_of(edit self, delivered: Message) {
 }
 
 // Tells each contender what has stopped it, once `gate` lets no more through.
-pub fn Contest.close_slots(edit self, gate: Gate) {
+fn Contest.close_slots(edit self, gate: Gate) {
   for index in 0..@contenders.size {
     latest = @obstacle_for(@contenders[index], gate)
     edit contender = @contenders[index]

@@ -13,8 +13,8 @@ const digest_window_minutes = 60
 
 pub type Day {
   policy: read Policy,
-  preferences: read Preferences,
-  used: Size,
+  pub readonly preferences: read Preferences,
+  pub readonly used: Size,
   has_had_digest: Bool,
   is_count_lost: Bool,
 }
@@ -35,7 +35,7 @@ pub fn Day.tomorrow(self) -> Day {
   Day.new(@policy, @preferences, today: [], is_count_lost: false)
 }
 
-fn Day.limit(self) -> DailyLimit {
+pub fn Day.limit(self) -> DailyLimit {
   min(@policy.daily_limit, @preferences.daily_limit else @policy.daily_limit)
 }
 

@@ -3,6 +3,7 @@
 import json { Json }
 import ./candidates { Message }
 import ./local_time { TimeZone }
+import ./promises { count_at, count_today }
 
 pub const memory = 7 * 24h
 
@@ -31,6 +32,16 @@ pub History is Json
 pub fn History.new() -> History { History { interruptions: [] } }
 
 pub fn History.record(edit self, now: Moment, sent: [Message], take folded: List<Message>) {
+  spec added = sent.size + min((old folded).size, 1)
+
+  claim every zone: TimeZone {
+    count_today(self, zone, now) == count_today(old self, zone, now) + added
+  }
+
+  claim every at: Moment {
+    count_at(self, at) == count_at(old self, at) + (if at == now { added } else { 0 })
+  }
+
   for message in sent {
     @interruptions.push(Interruption { at: now, content: :single(message) })
   }
@@ -46,6 +57,10 @@ pub fn History.charged_messages(self) -> List<Message> {
 }
 
 pub fn History.forget_old(edit self, now: Moment) {
+  claim every at: Moment {
+    if at > now - memory { count_at(self, at) == count_at(old self, at) }
+  }
+
   cutoff = now - memory
   for each in @interruptions {
     if each.at <= cutoff {
@@ -64,6 +79,8 @@ pub fn History.may_have_forgotten(self, zone: TimeZone, now: Moment) -> Bool {
 
 // The dates are worked out afresh each time, so that a change of zone doesn't reset the count.
 pub fn History.on_same_day(self, zone: TimeZone, now: Moment) -> List<Interruption> {
+  claim result.size == count_today(self, zone, now)
+
   today = zone.date(now)
   @interruptions.filter(each => zone.date(each.at) == today)
 }

@@ -4,6 +4,7 @@ import ./candidates { Candidate, Message, SafetyNotice }
 import ./contests { Entrant }
 import ./decisions { DropCause, Dropped, RunnerUp }
 import ./person { Preferences }
+import ./promises
 
 pub data Screened {
   safety_notices: List<SafetyNotice> = [],
@@ -20,6 +21,8 @@ pub fn screen(
   preferences: Preferences,
   now: Moment,
 ) -> Screened {
+  claim result.safety_notices == promises.safety_notices(arrivals)
+
   var screened = Screened { taken_ids: Set.of(delivered.map(message => message.id)) }
   for each in waiting {
     entrant = Entrant { message: each.message, beaten_by: each.beaten_by }
