@@ -14,7 +14,7 @@ import ./history { History }
 import ./local_time
 import ./person
 import ./policies
-import ./promises { count_at, count_today, interruptions }
+import ./promises { count_at, count_today, interruptions, is_wanted, times_marked, times_offered }
 import ./screening
 import ./shares { Ledger }
 import ./wakeups
@@ -81,6 +81,20 @@ pub fn Allowance.decide(
 
   claim if promises.is_quiet(preferences, now) { interruptions(result) == 0 }
   claim result.safety_notices == promises.safety_notices(arrivals)
+
+  // Nothing muted or expired goes out, alone or in the digest.
+  claim every message in result.sent { is_wanted(message, preferences, now) }
+  claim every each in result.folded { is_wanted(each.message, preferences, now) }
+
+  // No message is lost, marked twice or made up.
+  claim every message: Message {
+    times_marked(message, result) == times_offered(message, old @waiting, arrivals)
+  }
+
+  claim @waiting == result.delayed
+  claim every each in result.dropped {
+    each.cause == :duplicate or not is_wanted(each.message, preferences, now)
+  }
 
   @past.forget_old(now)
   delivered = history.all_messages(@past.interruptions)

@@ -23,6 +23,10 @@ pub type Contest {
   delivered_by_topic: Map<Text, List<Message>>,  // What the person has had today.
 }
 
+pub spec fn Contest.copies_of(self, message: Message) -> Int {
+  @contenders.count(each => each.message == message)
+}
+
 pub fn Contest.new(
   policy: Policy,
   take ledger: Ledger,
@@ -30,6 +34,9 @@ pub fn Contest.new(
   delivered_today: [Message],
 ) -> Contest {
   from policy, ledger
+  claim every message: Message {
+    result.copies_of(message) == entrants.count(each => each.message == message)
+  }
 
   delivered_by_topic = delivered_today.group_by(message => copy message.topic)
   contenders = entrants.map(each => {
@@ -50,6 +57,9 @@ pub fn Contest.best_score(self) -> Value? { @contenders.max_by(each => each.scor
 pub fn Contest.award_slots(edit self, edit day: Day, minute: Minute) -> List<Message> {
   claim day.used == old day.used + result.size
   claim result.is_empty() or (day.used <= day.limit() and not day.preferences.is_quiet(minute))
+  claim every message: Message {
+    @copies_of(message) + result.count(each => each == message) == (old self).copies_of(message)
+  }
 
   var sent = List<Message>()
   while day.gate(minute) is :open(bar) {
@@ -63,6 +73,10 @@ pub fn Contest.award_slots(edit self, edit day: Day, minute: Minute) -> List<Mes
 
 // Gives one slot away, and returns the message that won it, or none if no score reaches the bar.
 fn Contest.award_slot(edit self, bar: Value) -> Message? {
+  claim every message: Message {
+    @copies_of(message) + (if result == message { 1 } else { 0 }) == (old self).copies_of(message)
+  }
+
   winner = @contenders.remove(try @find_winner(bar))
   for edit loser in @contenders {
     // One that's below the bar wouldn't have had the slot anyway.
@@ -97,6 +111,8 @@ fn defeat(loser: Contender, winner: Contender, ledger: Ledger) -> Obstacle {
 }
 
 fn Contest.discount_topic_of(edit self, delivered: Message) {
+  claim every message: Message { @copies_of(message) == (old self).copies_of(message) }
+
   @delivered_by_topic.get_or_insert(delivered.topic, []).push(delivered)
   for edit each in @contenders {
     if each.message.topic == delivered.topic { each.score = @policy.discounted(each.score, 1) }
@@ -105,6 +121,8 @@ fn Contest.discount_topic_of(edit self, delivered: Message) {
 
 // Tells each contender what has stopped it, once `gate` lets no more through.
 fn Contest.close_slots(edit self, gate: Gate) {
+  claim every message: Message { @copies_of(message) == (old self).copies_of(message) }
+
   for index in 0..@contenders.size {
     latest = @obstacle_for(@contenders[index], gate)
     edit contender = @contenders[index]
@@ -133,6 +151,11 @@ fn Contest.latest_on(self, topic: Str) -> Rival? {
 // Takes out the best runners-up. Topics are discounted here too, so that one can't crowd out the
 // rest.
 pub fn Contest.fold_digest(edit self) -> List<RunnerUp> {
+  claim every message: Message {
+    @copies_of(message) + result.count(each => each.message == message)
+      == (old self).copies_of(message)
+  }
+
   var folded = List<RunnerUp>()
   while folded.size < @policy.digest_size {
     best = @contenders.remove(@contenders.find_min_by(each => each.rank()) else break)
@@ -147,7 +170,13 @@ pub fn Contest.fold_digest(edit self) -> List<RunnerUp> {
   folded
 }
 
-pub fn Contest.runners_up(self) -> List<RunnerUp> { @contenders.map(each => each.runner_up()) }
+pub fn Contest.runners_up(self) -> List<RunnerUp> {
+  claim every message: Message {
+    result.count(each => each.message == message) == @copies_of(message)
+  }
+
+  @contenders.map(each => each.runner_up())
+}
 
 fn Contender.runner_up(self) -> RunnerUp {
   RunnerUp { message: @message, beaten_by: @beaten_by else panic("the slots have been closed") }

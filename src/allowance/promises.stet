@@ -2,7 +2,7 @@
 // judge, so that one slip can't change both.
 
 import ./candidates { Candidate, Message, SafetyNotice }
-import ./decisions { Decision }
+import ./decisions { Decision, RunnerUp }
 import ./history { History }
 import ./local_time { TimeZone }
 import ./person { Preferences }
@@ -30,4 +30,22 @@ pub spec fn is_quiet(preferences: Preferences, now: Moment) -> Bool {
 
 pub spec fn safety_notices(arrivals: [Candidate]) -> [SafetyNotice] {
   arrivals.filter_map(each => if each is :safety(notice) { some(notice) } else { none })
+}
+
+pub spec fn is_wanted(message: Message, preferences: Preferences, now: Moment) -> Bool {
+  now < message.expires
+    and not preferences.muted_teams.has(message.team)
+    and not preferences.muted_topics.has(message.topic)
+}
+
+pub spec fn times_offered(message: Message, waiting: [RunnerUp], arrivals: [Candidate]) -> Int {
+  waiting.count(each => each.message == message)
+    + arrivals.count(each => each is :ordinary(offered) and offered == message)
+}
+
+pub spec fn times_marked(message: Message, decision: Decision) -> Int {
+  decision.sent.count(each => each == message)
+    + decision.folded.count(each => each.message == message)
+    + decision.delayed.count(each => each.message == message)
+    + decision.dropped.count(each => each.message == message)
 }

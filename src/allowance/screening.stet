@@ -4,7 +4,7 @@ import ./candidates { Candidate, Message, SafetyNotice }
 import ./contests { Entrant }
 import ./decisions { DropCause, Dropped, RunnerUp }
 import ./person { Preferences }
-import ./promises
+import ./promises { is_wanted, times_offered }
 
 pub data Screened {
   safety_notices: List<SafetyNotice> = [],
@@ -22,6 +22,16 @@ pub fn screen(
   now: Moment,
 ) -> Screened {
   claim result.safety_notices == promises.safety_notices(arrivals)
+  claim every each in result.entrants { is_wanted(each.message, preferences, now) }
+  claim every each in result.dropped {
+    each.cause == :duplicate or not is_wanted(each.message, preferences, now)
+  }
+
+  claim every message: Message {
+    result.entrants.count(each => each.message == message)
+        + result.dropped.count(each => each.message == message)
+      == times_offered(message, waiting, arrivals)
+  }
 
   var screened = Screened { taken_ids: Set.of(delivered.map(message => message.id)) }
   for each in waiting {
