@@ -91,9 +91,25 @@ fn Contest.award_slot(edit self, bar: Value) -> Message? {
 // Among the contenders that reach the bar and are close to the best, the team that's owed the most
 // wins.
 fn Contest.find_winner(self, bar: Value) -> Int? {
+  claim (result is none) == every each in @contenders { each.score < bar }
+  claim if result is some(index) {
+    0 <= index < @contenders.size and @contenders[index].score >= bar
+  }
+
+  // A share never wins a slot for a much worse message.
+  claim if result is some(index) {
+    every other in @contenders {
+      (other.score - @contenders[index].score) * 100 <= other.score * @policy.close_call_percent
+    }
+  }
+
   best_score = try @best_score()
   var finalists = List<Int>()
   for index, each in @contenders {
+    invariant if finalists.is_empty() {
+      every seen in @contenders[..index] { seen.score < max(bar, best_score) }
+    }
+
     if each.score >= bar and @policy.is_close_call(each.score, best_score) { finalists.push(index) }
   }
 

@@ -46,15 +46,39 @@ pub fn Day.gate(self, minute: Minute) -> Gate {
   if @is_count_lost { return :closed(:clock_went_back) }
   if @preferences.is_quiet(minute) { return :closed(:quiet_hours) }
   if @used >= @limit() { return :closed(:daily_limit(UsedUp { limit: @limit() })) }
-  held_slots = if @holds_digest_slot(minute) { 1 } else { 0 }
-  free_slots = @limit() - @used - held_slots
+  free_slots = @free_slots(minute)
   if free_slots == 0 { return :closed(:digest_slot) }
-  waking = WakingMinutes {
+  :open(@policy.bar(@waking_minutes(minute), free_slots))
+}
+
+fn Day.free_slots(self, minute: Minute) -> Int {
+  held_slots = if @holds_digest_slot(minute) { 1 } else { 0 }
+  @limit() - @used - held_slots
+}
+
+fn Day.waking_minutes(self, minute: Minute) -> WakingMinutes {
+  WakingMinutes {
     left: @preferences.waking_minutes_from(minute + 1),
     total: @preferences.waking_minutes_from(0),
   }
+}
 
-  :open(@policy.bar(waking, free_slots))
+// While nothing is sent, the bar never rises as the day goes on.
+pub proof fn bar_never_rises(day: Day, earlier: Minute, later: Minute) {
+  require earlier <= later
+  claim if day.gate(earlier) is :open(first) and day.gate(later) is :open(second) {
+    second <= first
+  }
+
+  if day.free_slots(earlier) >= 1 {
+    policies.bar_falls(
+      day.policy,
+      day.waking_minutes(earlier),
+      day.waking_minutes(later),
+      day.free_slots(earlier),
+      day.free_slots(later),
+    )
+  }
 }
 
 fn Day.holds_digest_slot(self, minute: Minute) -> Bool {

@@ -32,10 +32,22 @@ pub data WakingMinutes { left: Int, total: Int } where 0 <= left <= total and to
 // cover, the likelier it is that something better will want it, and so the higher the bar.
 internal fn Policy.bar(self, waking: WakingMinutes, free_slots: Int) -> Value {
   require free_slots >= 1
+  claim @lowest_bar <= result <= @highest_bar
 
   spread = @highest_bar - @lowest_bar
   for_last_slot = spread.mul_div(waking.left, waking.total, :floor) else never
   @lowest_bar + for_last_slot / free_slots
+}
+
+internal proof fn bar_falls(
+  policy: Policy,
+  earlier: WakingMinutes,
+  later: WakingMinutes,
+  fewer_slots: Int,
+  more_slots: Int,
+) {
+  require later.total == earlier.total, later.left <= earlier.left, 1 <= fewer_slots <= more_slots
+  claim policy.bar(later, more_slots) <= policy.bar(earlier, fewer_slots)
 }
 
 // Returns what's left of a score after this many messages on its topic, rounding down each time.
@@ -49,5 +61,7 @@ internal fn Policy.discounted(self, score: Value, repeats: Size) -> Value {
 }
 
 internal fn Policy.is_close_call(self, score: Value, best_score: Value) -> Bool {
+  claim if score >= best_score { result }
+
   i128(score) * 100 >= i128(best_score) * (100 - @close_call_percent)
 }
