@@ -406,3 +406,13 @@ test "a message that came at night is judged in the morning, so that it names wh
   expect phone.offer(at("12:00")).dropped[0].beaten_by
     == :below_bar(Shortfall { score: 9, bar: 109 })
 }
+
+test "a decision can be passed on as JSON" {
+  var phone = eager_phone(0)
+  decision = phone.offer(at("09:00"), [message("a", 1, expires: at("10:00"))])
+  expect json.encode(decision)
+    == `{"safety_notices":[],"sent":[],"folded":[],"delayed":[{"message":`
+      + `{"id":"a","team":"feed","topic":"a","value":1,"expires":"2027-01-08T10:00:00.000Z"},`
+      + `"beaten_by":{"kind":"daily_limit","limit":0}}],"dropped":[],`
+      + `"next_check":"2027-01-08T10:00:00.000Z"}`
+}
