@@ -19,3 +19,24 @@
 5. No team's message vanishes. Each is marked sent, delayed, folded or dropped, and if it wasn't
    sent, the team is told what beat it.
 6. A team's share only settles close calls. It never gets me a much worse message.
+
+## Other rules
+- Quiet hours include their start but not their end. A message is expired from the very moment of
+  its `expires`.
+- Ids, teams and topics are compared exactly, so muting `Ads` doesn't mute `ads`.
+- A tie in score goes to the message that expires sooner, and then to the one that arrived first.
+- A message is a duplicate if one with its id is waiting, or went out in the last seven days. The
+  earlier one stands. A safety notice is never a duplicate.
+- A team with no share can win on its score, but never gets the edge.
+- A line in a digest counts as a repeat of its topic, but uses none of its team's share.
+- A digest has no bar, and goes out even with one message. What doesn't fit in it keeps waiting.
+- A digest can be up to an hour late, though not past midnight or into quiet hours. After that hour
+  its slot is free for any message. One that's set for quiet hours comes when they end.
+- A message names the most telling thing that has beaten it: a rival, then the bar or a repeated
+  topic, then a lack of slots, then quiet hours. Among equals, it names the latest.
+- After a change of time zone, the day's count is of what was sent on today's date in the new zone.
+- If the clock goes back to a day that's been forgotten, ordinary messages wait until it has passed
+  that day again.
+- In the command, a person has the default preferences until an event gives theirs, which replace
+  all earlier ones. Each event is decided by itself, so candidates that should compete at the same
+  moment go in one event. A delay is printed only once.
