@@ -1,7 +1,7 @@
 // Runs the library through generated weeks of offers, mutes, travel and changes of mind.
 
 import random
-import ../allowance { Allowance, Candidate, Decision, Message, Policy, Preferences }
+import ../allowance { Allowance, Candidate, Decision, Message, Percent, Policy, Preferences }
 import ../model { Fates, Model }
 import ../samples { clock, moment, quiet, zone_named }
 
@@ -32,6 +32,35 @@ table DigestTime | text: Str {
   last_thing     | "23:30"
 }
 
+type Few = Int where 0 <= it <= 6
+
+// A policy whose numbers are small enough for a run to reach its limits.
+data Tuning {
+  daily_limit: Few,
+  shares: [Few?; 3],
+  bars: (Percent, Percent),
+  repeat_discount_percent: Percent,
+  close_call_percent: Percent,
+  digest_size: Few,
+}
+
+fn Tuning.policy(self) -> Policy {
+  var shares = Map<Text, allowance.Share>()
+  for index, share in @shares {
+    if share is some(weight) { shares[Team.all[index].name] = weight }
+  }
+
+  Policy {
+    daily_limit: @daily_limit,
+    shares,
+    highest_bar: max(@bars.0, @bars.1),
+    lowest_bar: min(@bars.0, @bars.1),
+    repeat_discount_percent: @repeat_discount_percent,
+    close_call_percent: @close_call_percent,
+    digest_size: @digest_size + 1,
+  }
+}
+
 type Step =
   | offer(Offer, Offer, Offer)
   | wait(quarter_hours: u8)
@@ -41,6 +70,7 @@ type Step =
   | sleep(Sleep?)
   | digest(DigestTime?)
   | limit(u8)
+  | retune(Tuning)
 
 type Run {
   model: Model,
@@ -133,6 +163,7 @@ fn Run.take_step(edit self, step: Step) {
       hours.map(some_hours => quiet(some_hours.from, some_hours.until))
     :digest(choice) => @model.preferences.digest_at = choice.map(chosen => clock(chosen.text))
     :limit(limit) => @model.preferences.daily_limit = 5 - Int(limit) % 6
+    :retune(tuning) => @model.policy = tuning.policy()
   }
 
   @decide()
@@ -141,10 +172,12 @@ fn Run.take_step(edit self, step: Step) {
 // Each step comes after an offer, so that there's always something at stake.
 test "the library agrees with the plain model, and never checks too late" (
   starts_in_autumn: Bool,
+  tuning: Tuning?,
   turns: List<(Offer, Step)>,
 ) {
   set_time_limit(120s)
   var run = Run.new(starts_in_autumn)
+  if tuning is some(first) { run.take_step(:retune(first)) }
   for (offer, step) in turns {
     message = run.message(offer)
     run.decide([message])
@@ -163,6 +196,21 @@ fn random_offer(edit rng: random.Rng) -> Offer {
     value: u8(rng.below(256)),
     hours_to_live: u8(rng.below(4)),
     reuses_id: rng.below(4) == 0,
+  }
+}
+
+// The ends of the range come up often, since a rule is likeliest to slip there.
+fn random_percent(edit rng: random.Rng) -> Percent { rng.between(-15, 115).clamp(0, 100) }
+
+fn random_tuning(edit rng: random.Rng) -> Tuning {
+  shares: List<Few?> = [none, 0, 1, 2, 5]
+  Tuning {
+    daily_limit: rng.below(7),
+    shares: [pick(edit rng, shares), pick(edit rng, shares), pick(edit rng, shares)],
+    bars: (random_percent(edit rng), random_percent(edit rng)),
+    repeat_discount_percent: random_percent(edit rng),
+    close_call_percent: random_percent(edit rng),
+    digest_size: rng.below(4),
   }
 }
 
@@ -186,6 +234,16 @@ test "the library agrees with the plain model over busy months" {
   seed = each(0..10)
   var rng = random.new(seed), run = Run.new(starts_in_autumn: seed % 2 == 0)
   for _ in 0..600 { run.take_step(random_step(edit rng)) }
+}
+
+test "the library agrees with the plain model while the policy keeps changing" {
+  set_time_limit(120s)
+  seed = each(100..110)
+  var rng = random.new(seed), run = Run.new(starts_in_autumn: seed % 2 == 0)
+  for _ in 0..20 {
+    run.take_step(:retune(random_tuning(edit rng)))
+    for _ in 0..20 { run.take_step(random_step(edit rng)) }
+  }
 }
 
 data Call {
