@@ -3,11 +3,12 @@
 
 import tzdata
 import zone
-import ./candidates { Message }
+import ./candidates { Candidate, Message, SafetyNotice }
 import ./person { Preferences }
 import ./policies { Policy }
 
 pub data Fates {
+  safety_notices: List<SafetyNotice> = [],
   sent: List<Message> = [],
   folded: List<Message> = [],
   delayed: List<Message> = [],
@@ -25,10 +26,17 @@ pub data Model {
   waiting: List<Message> = [],
 }
 
-pub fn Model.decide(edit self, arrivals: [Message]) -> Fates {
+pub fn Model.decide(edit self, arrivals: [Candidate]) -> Fates {
   clock = tzdata.load("{@preferences.zone}") else panic("that's a zone")
-  var fates = Fates {}
-  for message in replace(edit @waiting, []) + arrivals {
+  var fates = Fates {}, offered = replace(edit @waiting, [])
+  for arrival in arrivals {
+    match arrival {
+      :safety(notice) => fates.safety_notices.push(notice)
+      :ordinary(message) => offered.push(message)
+    }
+  }
+
+  for message in offered {
     if @must_drop(message) { fates.dropped.push(message) } else { @waiting.push(message) }
   }
 

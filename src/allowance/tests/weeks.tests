@@ -1,7 +1,10 @@
 // Runs the library through generated weeks of offers, mutes, travel and changes of mind.
 
+import json
 import random
-import ../allowance { Allowance, Candidate, Decision, Message, Percent, Policy, Preferences }
+import ../allowance {
+  Allowance, Candidate, Decision, Message, Percent, Policy, Preferences, SafetyNotice,
+}
 import ../model { Fates, Model }
 import ../samples { clock, moment, quiet, zone_named }
 
@@ -10,7 +13,14 @@ type Team = feed | groups | events | unlisted
 type Topic = likes | friends | birthdays
 
 // The values are close enough together to make close calls common.
-data Offer { team: Team, topic: Topic, value: u8, hours_to_live: u8, reuses_id: Bool }
+data Offer {
+  team: Team,
+  topic: Topic,
+  value: u8,
+  hours_to_live: u8,
+  reuses_id: Bool,
+  follows_notice: Bool,  // A safety notice with the same id arrives just ahead of it.
+}
 
 table Place  | zone: Str {
   berlin     | "Europe/Berlin"
@@ -71,6 +81,8 @@ type Step =
   | digest(DigestTime?)
   | limit(u8)
   | retune(Tuning)
+  | notice
+  | restart  // The service goes on from what it saved.
 
 type Run {
   model: Model,
@@ -95,10 +107,9 @@ fn Run.new(starts_in_autumn: Bool) -> Run {
   }
 }
 
-fn Run.decide(edit self, messages: [Message] = []) {
-  arrivals = messages.map(message => Candidate.ordinary(message))
+fn Run.decide(edit self, arrivals: [Candidate] = []) {
   decision = @allowance.decide(@model.policy, @model.preferences, @model.now, arrivals)
-  expected = @model.decide(messages)
+  expected = @model.decide(arrivals)
   expect fates(decision) == expected
   @next_check = decision.next_check
   expect (@next_check is none) == decision.delayed.is_empty()
@@ -107,6 +118,7 @@ fn Run.decide(edit self, messages: [Message] = []) {
 
 fn fates(decision: Decision) -> Fates {
   Fates {
+    safety_notices: decision.safety_notices,
     sent: decision.sent,
     folded: decision.folded.map(each => each.message),
     delayed: decision.delayed.map(each => each.message),
@@ -133,6 +145,23 @@ fn Run.message(edit self, offer: Offer) -> Message {
   }
 }
 
+fn Run.offer(edit self, offers: [Offer]) {
+  var arrivals = List<Candidate>()
+  for offer in offers {
+    message = @message(offer)
+    if offer.follows_notice { arrivals.push(:safety(SafetyNotice { id: message.id })) }
+    arrivals.push(:ordinary(message))
+  }
+
+  @decide(arrivals)
+}
+
+fn Run.restart(edit self) {
+  restored = json.decode_saved<Allowance>(json.encode(@allowance))
+  expect restored == @allowance
+  @allowance = restored
+}
+
 fn Run.wait(edit self, duration: Duration) {
   end = @model.now + duration
   while @next_check is some(next) and next < end {
@@ -145,11 +174,9 @@ fn Run.wait(edit self, duration: Duration) {
 
 fn Run.take_step(edit self, step: Step) {
   match step {
-    :offer(a, b, c) => {
-      var messages = List<Message>()
-      for offer in [a, b, c] { messages.push(@message(offer)) }
-      return @decide(messages)
-    }
+    :offer(a, b, c) => return @offer([a, b, c])
+    :notice => return @decide([:safety(SafetyNotice { id: "m{@ids}" })])
+    :restart => @restart()
     :wait(quarter_hours) => @wait(Int(quarter_hours) * 15m)
     :outage(hours) => @model.now += Int(hours) * 1h
     :mute(team, topic) => {
@@ -179,8 +206,7 @@ test "the library agrees with the plain model, and never checks too late" (
   var run = Run.new(starts_in_autumn)
   if tuning is some(first) { run.take_step(:retune(first)) }
   for (offer, step) in turns {
-    message = run.message(offer)
-    run.decide([message])
+    run.offer([offer])
     run.take_step(step)
   }
 }
@@ -196,6 +222,7 @@ fn random_offer(edit rng: random.Rng) -> Offer {
     value: u8(rng.below(256)),
     hours_to_live: u8(rng.below(4)),
     reuses_id: rng.below(4) == 0,
+    follows_notice: rng.below(8) == 0,
   }
 }
 
@@ -215,7 +242,7 @@ fn random_tuning(edit rng: random.Rng) -> Tuning {
 }
 
 fn random_step(edit rng: random.Rng) -> Step {
-  match rng.below(40) {
+  match rng.below(42) {
     0 => :outage(u8(rng.below(256)))
     1 => :mute(pick(edit rng, Team.all), none)
     2 => :mute(none, pick(edit rng, Topic.all))
@@ -224,6 +251,8 @@ fn random_step(edit rng: random.Rng) -> Step {
     5 => :digest(pick(edit rng, DigestTime.all))
     6 => :limit(u8(rng.below(6)))
     7..=19 => :wait(u8(rng.below(48)))
+    20 => :notice
+    21 => :restart
     else => :offer(random_offer(edit rng), random_offer(edit rng), random_offer(edit rng))
   }
 }
@@ -267,5 +296,6 @@ test "any settings and any clock get a decision on every candidate" (
     delivered = decision.safety_notices.size + decision.sent.size + decision.folded.size
     expect delivered + decision.delayed.size + decision.dropped.size == considered
     if decision.next_check is some(next) { expect next > now }
+    expect json.decode_saved<Allowance>(json.encode(person)) == person
   }
 }
