@@ -1,5 +1,5 @@
-// A slow, plain version of the rules, which calls none of the library's functions. It forgets
-// nothing, and works every score and share out again from all that it has sent.
+// A slow, plain version of the rules, which calls none of the library's functions. It keeps all
+// that it has sent, and works every count, score and share out again from that.
 
 import tzdata
 import zone
@@ -15,7 +15,12 @@ pub data Fates {
   dropped: List<Message> = [],
 }
 
-pub data Delivery { at: Moment, message: Message, is_folded: Bool }
+pub data Delivery {
+  at: Moment,
+  message: Message,
+  is_folded: Bool,
+  has_lapsed: Bool = false,  // It's been a week old, even if the clock has gone back since.
+}
 
 pub data Model {
   policy: Policy,
@@ -28,6 +33,10 @@ pub data Model {
 
 pub fn Model.decide(edit self, arrivals: [Candidate]) -> Fates {
   clock = tzdata.load("{@preferences.zone}") else panic("that's a zone")
+  for edit past in @deliveries {
+    if @now - past.at >= 168h { past.has_lapsed = true }
+  }
+
   var fates = Fates {}, offered = replace(edit @waiting, [])
   for arrival in arrivals {
     match arrival {
@@ -58,7 +67,12 @@ fn Model.deliver(edit self, index: Int, is_folded: Bool) -> Message {
   message
 }
 
-fn Model.this_week(self) -> List<Delivery> { @deliveries.filter(past => @now - past.at < 168h) }
+fn Model.this_week(self) -> List<Delivery> { @deliveries.filter(past => not past.has_lapsed) }
+
+fn Model.has_gone_back(self, clock: zone.Zone) -> Bool {
+  today = clock.to_local(@now).date
+  @deliveries.any(past => past.has_lapsed and clock.to_local(past.at).date >= today)
+}
 
 fn Model.must_drop(self, message: Message) -> Bool {
   @now >= message.expires
@@ -84,6 +98,7 @@ fn Model.is_quiet(self, minute: Int) -> Bool {
 }
 
 fn Model.unused_slots(self, clock: zone.Zone) -> Int {
+  if @has_gone_back(clock) { return 0 }
   var limit: Int = @policy.daily_limit
   if @preferences.daily_limit is some(own) and own < limit { limit = own }
   singles = @deliveries.count(past => not past.is_folded and @is_today(clock, past.at))

@@ -75,6 +75,8 @@ type Step =
   | offer(Offer, Offer, Offer)
   | wait(quarter_hours: u8)
   | outage(hours: u8)  // The service misses its checks.
+  | set_back(quarter_hours: u8)
+  | glitch(days: u8)  // The clock is this far ahead for one call.
   | mute(Team?, Topic?)
   | travel(Place)
   | sleep(Sleep?)
@@ -179,6 +181,12 @@ fn Run.take_step(edit self, step: Step) {
     :restart => @restart()
     :wait(quarter_hours) => @wait(Int(quarter_hours) * 15m)
     :outage(hours) => @model.now += Int(hours) * 1h
+    :set_back(quarter_hours) => @model.now -= Int(quarter_hours) * 15m
+    :glitch(days) => {
+      @model.now += Int(days) * 24h
+      @decide()
+      @model.now -= Int(days) * 24h
+    }
     :mute(team, topic) => {
       @model.preferences.muted_teams = Set()
       @model.preferences.muted_topics = Set()
@@ -272,6 +280,19 @@ test "the library agrees with the plain model while the policy keeps changing" {
   for _ in 0..20 {
     run.take_step(:retune(random_tuning(edit rng)))
     for _ in 0..20 { run.take_step(random_step(edit rng)) }
+  }
+}
+
+test "the library agrees with the plain model under a clock that jumps both ways" {
+  set_time_limit(120s)
+  seed = each(200..210)
+  var rng = random.new(seed), run = Run.new(starts_in_autumn: seed % 2 == 0)
+  for _ in 0..400 {
+    run.take_step(match rng.below(30) {
+      0 | 1 => :set_back(u8(rng.below(128)))
+      2 => :glitch(u8(rng.between(4, 9)))  // It's on either side of the week that's remembered.
+      else => random_step(edit rng)
+    })
   }
 }
 
