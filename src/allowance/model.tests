@@ -4,15 +4,16 @@
 import tzdata
 import zone
 import ./candidates { Candidate, Message, SafetyNotice }
+import ./decisions { DropCause, Dropped, Obstacle, Rival, RunnerUp, Shortfall, UsedUp }
 import ./person { Preferences }
 import ./policies { Policy }
 
 pub data Fates {
   safety_notices: List<SafetyNotice> = [],
   sent: List<Message> = [],
-  folded: List<Message> = [],
-  delayed: List<Message> = [],
-  dropped: List<Message> = [],
+  folded: List<RunnerUp> = [],
+  delayed: List<RunnerUp> = [],
+  dropped: List<Dropped> = [],
 }
 
 pub data Delivery {
@@ -29,6 +30,7 @@ pub data Model {
   deliveries: List<Delivery> = [],
   digests: List<Moment> = [],
   waiting: List<Message> = [],
+  setbacks: Map<Text, List<Obstacle>> = Map(),  // All that has beaten each waiting id, in order.
 }
 
 pub fn Model.decide(edit self, arrivals: [Candidate]) -> Fates {
@@ -37,28 +39,48 @@ pub fn Model.decide(edit self, arrivals: [Candidate]) -> Fates {
     if @now - past.at >= 168h { past.has_lapsed = true }
   }
 
-  var fates = Fates {}, offered = replace(edit @waiting, [])
+  var fates = Fates {}
+  for message in replace(edit @waiting, []) { @admit(message, @reason(message), edit fates) }
+
   for arrival in arrivals {
     match arrival {
       :safety(notice) => fates.safety_notices.push(notice)
-      :ordinary(message) => offered.push(message)
+      :ordinary(message) => @admit(message, none, edit fates)
     }
   }
 
-  for message in offered {
-    if @must_drop(message) { fates.dropped.push(message) } else { @waiting.push(message) }
+  while @find_winner(clock) is some(winner) {
+    for index in 0..@waiting.size {
+      if @defeat(clock, index, winner) is some(obstacle) { @set_back(index, obstacle) }
+    }
+
+    fates.sent.push(@deliver(winner, is_folded: false))
   }
 
-  while @find_winner(clock) is some(index) { fates.sent.push(@deliver(index, is_folded: false)) }
+  for index in 0..@waiting.size { @set_back(index, @obstacle(clock, index)) }
 
   if @is_digest_due(clock) and not @waiting.is_empty() {
     @digests.push(@now)
     while fates.folded.size < @policy.digest_size and not @waiting.is_empty() {
-      fates.folded.push(@deliver(@ranking(clock)[0], is_folded: true))
+      message = @deliver(@ranking(clock)[0], is_folded: true)
+      fates.folded.push(RunnerUp { message, beaten_by: @reason(message) })
     }
+
+    last = rival(fates.folded[fates.folded.size - 1].message)
+    for index in 0..@waiting.size { @set_back(index, :digest_full(last)) }
   }
 
-  Fates { ..fates, delayed: @waiting }
+  delayed = @waiting.map(message => RunnerUp { message, beaten_by: @reason(message) })
+  Fates { ..fates, delayed }
+}
+
+fn Model.admit(edit self, message: Message, beaten_by: Obstacle?, edit fates: Fates) {
+  if @drop_cause(message) is some(cause) {
+    fates.dropped.push(Dropped { message, cause, beaten_by })
+  } else {
+    if beaten_by is none { @setbacks[message.id] = [] }
+    @waiting.push(message)
+  }
 }
 
 fn Model.deliver(edit self, index: Int, is_folded: Bool) -> Message {
@@ -74,12 +96,13 @@ fn Model.has_gone_back(self, clock: zone.Zone) -> Bool {
   @deliveries.any(past => past.has_lapsed and clock.to_local(past.at).date >= today)
 }
 
-fn Model.must_drop(self, message: Message) -> Bool {
-  @now >= message.expires
-    or @preferences.muted_teams.has(message.team)
-    or @preferences.muted_topics.has(message.topic)
-    or @waiting.any(other => other.id == message.id)
-    or @this_week().any(past => past.message.id == message.id)
+fn Model.drop_cause(self, message: Message) -> DropCause? {
+  if @preferences.muted_teams.has(message.team) { return :muted }
+  if @preferences.muted_topics.has(message.topic) { return :muted }
+  if @now >= message.expires { return :expired }
+  if @waiting.any(other => other.id == message.id) { return :duplicate }
+  if @this_week().any(past => past.message.id == message.id) { return :duplicate }
+  none
 }
 
 fn Model.is_today(self, clock: zone.Zone, at: Moment) -> Bool {
@@ -97,12 +120,15 @@ fn Model.is_quiet(self, minute: Int) -> Bool {
   (minute - start).floor_mod(1440) < (end - start).floor_mod(1440)
 }
 
+fn Model.limit(self) -> Int {
+  if @preferences.daily_limit is some(own) and own < @policy.daily_limit { return own }
+  @policy.daily_limit
+}
+
 fn Model.unused_slots(self, clock: zone.Zone) -> Int {
   if @has_gone_back(clock) { return 0 }
-  var limit: Int = @policy.daily_limit
-  if @preferences.daily_limit is some(own) and own < limit { limit = own }
   singles = @deliveries.count(past => not past.is_folded and @is_today(clock, past.at))
-  limit - singles - @digests.count(at => @is_today(clock, at))
+  @limit() - singles - @digests.count(at => @is_today(clock, at))
 }
 
 // It's none if no digest is still to come today.
@@ -176,4 +202,47 @@ fn Model.find_winner(self, clock: zone.Zone) -> Int? {
   }
 
   winner
+}
+
+fn rival(message: Message) -> Rival { Rival { id: message.id, team: message.team } }
+
+fn Model.set_back(edit self, index: Int, obstacle: Obstacle) {
+  @setbacks[@waiting[index].id].push(obstacle)
+}
+
+// The latest of the most telling things that have beaten a message.
+fn Model.reason(self, message: Message) -> Obstacle {
+  all = @setbacks[message.id]
+  all.last_where(each => each is :outscored(_) | :underserved_team(_) | :digest_full(_))
+    else all.last_where(each => each is :below_bar(_) | :repeated_topic(_))
+    else all.last_where(each => each is :digest_slot | :daily_limit(_))
+    else all[all.size - 1]
+}
+
+// It's none if this message didn't lose the slot to the winner.
+fn Model.defeat(self, clock: zone.Zone, index: Int, winner: Int) -> Obstacle? {
+  score = @score(clock, index)
+  if index == winner or score < try @bar(clock) { return none }
+  named = rival(@waiting[winner])
+  if score < @score(clock, winner) { return :outscored(named) }
+  is_owed_as_much = @shortfall(@waiting[index].team) == @shortfall(named.team)
+  if is_owed_as_much { :outscored(named) } else { :underserved_team(named) }
+}
+
+// Why a message gets no slot, once no more are being given away.
+fn Model.obstacle(self, clock: zone.Zone, index: Int) -> Obstacle {
+  if @has_gone_back(clock) { return :clock_went_back }
+  if @is_quiet(@minute(clock)) { return :quiet_hours }
+  if @unused_slots(clock) <= 0 { return :daily_limit(UsedUp { limit: @limit() }) }
+  bar = @bar(clock) else return :digest_slot
+  message = @waiting[index]
+  if message.value < bar {
+    return :below_bar(Shortfall { score: @score(clock, index), bar })
+  }
+
+  earlier = @deliveries.last_where(past => {
+    past.message.topic == message.topic and @is_today(clock, past.at)
+  })
+
+  :repeated_topic(rival((earlier else panic("only a repeat scores less than its value")).message))
 }

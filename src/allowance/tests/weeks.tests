@@ -122,9 +122,9 @@ fn fates(decision: Decision) -> Fates {
   Fates {
     safety_notices: decision.safety_notices,
     sent: decision.sent,
-    folded: decision.folded.map(each => each.message),
-    delayed: decision.delayed.map(each => each.message),
-    dropped: decision.dropped.map(each => each.message),
+    folded: decision.folded,
+    delayed: decision.delayed,
+    dropped: decision.dropped,
   }
 }
 
@@ -132,7 +132,9 @@ fn Run.expect_nothing_before(self, next_check: Moment) {
   expect next_check > @model.now
   for now in [@model.now + (next_check - @model.now) / 2, next_check - 1us] {
     var early = Model { ..@model, now }
-    expect early.decide([]) == Fates { delayed: @model.waiting }
+    outcome = early.decide([])
+    expect outcome == Fates { delayed: outcome.delayed }
+    expect outcome.delayed.map(each => each.message) == @model.waiting
   }
 }
 
