@@ -10,8 +10,8 @@ fn event(time: Str, person: Str, fields: Str) -> Text {
   `{"at":"2027-01-08T` + time + `:00Z","person":"` + person + `",` + fields + "}\n"
 }
 
-fn offer(time: Str, person: Str, id: Str) -> Text {
-  rest = `"team":"feed","topic":"likes","value":50,"expires":"2027-02-01T00:00:00Z"`
+fn offer(time: Str, person: Str, id: Str, expires: Str = "2027-02-01T00:00:00Z") -> Text {
+  rest = `"team":"feed","topic":"likes","value":50,"expires":"` + expires + `"`
   event(time, person, `"candidates":[{"kind":"ordinary","id":"` + id + `",` + rest + `}]`)
 }
 
@@ -42,6 +42,22 @@ test "a mute at the very moment of the digest is in time" with scenarios {
     expect run_command("policy -", input: input).stdout.lines() == [
       "2027-01-08 09:00 ann delayed a: beaten by the digest, which had the last slot",
       "2027-01-08 18:00 ann dropped a: muted, beaten by the digest, which had the last slot",
+    ]
+  })
+}
+
+test "a message is reported as delayed when it takes the id of one that has just expired"
+    with scenarios {
+  input = offer("09:00", "ann", "a")
+    + offer("10:00", "ann", "b", expires: "2027-01-08T11:00:00Z")
+    + offer("11:00", "ann", "b")
+  with_tool(() => {
+    expect run_command("policy", input: input).stdout.lines() == [
+      "2027-01-08 09:00 ann sent    a",
+      "2027-01-08 10:00 ann delayed b: beaten by the daily limit of 1",
+      "2027-01-08 11:00 ann delayed b: beaten by the daily limit of 1",
+      "2027-01-08 11:00 ann dropped b: expired, beaten by the daily limit of 1",
+      "2027-01-09 00:00 ann sent    b",
     ]
   })
 }

@@ -20,7 +20,7 @@ pub data Entry {
   at: Moment,
   person: Str,
   zone: read allowance.TimeZone,
-  already_waiting: Set<Text>,
+  already_waiting: Set<Text>,  // The ids of those that were waiting, and haven't been dropped.
   decision: Decision,
 }
 
@@ -72,8 +72,13 @@ fn Replay.decide<E>(
   report: fn(Entry) fails E,
 ) {
   edit person = @people[name]
-  already_waiting = Set.of(person.allowance.waiting.map(each => each.message.id))
+  var already_waiting = Set.of(person.allowance.waiting.map(each => each.message.id))
   decision = person.allowance.decide(@policy, person.preferences, at, arrivals)
+  for each in decision.dropped {
+    // A new message can take an id in the very call that drops the one that had it.
+    if each.beaten_by is not none { _ = already_waiting.swap_remove(each.message.id) }
+  }
+
   person.next_check = decision.next_check
   if decision.next_check is some(next) { @checks.push(Check { at: next, person: name }, is_sooner) }
   report(Entry { at, person: name, zone: person.preferences.zone, already_waiting, decision })

@@ -1,0 +1,141 @@
+// Runs the real main on random logs, and checks every line against the library's own decisions.
+
+import allowance { Allowance, Candidate, ClockTime, Message, Obstacle, Policy, Preferences }
+import json
+import random
+import server/scenarios { run_command }
+import ../main
+import ../replay { Event }
+
+// A plain version of the command, which shares only the library with it.
+data Service { policy: Policy, readers: List<Reader>, lines: List<Text> = [] }
+
+data Reader {
+  name: Text,
+  preferences: Preferences = Preferences {},
+  allowance: Allowance = Allowance.new(),
+  next_check: Moment? = none,
+}
+
+// In alphabetical order, which settles a tie between their checks.
+const names: List<Text> = ["ann", "bob", "cyd"]
+
+fn expected_lines(policy: Policy, events: [Event]) -> List<Text> {
+  var service = Service { policy, readers: names.map(name => Reader { name }) }
+  for event in events {
+    service.run_checks(before: event.at)
+    index = names.find(event.person) else panic("that's a reader")
+    if event.preferences is some(chosen) { service.readers[index].preferences = chosen }
+    service.decide(index, event.at, event.candidates)
+  }
+
+  service.run_checks(before: none)
+  service.lines
+}
+
+fn Service.run_checks(edit self, before: Moment?) {
+  while @readers.filter_map(reader => reader.next_check).min() is some(at) {
+    if before is some(end) and at >= end { return }
+    @decide(@readers.find_where(reader => reader.next_check == at) else panic("it's due"), at, [])
+  }
+}
+
+fn Service.decide(edit self, index: Int, at: Moment, arrivals: [Candidate]) {
+  edit reader = @readers[index]
+  announced = reader.allowance.waiting.map(each => each.message)
+  decision = reader.allowance.decide(@policy, reader.preferences, at, arrivals)
+  reader.next_check = decision.next_check
+
+  start = "{reader.preferences.zone.format(at)} {reader.name}"
+  for each in decision.safety_notices { @lines.push("{start} sent    {each.id}: a safety notice") }
+  for each in decision.sent { @lines.push("{start} sent    {each.id}") }
+  for each in decision.folded {
+    @lines.push("{start} folded  {each.message.id}: beaten by {words(each.beaten_by)}")
+  }
+
+  for each in decision.delayed {
+    if announced.has(each.message) { continue }
+    @lines.push("{start} delayed {each.message.id}: beaten by {words(each.beaten_by)}")
+  }
+
+  for each in decision.dropped {
+    reason = each.beaten_by.map(obstacle => ", beaten by {words(obstacle)}") else ""
+    @lines.push("{start} dropped {each.message.id}: {each.cause.name}{reason}")
+  }
+}
+
+fn words(obstacle: Obstacle) -> Text {
+  match obstacle {
+    :outscored(by) => "{by.id} from {by.team}"
+    :underserved_team(by) => "{by.id} in a close call, as {by.team} was underserved"
+    :below_bar(by) => "a bar of {by.bar}, with a score of {by.score}"
+    :repeated_topic(by) => "{by.id} on the same topic"
+    :digest_slot => "the digest, which had the last slot"
+    :digest_full(by) => "{by.id} for the last place in the digest"
+    :daily_limit(by) => "the daily limit of {by.limit}"
+    :quiet_hours => "quiet hours"
+    :clock_went_back => panic("a log's clock never goes back")
+  }
+}
+
+fn pick(edit rng: random.Rng, choices: [Str]) -> Text { choices[rng.below(choices.size)] }
+
+fn random_preferences(edit rng: random.Rng) -> Preferences {
+  var chosen = Preferences {
+    zone: allowance.TimeZone.named(pick(edit rng, ["UTC", "Europe/Berlin", "Asia/Kathmandu"]))
+      else panic("that's a zone"),
+  }
+
+  night = allowance.QuietHours { from: ClockTime { hour: 22 }, until: ClockTime { hour: 7 } }
+  if rng.chance(0.5) { chosen.quiet_hours = night }
+  if rng.chance(0.5) { chosen.digest_at = ClockTime { hour: 18 } }
+  if rng.chance(0.3) { chosen.daily_limit = rng.below(3) }
+  if rng.chance(0.2) { chosen.muted_teams.add("feed") }
+  if rng.chance(0.2) { chosen.muted_topics.add("likes") }
+  chosen
+}
+
+// There are few ids, so that one is often offered again just as its last message is dropped.
+fn random_candidate(edit rng: random.Rng, now: Moment) -> Candidate {
+  id = "m{rng.below(30)}"
+  if rng.chance(0.1) { return :safety(allowance.SafetyNotice { id }) }
+  :ordinary(Message {
+    id,
+    team: pick(edit rng, ["feed", "groups"]),
+    topic: pick(edit rng, ["likes", "friends", "birthdays"]),
+    value: rng.below(101),
+    expires: now + rng.below(12) * 2h,
+  })
+}
+
+// Events fall on the hour, so that they often meet each other, an expiry or a digest.
+fn random_log(edit rng: random.Rng) -> List<Event> {
+  var events = List<Event>(), at = Moment.from_seconds(1_806_105_600)  // 2027-03-27, 00:00 UTC.
+  for _ in 0..80 {
+    at += rng.below(2) * 2h
+    var event = Event { at, person: names[rng.below(names.size)] }
+    if rng.chance(0.2) { event.preferences = random_preferences(edit rng) }
+    for _ in 0..rng.below(6) { event.candidates.push(random_candidate(edit rng, at)) }
+    events.push(event)
+  }
+
+  events
+}
+
+test "the command reports each decision in full, and settles every candidate" (seed: u32)
+    with scenarios {
+  set_time_limit(120s)
+  var rng = random.new(seed)
+  events = random_log(edit rng)
+  shares: Map<Text, allowance.Share> = Map.of_pairs([("feed", 1), ("groups", 2)])
+  policy = Policy { daily_limit: 3, shares, close_call_percent: 30, digest_size: 2 }
+  input = events.map(event => json.encode(event)).join("\n")
+  scenarios.run(main.main, autostart: false, files: [("policy", json.encode(policy))], () => {
+    printed = run_command("policy", input: input)
+    expect printed.exit_code == 0 and printed.stderr == ""
+    lines = printed.stdout.lines().map(line => copy line)
+    expect lines == expected_lines(policy, events)
+    expect lines.count(line => not line.contains(" delayed "))
+      == events.sum(event => event.candidates.size)
+  })
+}
