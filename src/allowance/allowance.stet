@@ -79,6 +79,21 @@ pub fn Allowance.decide(
     }
   }
 
+  // The history is the last week's, and then exactly the messages that have just gone out.
+  spec week = promises.last_week(old @past, now)
+
+  claim week.is_prefix_of(@past.interruptions)
+  claim promises.are_entries_for(
+    @past.interruptions[week.size..],
+    now,
+    result.sent,
+    promises.messages_of(result.folded),
+  )
+
+  // Nothing ordinary goes out on or before the day of the latest entry that's been forgotten.
+  claim promises.marks_what_is_forgotten(old @past, @past.latest_forgotten, now)
+  claim if promises.has_gone_back(@past, preferences.zone, now) { interruptions(result) == 0 }
+
   claim if promises.is_quiet(preferences, now) { interruptions(result) == 0 }
   claim result.safety_notices == promises.safety_notices(arrivals)
 

@@ -56,6 +56,7 @@ pub fn Contest.best_score(self) -> Value? { @contenders.max_by(each => each.scor
 // Gives slots away for as long as the day has one and a score reaches its bar.
 pub fn Contest.award_slots(edit self, edit day: Day, minute: Minute) -> List<Message> {
   claim day.used == old day.used + result.size
+  claim if day.is_count_lost { result.is_empty() }
   claim result.is_empty() or (day.used <= day.limit() and not day.preferences.is_quiet(minute))
   claim every message: Message {
     @copies_of(message) + result.count(each => each == message) == (old self).copies_of(message)

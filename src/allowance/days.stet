@@ -16,7 +16,7 @@ pub type Day {
   pub readonly preferences: read Preferences,
   pub readonly used: Size,
   has_had_digest: Bool,
-  is_count_lost: Bool,
+  pub readonly is_count_lost: Bool,
 }
 
 pub fn Day.new(

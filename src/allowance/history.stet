@@ -3,7 +3,7 @@
 import json { Json }
 import ./candidates { Message }
 import ./local_time { TimeZone }
-import ./promises { count_at, count_today }
+import ./promises { are_entries_for, count_at, count_today, last_week, marks_what_is_forgotten }
 
 pub const memory = 7 * 24h
 
@@ -24,7 +24,7 @@ pub fn all_messages(interruptions: [Interruption]) -> List<Message> {
 
 pub type History {
   pub readonly interruptions: List<Interruption>,
-  latest_forgotten: Moment? = none,
+  pub readonly latest_forgotten: Moment? = none,
 }
 
 pub History is Json
@@ -41,6 +41,9 @@ pub fn History.record(edit self, now: Moment, sent: [Message], take folded: List
   claim every at: Moment {
     count_at(self, at) == count_at(old self, at) + (if at == now { added } else { 0 })
   }
+
+  claim (old @interruptions).is_prefix_of(@interruptions)
+  claim are_entries_for(@interruptions[old @interruptions.size..], now, sent, old folded)
 
   for message in sent {
     @interruptions.push(Interruption { at: now, content: :single(message) })
@@ -60,6 +63,9 @@ pub fn History.forget_old(edit self, now: Moment) {
   claim every at: Moment {
     if at > now - memory { count_at(self, at) == count_at(old self, at) }
   }
+
+  claim @interruptions == last_week(old self, now)
+  claim marks_what_is_forgotten(old self, @latest_forgotten, now)
 
   cutoff = now - memory
   for each in @interruptions {

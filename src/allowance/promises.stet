@@ -3,7 +3,7 @@
 
 import ./candidates { Candidate, Message, SafetyNotice }
 import ./decisions { Decision, RunnerUp }
-import ./history { History }
+import ./history { History, Interruption }
 import ./local_time { TimeZone }
 import ./person { Preferences }
 
@@ -18,6 +18,44 @@ pub spec fn count_today(past: History, zone: TimeZone, now: Moment) -> Int {
 
 pub spec fn count_at(past: History, at: Moment) -> Int {
   past.interruptions.count(each => each.at == at)
+}
+
+pub spec fn last_week(past: History, now: Moment) -> [Interruption] {
+  past.interruptions.filter(each => each.at > now - 168h)
+}
+
+// There's an entry for each message that was sent, and then one for the digest if there was one.
+pub spec fn are_entries_for(
+  entries: [Interruption],
+  now: Moment,
+  sent: [Message],
+  folded: [Message],
+) -> Bool {
+  entries.size == sent.size + min(folded.size, 1) and every index, entry in entries {
+    entry.at == now and match entry.content {
+      :single(message) => index < sent.size and message == sent[index]
+      :digest(lines) => index == sent.size and lines == folded
+    }
+  }
+}
+
+pub spec fn messages_of(runners_up: [RunnerUp]) -> [Message] {
+  runners_up.map(each => each.message)
+}
+
+// The mark moves up to the latest entry that has left the week, and otherwise stays where it was.
+pub spec fn marks_what_is_forgotten(before: History, mark: Moment?, now: Moment) -> Bool {
+  latest = mark
+    else return before.latest_forgotten is none
+      and every each in before.interruptions { each.at > now - 168h }
+  (before.latest_forgotten else latest) <= latest
+    and every each in before.interruptions { each.at > now - 168h or each.at <= latest }
+    and (before.latest_forgotten == latest
+      or (latest <= now - 168h and any each in before.interruptions { each.at == latest }))
+}
+
+pub spec fn has_gone_back(past: History, zone: TimeZone, now: Moment) -> Bool {
+  past.latest_forgotten is some(at) and zone.date(now) <= zone.date(at)
 }
 
 // Going round the clock from the start of quiet hours, `now` comes before their end.
