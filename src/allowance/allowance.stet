@@ -14,7 +14,10 @@ import ./history { History }
 import ./local_time
 import ./person
 import ./policies
-import ./promises { count_at, count_today, interruptions, is_wanted, times_marked, times_offered }
+import ./promises {
+  accepted, count_at, count_today, has_true_cause, interruptions, is_wanted, keeps_reason,
+  messages_in, times_marked, times_offered, with_id,
+}
 import ./screening
 import ./shares { Ledger }
 import ./wakeups
@@ -111,6 +114,22 @@ pub fn Allowance.decide(
     each.cause == :duplicate or not is_wanted(each.message, preferences, now)
   }
 
+  // A dropped message is given its true cause, and still names what had kept it waiting.
+  claim every each in result.dropped { has_true_cause(each, preferences, now) }
+  claim every each in result.dropped { keeps_reason(each, old @waiting, arrivals) }
+
+  // It's only a duplicate if one with its id went out in the last week, or is accepted now.
+  claim every each in result.dropped {
+    each.cause != :duplicate
+      or with_id(messages_in(week), each.message.id) + with_id(accepted(result), each.message.id)
+        > 0
+  }
+
+  // No duplicate is accepted.
+  claim every id: Text {
+    with_id(accepted(result), id) + min(with_id(messages_in(week), id), 1) <= 1
+  }
+
   @past.forget_old(now)
   delivered = history.all_messages(@past.interruptions)
   screened = screening.screen(@waiting, arrivals, delivered, preferences, now)
@@ -125,6 +144,7 @@ pub fn Allowance.decide(
   if not folded.is_empty() { day.use_digest_slot() }
   @past.record(now, sent, folded.map(each => each.message))
   @waiting = contest.runners_up()
+  proof screening.ids_carry_over(screened, sent, folded, @waiting)
   Decision {
     safety_notices: screened.safety_notices,
     sent,

@@ -11,6 +11,8 @@ pub data Interruption { at: Moment, content: Content }
 pub type Content = single(Message) | digest(List<Message>)
 
 pub fn all_messages(interruptions: [Interruption]) -> List<Message> {
+  claim result == promises.messages_in(interruptions)
+
   var messages = List<Message>()
   for interruption in interruptions {
     match interruption.content {

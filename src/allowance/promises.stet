@@ -2,7 +2,7 @@
 // judge, so that one slip can't change both.
 
 import ./candidates { Candidate, Message, SafetyNotice }
-import ./decisions { Decision, RunnerUp }
+import ./decisions { Decision, Dropped, RunnerUp }
 import ./history { History, Interruption }
 import ./local_time { TimeZone }
 import ./person { Preferences }
@@ -22,6 +22,13 @@ pub spec fn count_at(past: History, at: Moment) -> Int {
 
 pub spec fn last_week(past: History, now: Moment) -> [Interruption] {
   past.interruptions.filter(each => each.at > now - 168h)
+}
+
+pub spec fn messages_in(entries: [Interruption]) -> [Message] {
+  entries.flat_map(entry => match entry.content {
+    :single(message) => [message]
+    :digest(lines) => lines
+  })
 }
 
 // There's an entry for each message that was sent, and then one for the digest if there was one.
@@ -76,6 +83,29 @@ pub spec fn is_wanted(message: Message, preferences: Preferences, now: Moment) -
     and not preferences.muted_topics.has(message.topic)
 }
 
+pub spec fn with_id(messages: [Message], id: Str) -> Int { messages.count(each => each.id == id) }
+
+// A mute comes before an expiry, and either comes before being a duplicate.
+pub spec fn has_true_cause(dropped: Dropped, preferences: Preferences, now: Moment) -> Bool {
+  message = dropped.message
+  is_muted =
+    preferences.muted_teams.has(message.team) or preferences.muted_topics.has(message.topic)
+  match dropped.cause {
+    :muted => is_muted
+    :expired => not is_muted and now >= message.expires
+    :duplicate => not is_muted and now < message.expires
+  }
+}
+
+// One that waited names what it named then, and only one that has just arrived names nothing.
+pub spec fn keeps_reason(dropped: Dropped, waiting: [RunnerUp], arrivals: [Candidate]) -> Bool {
+  if dropped.beaten_by is some(reason) {
+    any each in waiting { each.message == dropped.message and each.beaten_by == reason }
+  } else {
+    any each in arrivals { each is :ordinary(offered) and offered == dropped.message }
+  }
+}
+
 pub spec fn times_offered(message: Message, waiting: [RunnerUp], arrivals: [Candidate]) -> Int {
   waiting.count(each => each.message == message)
     + arrivals.count(each => each is :ordinary(offered) and offered == message)
@@ -86,4 +116,9 @@ pub spec fn times_marked(message: Message, decision: Decision) -> Int {
     + decision.folded.count(each => each.message == message)
     + decision.delayed.count(each => each.message == message)
     + decision.dropped.count(each => each.message == message)
+}
+
+// The messages that weren't dropped.
+pub spec fn accepted(decision: Decision) -> [Message] {
+  decision.sent + messages_of(decision.folded) + messages_of(decision.delayed)
 }
