@@ -15,7 +15,7 @@ import ./local_time
 import ./person
 import ./policies
 import ./promises {
-  accepted, count_at, count_today, has_true_cause, interruptions, is_wanted, keeps_reason,
+  Room, accepted, count_at, count_today, has_true_cause, interruptions, is_wanted, keeps_reason,
   messages_in, times_marked, times_offered, with_id,
 }
 import ./screening
@@ -94,8 +94,8 @@ pub fn Allowance.decide(
   )
 
   // Nothing ordinary goes out on or before the day of the latest entry that's been forgotten.
-  claim promises.marks_what_is_forgotten(old @past, @past.latest_forgotten, now)
-  claim if promises.has_gone_back(@past, preferences.zone, now) { interruptions(result) == 0 }
+  claim @past.latest_forgotten == promises.latest_forgotten(old @past, now)
+  claim if promises.has_gone_back(old @past, preferences.zone, now) { interruptions(result) == 0 }
 
   claim if promises.is_quiet(preferences, now) { interruptions(result) == 0 }
   claim result.safety_notices == promises.safety_notices(arrivals)
@@ -130,12 +130,27 @@ pub fn Allowance.decide(
     with_id(accepted(result), id) + min(with_id(messages_in(week), id), 1) <= 1
   }
 
+  spec room = Room.at(old @past, policy, preferences, now)
+
+  // Each message that's sent has a free slot, and never the one that's held for the digest.
+  claim every turn in 0..result.sent.size { room.after(turn).is_open() }
+
+  // A digest goes out just when it's due, and leaves a message waiting only if it's full.
+  claim result.folded.size <= policy.digest_size
+  claim if room.after(result.sent.size).is_digest_due() {
+    result.delayed.is_empty() or result.folded.size == policy.digest_size
+  } else {
+    result.folded.is_empty()
+  }
+
   @past.forget_old(now)
   delivered = history.all_messages(@past.interruptions)
   screened = screening.screen(@waiting, arrivals, delivered, preferences, now)
   minute = preferences.zone.minute(now)
   today = @past.on_same_day(preferences.zone, now)
   var day = Day.new(policy, preferences, today, @past.may_have_forgotten(preferences.zone, now))
+  prove today == promises.earlier_today(old @past, preferences.zone, now)
+  prove identical(day.room(minute), room)
   ledger = Ledger.new(policy.shares, @past.charged_messages())
   var contest = Contest.new(policy, ledger, screened.entrants, history.all_messages(today))
 

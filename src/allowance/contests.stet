@@ -17,7 +17,7 @@ type Contender {
 }
 
 pub type Contest {
-  policy: read Policy,
+  pub readonly policy: read Policy,
   ledger: Ledger,
   contenders: List<Contender>,                   // In the order that they arrived.
   delivered_by_topic: Map<Text, List<Message>>,  // What the person has had today.
@@ -34,6 +34,7 @@ pub fn Contest.new(
   delivered_today: [Message],
 ) -> Contest {
   from policy, ledger
+  claim identical(result.policy, policy)
   claim every message: Message {
     result.copies_of(message) == entrants.count(each => each.message == message)
   }
@@ -56,7 +57,11 @@ pub fn Contest.best_score(self) -> Value? { @contenders.max_by(each => each.scor
 // Gives slots away for as long as the day has one and a score reaches its bar.
 pub fn Contest.award_slots(edit self, edit day: Day, minute: Minute) -> List<Message> {
   claim day.used == old day.used + result.size
-  claim if day.is_count_lost { result.is_empty() }
+  spec room = (old day).room(minute)
+
+  claim identical(day.room(minute), room.after(result.size))
+  claim every turn in 0..result.size { room.after(turn).is_open() }
+  claim identical(@policy, old @policy)
   claim result.is_empty() or (day.used <= day.limit() and not day.preferences.is_quiet(minute))
   claim every message: Message {
     @copies_of(message) + result.count(each => each == message) == (old self).copies_of(message)
@@ -173,6 +178,10 @@ pub fn Contest.fold_digest(edit self) -> List<RunnerUp> {
       == (old self).copies_of(message)
   }
 
+  claim identical(@policy, old @policy)
+  claim result.size <= @policy.digest_size
+  claim result.size == @policy.digest_size or @contenders.is_empty()
+
   var folded = List<RunnerUp>()
   while folded.size < @policy.digest_size {
     best = @contenders.remove(@contenders.find_min_by(each => each.rank()) else break)
@@ -188,6 +197,7 @@ pub fn Contest.fold_digest(edit self) -> List<RunnerUp> {
 }
 
 pub fn Contest.runners_up(self) -> List<RunnerUp> {
+  claim result.size == @contenders.size
   claim every message: Message {
     result.count(each => each.message == message) == @copies_of(message)
   }

@@ -6,6 +6,7 @@ import ./history { Interruption }
 import ./local_time { Minute }
 import ./person { DailyLimit, Preferences }
 import ./policies { Policy, WakingMinutes }
+import ./promises { Room }
 
 // A digest can go out up to this long after its time, so that a service that's a little late
 // doesn't miss it. After that, its slot is free for any message.
@@ -16,7 +17,18 @@ pub type Day {
   pub readonly preferences: read Preferences,
   pub readonly used: Size,
   has_had_digest: Bool,
-  pub readonly is_count_lost: Bool,
+  is_count_lost: Bool,
+}
+
+pub spec fn Day.room(self, minute: Int) -> Room {
+  Room {
+    policy: @policy,
+    preferences: @preferences,
+    minute,
+    used: @used,
+    has_had_digest: @has_had_digest,
+    has_gone_back: @is_count_lost,
+  }
 }
 
 pub fn Day.new(
@@ -43,6 +55,9 @@ pub fn Day.limit(self) -> DailyLimit {
 pub type Gate = open(bar: Value) | closed(Obstacle)
 
 pub fn Day.gate(self, minute: Minute) -> Gate {
+  claim (result is :open(_)) == @room(minute).is_open()
+  claim if result is :open(bar) { bar == @room(minute).bar() }
+
   if @is_count_lost { return :closed(:clock_went_back) }
   if @preferences.is_quiet(minute) { return :closed(:quiet_hours) }
   if @used >= @limit() { return :closed(:daily_limit(UsedUp { limit: @limit() })) }
@@ -87,6 +102,8 @@ fn Day.holds_digest_slot(self, minute: Minute) -> Bool {
 }
 
 pub fn Day.is_digest_due(self, minute: Minute) -> Bool {
+  claim result == @room(minute).is_digest_due()
+
   start = @preferences.digest_minute() else return false
   if @is_count_lost or @preferences.is_quiet(minute) { return false }
   minute >= start and @holds_digest_slot(minute)

@@ -3,7 +3,7 @@
 import json { Json }
 import ./candidates { Message }
 import ./local_time { TimeZone }
-import ./promises { are_entries_for, count_at, count_today, last_week, marks_what_is_forgotten }
+import ./promises { are_entries_for, count_at, count_today, last_week }
 
 pub const memory = 7 * 24h
 
@@ -67,7 +67,7 @@ pub fn History.forget_old(edit self, now: Moment) {
   }
 
   claim @interruptions == last_week(old self, now)
-  claim marks_what_is_forgotten(old self, @latest_forgotten, now)
+  claim @latest_forgotten == promises.latest_forgotten(old self, now)
 
   cutoff = now - memory
   for each in @interruptions {

@@ -3,6 +3,7 @@
 import json { Json }
 import ./candidates { Message }
 import ./local_time { ClockTime, Minute, TimeZone, minutes_per_day }
+import ./promises
 
 pub type DailyLimit = Int where it >= 0
 
@@ -41,6 +42,8 @@ pub data Preferences {
 pub Preferences is Json
 
 internal fn Preferences.is_quiet(self, minute: Minute) -> Bool {
+  claim result == promises.is_quiet_minute(self, minute)
+
   @quiet_hours is some(hours) and hours.covers(minute)
 }
 
@@ -55,8 +58,21 @@ internal fn Preferences.end_of_quiet(self, minute: Minute) -> Int? {
 // Counts the minutes from `start` up to midnight that aren't quiet.
 internal fn Preferences.waking_minutes_from(self, start: Int) -> Int {
   require 0 <= start <= minutes_per_day
+  claim result == promises.waking_minutes(self, start) by { counts_waking_minutes(self, start) }
 
   minutes_per_day - start - (@quiet_hours?.minutes_from(start) else 0)
+}
+
+proof fn counts_waking_minutes(preferences: Preferences, start: Int) {
+  require 0 <= start <= minutes_per_day
+  decreases minutes_per_day - start
+  claim promises.waking_minutes(preferences, start)
+    == minutes_per_day - start - (preferences.quiet_hours?.minutes_from(start) else 0)
+
+  if start < minutes_per_day {
+    counts_waking_minutes(preferences, start + 1)
+    prove range_list(start, 1440) == [start] + range_list(start + 1, 1440)
+  }
 }
 
 // A digest that's set for a time in quiet hours comes when they end.

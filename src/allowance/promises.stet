@@ -1,11 +1,14 @@
 // The terms of the claims on `Allowance.decide`. They're written apart from the code that they
 // judge, so that one slip can't change both.
 
+part promises/room
+
 import ./candidates { Candidate, Message, SafetyNotice }
 import ./decisions { Decision, Dropped, RunnerUp }
 import ./history { History, Interruption }
 import ./local_time { TimeZone }
 import ./person { Preferences }
+import ./policies { Policy }
 
 // A digest is one interruption, however much it holds.
 pub spec fn interruptions(decision: Decision) -> Int {
@@ -50,27 +53,30 @@ pub spec fn messages_of(runners_up: [RunnerUp]) -> [Message] {
   runners_up.map(each => each.message)
 }
 
-// The mark moves up to the latest entry that has left the week, and otherwise stays where it was.
-pub spec fn marks_what_is_forgotten(before: History, mark: Moment?, now: Moment) -> Bool {
-  latest = mark
-    else return before.latest_forgotten is none
-      and every each in before.interruptions { each.at > now - 168h }
-  (before.latest_forgotten else latest) <= latest
-    and every each in before.interruptions { each.at > now - 168h or each.at <= latest }
-    and (before.latest_forgotten == latest
-      or (latest <= now - 168h and any each in before.interruptions { each.at == latest }))
+// The time of the latest entry that has left the week, whether now or in an earlier call.
+pub spec fn latest_forgotten(past: History, now: Moment) -> Moment? {
+  var latest = past.latest_forgotten
+  for each in past.interruptions {
+    if each.at <= now - 168h and each.at >= (latest else each.at) { latest = each.at }
+  }
+
+  latest
 }
 
 pub spec fn has_gone_back(past: History, zone: TimeZone, now: Moment) -> Bool {
-  past.latest_forgotten is some(at) and zone.date(now) <= zone.date(at)
+  latest_forgotten(past, now) is some(at) and zone.date(now) <= zone.date(at)
 }
 
-// Going round the clock from the start of quiet hours, `now` comes before their end.
 pub spec fn is_quiet(preferences: Preferences, now: Moment) -> Bool {
+  is_quiet_minute(preferences, preferences.zone.minute(now))
+}
+
+// Going round the clock from the start of quiet hours, this minute comes before their end.
+pub spec fn is_quiet_minute(preferences: Preferences, minute: Int) -> Bool {
   hours = preferences.quiet_hours else return false
   start = hours.from.hour * 60 + hours.from.minute
   end = hours.until.hour * 60 + hours.until.minute
-  (preferences.zone.minute(now) - start + 1440) % 1440 < (end - start + 1440) % 1440
+  (minute - start + 1440) % 1440 < (end - start + 1440) % 1440
 }
 
 pub spec fn safety_notices(arrivals: [Candidate]) -> [SafetyNotice] {

@@ -1,0 +1,76 @@
+// When a day has room for a message or a digest, and what a message has to score.
+
+part of promises
+
+// All that the day's room depends on, at the time of one call.
+pub spec data Room {
+  policy: Policy,
+  preferences: Preferences,
+  minute: Int,
+  used: Int,
+  has_had_digest: Bool,
+  has_gone_back: Bool,
+}
+
+pub spec fn earlier_today(past: History, zone: TimeZone, now: Moment) -> [Interruption] {
+  last_week(past, now).filter(each => zone.date(each.at) == zone.date(now))
+}
+
+pub spec fn Room.at(past: History, policy: Policy, preferences: Preferences, now: Moment) -> Room {
+  today = earlier_today(past, preferences.zone, now)
+  Room {
+    policy,
+    preferences,
+    minute: preferences.zone.minute(now),
+    used: today.size,
+    has_had_digest: any each in today { each.content is :digest(_) },
+    has_gone_back: has_gone_back(past, preferences.zone, now),
+  }
+}
+
+// The room that's left once this many more messages have been sent.
+pub spec fn Room.after(self, sent: Int) -> Room { Room { ..self, used: @used + sent } }
+
+pub spec fn Room.limit(self) -> Int {
+  if @preferences.daily_limit is some(own) and own < @policy.daily_limit { return own }
+  @policy.daily_limit
+}
+
+// It's none if no digest is still to come today, and is negative for one that's late.
+pub spec fn Room.minutes_to_digest(self) -> Int? {
+  asked_for = try @preferences.digest_at
+  var start: Int = asked_for.hour * 60 + asked_for.minute
+  if @preferences.quiet_hours is some(hours) and is_quiet_minute(@preferences, start) {
+    start = hours.until.hour * 60 + hours.until.minute
+  }
+
+  if @has_had_digest or @minute - start >= 60 { none } else { start - @minute }
+}
+
+pub spec fn Room.may_interrupt(self) -> Bool {
+  @used < @limit() and not @has_gone_back and not is_quiet_minute(@preferences, @minute)
+}
+
+pub spec fn Room.is_digest_due(self) -> Bool {
+  @may_interrupt() and @minutes_to_digest() is some(wait) and wait <= 0
+}
+
+pub spec fn Room.free_slots(self) -> Int {
+  @limit() - @used - (if @minutes_to_digest() is none { 0 } else { 1 })
+}
+
+// Whether a message that reaches the bar can be sent on its own.
+pub spec fn Room.is_open(self) -> Bool { @may_interrupt() and @free_slots() >= 1 }
+
+pub spec fn waking_minutes(preferences: Preferences, start: Int) -> Int {
+  range_list(start, 1440).count(minute => not is_quiet_minute(preferences, minute))
+}
+
+// It only means something while the room is open.
+pub spec fn Room.bar(self) -> Int {
+  opaque
+  whole = waking_minutes(@preferences, 0)
+  if whole < 1 or @free_slots() < 1 { return @policy.highest_bar }
+  left = waking_minutes(@preferences, @minute + 1)
+  @policy.lowest_bar + (@policy.highest_bar - @policy.lowest_bar) * left / whole / @free_slots()
+}
