@@ -15,8 +15,8 @@ import ./local_time
 import ./person
 import ./policies
 import ./promises {
-  Room, accepted, count_at, count_today, has_true_cause, interruptions, is_wanted, keeps_reason,
-  messages_in, times_marked, times_offered, with_id,
+  Room, accepted, count_at, count_today, has_true_cause, holds_its_own, interruptions, is_wanted,
+  keeps_reason, messages_in, messages_of, score, times_marked, times_offered, with_id,
 }
 import ./screening
 import ./shares { Ledger }
@@ -90,7 +90,7 @@ pub fn Allowance.decide(
     @past.interruptions[week.size..],
     now,
     result.sent,
-    promises.messages_of(result.folded),
+    messages_of(result.folded),
   )
 
   // Nothing ordinary goes out on or before the day of the latest entry that's been forgotten.
@@ -135,6 +135,26 @@ pub fn Allowance.decide(
   // Each message that's sent has a free slot, and never the one that's held for the digest.
   claim every turn in 0..result.sent.size { room.after(turn).is_open() }
 
+  // It reaches the bar, and no message that it goes ahead of scores more than a close call better.
+  spec had = messages_in(promises.earlier_today(old @past, preferences.zone, now))
+
+  claim every turn, winner in result.sent {
+    score(winner, had + result.sent[..turn], policy) >= room.after(turn).bar()
+  }
+
+  claim every turn, winner in result.sent {
+    every other in result.sent[turn..] + messages_of(result.folded + result.delayed) {
+      holds_its_own(winner, other, had + result.sent[..turn], policy)
+    }
+  }
+
+  // While a slot is free, nothing that reaches the bar is held back.
+  claim if room.after(result.sent.size).is_open() {
+    every each in result.folded + result.delayed {
+      score(each.message, had + result.sent, policy) < room.after(result.sent.size).bar()
+    }
+  }
+
   // A digest goes out just when it's due, and leaves a message waiting only if it's full.
   claim result.folded.size <= policy.digest_size
   claim if room.after(result.sent.size).is_digest_due() {
@@ -154,11 +174,16 @@ pub fn Allowance.decide(
   ledger = Ledger.new(policy.shares, @past.charged_messages())
   var contest = Contest.new(policy, ledger, screened.entrants, history.all_messages(today))
 
+  prove contest.had == had
   sent = contest.award_slots(edit day, minute)
+  spec after_slots = contest
   folded: List<RunnerUp> = if day.is_digest_due(minute) { contest.fold_digest() } else { [] }
   if not folded.is_empty() { day.use_digest_slot() }
   @past.record(now, sent, folded.map(each => each.message))
   @waiting = contest.runners_up()
+  prove every each in folded { after_slots.copies_of(each.message) > 0 }
+  prove every each in @waiting { after_slots.copies_of(each.message) > 0 }
+  prove every other in messages_of(folded + @waiting) { after_slots.copies_of(other) > 0 }
   proof screening.ids_carry_over(screened, sent, folded, @waiting)
   Decision {
     safety_notices: screened.safety_notices,

@@ -5,6 +5,7 @@ import ./days { Day, Gate }
 import ./decisions { Obstacle, Rival, RunnerUp, Shortfall, more_telling }
 import ./local_time { Minute }
 import ./policies { Policy }
+import ./promises { holds_its_own }
 import ./shares { Ledger }
 
 // `beaten_by` is none for a message that has only just arrived.
@@ -21,7 +22,9 @@ pub type Contest {
   ledger: Ledger,
   contenders: List<Contender>,                   // In the order that they arrived.
   delivered_by_topic: Map<Text, List<Message>>,  // What the person has had today.
+  pub readonly had: ProofOnly<List<Message>>,    // The same, in order.
 }
+  claim every each in @contenders { each.score == promises.score(each.message, @had, @policy) }
 
 pub spec fn Contest.copies_of(self, message: Message) -> Int {
   @contenders.count(each => each.message == message)
@@ -34,7 +37,7 @@ pub fn Contest.new(
   delivered_today: [Message],
 ) -> Contest {
   from policy, ledger
-  claim identical(result.policy, policy)
+  claim identical(result.policy, policy) and result.had == delivered_today
   claim every message: Message {
     result.copies_of(message) == entrants.count(each => each.message == message)
   }
@@ -46,7 +49,7 @@ pub fn Contest.new(
     Contender { message: each.message, beaten_by: each.beaten_by, score }
   })
 
-  Contest { policy, ledger, contenders, delivered_by_topic }
+  Contest { policy, ledger, contenders, delivered_by_topic, had: proof_only(delivered_today) }
 }
 
 // The least comes first: the highest score, and then the soonest to expire.
@@ -67,8 +70,43 @@ pub fn Contest.award_slots(edit self, edit day: Day, minute: Minute) -> List<Mes
     @copies_of(message) + result.count(each => each == message) == (old self).copies_of(message)
   }
 
+  spec had = old @had
+
+  claim @had == had + result
+  claim every turn, winner in result {
+    promises.score(winner, had + result[..turn], @policy) >= room.after(turn).bar()
+  }
+
+  claim every turn, winner in result {
+    every other: Message {
+      if @copies_of(other) > 0 or result[turn..].has(other) {
+        holds_its_own(winner, other, had + result[..turn], @policy)
+      }
+    }
+  }
+
+  claim if room.after(result.size).is_open() {
+    every other: Message {
+      @copies_of(other) == 0 or promises.score(other, @had, @policy) < room.after(result.size).bar()
+    }
+  }
+
   var sent = List<Message>()
   while day.gate(minute) is :open(bar) {
+    invariant identical(@policy, old @policy) and @had == had + sent
+    invariant identical(day.room(minute), room.after(sent.size))
+    invariant every turn, winner in sent {
+      promises.score(winner, had + sent[..turn], @policy) >= room.after(turn).bar()
+    }
+
+    invariant every turn, winner in sent {
+      every other: Message {
+        if @copies_of(other) > 0 or sent[turn..].has(other) {
+          holds_its_own(winner, other, had + sent[..turn], @policy)
+        }
+      }
+    }
+
     sent.push(@award_slot(bar) else break)
     day.use_slot()
   }
@@ -81,6 +119,17 @@ pub fn Contest.award_slots(edit self, edit day: Day, minute: Minute) -> List<Mes
 fn Contest.award_slot(edit self, bar: Value) -> Message? {
   claim every message: Message {
     @copies_of(message) + (if result == message { 1 } else { 0 }) == (old self).copies_of(message)
+  }
+
+  claim identical(@policy, old @policy)
+  claim if result is some(winner) {
+    @had == old @had + [winner]
+      and promises.score(winner, old @had, @policy) >= bar
+      and every other: Message {
+        (old self).copies_of(other) == 0 or holds_its_own(winner, other, old @had, @policy)
+      }
+  } else {
+    identical(self, old self) and every each in @contenders { each.score < bar }
   }
 
   winner = @contenders.remove(try @find_winner(bar))
@@ -135,6 +184,9 @@ fn defeat(loser: Contender, winner: Contender, ledger: Ledger) -> Obstacle {
 fn Contest.discount_topic_of(edit self, delivered: Message) {
   claim every message: Message { @copies_of(message) == (old self).copies_of(message) }
 
+  claim identical(@policy, old @policy) and @had == old @had + [delivered]
+
+  @had = proof_only(@had + [delivered])
   @delivered_by_topic.get_or_insert(delivered.topic, []).push(delivered)
   for edit each in @contenders {
     if each.message.topic == delivered.topic { each.score = @policy.discounted(each.score, 1) }
@@ -144,6 +196,8 @@ fn Contest.discount_topic_of(edit self, delivered: Message) {
 // Tells each contender what has stopped it, once `gate` lets no more through.
 fn Contest.close_slots(edit self, gate: Gate) {
   claim every message: Message { @copies_of(message) == (old self).copies_of(message) }
+
+  claim identical(@policy, old @policy) and @had == old @had
 
   for index in 0..@contenders.size {
     latest = @obstacle_for(@contenders[index], gate)

@@ -3,6 +3,7 @@
 import json { Json }
 import ./candidates { Value }
 import ./person { DailyLimit }
+import ./promises
 
 pub type Percent = Int where 0 <= it <= 100
 
@@ -52,8 +53,12 @@ internal proof fn bar_falls(
 
 // Returns what's left of a score after this many messages on its topic, rounding down each time.
 internal fn Policy.discounted(self, score: Value, repeats: Size) -> Value {
+  claim result == promises.discounted(score, @repeat_discount_percent, repeats)
+
   var left: Value = score
-  for _ in 0..repeats {
+  for done in 0..repeats {
+    invariant left == promises.discounted(score, @repeat_discount_percent, done)
+
     left = left.mul_div(100 - @repeat_discount_percent, 100, :floor) else never
   }
 

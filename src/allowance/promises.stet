@@ -1,7 +1,7 @@
 // The terms of the claims on `Allowance.decide`. They're written apart from the code that they
 // judge, so that one slip can't change both.
 
-part promises/room
+part promises/room, promises/scores
 
 import ./candidates { Candidate, Message, SafetyNotice }
 import ./decisions { Decision, Dropped, RunnerUp }
