@@ -163,6 +163,13 @@ pub fn Allowance.decide(
     result.folded.is_empty()
   }
 
+  // What's named as beating a message is true of this call, or is what it named while it waited.
+  claim every each in result.folded + result.delayed {
+    (old @waiting).has(each)
+      or promises.got_no_slot(each.message, each.beaten_by, room, had, result.sent)
+      or promises.missed_digest(each.beaten_by, result.folded, policy)
+  }
+
   @past.forget_old(now)
   delivered = history.all_messages(@past.interruptions)
   screened = screening.screen(@waiting, arrivals, delivered, preferences, now)

@@ -5,7 +5,7 @@ import ./days { Day, Gate }
 import ./decisions { Obstacle, Rival, RunnerUp, Shortfall, more_telling }
 import ./local_time { Minute }
 import ./policies { Policy }
-import ./promises { holds_its_own }
+import ./promises { got_no_slot, holds_its_own, lost_a_turn, lost_to, missed_bar, missed_digest }
 import ./shares { Ledger }
 
 // `beaten_by` is none for a message that has only just arrived.
@@ -25,9 +25,16 @@ pub type Contest {
   pub readonly had: ProofOnly<List<Message>>,    // The same, in order.
 }
   claim every each in @contenders { each.score == promises.score(each.message, @had, @policy) }
+  claim every topic: Text {
+    (@delivered_by_topic.get(topic) else []) == @had.filter(each => each.topic == topic)
+  }
 
 pub spec fn Contest.copies_of(self, message: Message) -> Int {
   @contenders.count(each => each.message == message)
+}
+
+pub spec fn Contest.tells(self, message: Message, reason: Obstacle) -> Bool {
+  any each in @contenders { each.message == message and each.beaten_by == reason }
 }
 
 pub fn Contest.new(
@@ -40,6 +47,12 @@ pub fn Contest.new(
   claim identical(result.policy, policy) and result.had == delivered_today
   claim every message: Message {
     result.copies_of(message) == entrants.count(each => each.message == message)
+  }
+
+  claim every each in result.contenders {
+    any entrant in entrants {
+      entrant.message == each.message and entrant.beaten_by == each.beaten_by
+    }
   }
 
   delivered_by_topic = delivered_today.group_by(message => copy message.topic)
@@ -59,6 +72,7 @@ pub fn Contest.best_score(self) -> Value? { @contenders.max_by(each => each.scor
 
 // Gives slots away for as long as the day has one and a score reaches its bar.
 pub fn Contest.award_slots(edit self, edit day: Day, minute: Minute) -> List<Message> {
+  proved require identical(@policy, day.room(minute).policy)
   claim day.used == old day.used + result.size
   spec room = (old day).room(minute)
 
@@ -91,6 +105,12 @@ pub fn Contest.award_slots(edit self, edit day: Day, minute: Minute) -> List<Mes
     }
   }
 
+  claim every each in @contenders {
+    each.beaten_by is some(reason)
+      and ((old self).tells(each.message, reason)
+        or got_no_slot(each.message, reason, room, had, result))
+  }
+
   var sent = List<Message>()
   while day.gate(minute) is :open(bar) {
     invariant identical(@policy, old @policy) and @had == had + sent
@@ -104,6 +124,13 @@ pub fn Contest.award_slots(edit self, edit day: Day, minute: Minute) -> List<Mes
         if @copies_of(other) > 0 or sent[turn..].has(other) {
           holds_its_own(winner, other, had + sent[..turn], @policy)
         }
+      }
+    }
+
+    invariant every each in @contenders {
+      if each.beaten_by is some(reason) {
+        (old self).tells(each.message, reason)
+          or lost_a_turn(each.message, reason, had, sent, @policy)
       }
     }
 
@@ -132,6 +159,15 @@ fn Contest.award_slot(edit self, bar: Value) -> Message? {
     identical(self, old self) and every each in @contenders { each.score < bar }
   }
 
+  claim if result is some(winner) {
+    every each in @contenders {
+      if each.beaten_by is some(reason) {
+        (old self).tells(each.message, reason)
+          or lost_to(winner, each.message, reason, old @had, @policy)
+      }
+    }
+  }
+
   winner = @contenders.remove(try @find_winner(bar))
   for edit loser in @contenders {
     // One that's below the bar wouldn't have had the slot anyway.
@@ -158,11 +194,25 @@ fn Contest.find_winner(self, bar: Value) -> Int? {
     }
   }
 
+  // Only a team that's owed more goes ahead of a better score.
+  claim if result is some(index) {
+    every other in @contenders {
+      other.score <= @contenders[index].score
+        or @ledger.owed(other.message.team) < @ledger.owed(@contenders[index].message.team)
+    }
+  }
+
   best_score = try @best_score()
   var finalists = List<Int>()
   for index, each in @contenders {
     invariant if finalists.is_empty() {
       every seen in @contenders[..index] { seen.score < max(bar, best_score) }
+    }
+
+    invariant every seen in 0..index {
+      finalists.has(seen)
+        or @contenders[seen].score < bar
+        or @contenders[seen].score * 100 < best_score * (100 - @policy.close_call_percent)
     }
 
     if each.score >= bar and @policy.is_close_call(each.score, best_score) { finalists.push(index) }
@@ -186,6 +236,12 @@ fn Contest.discount_topic_of(edit self, delivered: Message) {
 
   claim identical(@policy, old @policy) and @had == old @had + [delivered]
 
+  claim @contenders.size == old @contenders.size
+  claim every index, each in @contenders {
+    each.message == (old @contenders)[index].message
+      and each.beaten_by == (old @contenders)[index].beaten_by
+  }
+
   @had = proof_only(@had + [delivered])
   @delivered_by_topic.get_or_insert(delivered.topic, []).push(delivered)
   for edit each in @contenders {
@@ -198,6 +254,14 @@ fn Contest.close_slots(edit self, gate: Gate) {
   claim every message: Message { @copies_of(message) == (old self).copies_of(message) }
 
   claim identical(@policy, old @policy) and @had == old @had
+
+  claim every each in @contenders {
+    each.beaten_by is some(reason)
+      and ((old self).tells(each.message, reason) or match gate {
+        :closed(obstacle) => reason == obstacle
+        :open(bar) => each.score >= bar or missed_bar(each.message, reason, bar, @had, @policy)
+      })
+  }
 
   for index in 0..@contenders.size {
     latest = @obstacle_for(@contenders[index], gate)
@@ -236,8 +300,18 @@ pub fn Contest.fold_digest(edit self) -> List<RunnerUp> {
   claim result.size <= @policy.digest_size
   claim result.size == @policy.digest_size or @contenders.is_empty()
 
+  claim every each in result { (old self).tells(each.message, each.beaten_by) }
+  claim every each in @contenders {
+    each.beaten_by is some(reason) and missed_digest(reason, result, @policy)
+  }
+
   var folded = List<RunnerUp>()
   while folded.size < @policy.digest_size {
+    invariant every each in folded { (old self).tells(each.message, each.beaten_by) }
+    invariant every each in @contenders {
+      if each.beaten_by is some(reason) { (old self).tells(each.message, reason) }
+    }
+
     best = @contenders.remove(@contenders.find_min_by(each => each.rank()) else break)
     @discount_topic_of(best.message)
     folded.push(best.runner_up())
@@ -252,6 +326,7 @@ pub fn Contest.fold_digest(edit self) -> List<RunnerUp> {
 
 pub fn Contest.runners_up(self) -> List<RunnerUp> {
   claim result.size == @contenders.size
+  claim every each in result { @tells(each.message, each.beaten_by) }
   claim every message: Message {
     result.count(each => each.message == message) == @copies_of(message)
   }

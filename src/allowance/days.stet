@@ -57,6 +57,7 @@ pub type Gate = open(bar: Value) | closed(Obstacle)
 pub fn Day.gate(self, minute: Minute) -> Gate {
   claim (result is :open(_)) == @room(minute).is_open()
   claim if result is :open(bar) { bar == @room(minute).bar() }
+  claim if result is :closed(obstacle) { @room(minute).is_closed_by(obstacle) }
 
   if @is_count_lost { return :closed(:clock_went_back) }
   if @preferences.is_quiet(minute) { return :closed(:quiet_hours) }

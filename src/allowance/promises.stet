@@ -1,10 +1,10 @@
 // The terms of the claims on `Allowance.decide`. They're written apart from the code that they
 // judge, so that one slip can't change both.
 
-part promises/room, promises/scores
+part promises/reasons, promises/room, promises/scores
 
 import ./candidates { Candidate, Message, SafetyNotice }
-import ./decisions { Decision, Dropped, RunnerUp }
+import ./decisions { Decision, Dropped, Obstacle, Rival, RunnerUp }
 import ./history { History, Interruption }
 import ./local_time { TimeZone }
 import ./person { Preferences }

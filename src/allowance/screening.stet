@@ -32,6 +32,14 @@ pub fn screen(
 ) -> Screened {
   claim result.safety_notices == promises.safety_notices(arrivals)
   claim every each in result.entrants { is_wanted(each.message, preferences, now) }
+  claim every each in result.entrants {
+    if each.beaten_by is some(reason) {
+      any earlier in waiting {
+        earlier.message == each.message and earlier.beaten_by == reason
+      }
+    }
+  }
+
   claim every each in result.dropped { has_true_cause(each, preferences, now) }
   claim every each in result.dropped { keeps_reason(each, waiting, arrivals) }
   claim every each in result.dropped {
