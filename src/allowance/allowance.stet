@@ -15,8 +15,8 @@ import ./local_time
 import ./person
 import ./policies
 import ./promises {
-  Room, accepted, count_at, count_today, has_true_cause, holds_its_own, interruptions, is_wanted,
-  keeps_reason, messages_in, messages_of, score, times_marked, times_offered, with_id,
+  Room, accepted, count_at, count_today, has_true_cause, interruptions, is_wanted, keeps_reason,
+  may_go_ahead, messages_in, messages_of, score, times_marked, times_offered, with_id,
 }
 import ./screening
 import ./shares { Ledger }
@@ -135,8 +135,9 @@ pub fn Allowance.decide(
   // Each message that's sent has a free slot, and never the one that's held for the digest.
   claim every turn in 0..result.sent.size { room.after(turn).is_open() }
 
-  // It reaches the bar, and no message that it goes ahead of scores more than a close call better.
+  // It reaches the bar, and only goes ahead of a better score in a close call that a share settles.
   spec had = messages_in(promises.earlier_today(old @past, preferences.zone, now))
+  spec charged = promises.singles_in(week)
 
   claim every turn, winner in result.sent {
     score(winner, had + result.sent[..turn], policy) >= room.after(turn).bar()
@@ -144,7 +145,7 @@ pub fn Allowance.decide(
 
   claim every turn, winner in result.sent {
     every other in result.sent[turn..] + messages_of(result.folded + result.delayed) {
-      holds_its_own(winner, other, had + result.sent[..turn], policy)
+      may_go_ahead(winner, other, had + result.sent[..turn], charged + result.sent[..turn], policy)
     }
   }
 
@@ -166,11 +167,12 @@ pub fn Allowance.decide(
   // What's named as beating a message is true of this call, or is what it named while it waited.
   claim every each in result.folded + result.delayed {
     (old @waiting).has(each)
-      or promises.got_no_slot(each.message, each.beaten_by, room, had, result.sent)
+      or promises.got_no_slot(each.message, each.beaten_by, room, had, charged, result.sent)
       or promises.missed_digest(each.beaten_by, result.folded, policy)
   }
 
   @past.forget_old(now)
+  prove @past.interruptions == week
   delivered = history.all_messages(@past.interruptions)
   screened = screening.screen(@waiting, arrivals, delivered, preferences, now)
   minute = preferences.zone.minute(now)
@@ -182,6 +184,7 @@ pub fn Allowance.decide(
   var contest = Contest.new(policy, ledger, screened.entrants, history.all_messages(today))
 
   prove contest.had == had
+  prove contest.ledger.charged == charged
   sent = contest.award_slots(edit day, minute)
   spec after_slots = contest
   folded: List<RunnerUp> = if day.is_digest_due(minute) { contest.fold_digest() } else { [] }

@@ -5,7 +5,9 @@ import ./days { Day, Gate }
 import ./decisions { Obstacle, Rival, RunnerUp, Shortfall, more_telling }
 import ./local_time { Minute }
 import ./policies { Policy }
-import ./promises { got_no_slot, holds_its_own, lost_a_turn, lost_to, missed_bar, missed_digest }
+import ./promises {
+  got_no_slot, is_further_behind, lost_a_turn, lost_to, may_go_ahead, missed_bar, missed_digest,
+}
 import ./shares { Ledger }
 
 // `beaten_by` is none for a message that has only just arrived.
@@ -19,12 +21,13 @@ type Contender {
 
 pub type Contest {
   pub readonly policy: read Policy,
-  ledger: Ledger,
+  pub readonly ledger: Ledger,
   contenders: List<Contender>,                   // In the order that they arrived.
   delivered_by_topic: Map<Text, List<Message>>,  // What the person has had today.
   pub readonly had: ProofOnly<List<Message>>,    // The same, in order.
 }
   claim every each in @contenders { each.score == promises.score(each.message, @had, @policy) }
+  claim identical(@ledger.shares, @policy.shares)
   claim every topic: Text {
     (@delivered_by_topic.get(topic) else []) == @had.filter(each => each.topic == topic)
   }
@@ -44,6 +47,8 @@ pub fn Contest.new(
   delivered_today: [Message],
 ) -> Contest {
   from policy, ledger
+  proved require identical(ledger.shares, policy.shares)
+  claim result.ledger.charged == (old ledger).charged
   claim identical(result.policy, policy) and result.had == delivered_today
   claim every message: Message {
     result.copies_of(message) == entrants.count(each => each.message == message)
@@ -85,6 +90,7 @@ pub fn Contest.award_slots(edit self, edit day: Day, minute: Minute) -> List<Mes
   }
 
   spec had = old @had
+  spec charged = old @ledger.charged
 
   claim @had == had + result
   claim every turn, winner in result {
@@ -94,7 +100,7 @@ pub fn Contest.award_slots(edit self, edit day: Day, minute: Minute) -> List<Mes
   claim every turn, winner in result {
     every other: Message {
       if @copies_of(other) > 0 or result[turn..].has(other) {
-        holds_its_own(winner, other, had + result[..turn], @policy)
+        may_go_ahead(winner, other, had + result[..turn], charged + result[..turn], @policy)
       }
     }
   }
@@ -108,12 +114,13 @@ pub fn Contest.award_slots(edit self, edit day: Day, minute: Minute) -> List<Mes
   claim every each in @contenders {
     each.beaten_by is some(reason)
       and ((old self).tells(each.message, reason)
-        or got_no_slot(each.message, reason, room, had, result))
+        or got_no_slot(each.message, reason, room, had, charged, result))
   }
 
   var sent = List<Message>()
   while day.gate(minute) is :open(bar) {
     invariant identical(@policy, old @policy) and @had == had + sent
+    invariant @ledger.charged == charged + sent
     invariant identical(day.room(minute), room.after(sent.size))
     invariant every turn, winner in sent {
       promises.score(winner, had + sent[..turn], @policy) >= room.after(turn).bar()
@@ -122,7 +129,7 @@ pub fn Contest.award_slots(edit self, edit day: Day, minute: Minute) -> List<Mes
     invariant every turn, winner in sent {
       every other: Message {
         if @copies_of(other) > 0 or sent[turn..].has(other) {
-          holds_its_own(winner, other, had + sent[..turn], @policy)
+          may_go_ahead(winner, other, had + sent[..turn], charged + sent[..turn], @policy)
         }
       }
     }
@@ -130,7 +137,7 @@ pub fn Contest.award_slots(edit self, edit day: Day, minute: Minute) -> List<Mes
     invariant every each in @contenders {
       if each.beaten_by is some(reason) {
         (old self).tells(each.message, reason)
-          or lost_a_turn(each.message, reason, had, sent, @policy)
+          or lost_a_turn(each.message, reason, had, charged, sent, @policy)
       }
     }
 
@@ -151,9 +158,11 @@ fn Contest.award_slot(edit self, bar: Value) -> Message? {
   claim identical(@policy, old @policy)
   claim if result is some(winner) {
     @had == old @had + [winner]
+      and @ledger.charged == old @ledger.charged + [winner]
       and promises.score(winner, old @had, @policy) >= bar
       and every other: Message {
-        (old self).copies_of(other) == 0 or holds_its_own(winner, other, old @had, @policy)
+        (old self).copies_of(other) == 0
+          or may_go_ahead(winner, other, old @had, old @ledger.charged, @policy)
       }
   } else {
     identical(self, old self) and every each in @contenders { each.score < bar }
@@ -163,7 +172,7 @@ fn Contest.award_slot(edit self, bar: Value) -> Message? {
     every each in @contenders {
       if each.beaten_by is some(reason) {
         (old self).tells(each.message, reason)
-          or lost_to(winner, each.message, reason, old @had, @policy)
+          or lost_to(winner, each.message, reason, old @had, old @ledger.charged, @policy)
       }
     }
   }
@@ -174,7 +183,7 @@ fn Contest.award_slot(edit self, bar: Value) -> Message? {
     if loser.score >= bar { loser.beaten_by = defeat(loser, winner, @ledger) }
   }
 
-  @ledger.charge(winner.message.team)
+  @ledger.charge(winner.message)
   @discount_topic_of(winner.message)
   winner.message
 }
@@ -198,7 +207,7 @@ fn Contest.find_winner(self, bar: Value) -> Int? {
   claim if result is some(index) {
     every other in @contenders {
       other.score <= @contenders[index].score
-        or @ledger.owed(other.message.team) < @ledger.owed(@contenders[index].message.team)
+        or is_further_behind(@contenders[index].message, other.message, @ledger.charged, @policy)
     }
   }
 
@@ -233,9 +242,8 @@ fn defeat(loser: Contender, winner: Contender, ledger: Ledger) -> Obstacle {
 
 fn Contest.discount_topic_of(edit self, delivered: Message) {
   claim every message: Message { @copies_of(message) == (old self).copies_of(message) }
-
   claim identical(@policy, old @policy) and @had == old @had + [delivered]
-
+  claim identical(@ledger, old @ledger)
   claim @contenders.size == old @contenders.size
   claim every index, each in @contenders {
     each.message == (old @contenders)[index].message
@@ -252,9 +260,7 @@ fn Contest.discount_topic_of(edit self, delivered: Message) {
 // Tells each contender what has stopped it, once `gate` lets no more through.
 fn Contest.close_slots(edit self, gate: Gate) {
   claim every message: Message { @copies_of(message) == (old self).copies_of(message) }
-
   claim identical(@policy, old @policy) and @had == old @had
-
   claim every each in @contenders {
     each.beaten_by is some(reason)
       and ((old self).tells(each.message, reason) or match gate {

@@ -58,6 +58,8 @@ pub fn History.record(edit self, now: Moment, sent: [Message], take folded: List
 
 // Only a notification of its own counts toward a team's share, and a line in a digest doesn't.
 pub fn History.charged_messages(self) -> List<Message> {
+  claim result == promises.singles_in(@interruptions)
+
   all_messages(@interruptions.filter(each => each.content is :single(_)))
 }
 

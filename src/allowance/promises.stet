@@ -8,7 +8,7 @@ import ./decisions { Decision, Dropped, Obstacle, Rival, RunnerUp }
 import ./history { History, Interruption }
 import ./local_time { TimeZone }
 import ./person { Preferences }
-import ./policies { Policy }
+import ./policies { Policy, Share }
 
 // A digest is one interruption, however much it holds.
 pub spec fn interruptions(decision: Decision) -> Int {

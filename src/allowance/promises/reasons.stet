@@ -12,12 +12,14 @@ pub spec fn lost_to(
   loser: Message,
   reason: Obstacle,
   had: [Message],
+  charged: [Message],
   policy: Policy,
 ) -> Bool {
   lead = score(winner, had, policy) - score(loser, had, policy)
   match reason {
     :outscored(rival) => names(rival, winner) and lead >= 0
-    :underserved_team(rival) => names(rival, winner) and lead <= 0
+    :underserved_team(rival) =>
+      names(rival, winner) and lead <= 0 and is_further_behind(winner, loser, charged, policy)
     else => false
   }
 }
@@ -26,10 +28,13 @@ pub spec fn lost_a_turn(
   loser: Message,
   reason: Obstacle,
   had: [Message],
+  charged: [Message],
   sent: [Message],
   policy: Policy,
 ) -> Bool {
-  any turn, winner in sent { lost_to(winner, loser, reason, had + sent[..turn], policy) }
+  any turn, winner in sent {
+    lost_to(winner, loser, reason, had + sent[..turn], charged + sent[..turn], policy)
+  }
 }
 
 pub spec fn Room.is_closed_by(self, reason: Obstacle) -> Bool {
@@ -58,17 +63,18 @@ pub spec fn missed_bar(
   }
 }
 
-// `room` and `had` are as they were before the call sent anything.
+// `room`, `had` and `charged` are as they were before the call sent anything.
 pub spec fn got_no_slot(
   message: Message,
   reason: Obstacle,
   room: Room,
   had: [Message],
+  charged: [Message],
   sent: [Message],
 ) -> Bool {
   opaque
   left = room.after(sent.size)
-  lost_a_turn(message, reason, had, sent, room.policy)
+  lost_a_turn(message, reason, had, charged, sent, room.policy)
     or left.is_closed_by(reason)
     or (left.is_open() and missed_bar(message, reason, left.bar(), had + sent, room.policy))
 }

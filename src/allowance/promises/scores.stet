@@ -1,4 +1,4 @@
-// What a message scores, and how far below another it can be and still win.
+// What a message scores, and when a share lets it go ahead of a better one.
 
 part of promises
 
@@ -16,9 +16,39 @@ pub spec fn score(message: Message, had: [Message], policy: Policy) -> Int {
   discounted(message.value, policy.repeat_discount_percent, repeats)
 }
 
-// The winner's score is at least the other's, or falls short of it by no more than a close call.
-pub spec fn holds_its_own(winner: Message, other: Message, had: [Message], policy: Policy) -> Bool {
+// The messages that count toward shares, which are those that went out on their own.
+pub spec fn singles_in(entries: [Interruption]) -> [Message] {
+  messages_in(entries.filter(entry => entry.content is :single(_)))
+}
+
+// How far a team is behind its share of `charged`, multiplied by the total of the shares.
+pub spec fn owed(team: Str, charged: [Message], shares: Map<Text, Share>) -> Int {
+  opaque
+  due = (shares.get(team) else 0) * charged.size
+  got = charged.count(each => each.team == team) * shares.entry_list().sum(each => each.value)
+  max(due - got, 0)
+}
+
+pub spec fn is_further_behind(
+  winner: Message,
+  other: Message,
+  charged: [Message],
+  policy: Policy,
+) -> Bool {
+  owed(winner.team, charged, policy.shares) > owed(other.team, charged, policy.shares)
+}
+
+// The winner scores at least as much as the other, or else it's a close call and the winner's team
+// is further behind its share.
+pub spec fn may_go_ahead(
+  winner: Message,
+  other: Message,
+  had: [Message],
+  charged: [Message],
+  policy: Policy,
+) -> Bool {
   opaque
   gap = score(other, had, policy) - score(winner, had, policy)
   gap * 100 <= score(other, had, policy) * policy.close_call_percent
+    and (gap <= 0 or is_further_behind(winner, other, charged, policy))
 }
