@@ -156,6 +156,16 @@ pub fn Allowance.decide(
     }
   }
 
+  // However scores and bars are worked out, nobody is interrupted for a trifle, and a first-rate
+  // message on a fresh topic doesn't wait while there's a slot to spare beyond the digest's.
+  claim every message in result.sent { message.value >= policy.lowest_bar }
+  claim if room.after(result.sent.size + 1).may_interrupt() {
+    every each in result.folded + result.delayed {
+      each.message.value < policy.highest_bar
+        or (had + result.sent).count(other => other.topic == each.message.topic) > 0
+    }
+  }
+
   // A digest goes out just when it's due, and leaves a message waiting only if it's full.
   claim result.folded.size <= policy.digest_size
   claim if room.after(result.sent.size).is_digest_due() {
@@ -187,6 +197,7 @@ pub fn Allowance.decide(
   prove contest.ledger.charged == charged
   sent = contest.award_slots(edit day, minute)
   spec after_slots = contest
+  prove if room.after(sent.size + 1).may_interrupt() { room.after(sent.size).is_open() }
   folded: List<RunnerUp> = if day.is_digest_due(minute) { contest.fold_digest() } else { [] }
   if not folded.is_empty() { day.use_digest_slot() }
   @past.record(now, sent, folded.map(each => each.message))

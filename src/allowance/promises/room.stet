@@ -69,6 +69,9 @@ pub spec fn waking_minutes(preferences: Preferences, start: Int) -> Int {
 // It only means something while the room is open.
 pub spec fn Room.bar(self) -> Int {
   opaque
+
+  claim @minute < 0 or @policy.lowest_bar <= result <= @policy.highest_bar
+
   whole = waking_minutes(@preferences, 0)
   if whole < 1 or @free_slots() < 1 { return @policy.highest_bar }
   left = waking_minutes(@preferences, @minute + 1)

@@ -3,6 +3,8 @@
 part of promises
 
 pub spec fn discounted(value: Int, percent: Int, repeats: Int) -> Int {
+  claim if value >= 0 and 0 <= percent <= 100 { 0 <= result <= value }
+
   if repeats <= 0 {
     value
   } else {
@@ -12,6 +14,8 @@ pub spec fn discounted(value: Int, percent: Int, repeats: Int) -> Int {
 
 // `had` is all that the person has had today, whether alone or in a digest.
 pub spec fn score(message: Message, had: [Message], policy: Policy) -> Int {
+  claim result == message.value or had.count(each => each.topic == message.topic) > 0
+
   repeats = had.count(each => each.topic == message.topic)
   discounted(message.value, policy.repeat_discount_percent, repeats)
 }
