@@ -275,6 +275,13 @@ test "a full digest favors variety, and what's left waits for tomorrow's" {
   expect folded_ids(phone.offer(at("18:00") + 24h)) == ["b"]
 }
 
+test "each line of a long digest discounts its topic for the next" {
+  var phone = digest_phone(1)
+  likes = [90, 89, 88, 87].map(value => message("like-{value}", value, topic: "likes"))
+  decision = phone.offer(at("18:00"), likes + [message("other", 25)])
+  expect folded_ids(decision) == ["like-90", "like-89", "like-88", "other", "like-87"]
+}
+
 test "a digest can be up to an hour late, and then gives up its slot" {
   var late = digest_phone(1), too_late = digest_phone(1)
   expect folded_ids(late.offer(at("18:59"), [message("a", 1)])) == ["a"]
@@ -358,6 +365,18 @@ test "the next check is when the bar falls to the best waiting message" {
   expect phone.offer(at("07:00") + 17s, [message("a", 49), message("b", 20)]).next_check
     == at("16:00")
   expect phone.offer(at("16:00")).next_check == at("00:00") + 24h
+}
+
+test "the next check for a repeat is when the bar falls to its discounted score" {
+  var phone = choosy_phone(2)
+  offered = [message("a", 99, topic: "likes"), message("b", 82, topic: "likes")]
+  expect phone.offer(at("06:00"), offered).next_check == at("16:00")
+}
+
+test "the next check can be in the last minute of the day" {
+  var phone = digest_phone(1)
+  phone.preferences.digest_at = clock("23:59")
+  expect phone.offer(at("09:00"), [message("a", 1)]).next_check == at("23:59")
 }
 
 test "the next check is at the digest or the first expiry, or never if nothing waits" {

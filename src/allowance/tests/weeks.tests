@@ -298,6 +298,23 @@ test "the library agrees with the plain model under a clock that jumps both ways
   }
 }
 
+// The model is asked at only two moments of each wait, which could miss a digest's hour.
+test "a service that calls every minute gets nothing before the next check" {
+  set_time_limit(120s)
+  seed = each(300..340)
+  var rng = random.new(seed), run = Run.new(starts_in_autumn: seed % 2 == 0)
+  run.take_step(:retune(random_tuning(edit rng)))
+  for _ in 0..10 { run.take_step(random_step(edit rng)) }
+  run.offer([Offer { ..random_offer(edit rng), hours_to_live: 10 }])
+  next_check = run.next_check else return
+  var now = run.model.now + 1m
+  while now < next_check {
+    decision = run.allowance.decide(run.model.policy, run.model.preferences, now)
+    expect fates(decision) == Fates { delayed: decision.delayed }
+    now += 1m
+  }
+}
+
 data Call {
   place: Place,
   quiet_hours: allowance.QuietHours?,
