@@ -36,7 +36,8 @@
   topic, then a lack of slots, then quiet hours. Among equals, it names the latest.
 - After a change of time zone, the day's count is of what was sent on today's date in the new zone.
 - If the clock goes back to a day that's been forgotten, ordinary messages wait until it has passed
-  that day again.
+  that day again. What's been forgotten stays so, and no longer counts as a duplicate or toward a
+  share.
 - In the command, a person has the default preferences until an event gives theirs, which replace
   all earlier ones. Each event is decided by itself, so candidates that should compete at the same
   moment go in one event. A delay is printed only once.

@@ -93,26 +93,52 @@ refill their day.
 
 ## What's proved, and what's tested
 
-These are proved of every call of `decide` that returns:
+These are proved of every call of `decide` that returns, under any policy and preferences.
+
+**What reaches the person**
 - No ordinary notification goes out that would take the day's count over the policy's limit or the
-  person's own. The count misses nothing from the last seven days, and a digest adds one to it.
+  person's own. A digest adds one to that count.
 - No ordinary notification or digest goes out in quiet hours.
-- Every safety notice goes out in the call that it arrives in, and adds nothing to the record from
-  which the limit and the shares are counted.
-- Nothing muted or expired is sent or folded.
-- Every message that was offered or waiting is marked just once, and the delayed ones are kept. One
-  is only dropped if it's muted or expired, or as a duplicate. Finding duplicates is only tested.
+- Every safety notice goes out in the call that it arrives in.
+- Nothing muted or expired is sent or folded, and nothing worth less than `lowest_bar` is sent on
+  its own.
+- The record from which limits, shares, repeats and duplicates are counted is the last seven days'
+  record, followed by exactly what was sent and folded. So a safety notice adds nothing to it.
+- If the clock goes back, nothing ordinary goes out on or before the date of the latest notification
+  that the record has forgotten.
 
-These are proved of its parts:
-- The bar stays in its range, and is never higher at a later time on the same day's clock, if
-  nothing has been sent and no setting has changed.
-- A slot finds a winner exactly when some score reaches the bar. The winner's does, and is within a
-  close call of the best.
+**What's sent, and what waits**
+- Each message that's sent has a free slot, and its score reaches the bar. The score and the bar are
+  exactly those in "How it decides", rounded down.
+- While a slot is still free, nothing whose score reaches the bar is delayed or folded.
+- A message is only sent ahead of one with a better score if it's a close call and its team is
+  further behind its share. That such a team does get the edge is only tested, as are ties.
+- A digest goes out just when it's due and something is waiting. It keeps to `digest_size`, and
+  leaves a message waiting only if it's full. Which messages it picks is only tested.
 
-The proofs take the person's local date and time as given. Working those out is only tested, as are
-clocks that go back, the exact bar, discounts, which team is underserved, when a digest goes and
-what it picks, what's named as beating a message, `next_check`, saving, the command, and that
-nothing panics. The tests include months of random events, compared with a plain model.
+**What the teams are told**
+- Every message that was offered or waiting is marked just once, and the delayed ones are kept.
+- A message is only dropped as muted or expired if it is, and as a duplicate if another with its id
+  is in the record, or is sent, folded or delayed in this call. No duplicate is sent, folded or
+  delayed. That the earlier of two is the one to stand is only tested.
+- What a delayed or folded message names is either what it named while it waited, or is true of this
+  call: the rival went out and beat it in the way that's said, the bar, score or limit is the real
+  one, or the day was closed for that reason. Which of several true reasons it names is only tested.
+- A dropped message names what it named while it waited, and names nothing only if it has just been
+  offered.
+
+It's also proved that the bar stays in its range, and is never higher at a later time on the same
+day's clock, if nothing has been sent and no setting has changed.
+
+The proofs take the person's local date and time as given, and are about one call. These are only
+tested:
+- Working out local time, saving an allowance, and that nothing panics.
+- That `next_check` is never too late. A delayed message depends on that to get its next call.
+- The command, whose lines are compared with the library's decisions on random logs.
+
+The tests compare whole decisions, apart from `next_check`, with a plain model over months of random
+events. Those include changing policies, safety notices, clocks that go back and restarts from a
+saved allowance.
 
 A call takes time in proportion to the messages that are waiting, times those that go out. The
 command replays 100,000 candidates for 5,000 people in about two seconds.
