@@ -66,6 +66,15 @@ test "moving to a zone where it's already tomorrow doesn't refill the allowance"
   expect phone.offer(at("21:00")).sent == []
 }
 
+test "flying west doesn't refill the allowance" {
+  var phone = eager_phone(1)
+  phone.preferences.zone = zone_named("Europe/Berlin")
+  _ = phone.offer(moment("2027-01-08T07:00:00+01:00"), [message("a", 2), message("b", 1)])
+  phone.preferences.zone = zone_named("America/Los_Angeles")
+  expect phone.offer(moment("2027-01-08T12:00:00-08:00")).sent == []
+  expect sent_ids(phone.offer(moment("2027-01-09T00:00:00-08:00"))) == ["b"]
+}
+
 test "a message waits for quiet hours to end" {
   var phone = eager_phone(3)
   phone.preferences.quiet_hours = quiet("22:00", "07:00")
