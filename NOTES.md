@@ -34,7 +34,8 @@
   its slot is free for any message. One that's set for quiet hours comes when they end.
 - A message names the most telling thing that has beaten it: a rival, then the bar or a repeated
   topic, then a lack of slots, then quiet hours. Among equals, it names the latest.
-- After a change of time zone, the day's count is of what was sent on today's date in the new zone.
+- After a change of time zone, a notification counts toward today if it came on today's date in
+  either the zone that the person was in or the one that they're in now. So it can count on two days.
 - If the clock goes back to a day that's been forgotten, ordinary messages wait until it has passed
   that day again. What's been forgotten stays so, and no longer counts as a duplicate or toward a
   share.

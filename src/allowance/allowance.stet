@@ -88,6 +88,7 @@ pub fn Allowance.decide(
   claim week.is_prefix_of(@past.interruptions)
   claim promises.are_entries_for(
     @past.interruptions[week.size..],
+    preferences.zone,
     now,
     result.sent,
     messages_of(result.folded),
@@ -95,6 +96,7 @@ pub fn Allowance.decide(
 
   // Nothing ordinary goes out on or before the day of the latest entry that's been forgotten.
   claim @past.latest_forgotten == promises.latest_forgotten(old @past, now)
+  claim @past.latest_forgotten_date == promises.latest_forgotten_date(old @past, now)
   claim if promises.has_gone_back(old @past, preferences.zone, now) { interruptions(result) == 0 }
 
   claim if promises.is_quiet(preferences, now) { interruptions(result) == 0 }
@@ -200,7 +202,7 @@ pub fn Allowance.decide(
   prove if room.after(sent.size + 1).may_interrupt() { room.after(sent.size).is_open() }
   folded: List<RunnerUp> = if day.is_digest_due(minute) { contest.fold_digest() } else { [] }
   if not folded.is_empty() { day.use_digest_slot() }
-  @past.record(now, sent, folded.map(each => each.message))
+  @past.record(preferences.zone, now, sent, folded.map(each => each.message))
   @waiting = contest.runners_up()
   prove every each in folded { after_slots.copies_of(each.message) > 0 }
   prove every each in @waiting { after_slots.copies_of(each.message) > 0 }

@@ -425,6 +425,15 @@ test "a saved allowance keeps the day's count and the waiting messages" {
   expect sent_ids(phone.offer(at("09:00") + 24h)) == ["c"]
 }
 
+test "an allowance that was saved without dates still keeps the day's count" {
+  saved = `{"past":{"interruptions":[{"at":"2027-01-08T09:00:00.000Z","content":{"single":`
+    + `{"id":"a","team":"feed","topic":"a","value":1,"expires":"2027-01-09T00:00:00.000Z"}}}]},`
+    + `"waiting":[]}`
+  var phone = Phone { ..eager_phone(1), allowance: json.decode_saved<Allowance>(saved) }
+  expect phone.offer(at("23:59"), [message("b", 1)]).sent == []
+  expect sent_ids(phone.offer(at("00:00") + 24h)) == ["b"]
+}
+
 test "a message that came at night is judged in the morning, so that it names what really beat it" {
   var phone = choosy_phone(1)
   offered = [message("a", 9, expires: at("12:00"))]

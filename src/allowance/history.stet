@@ -1,13 +1,19 @@
 // The ordinary notifications that a person has had lately. Safety notices are never in it.
 
 import json { Json }
+import time { Date }
 import ./candidates { Message }
 import ./local_time { TimeZone }
 import ./promises { are_entries_for, count_at, count_today, last_week }
 
 pub const memory = 7 * 24h
 
-pub data Interruption { at: Moment, content: Content }
+pub data Interruption {
+  at: Moment,
+  date: Date? = none,  // On the person's clock at the time. Older saved allowances don't have it.
+  content: Content,
+}
+
 pub type Content = single(Message) | digest(List<Message>)
 
 pub fn all_messages(interruptions: [Interruption]) -> List<Message> {
@@ -27,32 +33,37 @@ pub fn all_messages(interruptions: [Interruption]) -> List<Message> {
 pub type History {
   pub readonly interruptions: List<Interruption>,
   pub readonly latest_forgotten: Moment? = none,
+  pub readonly latest_forgotten_date: Date? = none,  // After travel, it may be another entry's.
 }
 
 pub History is Json
 
 pub fn History.new() -> History { History { interruptions: [] } }
 
-pub fn History.record(edit self, now: Moment, sent: [Message], take folded: List<Message>) {
+pub fn History.record(
+  edit self,
+  zone: TimeZone,
+  now: Moment,
+  sent: [Message],
+  take folded: List<Message>,
+) {
   spec added = sent.size + min((old folded).size, 1)
 
-  claim every zone: TimeZone {
-    count_today(self, zone, now) == count_today(old self, zone, now) + added
-  }
-
+  claim count_today(self, zone, now) == count_today(old self, zone, now) + added
   claim every at: Moment {
     count_at(self, at) == count_at(old self, at) + (if at == now { added } else { 0 })
   }
 
   claim (old @interruptions).is_prefix_of(@interruptions)
-  claim are_entries_for(@interruptions[old @interruptions.size..], now, sent, old folded)
+  claim are_entries_for(@interruptions[old @interruptions.size..], zone, now, sent, old folded)
 
+  date = zone.date(now)
   for message in sent {
-    @interruptions.push(Interruption { at: now, content: :single(message) })
+    @interruptions.push(Interruption { at: now, date, content: :single(message) })
   }
 
   if not folded.is_empty() {
-    @interruptions.push(Interruption { at: now, content: :digest(folded) })
+    @interruptions.push(Interruption { at: now, date, content: :digest(folded) })
   }
 }
 
@@ -70,11 +81,15 @@ pub fn History.forget_old(edit self, now: Moment) {
 
   claim @interruptions == last_week(old self, now)
   claim @latest_forgotten == promises.latest_forgotten(old self, now)
+  claim @latest_forgotten_date == promises.latest_forgotten_date(old self, now)
 
   cutoff = now - memory
   for each in @interruptions {
     if each.at <= cutoff {
       @latest_forgotten = max(each.at, @latest_forgotten else each.at)
+      if each.date is some(date) {
+        @latest_forgotten_date = max(date, @latest_forgotten_date else date)
+      }
     }
   }
 
@@ -84,13 +99,16 @@ pub fn History.forget_old(edit self, now: Moment) {
 // This is only true if the clock has gone back by days, as when it was set far ahead by mistake and
 // then put right. The day's count may then be short, so it can't be trusted to keep to the limit.
 pub fn History.may_have_forgotten(self, zone: TimeZone, now: Moment) -> Bool {
-  @latest_forgotten is some(at) and zone.date(at) >= zone.date(now)
+  today = zone.date(now)
+  (@latest_forgotten is some(at) and zone.date(at) >= today)
+    or (@latest_forgotten_date is some(date) and date >= today)
 }
 
-// The dates are worked out afresh each time, so that a change of zone doesn't reset the count.
+// An entry is today's if it was today either where the person was or where they are now, so that a
+// change of zone can't reset the count. Going west needs the first, and going east the second.
 pub fn History.on_same_day(self, zone: TimeZone, now: Moment) -> List<Interruption> {
   claim result.size == count_today(self, zone, now)
 
   today = zone.date(now)
-  @interruptions.filter(each => zone.date(each.at) == today)
+  @interruptions.filter(each => each.date == today or zone.date(each.at) == today)
 }

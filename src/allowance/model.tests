@@ -1,6 +1,7 @@
 // A slow, plain version of the rules, which calls none of the library's functions. It keeps all
 // that it has sent, and works every count, score and share out again from that.
 
+import time { Date }
 import tzdata
 import zone
 import ./candidates { Candidate, Message, SafetyNotice }
@@ -16,8 +17,11 @@ pub data Fates {
   dropped: List<Dropped> = [],
 }
 
+// A moment, and the date that the person's clock showed at it.
+pub data Stamp { at: Moment, date: Date }
+
 pub data Delivery {
-  at: Moment,
+  stamp: Stamp,
   message: Message,
   is_folded: Bool,
   has_lapsed: Bool = false,  // It's been a week old, even if the clock has gone back since.
@@ -28,7 +32,7 @@ pub data Model {
   preferences: Preferences,
   now: Moment,
   deliveries: List<Delivery> = [],
-  digests: List<Moment> = [],
+  digests: List<Stamp> = [],
   waiting: List<Message> = [],
   setbacks: Map<Text, List<Obstacle>> = Map(),  // All that has beaten each waiting id, in order.
 }
@@ -36,7 +40,7 @@ pub data Model {
 pub fn Model.decide(edit self, arrivals: [Candidate]) -> Fates {
   clock = tzdata.load("{@preferences.zone}") else panic("that's a zone")
   for edit past in @deliveries {
-    if @now - past.at >= 168h { past.has_lapsed = true }
+    if @now - past.stamp.at >= 168h { past.has_lapsed = true }
   }
 
   var fates = Fates {}
@@ -54,15 +58,15 @@ pub fn Model.decide(edit self, arrivals: [Candidate]) -> Fates {
       if @defeat(clock, index, winner) is some(obstacle) { @set_back(index, obstacle) }
     }
 
-    fates.sent.push(@deliver(winner, is_folded: false))
+    fates.sent.push(@deliver(clock, winner, is_folded: false))
   }
 
   for index in 0..@waiting.size { @set_back(index, @obstacle(clock, index)) }
 
   if @is_digest_due(clock) and not @waiting.is_empty() {
-    @digests.push(@now)
+    @digests.push(@stamp(clock))
     while fates.folded.size < @policy.digest_size and not @waiting.is_empty() {
-      message = @deliver(@ranking(clock)[0], is_folded: true)
+      message = @deliver(clock, @ranking(clock)[0], is_folded: true)
       fates.folded.push(RunnerUp { message, beaten_by: @reason(message) })
     }
 
@@ -83,9 +87,13 @@ fn Model.admit(edit self, message: Message, beaten_by: Obstacle?, edit fates: Fa
   }
 }
 
-fn Model.deliver(edit self, index: Int, is_folded: Bool) -> Message {
+fn Model.stamp(self, clock: zone.Zone) -> Stamp {
+  Stamp { at: @now, date: clock.to_local(@now).date }
+}
+
+fn Model.deliver(edit self, clock: zone.Zone, index: Int, is_folded: Bool) -> Message {
   message = @waiting.remove(index)
-  @deliveries.push(Delivery { at: @now, message, is_folded })
+  @deliveries.push(Delivery { stamp: @stamp(clock), message, is_folded })
   message
 }
 
@@ -93,7 +101,7 @@ fn Model.this_week(self) -> List<Delivery> { @deliveries.filter(past => not past
 
 fn Model.has_gone_back(self, clock: zone.Zone) -> Bool {
   today = clock.to_local(@now).date
-  @deliveries.any(past => past.has_lapsed and clock.to_local(past.at).date >= today)
+  @deliveries.any(past => past.has_lapsed and past.stamp.dates(clock).any(date => date >= today))
 }
 
 fn Model.drop_cause(self, message: Message) -> DropCause? {
@@ -105,8 +113,11 @@ fn Model.drop_cause(self, message: Message) -> DropCause? {
   none
 }
 
-fn Model.is_today(self, clock: zone.Zone, at: Moment) -> Bool {
-  clock.to_local(at).date == clock.to_local(@now).date
+// Its date where the person was, and where they are now.
+fn Stamp.dates(self, clock: zone.Zone) -> [Date; 2] { [@date, clock.to_local(@at).date] }
+
+fn Model.is_today(self, clock: zone.Zone, stamp: Stamp) -> Bool {
+  stamp.dates(clock).has(clock.to_local(@now).date)
 }
 
 fn Model.minute(self, clock: zone.Zone) -> Int {
@@ -127,8 +138,8 @@ fn Model.limit(self) -> Int {
 
 fn Model.unused_slots(self, clock: zone.Zone) -> Int {
   if @has_gone_back(clock) { return 0 }
-  singles = @deliveries.count(past => not past.is_folded and @is_today(clock, past.at))
-  @limit() - singles - @digests.count(at => @is_today(clock, at))
+  singles = @deliveries.count(past => not past.is_folded and @is_today(clock, past.stamp))
+  @limit() - singles - @digests.count(stamp => @is_today(clock, stamp))
 }
 
 // It's none if no digest is still to come today.
@@ -137,7 +148,7 @@ fn Model.minutes_to_digest(self, clock: zone.Zone) -> Int? {
   var start: Int = asked_for.hour * 60 + asked_for.minute
   while @is_quiet(start) { start = (start + 1) % 1440 }
   wait = start - @minute(clock)
-  if wait <= -60 or @digests.any(at => @is_today(clock, at)) { none } else { wait }
+  if wait <= -60 or @digests.any(stamp => @is_today(clock, stamp)) { none } else { wait }
 }
 
 fn Model.is_digest_due(self, clock: zone.Zone) -> Bool {
@@ -162,7 +173,7 @@ fn Model.bar(self, clock: zone.Zone) -> Int? {
 fn Model.score(self, clock: zone.Zone, index: Int) -> Int {
   var score: Int = @waiting[index].value
   for past in @deliveries {
-    if past.message.topic == @waiting[index].topic and @is_today(clock, past.at) {
+    if past.message.topic == @waiting[index].topic and @is_today(clock, past.stamp) {
       score = score * (100 - @policy.repeat_discount_percent) / 100
     }
   }
@@ -241,7 +252,7 @@ fn Model.obstacle(self, clock: zone.Zone, index: Int) -> Obstacle {
   }
 
   earlier = @deliveries.last_where(past => {
-    past.message.topic == message.topic and @is_today(clock, past.at)
+    past.message.topic == message.topic and @is_today(clock, past.stamp)
   })
 
   :repeated_topic(rival((earlier else panic("only a repeat scores less than its value")).message))

@@ -3,6 +3,7 @@
 
 part promises/reasons, promises/room, promises/scores
 
+import time { Date }
 import ./candidates { Candidate, Message, SafetyNotice }
 import ./decisions { Decision, Dropped, Obstacle, Rival, RunnerUp }
 import ./history { History, Interruption }
@@ -15,8 +16,13 @@ pub spec fn interruptions(decision: Decision) -> Int {
   decision.sent.size + min(decision.folded.size, 1)
 }
 
+// It went out on today's date, by the person's clock at the time or by their clock now.
+pub spec fn is_from_today(entry: Interruption, zone: TimeZone, now: Moment) -> Bool {
+  entry.date == zone.date(now) or zone.date(entry.at) == zone.date(now)
+}
+
 pub spec fn count_today(past: History, zone: TimeZone, now: Moment) -> Int {
-  past.interruptions.count(each => zone.date(each.at) == zone.date(now))
+  past.interruptions.count(each => is_from_today(each, zone, now))
 }
 
 pub spec fn count_at(past: History, at: Moment) -> Int {
@@ -37,12 +43,13 @@ pub spec fn messages_in(entries: [Interruption]) -> [Message] {
 // There's an entry for each message that was sent, and then one for the digest if there was one.
 pub spec fn are_entries_for(
   entries: [Interruption],
+  zone: TimeZone,
   now: Moment,
   sent: [Message],
   folded: [Message],
 ) -> Bool {
   entries.size == sent.size + min(folded.size, 1) and every index, entry in entries {
-    entry.at == now and match entry.content {
+    entry.at == now and entry.date == zone.date(now) and match entry.content {
       :single(message) => index < sent.size and message == sent[index]
       :digest(lines) => index == sent.size and lines == folded
     }
@@ -63,8 +70,21 @@ pub spec fn latest_forgotten(past: History, now: Moment) -> Moment? {
   latest
 }
 
+// The latest date that the person's clock showed for any of those entries.
+pub spec fn latest_forgotten_date(past: History, now: Moment) -> Date? {
+  var latest = past.latest_forgotten_date
+  for each in past.interruptions {
+    if each.at <= now - 168h and each.date is some(date) and date >= (latest else date) {
+      latest = date
+    }
+  }
+
+  latest
+}
+
 pub spec fn has_gone_back(past: History, zone: TimeZone, now: Moment) -> Bool {
-  latest_forgotten(past, now) is some(at) and zone.date(now) <= zone.date(at)
+  (latest_forgotten(past, now) is some(at) and zone.date(now) <= zone.date(at))
+    or (latest_forgotten_date(past, now) is some(date) and zone.date(now) <= date)
 }
 
 pub spec fn is_quiet(preferences: Preferences, now: Moment) -> Bool {

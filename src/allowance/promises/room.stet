@@ -13,7 +13,7 @@ pub spec data Room {
 }
 
 pub spec fn earlier_today(past: History, zone: TimeZone, now: Moment) -> [Interruption] {
-  last_week(past, now).filter(each => zone.date(each.at) == zone.date(now))
+  last_week(past, now).filter(each => is_from_today(each, zone, now))
 }
 
 pub spec fn Room.at(past: History, policy: Policy, preferences: Preferences, now: Moment) -> Room {
