@@ -192,6 +192,16 @@ test "an underserved team wins a close call" {
   expect delayed_by(decision, "a") == :underserved_team(Rival { id: "b", team: "groups" })
 }
 
+test "an underserved team wins a close call between messages that wait for the bar" {
+  var phone = phone_that_owes_groups()
+  phone.policy = Policy { ..phone.policy, highest_bar: 90, lowest_bar: 20 }
+  early = phone.offer(at("09:00"), [message("a", 60), message("b", 59, team: "groups")])
+  expect early.next_check == at("09:56")
+  decision = phone.offer(at("09:56"))
+  expect sent_ids(decision) == ["b"]
+  expect delayed_by(decision, "a") == :underserved_team(Rival { id: "b", team: "groups" })
+}
+
 test "a slot counts toward a share before the next one is given away" {
   var phone = eager_phone(2)
   phone.policy.shares = Map.of_pairs([("feed", 1), ("groups", 1)])
