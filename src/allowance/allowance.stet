@@ -15,8 +15,9 @@ import ./local_time
 import ./person
 import ./policies
 import ./promises {
-  Room, accepted, count_at, count_today, has_true_cause, interruptions, is_wanted, keeps_reason,
-  may_go_ahead, messages_in, messages_of, score, times_marked, times_offered, with_id,
+  Room, accepted, count_at, count_today, deserves_edge, has_true_cause, interruptions,
+  is_clearly_better, is_wanted, keeps_reason, may_go_ahead, messages_in, messages_of, score,
+  times_marked, times_offered, with_id,
 }
 import ./screening
 import ./shares { Ledger }
@@ -140,14 +141,31 @@ pub fn Allowance.decide(
   // It reaches the bar, and only goes ahead of a better score in a close call that a share settles.
   spec had = messages_in(promises.earlier_today(old @past, preferences.zone, now))
   spec charged = promises.singles_in(week)
+  spec waited = messages_of(result.folded + result.delayed)
 
   claim every turn, winner in result.sent {
     score(winner, had + result.sent[..turn], policy) >= room.after(turn).bar()
   }
 
   claim every turn, winner in result.sent {
-    every other in result.sent[turn..] + messages_of(result.folded + result.delayed) {
+    every other in result.sent[turn..] + waited {
       may_go_ahead(winner, other, had + result.sent[..turn], charged + result.sent[..turn], policy)
+    }
+  }
+
+  // A team that's further behind its share than the winner's isn't passed over in a close call.
+  claim every turn, winner in result.sent {
+    every other in result.sent[turn..] + waited {
+      not deserves_edge(
+        other,
+        winner,
+        had + result.sent[..turn],
+        charged + result.sent[..turn],
+        policy,
+      )
+        or any better in result.sent[turn..] + waited {
+          is_clearly_better(better, other, had + result.sent[..turn], policy)
+        }
     }
   }
 

@@ -255,6 +255,26 @@ test "over a week of close calls, each team gets its share" {
   expect ["feed", "groups", "events"].map(team => teams.count(each => each == team)) == [2, 4, 8]
 }
 
+test "close calls follow the shares, however long the messages wait for the bar" {
+  best = each(30..=100)
+  var phone = Phone { policy: Policy { daily_limit: 1 } }, teams = List<Text>()
+  phone.policy.shares = Map.of_pairs([("feed", 1), ("groups", 2)])
+  for day in 0..6 {
+    midnight = at("00:00") + day * 24h
+    var decision = phone.offer(midnight, [
+      message("feed-{day}", best, "feed", expires: midnight + 24h),
+      message("groups-{day}", best - 2, "groups", expires: midnight + 24h),
+    ])
+    if decision.sent.is_empty() and decision.next_check is some(next) {
+      decision = phone.offer(next)
+    }
+
+    for sent in decision.sent { teams.push(sent.team) }
+  }
+
+  expect ["feed", "groups"].map(team => teams.count(each => each == team)) == [2, 4]
+}
+
 fn digest_phone(daily_limit: DailyLimit) -> Phone {
   Phone { ..eager_phone(daily_limit), preferences: Preferences { digest_at: clock("18:00") } }
 }

@@ -56,3 +56,28 @@ pub spec fn may_go_ahead(
   gap * 100 <= score(other, had, policy) * policy.close_call_percent
     and (gap <= 0 or is_further_behind(winner, other, charged, policy))
 }
+
+// It's good enough to be sent on its own, and its team is further behind than the winner's.
+pub spec fn deserves_edge(
+  message: Message,
+  winner: Message,
+  had: [Message],
+  charged: [Message],
+  policy: Policy,
+) -> Bool {
+  opaque
+  score(message, had, policy) >= policy.lowest_bar
+    and is_further_behind(message, winner, charged, policy)
+}
+
+// It's so far ahead of the other that they aren't a close call.
+pub spec fn is_clearly_better(
+  message: Message,
+  other: Message,
+  had: [Message],
+  policy: Policy,
+) -> Bool {
+  opaque
+  gap = score(message, had, policy) - score(other, had, policy)
+  gap * 100 > score(message, had, policy) * policy.close_call_percent
+}
