@@ -87,8 +87,9 @@ refill their day.
 2. A message's score is its value, less the discounts for its topic.
 3. A slot is given away if a score reaches the bar, which is
    `lowest + (highest - lowest) × the part of the waking day that's left ÷ free slots`.
-4. Of the messages that reach the bar and are close to the best, the one whose team is furthest
-   behind its share of this person's last seven days wins. If no team is behind, the best does.
+4. Of the messages that are close to the best and score at least `lowest_bar`, the one whose team is
+   furthest behind its share of this person's last seven days wins. If no team is behind, the best
+   does.
 5. One slot is held for the digest, which takes the best of those still waiting at its time.
 
 ## What's proved, and what's tested
@@ -108,11 +109,13 @@ These are proved of every call of `decide` that returns, under any policy and pr
   that the record has forgotten.
 
 **What's sent, and what waits**
-- Each message that's sent has a free slot, and its score reaches the bar. The score and the bar are
-  exactly those in "How it decides", rounded down.
+- A message is only sent when a slot is free and the best score reaches the bar. The score and the
+  bar are exactly those in "How it decides", rounded down.
 - While a slot is still free, nothing whose score reaches the bar is delayed or folded.
 - A message is only sent ahead of one with a better score if it's a close call and its team is
-  further behind its share. That such a team does get the edge is only tested, as are ties.
+  further behind its share.
+- Of the messages that are close to the best and score at least `lowest_bar`, the slot goes to the
+  team that's furthest behind its share. How ties are broken is only tested.
 - A digest goes out just when it's due and something is waiting. It keeps to `digest_size`, and
   leaves a message waiting only if it's full. Which messages it picks is only tested.
 

@@ -138,15 +138,19 @@ pub fn Allowance.decide(
   // Each message that's sent has a free slot, and never the one that's held for the digest.
   claim every turn in 0..result.sent.size { room.after(turn).is_open() }
 
-  // It reaches the bar, and only goes ahead of a better score in a close call that a share settles.
+  // Some score reaches the bar for that slot, and the winner's is at least the lowest bar.
   spec had = messages_in(promises.earlier_today(old @past, preferences.zone, now))
   spec charged = promises.singles_in(week)
   spec waited = messages_of(result.folded + result.delayed)
 
   claim every turn, winner in result.sent {
-    score(winner, had + result.sent[..turn], policy) >= room.after(turn).bar()
+    score(winner, had + result.sent[..turn], policy) >= policy.lowest_bar
+      and any best in result.sent[turn..] + waited {
+        score(best, had + result.sent[..turn], policy) >= room.after(turn).bar()
+      }
   }
 
+  // The winner only goes ahead of a better score in a close call that a share settles.
   claim every turn, winner in result.sent {
     every other in result.sent[turn..] + waited {
       may_go_ahead(winner, other, had + result.sent[..turn], charged + result.sent[..turn], policy)
@@ -217,6 +221,7 @@ pub fn Allowance.decide(
   prove contest.ledger.charged == charged
   sent = contest.award_slots(edit day, minute)
   spec after_slots = contest
+  prove every message in sent { is_wanted(message, preferences, now) }
   prove if room.after(sent.size + 1).may_interrupt() { room.after(sent.size).is_open() }
   folded: List<RunnerUp> = if day.is_digest_due(minute) { contest.fold_digest() } else { [] }
   if not folded.is_empty() { day.use_digest_slot() }
@@ -225,6 +230,12 @@ pub fn Allowance.decide(
   prove every each in folded { after_slots.copies_of(each.message) > 0 }
   prove every each in @waiting { after_slots.copies_of(each.message) > 0 }
   prove every other in messages_of(folded + @waiting) { after_slots.copies_of(other) > 0 }
+  prove every other: Message {
+    after_slots.copies_of(other) == 0 or messages_of(folded + @waiting).has(other)
+  } by {
+    promises.counted_is_listed(other, folded, @waiting)
+  }
+
   proof screening.ids_carry_over(screened, sent, folded, @waiting)
   Decision {
     safety_notices: screened.safety_notices,

@@ -215,7 +215,7 @@ test "a share doesn't make up for a clearly worse message" {
   expect sent_ids(phone.offer(at("09:00"), offered)) == ["a"]
 }
 
-test "a share doesn't lift a message over the bar" {
+test "a share doesn't lift a message over the lowest bar" {
   var phone = phone_that_owes_groups()
   phone.policy = Policy { ..phone.policy, highest_bar: 100, lowest_bar: 100 }
   offered = [message("a", 100), message("b", 99, team: "groups")]

@@ -6,7 +6,8 @@ import ./decisions { Obstacle, Rival, RunnerUp, Shortfall, more_telling }
 import ./local_time { Minute }
 import ./policies { Policy }
 import ./promises {
-  got_no_slot, is_further_behind, lost_a_turn, lost_to, may_go_ahead, missed_bar, missed_digest,
+  deserves_edge, got_no_slot, is_clearly_better, is_further_behind, lost_a_turn, lost_to,
+  may_go_ahead, missed_bar, missed_digest,
 }
 import ./shares { Ledger }
 
@@ -94,7 +95,29 @@ pub fn Contest.award_slots(edit self, edit day: Day, minute: Minute) -> List<Mes
 
   claim @had == had + result
   claim every turn, winner in result {
-    promises.score(winner, had + result[..turn], @policy) >= room.after(turn).bar()
+    promises.score(winner, had + result[..turn], @policy) >= @policy.lowest_bar
+      and any best: Message {
+        (@copies_of(best) > 0 or result[turn..].has(best))
+          and promises.score(best, had + result[..turn], @policy) >= room.after(turn).bar()
+      }
+  }
+
+  claim every turn, winner in result {
+    every other: Message {
+      if (@copies_of(other) > 0 or result[turn..].has(other))
+          and deserves_edge(
+            other,
+            winner,
+            had + result[..turn],
+            charged + result[..turn],
+            @policy,
+          ) {
+        any better: Message {
+          (@copies_of(better) > 0 or result[turn..].has(better))
+            and is_clearly_better(better, other, had + result[..turn], @policy)
+        }
+      }
+    }
   }
 
   claim every turn, winner in result {
@@ -123,7 +146,23 @@ pub fn Contest.award_slots(edit self, edit day: Day, minute: Minute) -> List<Mes
     invariant @ledger.charged == charged + sent
     invariant identical(day.room(minute), room.after(sent.size))
     invariant every turn, winner in sent {
-      promises.score(winner, had + sent[..turn], @policy) >= room.after(turn).bar()
+      promises.score(winner, had + sent[..turn], @policy) >= @policy.lowest_bar
+        and any best: Message {
+          (@copies_of(best) > 0 or sent[turn..].has(best))
+            and promises.score(best, had + sent[..turn], @policy) >= room.after(turn).bar()
+        }
+    }
+
+    invariant every turn, winner in sent {
+      every other: Message {
+        if (@copies_of(other) > 0 or sent[turn..].has(other))
+            and deserves_edge(other, winner, had + sent[..turn], charged + sent[..turn], @policy) {
+          any better: Message {
+            (@copies_of(better) > 0 or sent[turn..].has(better))
+              and is_clearly_better(better, other, had + sent[..turn], @policy)
+          }
+        }
+      }
     }
 
     invariant every turn, winner in sent {
@@ -151,6 +190,7 @@ pub fn Contest.award_slots(edit self, edit day: Day, minute: Minute) -> List<Mes
 
 // Gives one slot away, and returns the message that won it, or none if no score reaches the bar.
 fn Contest.award_slot(edit self, bar: Value) -> Message? {
+  proved require bar >= @policy.lowest_bar
   claim every message: Message {
     @copies_of(message) + (if result == message { 1 } else { 0 }) == (old self).copies_of(message)
   }
@@ -159,13 +199,25 @@ fn Contest.award_slot(edit self, bar: Value) -> Message? {
   claim if result is some(winner) {
     @had == old @had + [winner]
       and @ledger.charged == old @ledger.charged + [winner]
-      and promises.score(winner, old @had, @policy) >= bar
+      and promises.score(winner, old @had, @policy) >= @policy.lowest_bar
       and every other: Message {
         (old self).copies_of(other) == 0
           or may_go_ahead(winner, other, old @had, old @ledger.charged, @policy)
       }
   } else {
     identical(self, old self) and every each in @contenders { each.score < bar }
+  }
+
+  claim if result is some(winner) {
+    any best in old @contenders {
+      (old self).copies_of(best.message) > 0
+        and promises.score(best.message, old @had, @policy) >= bar
+        and every other: Message {
+          (old self).copies_of(other) == 0
+            or not deserves_edge(other, winner, old @had, old @ledger.charged, @policy)
+            or is_clearly_better(best.message, other, old @had, @policy)
+        }
+    }
   }
 
   claim if result is some(winner) {
@@ -179,7 +231,7 @@ fn Contest.award_slot(edit self, bar: Value) -> Message? {
 
   winner = @contenders.remove(try @find_winner(bar))
   for edit loser in @contenders {
-    // One that's below the bar wouldn't have had the slot anyway.
+    // One that's below the bar wouldn't have had the slot on its own.
     if loser.score >= bar { loser.beaten_by = defeat(loser, winner, @ledger) }
   }
 
@@ -188,12 +240,13 @@ fn Contest.award_slot(edit self, bar: Value) -> Message? {
   winner.message
 }
 
-// Among the contenders that reach the bar and are close to the best, the team that's owed the most
-// wins.
+// Once the best score reaches the bar, the team that's owed the most wins, of those that are close
+// to it. They needn't reach the bar themselves, since a falling bar always comes to the best first.
 fn Contest.find_winner(self, bar: Value) -> Int? {
+  proved require bar >= @policy.lowest_bar
   claim (result is none) == every each in @contenders { each.score < bar }
   claim if result is some(index) {
-    0 <= index < @contenders.size and @contenders[index].score >= bar
+    0 <= index < @contenders.size and @contenders[index].score >= @policy.lowest_bar
   }
 
   // A share never wins a slot for a much worse message.
@@ -211,20 +264,34 @@ fn Contest.find_winner(self, bar: Value) -> Int? {
     }
   }
 
+  // No team that's owed more is passed over in a close call.
+  claim if result is some(index) {
+    any best in @contenders {
+      best.score >= bar and every other in @contenders {
+        not deserves_edge(other.message, @contenders[index].message, @had, @ledger.charged, @policy)
+          or is_clearly_better(best.message, other.message, @had, @policy)
+      }
+    }
+  }
+
   best_score = try @best_score()
+  if best_score < bar { return none }
+
   var finalists = List<Int>()
   for index, each in @contenders {
     invariant if finalists.is_empty() {
-      every seen in @contenders[..index] { seen.score < max(bar, best_score) }
+      every seen in @contenders[..index] { seen.score < best_score }
     }
 
     invariant every seen in 0..index {
       finalists.has(seen)
-        or @contenders[seen].score < bar
+        or @contenders[seen].score < @policy.lowest_bar
         or @contenders[seen].score * 100 < best_score * (100 - @policy.close_call_percent)
     }
 
-    if each.score >= bar and @policy.is_close_call(each.score, best_score) { finalists.push(index) }
+    if each.score >= @policy.lowest_bar and @policy.is_close_call(each.score, best_score) {
+      finalists.push(index)
+    }
   }
 
   try finalists.min_by(index => {

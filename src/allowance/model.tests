@@ -208,7 +208,8 @@ fn Model.find_winner(self, clock: zone.Zone) -> Int? {
   if best < bar { return none }
   for index in ranking {
     score = @score(clock, index)
-    if score < bar or (best - score) * 100 > best * @policy.close_call_percent { break }
+    if score < @policy.lowest_bar { break }
+    if (best - score) * 100 > best * @policy.close_call_percent { break }
     if @shortfall(@waiting[index].team) > @shortfall(@waiting[winner].team) { winner = index }
   }
 

@@ -60,6 +60,13 @@ pub spec fn messages_of(runners_up: [RunnerUp]) -> [Message] {
   runners_up.map(each => each.message)
 }
 
+pub proof fn counted_is_listed(message: Message, folded: [RunnerUp], delayed: [RunnerUp]) {
+  claim messages_of(folded + delayed).has(message)
+    == (folded.count(each => each.message == message)
+        + delayed.count(each => each.message == message)
+      > 0)
+}
+
 // The time of the latest entry that has left the week, whether now or in an earlier call.
 pub spec fn latest_forgotten(past: History, now: Moment) -> Moment? {
   var latest = past.latest_forgotten
