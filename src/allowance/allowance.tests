@@ -444,6 +444,14 @@ test "quiet hours that end in a skipped hour end when the clocks change" {
   expect sent_ids(phone.offer(change)) == ["a"]
 }
 
+test "a digest that's set for a skipped hour comes when the clocks change" {
+  var phone = digest_phone(1)
+  phone.preferences = Preferences { zone: zone_named("Europe/Berlin"), digest_at: clock("02:00") }
+  change = moment("2027-03-28T03:00:00+02:00")
+  expect phone.offer(moment("2027-03-28T01:00:00+01:00"), [message("a", 1)]).next_check == change
+  expect folded_ids(phone.offer(change + each(0m, 59m))) == ["a"]
+}
+
 test "a saved allowance keeps the day's count and the waiting messages" {
   var phone = digest_phone(2)
   phone.policy.digest_size = 1
