@@ -31,7 +31,8 @@
 - A line in a digest counts as a repeat of its topic, but uses none of its team's share.
 - A digest has no bar, and goes out even with one message. What doesn't fit in it keeps waiting.
 - A digest can be up to an hour late, though not past midnight or into quiet hours. After that hour
-  its slot is free for any message. One that's set for quiet hours comes when they end.
+  its slot is free for any message. One that's set for quiet hours comes when they end. One that's
+  set for a time that the clocks skip comes when they change, or just before if that ends the day.
 - A message names the most telling thing that has beaten it: a rival, then the bar or a repeated
   topic, then a lack of slots, then quiet hours. Among equals, it names the latest.
 - After a change of time zone, a notification counts toward today if it came on today's date in

@@ -211,7 +211,8 @@ pub fn Allowance.decide(
   screened = screening.screen(@waiting, arrivals, delivered, preferences, now)
   minute = preferences.zone.minute(now)
   today = @past.on_same_day(preferences.zone, now)
-  var day = Day.new(policy, preferences, today, @past.may_have_forgotten(preferences.zone, now))
+  is_count_lost = @past.may_have_forgotten(preferences.zone, now)
+  var day = Day.new(policy, preferences, preferences.zone.date(now), today, is_count_lost)
   prove today == promises.earlier_today(old @past, preferences.zone, now)
   prove identical(day.room(minute), room)
   ledger = Ledger.new(policy.shares, @past.charged_messages())

@@ -1,5 +1,6 @@
 // How much room a person's day has for ordinary notifications.
 
+import time { Date }
 import ./candidates { Value }
 import ./decisions { Obstacle, UsedUp }
 import ./history { Interruption }
@@ -16,6 +17,7 @@ pub type Day {
   policy: read Policy,
   pub readonly preferences: read Preferences,
   pub readonly used: Size,
+  digest_minute: Minute?,
   has_had_digest: Bool,
   is_count_lost: Bool,
 }
@@ -26,6 +28,7 @@ pub spec fn Day.room(self, minute: Int) -> Room {
     preferences: @preferences,
     minute,
     used: @used,
+    digest_minute: @digest_minute.map(start => Int(start)),
     has_had_digest: @has_had_digest,
     has_gone_back: @is_count_lost,
   }
@@ -34,17 +37,21 @@ pub spec fn Day.room(self, minute: Int) -> Room {
 pub fn Day.new(
   policy: Policy,
   preferences: Preferences,
+  date: Date,
   today: [Interruption],
   is_count_lost: Bool,
 ) -> Day {
   from policy, preferences
 
+  digest_minute = preferences.digest_minute(date)
   has_had_digest = today.any(each => each.content is :digest(_))
-  Day { policy, preferences, used: today.size, has_had_digest, is_count_lost }
+  Day { policy, preferences, used: today.size, digest_minute, has_had_digest, is_count_lost }
 }
 
-pub fn Day.tomorrow(self) -> Day {
-  Day.new(@policy, @preferences, today: [], is_count_lost: false)
+// A day with the same settings, on which nothing has been sent and the clocks don't change.
+pub fn Day.fresh(self) -> Day {
+  digest_minute = @preferences.usual_digest_minute()
+  Day { ..self, used: 0, digest_minute, has_had_digest: false, is_count_lost: false }
 }
 
 pub fn Day.limit(self) -> DailyLimit {
@@ -98,14 +105,14 @@ pub proof fn bar_never_rises(day: Day, earlier: Minute, later: Minute) {
 }
 
 fn Day.holds_digest_slot(self, minute: Minute) -> Bool {
-  start = @preferences.digest_minute() else return false
+  start = @digest_minute else return false
   not @has_had_digest and @used < @limit() and minute < start + digest_window_minutes
 }
 
 pub fn Day.is_digest_due(self, minute: Minute) -> Bool {
   claim result == @room(minute).is_digest_due()
 
-  start = @preferences.digest_minute() else return false
+  start = @digest_minute else return false
   if @is_count_lost or @preferences.is_quiet(minute) { return false }
   minute >= start and @holds_digest_slot(minute)
 }

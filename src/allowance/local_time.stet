@@ -47,6 +47,15 @@ internal fn TimeZone.minute(self, at: Moment) -> Minute {
   shown.hour * 60 + shown.minute
 }
 
+// Returns this minute, unless the clocks skip it on this date. Then it's the minute that they jump
+// to, or the day's last if they jump into tomorrow.
+internal fn TimeZone.nearest_shown(self, date: time.Date, minute: Minute) -> Minute {
+  wall = zone.LocalTime { date, time: time.TimeOfDay.from_ms_since_midnight(minute * 60_000) }
+  :skipped(before_change, _) = @rules.to_moment(wall) else return minute
+  change = @rules.next_change(before_change) else panic("a change skipped it")
+  @minute(if @date(change) == date { change } else { change - 1m })
+}
+
 // Returns when the clock will reach a later minute of today, or its end. If the clocks change
 // before that, it returns the moment of the change, since the minute may be skipped or put off.
 internal fn TimeZone.wait_for(self, minute: Int, now: Moment) -> Moment {

@@ -1,7 +1,7 @@
 // A slow, plain version of the rules, which calls none of the library's functions. It keeps all
 // that it has sent, and works every count, score and share out again from that.
 
-import time { Date }
+import time { Date, TimeOfDay }
 import tzdata
 import zone
 import ./candidates { Candidate, Message, SafetyNotice }
@@ -142,10 +142,22 @@ fn Model.unused_slots(self, clock: zone.Zone) -> Int {
   @limit() - singles - @digests.count(stamp => @is_today(clock, stamp))
 }
 
+fn Model.is_skipped(self, clock: zone.Zone, minute: Int) -> Bool {
+  wall = zone.LocalTime {
+    date: clock.to_local(@now).date,
+    time: TimeOfDay.from_ms_since_midnight(minute * 60_000),
+  }
+
+  clock.to_moment(wall) is :skipped(_, _)
+}
+
 // It's none if no digest is still to come today.
 fn Model.minutes_to_digest(self, clock: zone.Zone) -> Int? {
   asked_for = try @preferences.digest_at
   var start: Int = asked_for.hour * 60 + asked_for.minute
+  while @is_quiet(start) { start = (start + 1) % 1440 }
+  while @is_skipped(clock, start) and start < 1439 { start += 1 }
+  while @is_skipped(clock, start) { start -= 1 }
   while @is_quiet(start) { start = (start + 1) % 1440 }
   wait = start - @minute(clock)
   if wait <= -60 or @digests.any(stamp => @is_today(clock, stamp)) { none } else { wait }

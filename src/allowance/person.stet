@@ -1,6 +1,7 @@
 // What a person has asked for.
 
 import json { Json }
+import time { Date }
 import ./candidates { Message }
 import ./local_time { ClockTime, Minute, TimeZone, minutes_per_day }
 import ./promises
@@ -76,10 +77,18 @@ proof fn counts_waking_minutes(preferences: Preferences, start: Int) {
 }
 
 // A digest that's set for a time in quiet hours comes when they end.
-internal fn Preferences.digest_minute(self) -> Minute? {
-  asked_for = (try @digest_at).since_midnight()
-  if @quiet_hours is some(hours) and hours.covers(asked_for) { return hours.until.since_midnight() }
-  asked_for
+internal fn Preferences.usual_digest_minute(self) -> Minute? {
+  @out_of_quiet((try @digest_at).since_midnight())
+}
+
+// If the clocks skip its usual time, it comes when they change, which may be in quiet hours again.
+internal fn Preferences.digest_minute(self, date: Date) -> Minute? {
+  @out_of_quiet(@zone.nearest_shown(date, try @usual_digest_minute()))
+}
+
+fn Preferences.out_of_quiet(self, minute: Minute) -> Minute {
+  if @quiet_hours is some(hours) and hours.covers(minute) { return hours.until.since_midnight() }
+  minute
 }
 
 pub fn Preferences.mutes(self, message: Message) -> Bool {

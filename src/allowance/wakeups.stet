@@ -30,7 +30,7 @@ pub fn next_check(
 
 // Messages that even a fresh day wouldn't let through aren't worth waking for every midnight.
 fn midnight_if_worthwhile(day: Day, best_value: Value) -> Int? {
-  if first_chance(day.tomorrow(), 0, best_value) is none { none } else { minutes_per_day }
+  if first_chance(day.fresh(), 0, best_value) is none { none } else { minutes_per_day }
 }
 
 // Returns the first minute from `start` at which this score would go out, alone or in a digest.

@@ -8,12 +8,30 @@ pub spec data Room {
   preferences: Preferences,
   minute: Int,
   used: Int,
+  digest_minute: Int?,
   has_had_digest: Bool,
   has_gone_back: Bool,
 }
 
 pub spec fn earlier_today(past: History, zone: TimeZone, now: Moment) -> [Interruption] {
   last_week(past, now).filter(each => is_from_today(each, zone, now))
+}
+
+// It's put off to the end of quiet hours, both before and after allowing for a change of the
+// clocks.
+spec fn digest_minute(preferences: Preferences, date: Date) -> Int? {
+  asked_for = try preferences.digest_at
+  usual = first_waking(preferences, asked_for.hour * 60 + asked_for.minute)
+  some(first_waking(preferences, preferences.zone.nearest_shown(date, usual)))
+}
+
+spec fn first_waking(preferences: Preferences, minute: Int) -> Int {
+  hours = preferences.quiet_hours else return minute
+  if is_quiet_minute(preferences, minute) {
+    hours.until.hour * 60 + hours.until.minute
+  } else {
+    minute
+  }
 }
 
 pub spec fn Room.at(past: History, policy: Policy, preferences: Preferences, now: Moment) -> Room {
@@ -23,6 +41,7 @@ pub spec fn Room.at(past: History, policy: Policy, preferences: Preferences, now
     preferences,
     minute: preferences.zone.minute(now),
     used: today.size,
+    digest_minute: digest_minute(preferences, preferences.zone.date(now)),
     has_had_digest: any each in today { each.content is :digest(_) },
     has_gone_back: has_gone_back(past, preferences.zone, now),
   }
@@ -38,12 +57,7 @@ pub spec fn Room.limit(self) -> Int {
 
 // It's none if no digest is still to come today, and is negative for one that's late.
 pub spec fn Room.minutes_to_digest(self) -> Int? {
-  asked_for = try @preferences.digest_at
-  var start: Int = asked_for.hour * 60 + asked_for.minute
-  if @preferences.quiet_hours is some(hours) and is_quiet_minute(@preferences, start) {
-    start = hours.until.hour * 60 + hours.until.minute
-  }
-
+  start = try @digest_minute
   if @has_had_digest or @minute - start >= 60 { none } else { start - @minute }
 }
 
