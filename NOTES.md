@@ -10,6 +10,20 @@
 - **Whose day is it?** Here it's the calendar day in the person's time zone, and not any 24 hours.
 - **Are shares kept for each person, or across everyone?** Here it's for each person, over the last
   seven days, since one day has too few slots to divide among many teams.
+- **May an underserved team win from just below the bar?** Here it may, once its rival has reached
+  the bar, though never from below `lowest_bar`. Otherwise the falling bar would come to the higher
+  score first, and a 60 that waits would always beat a 59, whatever the shares.
+- **Is an id unique across teams?** Here it has to be: if two teams both use `1` in a week, the
+  second is dropped as a duplicate. The alternative is to compare the team as well.
+- **Should there be a limit on what waits for one person?** Here there's none, and every decision
+  lists it all. So 10,000 offers in a day, which each wait a day, take a minute in all, and twice
+  as many take four times as long. A limit would have to drop messages before they expire.
+- **How much should a wrong clock cost?** Here the daily limit comes first. If something is sent
+  while the clock is 100 days ahead, and the clock runs a week further before it's put right, the
+  person gets only safety notices for those 100 days. And after one call that's over a week ahead, a
+  message that's offered again can go out twice. The alternative is to keep a longer record.
+- **Should a digest that was empty at its time stay open for its hour?** Here it does, so a trifle
+  at 19:20 becomes the 19:00 digest, and can take the last slot from a better message at 19:21.
 
 ## Rules that must always hold
 1. I never get more ordinary notifications in a day than my daily limit. A digest counts as one.
@@ -36,10 +50,11 @@
 - A message names the most telling thing that has beaten it: a rival, then the bar or a repeated
   topic, then a lack of slots, then quiet hours. Among equals, it names the latest.
 - After a change of time zone, a notification counts toward today if it came on today's date in
-  either the zone that the person was in or the one that they're in now. So it can count on two days.
+  either the zone that the person was in or the one they're in now. So it can count on two days.
 - If the clock goes back to a day that's been forgotten, ordinary messages wait until it has passed
   that day again. What's been forgotten stays so, and no longer counts as a duplicate or toward a
   share.
 - In the command, a person has the default preferences until an event gives theirs, which replace
   all earlier ones. Each event is decided by itself, so candidates that should compete at the same
-  moment go in one event. A delay is printed only once.
+  moment go in one event. A delay is printed only once. A decision's lines come in the order sent,
+  folded, delayed, dropped, even where a new message takes the id of one that it drops.

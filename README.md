@@ -98,7 +98,8 @@ These are proved of every call of `decide` that returns, under any policy and pr
 
 **What reaches the person**
 - No ordinary notification goes out that would take the day's count over the policy's limit or the
-  person's own. A digest adds one to that count.
+  person's own. A digest adds one to that count. What went out on today's date still counts after a
+  change of time zone.
 - No ordinary notification or digest goes out in quiet hours.
 - Every safety notice goes out in the call that it arrives in.
 - Nothing muted or expired is sent or folded, and nothing worth less than `lowest_bar` is sent on
@@ -135,7 +136,8 @@ day's clock, if nothing has been sent and no setting has changed.
 
 The proofs take the person's local date and time as given, and are about one call. These are only
 tested:
-- Working out local time, saving an allowance, and that nothing panics.
+- Working out local time, including where a digest moves to when the clocks skip its time.
+- Saving an allowance, and that nothing panics.
 - That `next_check` is never too late. A delayed message depends on that to get its next call.
 - The command, whose lines are compared with the library's decisions on random logs.
 
@@ -144,4 +146,5 @@ events. Those include changing policies, safety notices, clocks that go back and
 saved allowance.
 
 A call takes time in proportion to the messages that are waiting, times those that go out. The
-command replays 100,000 candidates for 5,000 people in about two seconds.
+command replays 100,000 candidates for 5,000 people in two or three seconds. But if 10,000 arrive
+one by one for the same person, and each waits for a day, it takes about a minute.
