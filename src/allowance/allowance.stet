@@ -220,8 +220,14 @@ pub fn Allowance.decide(
 
   prove contest.had == had
   prove contest.ledger.charged == charged
+  prove every message: Message {
+    contest.copies_of(message) == 0 or is_wanted(message, preferences, now)
+  }
+
+  spec before_slots = contest
   sent = contest.award_slots(edit day, minute)
   spec after_slots = contest
+  prove every message in sent { before_slots.copies_of(message) > 0 }
   prove every message in sent { is_wanted(message, preferences, now) }
   prove if room.after(sent.size + 1).may_interrupt() { room.after(sent.size).is_open() }
   folded: List<RunnerUp> = if day.is_digest_due(minute) { contest.fold_digest() } else { [] }
