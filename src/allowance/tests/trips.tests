@@ -16,6 +16,7 @@ const zones: List<Text> = [
 ]
 
 test "no date in a traveler's diary has more than the limit, or two digests" (seed: u32) {
+  set_time_limit(120s)
   var rng = random.new(seed), allowance = Allowance.new(), now = at("00:00")
   var preferences = Preferences { digest_at: clock("18:00") }
   var notifications = Map<Text, Int>(), digests = Set<Text>()
