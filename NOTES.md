@@ -1,27 +1,8 @@
 # Notes
 
 ## Open questions about the spec
-- **Can a safety notice be muted, or expire?** The spec says that they always go out, and also that
-  a muted or expired message never does. Here a safety notice has no team, topic or expiry, so both
-  hold. It ignores quiet hours, and isn't counted against the daily limit.
-- **Is a digest an interruption?** The spec doesn't say. Here it is: it takes one of the day's
-  slots, and keeps out of quiet hours. So someone with a limit of 1 and a digest gets just the
-  digest, unless there was nothing to put in it.
-- **Whose day is it?** Here it's the calendar day in the person's time zone, and not any 24 hours.
-- **Are shares kept for each person, or across everyone?** Here it's for each person, over the last
-  seven days, since one day has too few slots to divide among many teams.
-- **May an underserved team win from just below the bar?** Here it may, once its rival has reached
-  the bar, though never from below `lowest_bar`. Otherwise the falling bar would come to the higher
-  score first, and a 60 that waits would always beat a 59, whatever the shares.
 - **Is an id unique across teams?** Here it has to be: if two teams both use `1` in a week, the
   second is dropped as a duplicate. The alternative is to compare the team as well.
-- **Should there be a limit on what waits for one person?** Here there's none, and every decision
-  lists it all. So 10,000 offers in a day, which each wait a day, take a minute in all, and twice
-  as many take four times as long. A limit would have to drop messages before they expire.
-- **How much should a wrong clock cost?** Here the daily limit comes first. If something is sent
-  while the clock is 100 days ahead, and the clock runs a week further before it's put right, the
-  person gets only safety notices for those 100 days. And after one call that's over a week ahead, a
-  message that's offered again can go out twice. The alternative is to keep a longer record.
 - **Should a digest that was empty at its time stay open for its hour?** Here it does, so a trifle
   at 19:20 becomes the 19:00 digest, and can take the last slot from a better message at 19:21.
 
@@ -35,6 +16,14 @@
 6. A team's share only settles close calls. It never gets me a much worse message.
 
 ## Other rules
+- A safety notice has no team, topic or expiry, so it can't be muted and can't expire.
+- A digest takes a slot. So someone with a limit of 1 and a digest gets just the digest, unless
+  there was nothing to put in it.
+- The day is the person's calendar day, in their time zone, and not any 24 hours.
+- Shares are kept for each person, over the last seven days.
+- An underserved team may win from just below the bar, once its rival has reached it, but never from
+  below `lowest_bar`.
+- Nothing limits how many messages wait.
 - Quiet hours include their start but not their end. A message is expired from the very moment of
   its `expires`.
 - Ids, teams and topics are compared exactly, so muting `Ads` doesn't mute `ads`.
@@ -51,9 +40,9 @@
   topic, then a lack of slots, then quiet hours. Among equals, it names the latest.
 - After a change of time zone, a notification counts toward today if it came on today's date in
   either the zone that the person was in or the one they're in now. So it can count on two days.
-- If the clock goes back to a day that's been forgotten, ordinary messages wait until it has passed
-  that day again. What's been forgotten stays so, and no longer counts as a duplicate or toward a
-  share.
+- With a wrong clock, the daily limit comes first. If the clock goes back to a day that's been
+  forgotten, ordinary messages wait until it has passed that day again. What's been forgotten stays
+  so, and no longer counts as a duplicate or toward a share.
 - In the command, a person has the default preferences until an event gives theirs, which replace
   all earlier ones. Each event is decided by itself, so candidates that should compete at the same
   moment go in one event. A delay is printed only once. A decision's lines come in the order sent,

@@ -59,6 +59,13 @@ A decision also lists what's `delayed` and `dropped`, with `beaten_by`. An `Allo
 as JSON. Make one person's calls one at a time, and save before you send, so that a crash can't
 refill their day.
 
+With a wrong clock, the daily limit comes first, and that has a cost. An allowance forgets what's a
+week old, and sends nothing ordinary on or before a day that it has forgotten. So if something is
+sent while the clock is 100 days ahead, and the clock runs a week further before it's put right, the
+person gets only safety notices for those 100 days. Even one call that's over a week ahead can
+silence the rest of the real day, and lets a message that's offered again go out twice. A clock
+that's ahead also drops waiting messages as expired too soon.
+
 | Candidate | Its fields |
 |-|-|
 | `"kind": "ordinary"` | `id`, `team`, `topic`, `value` (a whole number from 0) and `expires` |
