@@ -24,12 +24,12 @@ test "each person has their own allowance, and what's delayed is followed to its
     + offer("11:00", "ann", "c")
   with_tool(() => {
     expect run_command("policy", input: input).stdout.lines() == [
-      "2027-01-08 09:00 ann sent    a",
-      "2027-01-08 10:00 ann delayed b: beaten by the daily limit of 1",
-      "2027-01-08 10:00 bob sent    a",
-      "2027-01-08 11:00 ann delayed c: beaten by the daily limit of 1",
-      "2027-01-09 00:00 ann sent    b",
-      "2027-01-10 00:00 ann sent    c",
+      "2027-01-08 09:00 ann sent    feed/a",
+      "2027-01-08 10:00 ann delayed feed/b: beaten by the daily limit of 1",
+      "2027-01-08 10:00 bob sent    feed/a",
+      "2027-01-08 11:00 ann delayed feed/c: beaten by the daily limit of 1",
+      "2027-01-09 00:00 ann sent    feed/b",
+      "2027-01-10 00:00 ann sent    feed/c",
     ]
   })
 }
@@ -40,8 +40,8 @@ test "a mute at the very moment of the digest is in time" with scenarios {
     + event("18:00", "ann", `"preferences":{"digest_at":"18:00","muted_topics":["likes"]}`)
   with_tool(() => {
     expect run_command("policy -", input: input).stdout.lines() == [
-      "2027-01-08 09:00 ann delayed a: beaten by the digest, which had the last slot",
-      "2027-01-08 18:00 ann dropped a: muted, beaten by the digest, which had the last slot",
+      "2027-01-08 09:00 ann delayed feed/a: beaten by the digest, which had the last slot",
+      "2027-01-08 18:00 ann dropped feed/a: muted, beaten by the digest, which had the last slot",
     ]
   })
 }
@@ -53,11 +53,11 @@ test "a message is reported as delayed when it takes the id of one that has just
     + offer("11:00", "ann", "b")
   with_tool(() => {
     expect run_command("policy", input: input).stdout.lines() == [
-      "2027-01-08 09:00 ann sent    a",
-      "2027-01-08 10:00 ann delayed b: beaten by the daily limit of 1",
-      "2027-01-08 11:00 ann delayed b: beaten by the daily limit of 1",
-      "2027-01-08 11:00 ann dropped b: expired, beaten by the daily limit of 1",
-      "2027-01-09 00:00 ann sent    b",
+      "2027-01-08 09:00 ann sent    feed/a",
+      "2027-01-08 10:00 ann delayed feed/b: beaten by the daily limit of 1",
+      "2027-01-08 11:00 ann delayed feed/b: beaten by the daily limit of 1",
+      "2027-01-08 11:00 ann dropped feed/b: expired, beaten by the daily limit of 1",
+      "2027-01-09 00:00 ann sent    feed/b",
     ]
   })
 }
@@ -73,7 +73,7 @@ test "an event that's out of order stops the replay" with scenarios {
     expect run_command("policy", input: offer("09:00", "ann", "a") + offer("08:59", "bob", "b"))
       == CommandResult {
         exit_code: 1,
-        stdout: "2027-01-08 09:00 ann sent    a\n",
+        stdout: "2027-01-08 09:00 ann sent    feed/a\n",
         stderr: "allowance: line 2: it's earlier than the event before\n",
       }
   })

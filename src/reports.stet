@@ -1,6 +1,6 @@
 // Puts decisions into words.
 
-import allowance { Dropped, Obstacle }
+import allowance { Dropped, Message, Obstacle, Rival }
 import printf
 import ./replay { Entry }
 
@@ -9,32 +9,38 @@ pub fn as_text(entry: Entry) -> Text {
   decision = entry.decision
   var lines = List<Text>()
   for notice in decision.safety_notices { lines.push("sent    {notice.id}: a safety notice") }
-  for message in decision.sent { lines.push("sent    {message.id}") }
+  for message in decision.sent { lines.push("sent    {name(message)}") }
   for each in decision.folded {
-    lines.push("folded  {each.message.id}: {explain(each.beaten_by)}")
+    lines.push("folded  {name(each.message)}: {explain(each.beaten_by)}")
   }
 
   for each in decision.delayed {
     if entry.already_waiting.has(each.message.id) { continue }
-    lines.push("delayed {each.message.id}: {explain(each.beaten_by)}")
+    lines.push("delayed {name(each.message)}: {explain(each.beaten_by)}")
   }
 
   for each in decision.dropped {
-    lines.push("dropped {each.message.id}: {explain_drop(each)}")
+    lines.push("dropped {name(each.message)}: {explain_drop(each)}")
   }
 
   prefix = "{entry.zone.format(entry.at)} {entry.person} "
   lines.map(line => printf.replace_control_chars(prefix + line) + "\n").join("")
 }
 
+// A name is only for reading. A team or an id can have a slash too, so two messages can share one.
+fn name(message: Message) -> Text { "{message.team}/{message.id}" }
+
+fn rival_name(rival: Rival) -> Text { "{rival.team}/{rival.id}" }
+
 fn explain(obstacle: Obstacle) -> Text {
   winner: Text = match obstacle {
-    :outscored(rival) => "{rival.id} from {rival.team}"
-    :underserved_team(rival) => "{rival.id} in a close call, as {rival.team} was underserved"
+    :outscored(rival) => rival_name(rival)
+    :underserved_team(rival) =>
+      "{rival_name(rival)} in a close call, as {rival.team} was underserved"
     :below_bar(shortfall) => "a bar of {shortfall.bar}, with a score of {shortfall.score}"
-    :repeated_topic(rival) => "{rival.id} on the same topic"
+    :repeated_topic(rival) => "{rival_name(rival)} on the same topic"
     :digest_slot => "the digest, which had the last slot"
-    :digest_full(rival) => "{rival.id} for the last place in the digest"
+    :digest_full(rival) => "{rival_name(rival)} for the last place in the digest"
     :daily_limit(used_up) => "the daily limit of {used_up.limit}"
     :quiet_hours => "quiet hours"
     :clock_went_back => "a clock that went back"

@@ -48,30 +48,32 @@ fn Service.decide(edit self, index: Int, at: Moment, arrivals: [Candidate]) {
 
   start = "{reader.preferences.zone.format(at)} {reader.name}"
   for each in decision.safety_notices { @lines.push("{start} sent    {each.id}: a safety notice") }
-  for each in decision.sent { @lines.push("{start} sent    {each.id}") }
+  for each in decision.sent { @lines.push("{start} sent    {named(each)}") }
   for each in decision.folded {
-    @lines.push("{start} folded  {each.message.id}: beaten by {words(each.beaten_by)}")
+    @lines.push("{start} folded  {named(each.message)}: beaten by {words(each.beaten_by)}")
   }
 
   for each in decision.delayed {
     if announced.has(each.message) { continue }
-    @lines.push("{start} delayed {each.message.id}: beaten by {words(each.beaten_by)}")
+    @lines.push("{start} delayed {named(each.message)}: beaten by {words(each.beaten_by)}")
   }
 
   for each in decision.dropped {
     reason = each.beaten_by.map(obstacle => ", beaten by {words(obstacle)}") else ""
-    @lines.push("{start} dropped {each.message.id}: {each.cause.name}{reason}")
+    @lines.push("{start} dropped {named(each.message)}: {each.cause.name}{reason}")
   }
 }
 
+fn named(message: Message) -> Text { message.team + "/" + message.id }
+
 fn words(obstacle: Obstacle) -> Text {
   match obstacle {
-    :outscored(by) => "{by.id} from {by.team}"
-    :underserved_team(by) => "{by.id} in a close call, as {by.team} was underserved"
+    :outscored(by) => "{by.team}/{by.id}"
+    :underserved_team(by) => "{by.team}/{by.id} in a close call, as {by.team} was underserved"
     :below_bar(by) => "a bar of {by.bar}, with a score of {by.score}"
-    :repeated_topic(by) => "{by.id} on the same topic"
+    :repeated_topic(by) => "{by.team}/{by.id} on the same topic"
     :digest_slot => "the digest, which had the last slot"
-    :digest_full(by) => "{by.id} for the last place in the digest"
+    :digest_full(by) => "{by.team}/{by.id} for the last place in the digest"
     :daily_limit(by) => "the daily limit of {by.limit}"
     :quiet_hours => "quiet hours"
     :clock_went_back => panic("a log's clock never goes back")
