@@ -1,0 +1,119 @@
+// Runs the real main on short logs, and checks all that it prints.
+
+import server/scenarios { run_command }
+import ../main
+
+fn expect_lines(policy: Str, events: [Text], expected: [Str]) {
+  scenarios.run(main.main, autostart: false, files: [("policy", policy)], () => {
+    printed = run_command("policy", input: events.join("\n"))
+    expect printed.exit_code == 0 and printed.stderr == ""
+    expect printed.stdout == expected.join("\n") + "\n"
+  })
+}
+
+// Times are in January 2027 and UTC, as in 08T09:00:00.
+fn event(at: Str, candidates: [Text], person: Str = "ann", preferences: Str = "null") -> Text {
+  `{"at":"2027-01-`
+    + at
+    + `Z","person":"`
+    + person
+    + `","preferences":`
+    + preferences
+    + `,"candidates":[`
+    + candidates.join(",")
+    + "]}"
+}
+
+// Unless the test says otherwise, each team has a topic to itself.
+fn offer(team: Str, id: Str, value: Int, expires: Str = "08T23:00:00", topic: Str? = none) -> Text {
+  `{"kind":"ordinary","id":"`
+    + id
+    + `","team":"`
+    + team
+    + `","topic":"`
+    + (topic else team)
+    + `","value":`
+    + "{value}"
+    + `,"expires":"2027-01-`
+    + expires
+    + `Z"}`
+}
+
+test "a team's message is sent while another team's with the same id waits" with scenarios {
+  events = [
+    event("08T09:00:00", [offer("growth", "1", 5)]),
+    event("08T09:30:00", [offer("friends", "1", 95)]),
+  ]
+  expect_lines(`{"daily_limit":3}`, events, [
+    "2027-01-08 09:00 ann delayed growth/1: beaten by a bar of 34, with a score of 5",
+    "2027-01-08 09:30 ann sent    friends/1",
+    "2027-01-08 23:00 ann dropped growth/1: expired, beaten by a bar of 41, with a score of 5",
+  ])
+}
+
+test "each team's message is delayed once, and only its own repeat is a duplicate" with scenarios {
+  events = [
+    event("08T09:00:00", [offer("friends", "7", 95)]),
+    event("08T10:00:00", [offer("groups", "7", 80, expires: "08T12:00:00")]),
+    event("08T10:30:00", [offer("events", "7", 80, expires: "08T13:00:00")]),
+    event("08T11:00:00", [offer("friends", "7", 99), offer("groups", "7", 99)]),
+  ]
+  expect_lines(`{"daily_limit":1}`, events, [
+    "2027-01-08 09:00 ann sent    friends/7",
+    "2027-01-08 10:00 ann delayed groups/7: beaten by the daily limit of 1",
+    "2027-01-08 10:30 ann delayed events/7: beaten by the daily limit of 1",
+    "2027-01-08 11:00 ann dropped friends/7: duplicate",
+    "2027-01-08 11:00 ann dropped groups/7: duplicate",
+    "2027-01-08 12:00 ann dropped groups/7: expired, beaten by the daily limit of 1",
+    "2027-01-08 13:00 ann dropped events/7: expired, beaten by the daily limit of 1",
+  ])
+}
+
+test "two messages whose names read the same are still two" with scenarios {
+  events = [
+    event("08T09:00:00", [offer("a/b", "c", 50, expires: "08T11:00:00")]),
+    event("08T10:00:00", [offer("a", "b/c", 50, expires: "08T12:00:00")]),
+  ]
+  expect_lines(`{"daily_limit":0}`, events, [
+    "2027-01-08 09:00 ann delayed a/b/c: beaten by the daily limit of 0",
+    "2027-01-08 10:00 ann delayed a/b/c: beaten by the daily limit of 0",
+    "2027-01-08 11:00 ann dropped a/b/c: expired, beaten by the daily limit of 0",
+    "2027-01-08 12:00 ann dropped a/b/c: expired, beaten by the daily limit of 0",
+  ])
+}
+
+test "a rival with the same id is named by its team, on a topic and in a digest" with scenarios {
+  events = [
+    event(
+      "08T09:00:00",
+      [offer("friends", "1", 90, topic: "photos")],
+      preferences: `{"digest_at":"19:00"}`,
+    ),
+    event("08T10:00:00", [offer("groups", "1", 60, expires: "08T20:00:00", topic: "photos")]),
+    event("08T11:00:00", [offer("events", "1", 40)]),
+  ]
+  expect_lines(`{"daily_limit":3,"digest_size":1,"highest_bar":50,"lowest_bar":50}`, events, [
+    "2027-01-08 09:00 ann sent    friends/1",
+    "2027-01-08 10:00 ann delayed groups/1: beaten by friends/1 on the same topic",
+    "2027-01-08 11:00 ann delayed events/1: beaten by a bar of 50, with a score of 40",
+    "2027-01-08 19:00 ann folded  events/1: beaten by a bar of 50, with a score of 40",
+    "2027-01-08 20:00 ann dropped groups/1: expired, beaten by events/1 for the last place in the "
+      + "digest",
+  ])
+}
+
+test "a rival with the same id is named by its team in a close call" with scenarios {
+  policy = `{"daily_limit":2,"shares":{"friends":1,"groups":1},"highest_bar":50,"lowest_bar":50}`
+  noon = "08T12:00:00"
+  events = [
+    event("08T09:00:00", [offer("friends", "1", 90, topic: "photos")]),
+    event("08T10:00:00", [offer("friends", "2", 80, noon), offer("groups", "2", 78, noon)]),
+  ]
+  beaten = "beaten by groups/2 in a close call, as groups was underserved"
+  expect_lines(policy, events, [
+    "2027-01-08 09:00 ann sent    friends/1",
+    "2027-01-08 10:00 ann sent    groups/2",
+    "2027-01-08 10:00 ann delayed friends/2: {beaten}",
+    "2027-01-08 12:00 ann dropped friends/2: expired, {beaten}",
+  ])
+}
