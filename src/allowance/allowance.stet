@@ -121,16 +121,19 @@ pub fn Allowance.decide(
   claim every each in result.dropped { has_true_cause(each, preferences, now) }
   claim every each in result.dropped { keeps_reason(each, old @waiting, arrivals) }
 
-  // It's only a duplicate if one with its id went out in the last week, or is accepted now.
+  // It's only a duplicate if its own team has one with its id that went out in the last week, or is
+  // accepted now.
   claim every each in result.dropped {
     each.cause != :duplicate
-      or with_id(messages_in(week), each.message.id) + with_id(accepted(result), each.message.id)
-        > 0
+      or with_id(messages_in(week), each.message.team, each.message.id) > 0
+      or with_id(accepted(result), each.message.team, each.message.id) > 0
   }
 
-  // No duplicate is accepted.
-  claim every id: Text {
-    with_id(accepted(result), id) + min(with_id(messages_in(week), id), 1) <= 1
+  // No team's repeat of its own id is accepted.
+  claim every team: Text {
+    every id: Text {
+      with_id(accepted(result), team, id) + min(with_id(messages_in(week), team, id), 1) <= 1
+    }
   }
 
   spec room = Room.at(old @past, policy, preferences, now)

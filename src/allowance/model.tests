@@ -34,7 +34,7 @@ pub data Model {
   deliveries: List<Delivery> = [],
   digests: List<Stamp> = [],
   waiting: List<Message> = [],
-  setbacks: Map<Text, List<Obstacle>> = Map(),  // All that has beaten each waiting id, in order.
+  setbacks: Map<Message, List<Obstacle>> = Map(),  // All that has beaten each one, in order.
 }
 
 pub fn Model.decide(edit self, arrivals: [Candidate]) -> Fates {
@@ -82,7 +82,7 @@ fn Model.admit(edit self, message: Message, beaten_by: Obstacle?, edit fates: Fa
   if @drop_cause(message) is some(cause) {
     fates.dropped.push(Dropped { message, cause, beaten_by })
   } else {
-    if beaten_by is none { @setbacks[message.id] = [] }
+    if beaten_by is none { @setbacks[message] = [] }
     @waiting.push(message)
   }
 }
@@ -108,8 +108,11 @@ fn Model.drop_cause(self, message: Message) -> DropCause? {
   if @preferences.muted_teams.has(message.team) { return :muted }
   if @preferences.muted_topics.has(message.topic) { return :muted }
   if @now >= message.expires { return :expired }
-  if @waiting.any(other => other.id == message.id) { return :duplicate }
-  if @this_week().any(past => past.message.id == message.id) { return :duplicate }
+  earlier = @waiting + @this_week().map(past => past.message)
+  if earlier.any(other => other.team == message.team and other.id == message.id) {
+    return :duplicate
+  }
+
   none
 }
 
@@ -231,12 +234,12 @@ fn Model.find_winner(self, clock: zone.Zone) -> Int? {
 fn rival(message: Message) -> Rival { Rival { id: message.id, team: message.team } }
 
 fn Model.set_back(edit self, index: Int, obstacle: Obstacle) {
-  @setbacks[@waiting[index].id].push(obstacle)
+  @setbacks[@waiting[index]].push(obstacle)
 }
 
 // The latest of the most telling things that have beaten a message.
 fn Model.reason(self, message: Message) -> Obstacle {
-  all = @setbacks[message.id]
+  all = @setbacks[message]
   all.last_where(each => each is :outscored(_) | :underserved_team(_) | :digest_full(_))
     else all.last_where(each => each is :below_bar(_) | :repeated_topic(_))
     else all.last_where(each => each is :digest_slot | :daily_limit(_))

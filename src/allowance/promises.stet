@@ -116,7 +116,9 @@ pub spec fn is_wanted(message: Message, preferences: Preferences, now: Moment) -
     and not preferences.muted_topics.has(message.topic)
 }
 
-pub spec fn with_id(messages: [Message], id: Str) -> Int { messages.count(each => each.id == id) }
+pub spec fn with_id(messages: [Message], team: Str, id: Str) -> Int {
+  messages.count(each => each.team == team and each.id == id)
+}
 
 // A mute comes before an expiry, and either comes before being a duplicate.
 pub spec fn has_true_cause(dropped: Dropped, preferences: Preferences, now: Moment) -> Bool {

@@ -16,9 +16,11 @@ pub data Screened {
 pub spec fn Screened.entered(self) -> [Message] { @entrants.map(each => each.message) }
 
 spec fn Screened.tracks_ids(self, delivered: [Message]) -> Bool {
-  every id: Text {
-    @taken_ids.has(id) == (with_id(delivered, id) + with_id(@entered(), id) > 0)
-      and with_id(@entered(), id) + min(with_id(delivered, id), 1) <= 1
+  every team: Text {
+    every id: Text {
+      @taken_ids.has(id) == (with_id(delivered, team, id) + with_id(@entered(), team, id) > 0)
+        and with_id(@entered(), team, id) + min(with_id(delivered, team, id), 1) <= 1
+    }
   }
 }
 
@@ -44,11 +46,14 @@ pub fn screen(
   claim every each in result.dropped { keeps_reason(each, waiting, arrivals) }
   claim every each in result.dropped {
     each.cause != :duplicate
-      or with_id(delivered, each.message.id) + with_id(result.entered(), each.message.id) > 0
+      or with_id(delivered, each.message.team, each.message.id) > 0
+      or with_id(result.entered(), each.message.team, each.message.id) > 0
   }
 
-  claim every id: Text {
-    with_id(result.entered(), id) + min(with_id(delivered, id), 1) <= 1
+  claim every team: Text {
+    every id: Text {
+      with_id(result.entered(), team, id) + min(with_id(delivered, team, id), 1) <= 1
+    }
   }
 
   claim every message: Message {
@@ -104,7 +109,7 @@ fn Screened.add(edit self, take entrant: Entrant, preferences: Preferences, now:
   }
 }
 
-// However the entrants are shared out, each id comes up as often as it did.
+// However the entrants are shared out, each team's id comes up as often as it did.
 pub proof fn ids_carry_over(
   screened: Screened,
   sent: [Message],
@@ -119,11 +124,15 @@ pub proof fn ids_carry_over(
   }
 
   spec accepted = sent + messages_of(folded) + messages_of(delayed)
-  claim every id: Text { with_id(accepted, id) == with_id(screened.entered(), id) } by {
-    permutation_filter(accepted, screened.entered(), each => each.id == id)
+  claim every team: Text {
+    every id: Text {
+      with_id(accepted, team, id) == with_id(screened.entered(), team, id)
+    }
+  } by {
+    permutation_filter(accepted, screened.entered(), each => each.team == team and each.id == id)
     permutation_size(
-      accepted.filter(each => each.id == id),
-      screened.entered().filter(each => each.id == id),
+      accepted.filter(each => each.team == team and each.id == id),
+      screened.entered().filter(each => each.team == team and each.id == id),
     )
   }
 

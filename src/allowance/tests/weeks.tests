@@ -18,7 +18,7 @@ data Offer {
   topic: Topic,
   value: u8,
   hours_to_live: u8,
-  reuses_id: Bool,
+  reuses_id: Bool,       // It has the id of the last offer, which may have been any team's.
   follows_notice: Bool,  // A safety notice with the same id arrives just ahead of it.
 }
 
@@ -139,7 +139,7 @@ fn Run.expect_nothing_before(self, next_check: Moment) {
 }
 
 fn Run.message(edit self, offer: Offer) -> Message {
-  if not offer.reuses_id or offer.team != :unlisted { @ids += 1 }
+  if not offer.reuses_id { @ids += 1 }
   Message {
     id: "m{@ids}",
     team: offer.team.name,
