@@ -1,8 +1,6 @@
 # Notes
 
 ## Open questions about the spec
-- **Is an id unique across teams?** Here it has to be: if two teams both use `1` in a week, the
-  second is dropped as a duplicate. The alternative is to compare the team as well.
 - **Should a digest that was empty at its time stay open for its hour?** Here it does, so a trifle
   at 19:20 becomes the 19:00 digest, and can take the last slot from a better message at 19:21.
 
@@ -14,6 +12,7 @@
 5. No team's message vanishes. Each is marked sent, delayed, folded or dropped, and if it wasn't
    sent, the team is told what beat it.
 6. A team's share only settles close calls. It never gets me a much worse message.
+7. Another team's ids never make my message a duplicate, and my own repeat of an id is still caught.
 
 ## Other rules
 - A safety notice has no team, topic or expiry, so it can't be muted and can't expire.
@@ -28,8 +27,10 @@
   its `expires`.
 - Ids, teams and topics are compared exactly, so muting `Ads` doesn't mute `ads`.
 - A tie in score goes to the message that expires sooner, and then to the one that arrived first.
-- A message is a duplicate if one with its id is waiting, or went out in the last seven days. The
-  earlier one stands. A safety notice is never a duplicate.
+- A message is a duplicate only if one with the same team and the same id is waiting, or went out in
+  the last seven days. The earlier one stands. A safety notice is never a duplicate.
+- The slash in `TEAM/ID` is only for reading. Team `a/b` with id `c` isn't a duplicate of team `a`
+  with id `b/c`, and each gets its own `delayed` line.
 - A team with no share can win on its score, but never gets the edge.
 - A line in a digest counts as a repeat of its topic, but uses none of its team's share.
 - A digest has no bar, and goes out even with one message. What doesn't fit in it keeps waiting.

@@ -69,7 +69,7 @@ that's ahead also drops waiting messages as expired too soon.
 
 | Candidate | Its fields |
 |-|-|
-| `"kind": "ordinary"` | `id`, `team`, `topic`, `value` (a whole number from 0) and `expires` |
+| `"kind": "ordinary"` | `id` (its team's own), `team`, `topic`, `value` (a whole number from 0) and `expires` |
 | `"kind": "safety"` | `id` alone, so it can't be muted or expire |
 
 | Preference | Default | Example |
@@ -130,9 +130,9 @@ These are proved of every call of `decide` that returns, under any policy and pr
 
 **What the teams are told**
 - Every message that was offered or waiting is marked just once, and the delayed ones are kept.
-- A message is only dropped as muted or expired if it is, and as a duplicate if another with its id
-  is in the record, or is sent, folded or delayed in this call. No duplicate is sent, folded or
-  delayed. That the earlier of two is the one to stand is only tested.
+- A message is only dropped as muted or expired if it is, and as a duplicate if another with its
+  team and id is in the record, or is sent, folded or delayed in this call. No duplicate is sent,
+  folded or delayed. That the earlier of two is the one to stand is only tested.
 - What a delayed or folded message names is either what it named while it waited, or is true of this
   call: the rival went out and beat it in the way that's said, the bar, score or limit is the real
   one, or the day was closed for that reason. Which of several true reasons it names is only tested.

@@ -1,7 +1,7 @@
 // Plays the part of the notification service: it keeps an allowance for each person, passes events
 // to it, and calls it back when it asks.
 
-import allowance { Allowance, Candidate, Decision, Policy, Preferences }
+import allowance { Allowance, Candidate, Decision, MessageKey, Policy, Preferences }
 import json { Json }
 
 pub data Event {
@@ -20,8 +20,8 @@ pub data Entry {
   at: Moment,
   person: Str,
   zone: read allowance.TimeZone,
-  already_waiting: Set<Text>,  // The ids of those that were waiting, and haven't been dropped.
-  decision: Decision,
+  new_keys: Set<MessageKey>,  // A delayed message has just arrived if its key is one of these.
+  decision: read Decision,
 }
 
 type Person {
@@ -72,14 +72,19 @@ fn Replay.decide<E>(
   report: fn(Entry) fails E,
 ) {
   edit person = @people[name]
-  var already_waiting = Set.of(person.allowance.waiting.map(each => each.message.id))
+  var new_keys = Set<MessageKey>()
+  for arrival in arrivals {
+    if arrival is :ordinary(message) { new_keys.add(message.key()) }
+  }
+
+  for each in person.allowance.waiting { _ = new_keys.swap_remove(each.message.key()) }
   decision = person.allowance.decide(@policy, person.preferences, at, arrivals)
   for each in decision.dropped {
-    // A new message can take an id in the very call that drops the one that had it.
-    if each.beaten_by is not none { _ = already_waiting.swap_remove(each.message.id) }
+    // A new message can take a key in the very call that drops the one that had it.
+    if each.beaten_by is not none { new_keys.add(each.message.key()) }
   }
 
   person.next_check = decision.next_check
   if decision.next_check is some(next) { @checks.push(Check { at: next, person: name }, is_sooner) }
-  report(Entry { at, person: name, zone: person.preferences.zone, already_waiting, decision })
+  report(Entry { at, person: name, zone: person.preferences.zone, new_keys, decision })
 }

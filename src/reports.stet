@@ -15,7 +15,7 @@ pub fn as_text(entry: Entry) -> Text {
   }
 
   for each in decision.delayed {
-    if entry.already_waiting.has(each.message.id) { continue }
+    if not entry.new_keys.has(each.message.key()) { continue }
     lines.push("delayed {name(each.message)}: {explain(each.beaten_by)}")
   }
 

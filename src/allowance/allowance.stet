@@ -28,6 +28,7 @@ pub type DigestSize = policies.DigestSize
 // What the service supplies.
 pub type Candidate = candidates.Candidate
 pub type Message = candidates.Message
+pub type MessageKey = candidates.MessageKey
 pub type SafetyNotice = candidates.SafetyNotice
 pub type Value = candidates.Value
 pub type Policy = policies.Policy

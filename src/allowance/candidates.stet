@@ -13,6 +13,11 @@ pub data Message {
   expires: Moment,  // The first moment at which it may no longer be sent.
 }
 
+// What tells one message from another. Each team numbers its own, so an id alone doesn't.
+pub data MessageKey { team: Str, id: Str }
+
+pub fn Message.key(self) -> MessageKey { MessageKey { team: @team, id: @id } }
+
 // An account safety notice. It has no team, topic or expiry, so it can't be muted, can't expire and
 // can't be charged to a team.
 pub data SafetyNotice { id: Text }

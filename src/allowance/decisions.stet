@@ -43,7 +43,7 @@ pub data Dropped {
 pub type DropCause =
   | muted
   | expired
-  // A message with its id is waiting, or went out in the last seven days. That one stands.
+  // A message with its team and id is waiting, or went out in the last seven days. That one stands.
   | duplicate
 
 internal fn Rival.of(message: Message) -> Rival { Rival { id: message.id, team: message.team } }

@@ -1,6 +1,6 @@
 // Sorts out which candidates have to compete for a slot.
 
-import ./candidates { Candidate, Message, SafetyNotice }
+import ./candidates { Candidate, Message, MessageKey, SafetyNotice }
 import ./contests { Entrant }
 import ./decisions { DropCause, Dropped, RunnerUp }
 import ./person { Preferences }
@@ -10,15 +10,15 @@ pub data Screened {
   safety_notices: List<SafetyNotice> = [],
   entrants: List<Entrant> = [],
   dropped: List<Dropped> = [],
-  taken_ids: Set<Text>,  // Those of the entrants, and of what has been delivered.
 }
 
 pub spec fn Screened.entered(self) -> [Message] { @entrants.map(each => each.message) }
 
-spec fn Screened.tracks_ids(self, delivered: [Message]) -> Bool {
+spec fn Screened.is_tracked_by(self, taken: Set<MessageKey>, delivered: [Message]) -> Bool {
   every team: Text {
     every id: Text {
-      @taken_ids.has(id) == (with_id(delivered, team, id) + with_id(@entered(), team, id) > 0)
+      taken.has(MessageKey { team, id })
+          == (with_id(delivered, team, id) + with_id(@entered(), team, id) > 0)
         and with_id(@entered(), team, id) + min(with_id(delivered, team, id), 1) <= 1
     }
   }
@@ -62,49 +62,56 @@ pub fn screen(
       == times_offered(message, waiting, arrivals)
   }
 
-  var screened = Screened { taken_ids: Set.of(delivered.map(message => message.id)) }
+  var screened = Screened {}
+  var taken = Set.of(delivered.map(message => message.key()))  // And then each entrant's.
   for each in waiting {
-    invariant screened.tracks_ids(delivered)
+    invariant screened.is_tracked_by(taken, delivered)
     invariant every dropped in screened.dropped {
-      dropped.cause != :duplicate or screened.taken_ids.has(dropped.message.id)
+      dropped.cause != :duplicate or taken.has(dropped.message.key())
     }
 
-    entrant = Entrant { message: each.message, beaten_by: each.beaten_by }
-    screened.add(entrant, preferences, now)
+    cause = admit(each.message, edit taken, preferences, now)
+    screened.add(Entrant { message: each.message, beaten_by: each.beaten_by }, cause)
   }
 
   for arrival in arrivals {
-    invariant screened.tracks_ids(delivered)
+    invariant screened.is_tracked_by(taken, delivered)
     invariant every dropped in screened.dropped {
-      dropped.cause != :duplicate or screened.taken_ids.has(dropped.message.id)
+      dropped.cause != :duplicate or taken.has(dropped.message.key())
     }
 
     match arrival {
       :safety(notice) => screened.safety_notices.push(notice)
-      :ordinary(message) => screened.add(Entrant { message, beaten_by: none }, preferences, now)
+      :ordinary(message) => {
+        cause = admit(message, edit taken, preferences, now)
+        screened.add(Entrant { message, beaten_by: none }, cause)
+      }
     }
   }
 
   screened
 }
 
-fn Screened.drop_cause(
-  self,
+// Returns why the message has to be dropped, or else takes its key.
+fn admit(
   message: Message,
+  edit taken: Set<MessageKey>,
   preferences: Preferences,
   now: Moment,
 ) -> DropCause? {
+  from message
+
   if preferences.mutes(message) { return :muted }
   if message.has_expired(now) { return :expired }
-  if @taken_ids.has(message.id) { return :duplicate }
+  if taken.has(message.key()) { return :duplicate }
+  taken.add(message.key())
   none
 }
 
-fn Screened.add(edit self, take entrant: Entrant, preferences: Preferences, now: Moment) {
-  if @drop_cause(entrant.message, preferences, now) is some(cause) {
+fn Screened.add(edit self, take entrant: Entrant, drop_cause: DropCause?) {
+  if drop_cause is some(cause) {
     @dropped.push(Dropped { message: entrant.message, cause, beaten_by: entrant.beaten_by })
   } else {
-    @taken_ids.add(entrant.message.id)
     @entrants.push(entrant)
   }
 }
