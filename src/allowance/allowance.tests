@@ -323,8 +323,33 @@ test "each line of a long digest discounts its topic for the next" {
 
 test "a digest can be up to an hour late, and then gives up its slot" {
   var late = digest_phone(1), too_late = digest_phone(1)
-  expect folded_ids(late.offer(at("18:59"), [message("a", 1)])) == ["a"]
-  expect sent_ids(too_late.offer(at("19:00"), [message("a", 1)])) == ["a"]
+  _ = late.offer(at("09:00"), [message("a", 1)])
+  _ = too_late.offer(at("09:00"), [message("a", 1)])
+  expect folded_ids(late.offer(at("18:59"))) == ["a"]
+  expect sent_ids(too_late.offer(at("19:00"))) == ["a"]
+}
+
+test "a message that missed the digest's minute doesn't set it off, however long it waits" {
+  var phone = choosy_phone(1)
+  phone.preferences.digest_at = clock("18:00")
+  first = phone.offer(at("18:01"), [message("a", 1)])
+  expect first.folded == [] and first.next_check == at("00:00") + 24h
+  phone.allowance = json.decode_saved<Allowance>(json.encode(phone.allowance))
+  expect phone.offer(at("18:02")).folded == []
+  expect folded_ids(phone.offer(at("18:30") + 24h)) == ["a"]
+}
+
+test "a late digest isn't owed to a message that has expired, or to a new one with its id" {
+  var phone = digest_phone(1)
+  _ = phone.offer(at("09:00"), [message("a", 1, expires: at("18:10"))])
+  decision = phone.offer(at("18:10"), [message("a", 1)])
+  expect sent_ids(decision) == ["a"] and decision.folded == []
+}
+
+test "a message that's offered again is still in time for a late digest" {
+  var phone = digest_phone(1)
+  _ = phone.offer(at("09:00"), [message("a", 1)])
+  expect folded_ids(phone.offer(at("18:10"), [message("a", 1)])) == ["a"]
 }
 
 test "an empty digest takes no slot" {
@@ -348,7 +373,8 @@ test "a digest that's set for quiet hours comes when they end" {
 test "a late digest doesn't run into quiet hours" {
   var phone = digest_phone(1)
   phone.preferences.quiet_hours = quiet("18:30", "07:00")
-  expect phone.offer(at("18:30"), [message("a", 1)]).folded == []
+  _ = phone.offer(at("09:00"), [message("a", 1)])
+  expect phone.offer(at("18:30")).folded == []
 }
 
 test "a line in a digest uses none of a team's share" {
@@ -470,6 +496,17 @@ test "an allowance that was saved without dates still keeps the day's count" {
   var phone = Phone { ..eager_phone(1), allowance: json.decode_saved<Allowance>(saved) }
   expect phone.offer(at("23:59"), [message("b", 1)]).sent == []
   expect sent_ids(phone.offer(at("00:00") + 24h)) == ["b"]
+}
+
+test "a message that was saved without the time of its offer is in time for a late digest" {
+  saved = `{"past":{"interruptions":[]},"waiting":[{"message":`
+    + `{"id":"a","team":"feed","topic":"a","value":1,"expires":"2027-01-09T00:00:00.000Z"},`
+    + `"beaten_by":{"kind":"digest_slot"}}]}`
+  var phone = Phone { ..digest_phone(1), allowance: json.decode_saved<Allowance>(saved) }
+  phone.preferences.quiet_hours = quiet("18:05", "18:15")
+  expect phone.offer(at("18:10")).folded == []
+  phone.allowance = json.decode_saved<Allowance>(json.encode(phone.allowance))
+  expect folded_ids(phone.offer(at("18:15"))) == ["a"]
 }
 
 test "a message that came at night is judged in the morning, so that it names what really beat it" {

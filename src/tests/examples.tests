@@ -117,3 +117,52 @@ test "a rival with the same id is named by its team in a close call" with scenar
     "2027-01-08 12:00 ann dropped friends/2: expired, {beaten}",
   ])
 }
+
+const digest_at_seven = `{"digest_at":"19:00"}`
+
+test "a trifle that comes after an empty digest waits, and leaves the slot free" with scenarios {
+  events = [
+    event("08T08:00:00", [], preferences: digest_at_seven),
+    event("08T19:20:00", [offer("growth", "tip", 3)]),
+    event("08T19:21:00", [offer("friends", "tag", 95)]),
+  ]
+  expect_lines(`{"daily_limit":1}`, events, [
+    "2027-01-08 19:20 ann delayed growth/tip: beaten by a bar of 33, with a score of 3",
+    "2027-01-08 19:21 ann sent    friends/tag",
+    "2027-01-08 23:00 ann dropped growth/tip: expired, beaten by a bar of 33, with a score of 3",
+  ])
+}
+
+test "a digest's time is one whole minute" with scenarios {
+  tip = offer("growth", "tip", 3, expires: "10T00:00:00")
+  events = [
+    event("08T08:00:00", [], "ann", digest_at_seven),
+    event("08T08:00:00", [], "bob", digest_at_seven),
+    event("08T19:00:59", [tip], "ann"),
+    event("08T19:01:00", [tip], "bob"),
+  ]
+  expect_lines(`{"daily_limit":3}`, events, [
+    "2027-01-08 19:00 ann folded  growth/tip: beaten by a bar of 27, with a score of 3",
+    "2027-01-08 19:01 bob delayed growth/tip: beaten by a bar of 24, with a score of 3",
+    "2027-01-09 19:00 bob folded  growth/tip: beaten by a bar of 27, with a score of 3",
+  ])
+}
+
+test "a late digest takes later arrivals, unless all that was in time is muted" with scenarios {
+  muting = `{"digest_at":"19:00","muted_teams":["growth"]}`
+  events = [
+    event("08T10:00:00", [offer("growth", "old", 10)], "ann"),
+    event("08T10:00:00", [offer("growth", "old", 10)], "bob"),
+    event("08T19:20:00", [offer("groups", "new", 15)], "ann", digest_at_seven),
+    event("08T19:20:00", [offer("groups", "new", 15)], "bob", muting),
+  ]
+  expect_lines(`{"daily_limit":3}`, events, [
+    "2027-01-08 10:00 ann delayed growth/old: beaten by a bar of 33, with a score of 10",
+    "2027-01-08 10:00 bob delayed growth/old: beaten by a bar of 33, with a score of 10",
+    "2027-01-08 19:20 ann folded  groups/new: beaten by a bar of 26, with a score of 15",
+    "2027-01-08 19:20 ann folded  growth/old: beaten by a bar of 26, with a score of 10",
+    "2027-01-08 19:20 bob delayed groups/new: beaten by a bar of 24, with a score of 15",
+    "2027-01-08 19:20 bob dropped growth/old: muted, beaten by a bar of 33, with a score of 10",
+    "2027-01-08 23:00 bob dropped groups/new: expired, beaten by a bar of 24, with a score of 15",
+  ])
+}
