@@ -34,6 +34,8 @@ pub data Model {
   deliveries: List<Delivery> = [],
   digests: List<Stamp> = [],
   waiting: List<Message> = [],
+  offered_at: Map<Message, Moment> = Map(),
+  is_digest_missed: Bool = false,  // In this call, its minute is over and nothing is owed to it.
   setbacks: Map<Message, List<Obstacle>> = Map(),  // All that has beaten each one, in order.
 }
 
@@ -52,6 +54,10 @@ pub fn Model.decide(edit self, arrivals: [Candidate]) -> Fates {
       :ordinary(message) => @admit(message, none, edit fates)
     }
   }
+
+  @is_digest_missed = @digest_ends(clock) is some(end)
+    and @now >= end
+    and @waiting.all(message => @offered_at[message] >= end)
 
   while @find_winner(clock) is some(winner) {
     for index in 0..@waiting.size {
@@ -82,7 +88,11 @@ fn Model.admit(edit self, message: Message, beaten_by: Obstacle?, edit fates: Fa
   if @drop_cause(message) is some(cause) {
     fates.dropped.push(Dropped { message, cause, beaten_by })
   } else {
-    if beaten_by is none { @setbacks[message] = [] }
+    if beaten_by is none {
+      @setbacks[message] = []
+      @offered_at[message] = @now
+    }
+
     @waiting.push(message)
   }
 }
@@ -154,21 +164,39 @@ fn Model.is_skipped(self, clock: zone.Zone, minute: Int) -> Bool {
   clock.to_moment(wall) is :skipped(_, _)
 }
 
-// It's none if no digest is still to come today.
-fn Model.minutes_to_digest(self, clock: zone.Zone) -> Int? {
+fn Model.digest_minute(self, clock: zone.Zone) -> Int? {
   asked_for = try @preferences.digest_at
   var start: Int = asked_for.hour * 60 + asked_for.minute
   while @is_quiet(start) { start = (start + 1) % 1440 }
   while @is_skipped(clock, start) and start < 1439 { start += 1 }
   while @is_skipped(clock, start) { start -= 1 }
   while @is_quiet(start) { start = (start + 1) % 1440 }
-  wait = start - @minute(clock)
-  if wait <= -60 or @digests.any(stamp => @is_today(clock, stamp)) { none } else { wait }
+  start
+}
+
+// The end of today's first minute in which the clock has reached the digest's time.
+pub fn Model.digest_ends(self, clock: zone.Zone) -> Moment? {
+  today = clock.to_local(@now).date
+  wanted = (today, TimeOfDay.from_ms_since_midnight((try @digest_minute(clock)) * 60_000))
+  var at = clock.start_of_day(today)
+  loop {
+    shown = clock.to_local(at)
+    at += 1m
+    if (shown.date, shown.time) >= wanted { return at }
+  }
+}
+
+// It's none if no digest is still to come today.
+fn Model.minutes_to_digest(self, clock: zone.Zone) -> Int? {
+  wait = (try @digest_minute(clock)) - @minute(clock)
+  if @is_digest_missed or wait <= -60 { return none }
+  if @digests.any(stamp => @is_today(clock, stamp)) { none } else { wait }
 }
 
 fn Model.is_digest_due(self, clock: zone.Zone) -> Bool {
   wait = @minutes_to_digest(clock) else return false
-  wait <= 0 and @unused_slots(clock) > 0 and not @is_quiet(@minute(clock))
+  has_come = wait <= 0 or @now >= (@digest_ends(clock) else panic("there's a digest"))
+  has_come and @unused_slots(clock) > 0 and not @is_quiet(@minute(clock))
 }
 
 fn Model.bar(self, clock: zone.Zone) -> Int? {

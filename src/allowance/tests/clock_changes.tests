@@ -1,8 +1,10 @@
-// Follows a service that's always on time through days on which the clocks change.
+// Follows a digest through days on which the clocks change.
 
+import json
+import random
 import time
 import tzdata
-import ../allowance { Allowance, Candidate, ClockTime, Policy, Preferences }
+import ../allowance { Allowance, Candidate, ClockTime, Message, Policy, Preferences }
 import ../samples { message, quiet, zone_named }
 
 table Change       | zone: Str             | date: Str {
@@ -23,7 +25,7 @@ fn Change.minutes(self) -> List<Moment> {
   List.filled_by(26 * 60, n => start + n * 1m).filter(at => rules.to_local(at).date == day)
 }
 
-// When that day's digests go out, if there's always something to put in one.
+// When that day's digests go out, if the service is on time and there's something to put in one.
 fn Change.digests(self, preferences: Preferences) -> List<Moment> {
   minutes = @minutes()
   policy = Policy { daily_limit: 3, digest_size: 1 }
@@ -38,16 +40,21 @@ fn Change.digests(self, preferences: Preferences) -> List<Moment> {
   digests
 }
 
+// The first minute in which the clock has reached this time, or else the day's last.
+fn Change.reaches(self, asked_for: ClockTime) -> Moment {
+  place = zone_named(@zone)
+  minutes = @minutes()
+  minutes.first_where(at => place.format(at) >= "{@date} {asked_for}")
+    else minutes[minutes.size - 1]
+}
+
 fn any_half_hour() -> ClockTime { ClockTime { hour: each(0..24), minute: each(0, 30) } }
 
 test "the digest comes once the clock has reached its time, or else as the day ends" {
   change = each(Change.all)
   asked_for = any_half_hour()
-  place = zone_named(change.zone)
-  minutes = change.minutes()
-  expected = minutes.first_where(at => place.format(at) >= "{change.date} {asked_for}")
-    else minutes[minutes.size - 1]
-  expect change.digests(Preferences { zone: place, digest_at: asked_for }) == [expected]
+  preferences = Preferences { zone: zone_named(change.zone), digest_at: asked_for }
+  expect change.digests(preferences) == [change.reaches(asked_for)]
 }
 
 test "there's one digest that day, even if quiet hours begin or end in the change" {
@@ -60,4 +67,40 @@ test "there's one digest that day, even if quiet hours begin or end in the chang
   }
 
   expect change.digests(preferences).size == 1
+}
+
+// The diary knows nothing of how the library tells who was in time. No message in it is good enough
+// to be sent alone.
+test "a service that calls at any time sends a digest just if one is owed" {
+  set_time_limit(120s)
+  change = each(Change.all)
+  asked_for = any_half_hour()
+  rules = tzdata.load(change.zone) else panic("that's a zone")
+  preferences = Preferences { zone: zone_named(change.zone), digest_at: asked_for }
+  due = change.reaches(asked_for)
+  var rng = random.new(due.seconds())
+  for _ in 0..20 {
+    var allowance = Allowance.new(), in_time = List<Message>(), has_had_digest = false
+    var now = due - rng.below(3) * 1m
+    while rules.to_local(now).date <= rules.to_local(due).date and now < due + 3h {
+      var arrivals = List<Candidate>()
+      if rng.chance(0.5) {
+        offered = message("{now}", 1, expires: now + rng.below(90) * 1m)
+        arrivals.push(:ordinary(offered))
+        if now < due + 1m { in_time.push(offered) }
+      }
+
+      past_due =
+        rules.to_local(now).time.ms_since_midnight() - rules.to_local(due).time.ms_since_midnight()
+      is_owed = now >= due
+        and Duration.from_ms(past_due) < 1h
+        and not has_had_digest
+        and in_time.any(each => now < each.expires)
+      decision = allowance.decide(Policy { daily_limit: 3 }, preferences, now, arrivals)
+      expect (not decision.folded.is_empty()) == is_owed
+      if is_owed { has_had_digest = true }
+      allowance = json.decode_saved<Allowance>(json.encode(allowance))
+      now += [1us, 1m - 1us, 1m, 7m, 30m, 50m][rng.below(6)]
+    }
+  }
 }

@@ -2,6 +2,7 @@
 
 import json
 import random
+import tzdata
 import ../allowance {
   Allowance, Candidate, Decision, Message, Percent, Policy, Preferences, SafetyNotice,
 }
@@ -312,6 +313,31 @@ test "a service that calls every minute gets nothing before the next check" {
     decision = run.allowance.decide(run.model.policy, run.model.preferences, now)
     expect fates(decision) == Fates { delayed: decision.delayed }
     now += 1m
+  }
+}
+
+// The other runs seldom call within the hour after a digest's time.
+test "the library agrees with the plain model around the digest's time" {
+  set_time_limit(120s)
+  seed = each(400..440)
+  var rng = random.new(seed), run = Run.new(starts_in_autumn: seed % 2 == 0)
+  run.take_step(:retune(random_tuning(edit rng)))
+  run.take_step(:sleep(if rng.chance(0.5) { none } else { pick(edit rng, Sleep.all) }))
+  run.take_step(:digest(pick(edit rng, DigestTime.all)))
+  start = run.model.now
+  for day in 0..4 {
+    run.model.now = start + day * 24h
+    clock = tzdata.load(Place.berlin.zone) else panic("that's a zone")
+    run.model.now = (run.model.digest_ends(clock) else panic("there's a digest")) - 2m
+    for _ in 0..8 {
+      run.model.now += pick(edit rng, [1us, 1m, 10m, 25m])
+      run.take_step(match rng.below(8) {
+        0 => :mute(pick(edit rng, Team.all), none)
+        1 => :limit(u8(rng.below(6)))
+        2 | 3 => :restart
+        else => :offer(random_offer(edit rng), random_offer(edit rng), random_offer(edit rng))
+      })
+    }
   }
 }
 
