@@ -1,8 +1,10 @@
 # Notes
 
 ## Open questions about the spec
-- **Should a digest that was empty at its time stay open for its hour?** Here it does, so a trifle
-  at 19:20 becomes the 19:00 digest, and can take the last slot from a better message at 19:21.
+- **What if the message that was in time for a late digest wins a slot of its own in that
+  decision?** Here the digest still goes out, even if it then holds only later arrivals, since what's
+  waiting is looked at once, just after muted and expired messages are dropped. The alternative is
+  to look again after the slots are given away, and free the digest's.
 
 ## Rules that must always hold
 1. I never get more ordinary notifications in a day than my daily limit. A digest counts as one.
@@ -13,6 +15,8 @@
    sent, the team is told what beat it.
 6. A team's share only settles close calls. It never gets me a much worse message.
 7. Another team's ids never make my message a duplicate, and my own repeat of an id is still caught.
+8. A digest only interrupts me if something that was offered in time for it was still waiting.
+9. A service that calls a little late still delivers the digest that was waiting.
 
 ## Other rules
 - A safety notice has no team, topic or expiry, so it can't be muted and can't expire.
@@ -34,9 +38,15 @@
 - A team with no share can win on its score, but never gets the edge.
 - A line in a digest counts as a repeat of its topic, but uses none of its team's share.
 - A digest has no bar, and goes out even with one message. What doesn't fit in it keeps waiting.
-- A digest can be up to an hour late, though not past midnight or into quiet hours. After that hour
-  its slot is free for any message. One that's set for quiet hours comes when they end. One that's
-  set for a time that the clocks skip comes when they change, or just before if that ends the day.
+- A digest that's set for quiet hours comes when they end. One that's set for a time that the clocks
+  skip comes when they change, or just before if that ends the day. If they repeat its time, only
+  the first counts, and any call after that is late.
+- A digest's time is one whole minute, after any such move. A later decision holds the slot and
+  sends the digest only if, once muted and expired messages are dropped, a message that was offered
+  by the end of that minute is waiting. Otherwise the slot is free for any message, and the bar
+  counts it as free. A message that was saved without the time of its offer counts as in time.
+- A late digest may include later arrivals. It can be up to an hour late on the person's clock,
+  though not past midnight or into quiet hours. After that hour its slot is free for any message.
 - A message names the most telling thing that has beaten it: a rival, then the bar or a repeated
   topic, then a lack of slots, then quiet hours. Among equals, it names the latest.
 - After a change of time zone, a notification counts toward today if it came on today's date in

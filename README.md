@@ -98,7 +98,9 @@ that's ahead also drops waiting messages as expired too soon.
 4. Of the messages that are close to the best and score at least `lowest_bar`, the one whose team is
    furthest behind its share of this person's last seven days wins. If no team is behind, the best
    does.
-5. One slot is held for the digest, which takes the best of those still waiting at its time.
+5. One slot is held for the digest, which takes the best of those still waiting at its time. A call
+   up to an hour late still sends it, if a message that was offered by the end of the digest's
+   minute is waiting. If none is, the slot is free.
 
 ## What's proved, and what's tested
 
@@ -127,6 +129,10 @@ These are proved of every call of `decide` that returns, under any policy and pr
   team that's furthest behind its share. How ties are broken is only tested.
 - A digest goes out just when it's due and something is waiting. It keeps to `digest_size`, and
   leaves a message waiting only if it's full. Which messages it picks is only tested.
+- After the digest's minute, its slot is held and it's due only if a message that was offered by the
+  end of that minute, and isn't muted or expired, was waiting when the call began. Then it's due for
+  up to an hour, as the limit and quiet hours allow. A waiting message keeps the time of its offer.
+  That offering it again doesn't move that time is only tested.
 
 **What the teams are told**
 - Every message that was offered or waiting is marked just once, and the delayed ones are kept.
@@ -140,12 +146,13 @@ These are proved of every call of `decide` that returns, under any policy and pr
   offered.
 
 It's also proved that the bar stays in its range, and is never higher at a later time on the same
-day's clock, if nothing has been sent and no setting has changed.
+day's clock, if nothing has been sent, no setting has changed and a missed digest stays missed.
 
 The proofs take the person's local date and time as given, and are about one call. These are only
 tested:
-- Working out local time, including where a digest moves to when the clocks skip its time.
-- Saving an allowance, and that nothing panics.
+- Working out local time, including when a digest's minute ends, and where it moves to when the
+  clocks skip it.
+- Saving an allowance, loading an older one, and that nothing panics.
 - That `next_check` is never too late. A delayed message depends on that to get its next call.
 - The command, whose lines are compared with the library's decisions on random logs.
 

@@ -43,6 +43,7 @@ pub type TimeZone = local_time.TimeZone
 // What it gets back.
 pub type Decision = decisions.Decision
 pub type RunnerUp = decisions.RunnerUp
+pub type Waiting = decisions.Waiting
 pub type Dropped = decisions.Dropped
 pub type DropCause = decisions.DropCause
 pub type Obstacle = decisions.Obstacle
@@ -51,7 +52,7 @@ pub type Shortfall = decisions.Shortfall
 pub type UsedUp = decisions.UsedUp
 
 // What one person has been sent lately, and what's waiting for them.
-pub type Allowance { past: History, pub readonly waiting: List<RunnerUp> }
+pub type Allowance { past: History, pub readonly waiting: List<Waiting> }
 
 // A service has to save it, or a restart would refill the day's allowance.
 pub Allowance is Json { is_saved = true }
@@ -113,7 +114,7 @@ pub fn Allowance.decide(
     times_marked(message, result) == times_offered(message, old @waiting, arrivals)
   }
 
-  claim @waiting == result.delayed
+  claim promises.as_delayed(@waiting) == result.delayed
   claim every each in result.dropped {
     each.cause == :duplicate or not is_wanted(each.message, preferences, now)
   }
@@ -137,7 +138,7 @@ pub fn Allowance.decide(
     }
   }
 
-  spec room = Room.at(old @past, policy, preferences, now)
+  spec room = Room.at(old @past, old @waiting, policy, preferences, now)
 
   // Each message that's sent has a free slot, and never the one that's held for the digest.
   claim every turn in 0..result.sent.size { room.after(turn).is_open() }
@@ -202,9 +203,21 @@ pub fn Allowance.decide(
     result.folded.is_empty()
   }
 
+  // Once its minute is over, a digest only interrupts if something wanted was waiting in time.
+  claim if not result.folded.is_empty() and promises.digest_end(preferences, now) is some(end) {
+    now < end or any each in old @waiting {
+      is_wanted(each.message, preferences, now) and promises.was_offered_before(each, end)
+    }
+  }
+
+  // A waiting message keeps the time at which it was offered.
+  claim every each in @waiting {
+    promises.is_offer_time(each.message, each.offered_at, old @waiting, arrivals, now)
+  }
+
   // What's named as beating a message is true of this call, or is what it named while it waited.
   claim every each in result.folded + result.delayed {
-    (old @waiting).has(each)
+    promises.named_while_waiting(each.message, each.beaten_by, old @waiting)
       or promises.got_no_slot(each.message, each.beaten_by, room, had, charged, result.sent)
       or promises.missed_digest(each.beaten_by, result.folded, policy)
   }
@@ -216,7 +229,7 @@ pub fn Allowance.decide(
   minute = preferences.zone.minute(now)
   today = @past.on_same_day(preferences.zone, now)
   is_count_lost = @past.may_have_forgotten(preferences.zone, now)
-  var day = Day.new(policy, preferences, preferences.zone.date(now), today, is_count_lost)
+  var day = Day.new(policy, preferences, now, today, @waiting, is_count_lost)
   prove today == promises.earlier_today(old @past, preferences.zone, now)
   prove identical(day.room(minute), room)
   ledger = Ledger.new(policy.shares, @past.charged_messages())
@@ -237,22 +250,25 @@ pub fn Allowance.decide(
   folded: List<RunnerUp> = if day.is_digest_due(minute) { contest.fold_digest() } else { [] }
   if not folded.is_empty() { day.use_digest_slot() }
   @past.record(preferences.zone, now, sent, folded.map(each => each.message))
-  @waiting = contest.runners_up()
+  @waiting = contest.still_waiting()
+  delayed = @waiting.map(each => each.runner_up())
+  prove every each in @waiting { before_slots.has_offer(each.message, each.offered_at) }
+  prove every each in delayed { contest.tells(each.message, each.beaten_by) }
   prove every each in folded { after_slots.copies_of(each.message) > 0 }
-  prove every each in @waiting { after_slots.copies_of(each.message) > 0 }
-  prove every other in messages_of(folded + @waiting) { after_slots.copies_of(other) > 0 }
+  prove every each in delayed { after_slots.copies_of(each.message) > 0 }
+  prove every other in messages_of(folded + delayed) { after_slots.copies_of(other) > 0 }
   prove every other: Message {
-    after_slots.copies_of(other) == 0 or messages_of(folded + @waiting).has(other)
+    after_slots.copies_of(other) == 0 or messages_of(folded + delayed).has(other)
   } by {
-    promises.counted_is_listed(other, folded, @waiting)
+    promises.counted_is_listed(other, folded, delayed)
   }
 
-  proof screening.ids_carry_over(screened, sent, folded, @waiting)
+  proof screening.ids_carry_over(screened, sent, folded, delayed)
   Decision {
     safety_notices: screened.safety_notices,
     sent,
     folded,
-    delayed: @waiting,
+    delayed,
     dropped: screened.dropped,
     next_check: wakeups.next_check(@waiting, contest.best_score(), day, preferences, now),
   }

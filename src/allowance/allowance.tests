@@ -352,6 +352,14 @@ test "a message that's offered again is still in time for a late digest" {
   expect folded_ids(phone.offer(at("18:10"), [message("a", 1)])) == ["a"]
 }
 
+test "a late digest still goes out if what was in time for it wins a slot in that call" {
+  var phone = digest_phone(1)
+  _ = phone.offer(at("09:00"), [message("a", 2)])
+  phone.policy.daily_limit = 2
+  decision = phone.offer(at("18:10"), [message("b", 1)])
+  expect sent_ids(decision) == ["a"] and folded_ids(decision) == ["b"]
+}
+
 test "an empty digest takes no slot" {
   var phone = digest_phone(1)
   _ = phone.offer(at("18:00"))
@@ -476,6 +484,15 @@ test "a digest that's set for a skipped hour comes when the clocks change" {
   change = moment("2027-03-28T03:00:00+02:00")
   expect phone.offer(moment("2027-03-28T01:00:00+01:00"), [message("a", 1)]).next_check == change
   expect folded_ids(phone.offer(change + each(0m, 59m))) == ["a"]
+}
+
+test "a digest's time in a repeated hour is the first of the two" {
+  var phone = digest_phone(1)
+  phone.preferences = Preferences { zone: zone_named("Europe/Berlin"), digest_at: clock("02:59") }
+  var missed = copy phone
+  _ = phone.offer(moment("2027-10-31T02:00:00+02:00"), [message("a", 1)])
+  expect folded_ids(phone.offer(moment("2027-10-31T02:00:00+01:00"))) == ["a"]
+  expect sent_ids(missed.offer(moment("2027-10-31T02:59:00+01:00"), [message("a", 1)])) == ["a"]
 }
 
 test "a saved allowance keeps the day's count and the waiting messages" {

@@ -2,7 +2,7 @@
 
 import ./candidates { Message, Value }
 import ./days { Day, Gate }
-import ./decisions { Obstacle, Rival, RunnerUp, Shortfall, more_telling }
+import ./decisions { Obstacle, Rival, RunnerUp, Shortfall, Waiting, more_telling }
 import ./local_time { Minute }
 import ./policies { Policy }
 import ./promises {
@@ -12,11 +12,12 @@ import ./promises {
 import ./shares { Ledger }
 
 // `beaten_by` is none for a message that has only just arrived.
-pub data Entrant { message: Message, beaten_by: Obstacle? }
+pub data Entrant { message: Message, beaten_by: Obstacle?, offered_at: Moment? }
 
 type Contender {
   message: Message,
   beaten_by: Obstacle?,
+  offered_at: Moment?,
   score: Value,  // Its value, less the discounts for its topic.
 }
 
@@ -41,6 +42,10 @@ pub spec fn Contest.tells(self, message: Message, reason: Obstacle) -> Bool {
   any each in @contenders { each.message == message and each.beaten_by == reason }
 }
 
+pub spec fn Contest.has_offer(self, message: Message, at: Moment?) -> Bool {
+  any each in @contenders { each.message == message and each.offered_at == at }
+}
+
 pub fn Contest.new(
   policy: Policy,
   take ledger: Ledger,
@@ -57,7 +62,9 @@ pub fn Contest.new(
 
   claim every each in result.contenders {
     any entrant in entrants {
-      entrant.message == each.message and entrant.beaten_by == each.beaten_by
+      entrant.message == each.message
+        and entrant.beaten_by == each.beaten_by
+        and entrant.offered_at == each.offered_at
     }
   }
 
@@ -65,7 +72,12 @@ pub fn Contest.new(
   contenders = entrants.map(each => {
     repeats = delivered_by_topic.get(each.message.topic)?.size else 0
     score = policy.discounted(each.message.value, repeats)
-    Contender { message: each.message, beaten_by: each.beaten_by, score }
+    Contender {
+      message: each.message,
+      beaten_by: each.beaten_by,
+      offered_at: each.offered_at,
+      score,
+    }
   })
 
   Contest { policy, ledger, contenders, delivered_by_topic, had: proof_only(delivered_today) }
@@ -84,6 +96,7 @@ pub fn Contest.award_slots(edit self, edit day: Day, minute: Minute) -> List<Mes
 
   claim identical(day.room(minute), room.after(result.size))
   claim every turn in 0..result.size { room.after(turn).is_open() }
+  claim every each in @contenders { (old self).has_offer(each.message, each.offered_at) }
   claim identical(@policy, old @policy)
   claim result.is_empty() or (day.used <= day.limit() and not day.preferences.is_quiet(minute))
   claim every message: Message {
@@ -195,6 +208,7 @@ fn Contest.award_slot(edit self, bar: Value) -> Message? {
     @copies_of(message) + (if result == message { 1 } else { 0 }) == (old self).copies_of(message)
   }
 
+  claim every each in @contenders { (old self).has_offer(each.message, each.offered_at) }
   claim identical(@policy, old @policy)
   claim if result is some(winner) {
     @had == old @had + [winner]
@@ -315,6 +329,7 @@ fn Contest.discount_topic_of(edit self, delivered: Message) {
   claim every index, each in @contenders {
     each.message == (old @contenders)[index].message
       and each.beaten_by == (old @contenders)[index].beaten_by
+      and each.offered_at == (old @contenders)[index].offered_at
   }
 
   @had = proof_only(@had + [delivered])
@@ -328,6 +343,7 @@ fn Contest.discount_topic_of(edit self, delivered: Message) {
 fn Contest.close_slots(edit self, gate: Gate) {
   claim every message: Message { @copies_of(message) == (old self).copies_of(message) }
   claim identical(@policy, old @policy) and @had == old @had
+  claim every each in @contenders { (old self).has_offer(each.message, each.offered_at) }
   claim every each in @contenders {
     each.beaten_by is some(reason)
       and ((old self).tells(each.message, reason) or match gate {
@@ -369,6 +385,7 @@ pub fn Contest.fold_digest(edit self) -> List<RunnerUp> {
       == (old self).copies_of(message)
   }
 
+  claim every each in @contenders { (old self).has_offer(each.message, each.offered_at) }
   claim identical(@policy, old @policy)
   claim result.size <= @policy.digest_size
   claim result.size == @policy.digest_size or @contenders.is_empty()
@@ -387,7 +404,7 @@ pub fn Contest.fold_digest(edit self) -> List<RunnerUp> {
 
     best = @contenders.remove(@contenders.find_min_by(each => each.rank()) else break)
     @discount_topic_of(best.message)
-    folded.push(best.runner_up())
+    folded.push(best.waiting().runner_up())
   }
 
   if folded.last() is some(last) {
@@ -397,16 +414,18 @@ pub fn Contest.fold_digest(edit self) -> List<RunnerUp> {
   folded
 }
 
-pub fn Contest.runners_up(self) -> List<RunnerUp> {
+pub fn Contest.still_waiting(self) -> List<Waiting> {
   claim result.size == @contenders.size
   claim every each in result { @tells(each.message, each.beaten_by) }
+  claim every each in result { @has_offer(each.message, each.offered_at) }
   claim every message: Message {
     result.count(each => each.message == message) == @copies_of(message)
   }
 
-  @contenders.map(each => each.runner_up())
+  @contenders.map(each => each.waiting())
 }
 
-fn Contender.runner_up(self) -> RunnerUp {
-  RunnerUp { message: @message, beaten_by: @beaten_by else panic("the slots have been closed") }
+fn Contender.waiting(self) -> Waiting {
+  beaten_by = @beaten_by else panic("the slots have been closed")
+  Waiting { message: @message, beaten_by, offered_at: @offered_at }
 }

@@ -1,8 +1,7 @@
 // How much room a person's day has for ordinary notifications.
 
-import time { Date }
 import ./candidates { Value }
-import ./decisions { Obstacle, UsedUp }
+import ./decisions { Obstacle, UsedUp, Waiting }
 import ./history { Interruption }
 import ./local_time { Minute }
 import ./person { DailyLimit, Preferences }
@@ -13,11 +12,18 @@ import ./promises { Room }
 // doesn't miss it. After that, its slot is free for any message.
 const digest_window_minutes = 60
 
+// Where a decision stands in relation to the minute that's set for today's digest.
+pub type DigestTiming =
+  | on_time  // That minute isn't over, or there's no digest.
+  | late     // It's over, and a message that was offered by its end is still waiting.
+  | missed   // It's over, and no such message is. The slot is free for any message.
+
 pub type Day {
   policy: read Policy,
   pub readonly preferences: read Preferences,
   pub readonly used: Size,
   digest_minute: Minute?,
+  digest_timing: DigestTiming,
   has_had_digest: Bool,
   is_count_lost: Bool,
 }
@@ -29,6 +35,7 @@ pub spec fn Day.room(self, minute: Int) -> Room {
     minute,
     used: @used,
     digest_minute: @digest_minute.map(start => Int(start)),
+    digest_timing: @digest_timing,
     has_had_digest: @has_had_digest,
     has_gone_back: @is_count_lost,
   }
@@ -37,21 +44,62 @@ pub spec fn Day.room(self, minute: Int) -> Room {
 pub fn Day.new(
   policy: Policy,
   preferences: Preferences,
-  date: Date,
+  now: Moment,
   today: [Interruption],
+  waiting: [Waiting],
   is_count_lost: Bool,
 ) -> Day {
   from policy, preferences
 
-  digest_minute = preferences.digest_minute(date)
+  digest_minute = preferences.digest_minute(preferences.zone.date(now))
+  digest_timing = time_digest(waiting, preferences, now)
   has_had_digest = today.any(each => each.content is :digest(_))
-  Day { policy, preferences, used: today.size, digest_minute, has_had_digest, is_count_lost }
+  Day {
+    policy,
+    preferences,
+    used: today.size,
+    digest_minute,
+    digest_timing,
+    has_had_digest,
+    is_count_lost,
+  }
+}
+
+// What arrives in this call needn't be looked at, since it's only in time if the call is. A message
+// from an older save counts as in time.
+fn time_digest(waiting: [Waiting], preferences: Preferences, now: Moment) -> DigestTiming {
+  claim result == promises.digest_timing(waiting, preferences, now)
+  claim if result != :missed and promises.digest_end(preferences, now) is some(deadline) {
+    now < deadline or any each in waiting {
+      promises.is_wanted(each.message, preferences, now)
+        and promises.was_offered_before(each, deadline)
+    }
+  }
+
+  date = preferences.zone.date(now)
+  start = preferences.digest_minute(date) else return :on_time
+  end = preferences.zone.first_reaches(date, start) + 1m
+  if now < end { return :on_time }
+  for each in waiting {
+    if preferences.mutes(each.message) or each.message.has_expired(now) { continue }
+    offered_at = each.offered_at else return :late
+    if offered_at < end { return :late }
+  }
+
+  :missed
 }
 
 // A day with the same settings, on which nothing has been sent and the clocks don't change.
 pub fn Day.fresh(self) -> Day {
   digest_minute = @preferences.usual_digest_minute()
-  Day { ..self, used: 0, digest_minute, has_had_digest: false, is_count_lost: false }
+  Day {
+    ..self,
+    used: 0,
+    digest_minute,
+    digest_timing: :on_time,
+    has_had_digest: false,
+    is_count_lost: false,
+  }
 }
 
 pub fn Day.limit(self) -> DailyLimit {
@@ -86,10 +134,15 @@ fn Day.waking_minutes(self, minute: Minute) -> WakingMinutes {
   }
 }
 
-// While nothing is sent, the bar never rises as the day goes on.
-pub proof fn bar_never_rises(day: Day, earlier: Minute, later: Minute) {
+// While nothing is sent, the bar never rises as the day goes on, whatever becomes of a digest that
+// was still to come.
+pub proof fn bar_never_rises(day: Day, earlier: Minute, later: Minute, timing: DigestTiming) {
   require earlier <= later
-  claim if day.gate(earlier) is :open(first) and day.gate(later) is :open(second) {
+  require day.digest_timing != :missed or timing == :missed
+
+  spec later_day = Day { ..day, digest_timing: timing }
+
+  claim if day.gate(earlier) is :open(first) and later_day.gate(later) is :open(second) {
     second <= first
   }
 
@@ -99,14 +152,15 @@ pub proof fn bar_never_rises(day: Day, earlier: Minute, later: Minute) {
       day.waking_minutes(earlier),
       day.waking_minutes(later),
       day.free_slots(earlier),
-      day.free_slots(later),
+      later_day.free_slots(later),
     )
   }
 }
 
 fn Day.holds_digest_slot(self, minute: Minute) -> Bool {
   start = @digest_minute else return false
-  not @has_had_digest and @used < @limit() and minute < start + digest_window_minutes
+  if @has_had_digest or @digest_timing == :missed { return false }
+  @used < @limit() and minute < start + digest_window_minutes
 }
 
 pub fn Day.is_digest_due(self, minute: Minute) -> Bool {
@@ -114,7 +168,9 @@ pub fn Day.is_digest_due(self, minute: Minute) -> Bool {
 
   start = @digest_minute else return false
   if @is_count_lost or @preferences.is_quiet(minute) { return false }
-  minute >= start and @holds_digest_slot(minute)
+
+  // When the clocks repeat an hour, a late call can show an earlier minute than the digest's.
+  (minute >= start or @digest_timing == :late) and @holds_digest_slot(minute)
 }
 
 pub fn Day.use_slot(edit self) { @used += 1 }

@@ -18,6 +18,17 @@ pub data Decision {
 
 pub data RunnerUp { message: Message, beaten_by: Obstacle }
 
+// A delayed message, as the allowance keeps it.
+pub data Waiting {
+  message: Message,
+  beaten_by: Obstacle,
+  offered_at: Moment? = none,  // Older saved allowances don't have it.
+}
+
+internal fn Waiting.runner_up(self) -> RunnerUp {
+  RunnerUp { message: @message, beaten_by: @beaten_by }
+}
+
 // What kept a message from being sent on its own.
 pub type Obstacle =
   | outscored(Rival)         // A message that scored at least as much took the slot.

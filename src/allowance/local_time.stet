@@ -50,10 +50,25 @@ internal fn TimeZone.minute(self, at: Moment) -> Minute {
 // Returns this minute, unless the clocks skip it on this date. Then it's the minute that they jump
 // to, or the day's last if they jump into tomorrow.
 internal fn TimeZone.nearest_shown(self, date: time.Date, minute: Minute) -> Minute {
-  wall = zone.LocalTime { date, time: time.TimeOfDay.from_ms_since_midnight(minute * 60_000) }
-  :skipped(before_change, _) = @rules.to_moment(wall) else return minute
+  :skipped(before_change, _) = @moments_of(date, minute) else return minute
   change = @rules.next_change(before_change) else panic("a change skipped it")
   @minute(if @date(change) == date { change } else { change - 1m })
+}
+
+// Returns when the clock first shows this minute on this date, or jumps over it.
+internal fn TimeZone.first_reaches(self, date: time.Date, minute: Minute) -> Moment {
+  match @moments_of(date, minute) {
+    :unique(at) | :ambiguous(at, _) => at
+    :skipped(before_change, _) =>
+      @rules.next_change(before_change) else panic("a change skipped it")
+  }
+}
+
+fn TimeZone.moments_of(self, date: time.Date, minute: Minute) -> zone.LocalResult {
+  @rules.to_moment(zone.LocalTime {
+    date,
+    time: time.TimeOfDay.from_ms_since_midnight(minute * 60_000),
+  })
 }
 
 // Returns when the clock will reach a later minute of today, or its end. If the clocks change

@@ -5,7 +5,8 @@ part promises/reasons, promises/room, promises/scores
 
 import time { Date }
 import ./candidates { Candidate, Message, SafetyNotice }
-import ./decisions { Decision, Dropped, Obstacle, Rival, RunnerUp }
+import ./days { DigestTiming }
+import ./decisions { Decision, Dropped, Obstacle, Rival, RunnerUp, Waiting }
 import ./history { History, Interruption }
 import ./local_time { TimeZone }
 import ./person { Preferences }
@@ -58,6 +59,10 @@ pub spec fn are_entries_for(
 
 pub spec fn messages_of(runners_up: [RunnerUp]) -> [Message] {
   runners_up.map(each => each.message)
+}
+
+pub spec fn as_delayed(waiting: [Waiting]) -> [RunnerUp] {
+  waiting.map(each => RunnerUp { message: each.message, beaten_by: each.beaten_by })
 }
 
 pub proof fn counted_is_listed(message: Message, folded: [RunnerUp], delayed: [RunnerUp]) {
@@ -132,16 +137,32 @@ pub spec fn has_true_cause(dropped: Dropped, preferences: Preferences, now: Mome
   }
 }
 
+pub spec fn named_while_waiting(message: Message, reason: Obstacle, waiting: [Waiting]) -> Bool {
+  any each in waiting { each.message == message and each.beaten_by == reason }
+}
+
 // One that waited names what it named then, and only one that has just arrived names nothing.
-pub spec fn keeps_reason(dropped: Dropped, waiting: [RunnerUp], arrivals: [Candidate]) -> Bool {
+pub spec fn keeps_reason(dropped: Dropped, waiting: [Waiting], arrivals: [Candidate]) -> Bool {
   if dropped.beaten_by is some(reason) {
-    any each in waiting { each.message == dropped.message and each.beaten_by == reason }
+    named_while_waiting(dropped.message, reason, waiting)
   } else {
     any each in arrivals { each is :ordinary(offered) and offered == dropped.message }
   }
 }
 
-pub spec fn times_offered(message: Message, waiting: [RunnerUp], arrivals: [Candidate]) -> Int {
+pub spec fn is_offer_time(
+  message: Message,
+  at: Moment?,
+  waiting: [Waiting],
+  arrivals: [Candidate],
+  now: Moment,
+) -> Bool {
+  opaque
+  (any each in waiting { each.message == message and each.offered_at == at })
+    or (at == now and any each in arrivals { each is :ordinary(offered) and offered == message })
+}
+
+pub spec fn times_offered(message: Message, waiting: [Waiting], arrivals: [Candidate]) -> Int {
   waiting.count(each => each.message == message)
     + arrivals.count(each => each is :ordinary(offered) and offered == message)
 }

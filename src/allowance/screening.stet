@@ -2,7 +2,7 @@
 
 import ./candidates { Candidate, Message, MessageKey, SafetyNotice }
 import ./contests { Entrant }
-import ./decisions { DropCause, Dropped, RunnerUp }
+import ./decisions { DropCause, Dropped, RunnerUp, Waiting }
 import ./person { Preferences }
 import ./promises { has_true_cause, is_wanted, keeps_reason, messages_of, times_offered, with_id }
 
@@ -26,7 +26,7 @@ spec fn Screened.is_tracked_by(self, taken: Set<MessageKey>, delivered: [Message
 
 // The waiting messages are screened again each time, since they may have been muted meanwhile.
 pub fn screen(
-  waiting: [RunnerUp],
+  waiting: [Waiting],
   arrivals: [Candidate],
   delivered: [Message],
   preferences: Preferences,
@@ -40,6 +40,10 @@ pub fn screen(
         earlier.message == each.message and earlier.beaten_by == reason
       }
     }
+  }
+
+  claim every each in result.entrants {
+    promises.is_offer_time(each.message, each.offered_at, waiting, arrivals, now)
   }
 
   claim every each in result.dropped { has_true_cause(each, preferences, now) }
@@ -71,7 +75,13 @@ pub fn screen(
     }
 
     cause = admit(each.message, edit taken, preferences, now)
-    screened.add(Entrant { message: each.message, beaten_by: each.beaten_by }, cause)
+    entrant = Entrant {
+      message: each.message,
+      beaten_by: each.beaten_by,
+      offered_at: each.offered_at,
+    }
+
+    screened.add(entrant, cause)
   }
 
   for arrival in arrivals {
@@ -84,7 +94,7 @@ pub fn screen(
       :safety(notice) => screened.safety_notices.push(notice)
       :ordinary(message) => {
         cause = admit(message, edit taken, preferences, now)
-        screened.add(Entrant { message, beaten_by: none }, cause)
+        screened.add(Entrant { message, beaten_by: none, offered_at: now }, cause)
       }
     }
   }

@@ -2,14 +2,14 @@
 
 import ./candidates { Value }
 import ./days { Day }
-import ./decisions { RunnerUp }
+import ./decisions { Waiting }
 import ./local_time { minutes_per_day }
 import ./person { Preferences }
 
 // `best_score` is that of the waiting messages after today's discounts. Returns none if nothing is
 // waiting.
 pub fn next_check(
-  waiting: [RunnerUp],
+  waiting: [Waiting],
   best_score: Value?,
   day: Day,
   preferences: Preferences,

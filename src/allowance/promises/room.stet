@@ -9,6 +9,7 @@ pub spec data Room {
   minute: Int,
   used: Int,
   digest_minute: Int?,
+  digest_timing: DigestTiming,
   has_had_digest: Bool,
   has_gone_back: Bool,
 }
@@ -34,7 +35,38 @@ spec fn first_waking(preferences: Preferences, minute: Int) -> Int {
   }
 }
 
-pub spec fn Room.at(past: History, policy: Policy, preferences: Preferences, now: Moment) -> Room {
+// The end of the one minute that's today's digest's time.
+pub spec fn digest_end(preferences: Preferences, now: Moment) -> Moment? {
+  date = preferences.zone.date(now)
+  preferences.zone.first_reaches(date, try digest_minute(preferences, date)) + 1m
+}
+
+// A message with no time is from an older save.
+pub spec fn was_offered_before(waiting: Waiting, end: Moment) -> Bool {
+  not (waiting.offered_at is some(at) and at >= end)
+}
+
+pub spec fn digest_timing(
+  waiting: [Waiting],
+  preferences: Preferences,
+  now: Moment,
+) -> DigestTiming {
+  opaque
+  end = digest_end(preferences, now) else return :on_time
+  is_owed = any each in waiting {
+    is_wanted(each.message, preferences, now) and was_offered_before(each, end)
+  }
+
+  if now < end { :on_time } else if is_owed { :late } else { :missed }
+}
+
+pub spec fn Room.at(
+  past: History,
+  waiting: [Waiting],
+  policy: Policy,
+  preferences: Preferences,
+  now: Moment,
+) -> Room {
   today = earlier_today(past, preferences.zone, now)
   Room {
     policy,
@@ -42,6 +74,7 @@ pub spec fn Room.at(past: History, policy: Policy, preferences: Preferences, now
     minute: preferences.zone.minute(now),
     used: today.size,
     digest_minute: digest_minute(preferences, preferences.zone.date(now)),
+    digest_timing: digest_timing(waiting, preferences, now),
     has_had_digest: any each in today { each.content is :digest(_) },
     has_gone_back: has_gone_back(past, preferences.zone, now),
   }
@@ -55,10 +88,14 @@ pub spec fn Room.limit(self) -> Int {
   @policy.daily_limit
 }
 
-// It's none if no digest is still to come today, and is negative for one that's late.
+// It's by the clock's face, and is none if no digest is still to come today.
 pub spec fn Room.minutes_to_digest(self) -> Int? {
   start = try @digest_minute
-  if @has_had_digest or @minute - start >= 60 { none } else { start - @minute }
+  if @has_had_digest or @digest_timing == :missed or @minute - start >= 60 {
+    none
+  } else {
+    start - @minute
+  }
 }
 
 pub spec fn Room.may_interrupt(self) -> Bool {
@@ -66,7 +103,7 @@ pub spec fn Room.may_interrupt(self) -> Bool {
 }
 
 pub spec fn Room.is_digest_due(self) -> Bool {
-  @may_interrupt() and @minutes_to_digest() is some(wait) and wait <= 0
+  @may_interrupt() and @minutes_to_digest() is some(wait) and (wait <= 0 or @digest_timing == :late)
 }
 
 pub spec fn Room.free_slots(self) -> Int {
