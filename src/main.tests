@@ -55,8 +55,8 @@ test "a message is reported as delayed when it takes the id of one that has just
     expect run_command("policy", input: input).stdout.lines() == [
       "2027-01-08 09:00 ann sent    feed/a",
       "2027-01-08 10:00 ann delayed feed/b: beaten by the daily limit of 1",
-      "2027-01-08 11:00 ann delayed feed/b: beaten by the daily limit of 1",
       "2027-01-08 11:00 ann dropped feed/b: expired, beaten by the daily limit of 1",
+      "2027-01-08 11:00 ann delayed feed/b: beaten by the daily limit of 1",
       "2027-01-09 00:00 ann sent    feed/b",
     ]
   })

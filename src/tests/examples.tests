@@ -161,8 +161,27 @@ test "a late digest takes later arrivals, unless all that was in time is muted" 
     "2027-01-08 10:00 bob delayed growth/old: beaten by a bar of 33, with a score of 10",
     "2027-01-08 19:20 ann folded  groups/new: beaten by a bar of 26, with a score of 15",
     "2027-01-08 19:20 ann folded  growth/old: beaten by a bar of 26, with a score of 10",
-    "2027-01-08 19:20 bob delayed groups/new: beaten by a bar of 24, with a score of 15",
     "2027-01-08 19:20 bob dropped growth/old: muted, beaten by a bar of 33, with a score of 10",
+    "2027-01-08 19:20 bob delayed groups/new: beaten by a bar of 24, with a score of 15",
     "2027-01-08 23:00 bob dropped groups/new: expired, beaten by a bar of 24, with a score of 15",
+  ])
+}
+
+test "what was waiting is dropped first, and what has just arrived is dropped last" with scenarios {
+  events = [
+    event("08T09:00:00", [offer("growth", "a", 5, expires: "08T10:00:00")]),
+    event("08T10:00:00", [
+      offer("events", "late", 90, expires: "08T10:00:00"),
+      offer("growth", "a", 5, expires: "08T11:00:00"),
+      `{"kind":"safety","id":"login"}`,
+    ]),
+  ]
+  expect_lines(`{"daily_limit":3}`, events, [
+    "2027-01-08 09:00 ann delayed growth/a: beaten by a bar of 34, with a score of 5",
+    "2027-01-08 10:00 ann dropped growth/a: expired, beaten by a bar of 34, with a score of 5",
+    "2027-01-08 10:00 ann sent    login: a safety notice",
+    "2027-01-08 10:00 ann delayed growth/a: beaten by a bar of 33, with a score of 5",
+    "2027-01-08 10:00 ann dropped events/late: expired",
+    "2027-01-08 11:00 ann dropped growth/a: expired, beaten by a bar of 33, with a score of 5",
   ])
 }
