@@ -47,6 +47,13 @@ fn Service.decide(edit self, index: Int, at: Moment, arrivals: [Candidate]) {
   reader.next_check = decision.next_check
 
   start = "{reader.preferences.zone.format(at)} {reader.name}"
+  for each in decision.dropped {
+    reason = each.beaten_by else continue
+    @lines.push(
+      "{start} dropped {named(each.message)}: {each.cause.name}, beaten by {words(reason)}"
+    )
+  }
+
   for each in decision.safety_notices { @lines.push("{start} sent    {each.id}: a safety notice") }
   for each in decision.sent { @lines.push("{start} sent    {named(each)}") }
   for each in decision.folded {
@@ -59,8 +66,9 @@ fn Service.decide(edit self, index: Int, at: Moment, arrivals: [Candidate]) {
   }
 
   for each in decision.dropped {
-    reason = each.beaten_by.map(obstacle => ", beaten by {words(obstacle)}") else ""
-    @lines.push("{start} dropped {named(each.message)}: {each.cause.name}{reason}")
+    if each.beaten_by is none {
+      @lines.push("{start} dropped {named(each.message)}: {each.cause.name}")
+    }
   }
 }
 
@@ -78,6 +86,30 @@ fn words(obstacle: Obstacle) -> Text {
     :quiet_hours => "quiet hours"
     :clock_went_back => panic("a log's clock never goes back")
   }
+}
+
+// Follows each message down the lines, as its team would, and knows nothing of their order.
+fn expect_true_stories(lines: [Text]) {
+  var waiting = Set<Text>()
+  for line in lines {
+    if line.ends_with("a safety notice") { continue }
+    [_, _, person, fate, subject, ..] = line.words().list() else panic("that's a line")
+    name = "{person} {subject.trim_suffix(":")}"
+    match fate {
+      "delayed" => {
+        expect not waiting.has(name)
+        waiting.add(name)
+      }
+      "dropped" => {
+        if not line.contains("beaten by") { continue }  // It never waited.
+        expect waiting.has(name)
+        _ = waiting.swap_remove(name)
+      }
+      else => _ = waiting.swap_remove(name)
+    }
+  }
+
+  expect waiting.is_empty()
 }
 
 fn pick(edit rng: random.Rng, choices: [Str]) -> Text { choices[rng.below(choices.size)] }
@@ -136,6 +168,7 @@ test "the command reports each decision in full, and settles every candidate" (s
     printed = run_command("policy", input: input)
     expect printed.exit_code == 0 and printed.stderr == ""
     lines = printed.stdout.lines().map(line => copy line)
+    expect_true_stories(lines)
     expect lines == expected_lines(policy, events)
     expect lines.count(line => not line.contains(" delayed "))
       == events.sum(event => event.candidates.size)
