@@ -56,5 +56,6 @@
   so, and no longer counts as a duplicate or toward a share.
 - In the command, a person has the default preferences until an event gives theirs, which replace
   all earlier ones. Each event is decided by itself, so candidates that should compete at the same
-  moment go in one event. A delay is printed only once. A decision's lines come in the order sent,
-  folded, delayed, dropped, even where a new message takes the id of one that it drops.
+  moment go in one event. A message's delay is printed only once.
+- A decision's lines begin with the dropped messages that were already waiting. Then come the safety
+  notices, the sent, the folded and the delayed, and last those that were dropped as they arrived.

@@ -8,6 +8,12 @@ import ./replay { Entry }
 pub fn as_text(entry: Entry) -> Text {
   decision = entry.decision
   var lines = List<Text>()
+
+  // These come first, since a new message can take the name of one that was waiting.
+  for each in decision.dropped {
+    if each.beaten_by is some(obstacle) { lines.push("{describe_drop(each)}, {explain(obstacle)}") }
+  }
+
   for notice in decision.safety_notices { lines.push("sent    {notice.id}: a safety notice") }
   for message in decision.sent { lines.push("sent    {name(message)}") }
   for each in decision.folded {
@@ -20,7 +26,7 @@ pub fn as_text(entry: Entry) -> Text {
   }
 
   for each in decision.dropped {
-    lines.push("dropped {name(each.message)}: {explain_drop(each)}")
+    if each.beaten_by is none { lines.push(describe_drop(each)) }
   }
 
   prefix = "{entry.zone.format(entry.at)} {entry.person} "
@@ -49,7 +55,6 @@ fn explain(obstacle: Obstacle) -> Text {
   "beaten by {winner}"
 }
 
-fn explain_drop(dropped: Dropped) -> Text {
-  obstacle = dropped.beaten_by else return dropped.cause.name
-  "{dropped.cause.name}, {explain(obstacle)}"
+fn describe_drop(dropped: Dropped) -> Text {
+  "dropped {name(dropped.message)}: {dropped.cause.name}"
 }
