@@ -2,9 +2,9 @@
 
 ## Open questions about the spec
 - **What if the message that was in time for a late digest wins a slot of its own in that
-  decision?** Here the digest still goes out, even if it then holds only later arrivals, since what's
-  waiting is looked at once, just after muted and expired messages are dropped. The alternative is
-  to look again after the slots are given away, and free the digest's.
+  decision?** Here the digest still goes out, even if it then holds only later arrivals, since
+  what's waiting is looked at once, just after muted and expired messages are dropped. The
+  alternative is to look again after the slots are given away, and free the digest's.
 
 ## Rules that must always hold
 1. I never get more ordinary notifications in a day than my daily limit. A digest counts as one.

@@ -154,7 +154,8 @@ tested:
   clocks skip it.
 - Saving an allowance, loading an older one, and that nothing panics.
 - That `next_check` is never too late. A delayed message depends on that to get its next call.
-- The command, whose lines are compared with the library's decisions on random logs.
+- The command, whose lines are compared with the library's decisions on random logs, and read
+  from the top to check that they always say rightly which messages are waiting.
 
 The tests compare whole decisions, apart from `next_check`, with a plain model over months of random
 events. Those include changing policies, safety notices, clocks that go back and restarts from a
