@@ -1,10 +1,10 @@
 # Notes
 
 ## Open questions about the spec
-- **What if the message that was in time for a late digest wins a slot of its own in that
-  decision?** Here the digest still goes out, even if it then holds only later arrivals, since
-  what's waiting is looked at once, just after muted and expired messages are dropped. The
-  alternative is to look again after the slots are given away, and free the digest's.
+- **Should tomorrow's digest have right of way too?** Only today's has it. So with a gap of 120, a
+  message at 23:50 costs the person a digest that's set for 00:30, and with a gap of 1440 a digest
+  that's late once is as late on each day that follows. The alternative is to hold messages back for
+  the next digest, whichever day it's on.
 
 ## Rules that must always hold
 1. I never get more ordinary notifications in a day than my daily limit. A digest counts as one.
@@ -17,6 +17,9 @@
 7. Another team's ids never make my message a duplicate, and my own repeat of an id is still caught.
 8. A digest only interrupts me if something that was offered in time for it was still waiting.
 9. A service that calls a little late still delivers the digest that was waiting.
+10. Two ordinary notifications never reach me closer together than my gap.
+11. Unless settings change, a message sent earlier that day never holds up my digest.
+12. Without `paced` and `gap_minutes`, every answer is as it was before they were added.
 
 ## Other rules
 - A safety notice has no team, topic or expiry, so it can't be muted and can't expire.
@@ -45,15 +48,33 @@
   sends the digest only if, once muted and expired messages are dropped, a message that was offered
   by the end of that minute is waiting. Otherwise the slot is free for any message, and the bar
   counts it as free. A message that was saved without the time of its offer counts as in time.
+- A late decision looks just once for a message that was in time. If that message then wins a slot
+  of its own, the digest still goes out, even if it holds only later arrivals.
 - A late digest may include later arrivals. It can be up to an hour late on the person's clock,
   though not past midnight or into quiet hours. After that hour its slot is free for any message.
+- A paced bar counts the day's slots as the free ones plus the messages that have gone on their own
+  today. So a digest's slot isn't among them, whether it's held or used.
+- A person's gap is the longer of the policy's and their own, as they're set at each decision. It's
+  real time from the exact moment of sending, and exactly the gap is enough. Safety notices neither
+  wait for a gap nor start one.
+- When a gap ends, what's waiting is judged at that very moment, and the winner is chosen afresh.
+- With a gap, and while a slot is held for today's digest, a message goes on its own only if the
+  start of the digest's minute is at least the gap ahead.
+- A digest that falls due inside a gap goes when the gap ends, if a late digest may go then.
+  Otherwise its slot is freed as usual.
+- A gap is named only when a slot is otherwise free and it isn't quiet hours, and then no bar is
+  looked at. The gap before the digest is named first, or else the latest notification that blocks
+  the message. That's the one with the latest time, and of those the last to go out.
 - A message names the most telling thing that has beaten it: a rival, then the bar or a repeated
-  topic, then a lack of slots, then quiet hours. Among equals, it names the latest.
+  topic, then a lack of slots or a gap, then quiet hours. Among equals, it names the latest.
 - After a change of time zone, a notification counts toward today if it came on today's date in
   either the zone that the person was in or the one they're in now. So it can count on two days.
 - With a wrong clock, the daily limit comes first. If the clock goes back to a day that's been
   forgotten, ordinary messages wait until it has passed that day again. What's been forgotten stays
   so, and no longer counts as a duplicate or toward a share.
+- If the clock has gone back, a remembered notification blocks only the moments less than the gap
+  from it, on either side. The gap after a forgotten one is kept too, and what it holds up names the
+  clock that went back.
 - In the command, a person has the default preferences until an event gives theirs, which replace
   all earlier ones. Each event is decided by itself, so candidates that should compete at the same
   moment go in one event. A message's delay is printed only once.
