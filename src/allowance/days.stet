@@ -22,6 +22,7 @@ pub type Day {
   policy: read Policy,
   pub readonly preferences: read Preferences,
   pub readonly used: Size,
+  singles: Size,  // How many of those slots went to a message on its own.
   digest_minute: Minute?,
   digest_timing: DigestTiming,
   has_had_digest: Bool,
@@ -34,6 +35,7 @@ pub spec fn Day.room(self, minute: Int) -> Room {
     preferences: @preferences,
     minute,
     used: @used,
+    singles: @singles,
     digest_minute: @digest_minute.map(start => Int(start)),
     digest_timing: @digest_timing,
     has_had_digest: @has_had_digest,
@@ -58,6 +60,7 @@ pub fn Day.new(
     policy,
     preferences,
     used: today.size,
+    singles: today.count(each => each.content is :single(_)),
     digest_minute,
     digest_timing,
     has_had_digest,
@@ -95,6 +98,7 @@ pub fn Day.fresh(self) -> Day {
   Day {
     ..self,
     used: 0,
+    singles: 0,
     digest_minute,
     digest_timing: :on_time,
     has_had_digest: false,
@@ -119,7 +123,7 @@ pub fn Day.gate(self, minute: Minute) -> Gate {
   if @used >= @limit() { return :closed(:daily_limit(UsedUp { limit: @limit() })) }
   free_slots = @free_slots(minute)
   if free_slots == 0 { return :closed(:digest_slot) }
-  :open(@policy.bar(@waking_minutes(minute), free_slots))
+  :open(@policy.bar(@waking_minutes(minute), free_slots, @singles))
 }
 
 fn Day.free_slots(self, minute: Minute) -> Int {
@@ -153,6 +157,7 @@ pub proof fn bar_never_rises(day: Day, earlier: Minute, later: Minute, timing: D
       day.waking_minutes(later),
       day.free_slots(earlier),
       later_day.free_slots(later),
+      day.singles,
     )
   }
 }
@@ -173,7 +178,10 @@ pub fn Day.is_digest_due(self, minute: Minute) -> Bool {
   (minute >= start or @digest_timing == :late) and @holds_digest_slot(minute)
 }
 
-pub fn Day.use_slot(edit self) { @used += 1 }
+pub fn Day.use_slot(edit self) {
+  @used += 1
+  @singles += 1
+}
 
 pub fn Day.use_digest_slot(edit self) {
   @used += 1

@@ -151,8 +151,11 @@ fn Model.limit(self) -> Int {
 
 fn Model.unused_slots(self, clock: zone.Zone) -> Int {
   if @has_gone_back(clock) { return 0 }
-  singles = @deliveries.count(past => not past.is_folded and @is_today(clock, past.stamp))
-  @limit() - singles - @digests.count(stamp => @is_today(clock, stamp))
+  @limit() - @singles(clock) - @digests.count(stamp => @is_today(clock, stamp))
+}
+
+fn Model.singles(self, clock: zone.Zone) -> Int {
+  @deliveries.count(past => not past.is_folded and @is_today(clock, past.stamp))
 }
 
 fn Model.is_skipped(self, clock: zone.Zone, minute: Int) -> Bool {
@@ -210,7 +213,9 @@ fn Model.bar(self, clock: zone.Zone) -> Int? {
     if minute > this_minute { left += 1 }
   }
 
-  @policy.lowest_bar + (@policy.highest_bar - @policy.lowest_bar) * left / (waking * free)
+  slots = if @policy.paced { free + @singles(clock) } else { 1 }
+  rise = (@policy.highest_bar - @policy.lowest_bar) * left * slots / (waking * free)
+  min(@policy.lowest_bar + rise, @policy.highest_bar)
 }
 
 fn Model.score(self, clock: zone.Zone, index: Int) -> Int {

@@ -22,6 +22,7 @@ pub data Policy {
   repeat_discount_percent: Percent = 40,
   close_call_percent: Percent = 10,  // How far below the best score an underserved team can win.
   digest_size: DigestSize = 5,       // The most messages that one digest holds.
+  paced: Bool = false,               // Whether the bar spreads the slots over the waking day.
 } where lowest_bar <= highest_bar, "lowest_bar can't be above highest_bar"
 
 pub Policy is Json
@@ -31,13 +32,28 @@ pub data WakingMinutes { left: Int, total: Int } where 0 <= left <= total and to
 
 // Returns the score that a message needs for a slot. The more of the day that each free slot has to
 // cover, the likelier it is that something better will want it, and so the higher the bar.
-internal fn Policy.bar(self, waking: WakingMinutes, free_slots: Int) -> Value {
+// `singles` is how many messages have gone on their own today.
+internal fn Policy.bar(self, waking: WakingMinutes, free_slots: Int, singles: Size) -> Value {
   require free_slots >= 1
   claim @lowest_bar <= result <= @highest_bar
 
   spread = @highest_bar - @lowest_bar
+  if @paced {
+    return @lowest_bar + paced_part(spread, waking, free_slots, singles)
+  }
+
   for_last_slot = spread.mul_div(waking.left, waking.total, :floor) else never
   @lowest_bar + for_last_slot / free_slots
+}
+
+// Scales the spread by the part of the day that's left, over the part of its slots that's free.
+fn paced_part(spread: Value, waking: WakingMinutes, free_slots: Int, singles: Size) -> Value {
+  require free_slots >= 1
+
+  // The day's slots are taken in two parts, since a huge limit would overflow the whole product.
+  by_time = i128(spread) * waking.left
+  by_slots = by_time + by_time * singles / free_slots
+  Int(min(by_slots / waking.total, i128(spread)))
 }
 
 internal proof fn bar_falls(
@@ -46,9 +62,10 @@ internal proof fn bar_falls(
   later: WakingMinutes,
   fewer_slots: Int,
   more_slots: Int,
+  singles: Size,
 ) {
   require later.total == earlier.total, later.left <= earlier.left, 1 <= fewer_slots <= more_slots
-  claim policy.bar(later, more_slots) <= policy.bar(earlier, fewer_slots)
+  claim policy.bar(later, more_slots, singles) <= policy.bar(earlier, fewer_slots, singles)
 }
 
 // Returns what's left of a score after this many messages on its topic, rounding down each time.

@@ -185,3 +185,45 @@ test "what was waiting is dropped first, and what has just arrived is dropped la
     "2027-01-08 11:00 ann dropped growth/a: expired, beaten by a bar of 33, with a score of 5",
   ])
 }
+
+const quiet_at_night = `{"quiet_hours":{"from":"22:00","until":"07:00"}}`
+
+test "a paced day still has a slot for a good message in the evening" with scenarios {
+  night = [offer("friends", "tag", 70), offer("groups", "poll", 60), offer("growth", "tip", 50)]
+  events = [
+    event("08T03:00:00", night, preferences: quiet_at_night),
+    event("08T19:00:00", [offer("friends", "engaged", 95, topic: "engaged")]),
+  ]
+  expect_lines(`{"daily_limit":3,"paced":true}`, events, [
+    "2027-01-08 03:00 ann delayed friends/tag: beaten by quiet hours",
+    "2027-01-08 03:00 ann delayed groups/poll: beaten by quiet hours",
+    "2027-01-08 03:00 ann delayed growth/tip: beaten by quiet hours",
+    "2027-01-08 11:04 ann sent    friends/tag",
+    "2027-01-08 16:08 ann sent    groups/poll",
+    "2027-01-08 19:00 ann sent    friends/engaged",
+    "2027-01-08 23:00 ann dropped growth/tip: expired, beaten by a bar of 90, with a score of 50",
+  ])
+}
+
+test "a digest's slot is only one of a paced day's slots once it's been freed" with scenarios {
+  chosen = `{"digest_at":"19:00","daily_limit":4}`
+  events = [
+    event("08T12:00:00", [offer("growth", "a", 10, topic: "a")], "ann", chosen),
+    event("08T13:00:00", [offer("friends", "b", 90), offer("growth", "c", 9, topic: "c")], "ann"),
+    event("08T13:00:00", [offer("friends", "b", 90)], "bob", chosen),
+    event("08T20:00:00", [offer("growth", "d", 5)], "ann"),
+    event("08T20:00:00", [offer("growth", "d", 5)], "bob"),
+  ]
+  expect_lines(`{"daily_limit":5,"paced":true}`, events, [
+    "2027-01-08 12:00 ann delayed growth/a: beaten by a bar of 54, with a score of 10",
+    "2027-01-08 13:00 ann sent    friends/b",
+    "2027-01-08 13:00 ann delayed growth/c: beaten by a bar of 68, with a score of 9",
+    "2027-01-08 13:00 bob sent    friends/b",
+    "2027-01-08 19:00 ann folded  growth/a: beaten by a bar of 41, with a score of 10",
+    "2027-01-08 19:00 ann folded  growth/c: beaten by a bar of 41, with a score of 9",
+    "2027-01-08 20:00 ann delayed growth/d: beaten by a bar of 37, with a score of 5",
+    "2027-01-08 20:00 bob delayed growth/d: beaten by a bar of 35, with a score of 5",
+    "2027-01-08 23:00 ann dropped growth/d: expired, beaten by a bar of 37, with a score of 5",
+    "2027-01-08 23:00 bob dropped growth/d: expired, beaten by a bar of 35, with a score of 5",
+  ])
+}

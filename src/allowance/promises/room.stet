@@ -8,6 +8,7 @@ pub spec data Room {
   preferences: Preferences,
   minute: Int,
   used: Int,
+  singles: Int,
   digest_minute: Int?,
   digest_timing: DigestTiming,
   has_had_digest: Bool,
@@ -73,6 +74,7 @@ pub spec fn Room.at(
     preferences,
     minute: preferences.zone.minute(now),
     used: today.size,
+    singles: today.count(each => each.content is :single(_)),
     digest_minute: digest_minute(preferences, preferences.zone.date(now)),
     digest_timing: digest_timing(waiting, preferences, now),
     has_had_digest: any each in today { each.content is :digest(_) },
@@ -81,7 +83,9 @@ pub spec fn Room.at(
 }
 
 // The room that's left once this many more messages have been sent.
-pub spec fn Room.after(self, sent: Int) -> Room { Room { ..self, used: @used + sent } }
+pub spec fn Room.after(self, sent: Int) -> Room {
+  Room { ..self, used: @used + sent, singles: @singles + sent }
+}
 
 pub spec fn Room.limit(self) -> Int {
   if @preferences.daily_limit is some(own) and own < @policy.daily_limit { return own }
@@ -121,10 +125,16 @@ pub spec fn waking_minutes(preferences: Preferences, start: Int) -> Int {
 pub spec fn Room.bar(self) -> Int {
   opaque
 
-  claim @minute < 0 or @policy.lowest_bar <= result <= @policy.highest_bar
+  claim @minute < 0 or @singles < 0 or @policy.lowest_bar <= result <= @policy.highest_bar
 
   whole = waking_minutes(@preferences, 0)
   if whole < 1 or @free_slots() < 1 { return @policy.highest_bar }
   left = waking_minutes(@preferences, @minute + 1)
-  @policy.lowest_bar + (@policy.highest_bar - @policy.lowest_bar) * left / whole / @free_slots()
+  spread = @policy.highest_bar - @policy.lowest_bar
+  if not @policy.paced {
+    return @policy.lowest_bar + spread * left / whole / @free_slots()
+  }
+
+  slots = @free_slots() + @singles
+  min(@policy.lowest_bar + spread * left * slots / (whole * @free_slots()), @policy.highest_bar)
 }

@@ -84,6 +84,7 @@ type Step =
   | digest(DigestTime?)
   | limit(u8)
   | retune(Tuning)
+  | pace(Bool)
   | notice
   | restart  // The service goes on from what it saved.
 
@@ -201,7 +202,8 @@ fn Run.take_step(edit self, step: Step) {
       hours.map(some_hours => quiet(some_hours.from, some_hours.until))
     :digest(choice) => @model.preferences.digest_at = choice.map(chosen => clock(chosen.text))
     :limit(limit) => @model.preferences.daily_limit = 5 - Int(limit) % 6
-    :retune(tuning) => @model.policy = tuning.policy()
+    :retune(tuning) => @model.policy = Policy { ..tuning.policy(), paced: @model.policy.paced }
+    :pace(paced) => @model.policy.paced = paced
   }
 
   @decide()
@@ -296,6 +298,17 @@ test "the library agrees with the plain model under a clock that jumps both ways
       2 => :glitch(u8(rng.between(4, 9)))  // It's on either side of the week that's remembered.
       else => random_step(edit rng)
     })
+  }
+}
+
+test "the library agrees with the plain model over paced days" {
+  set_time_limit(120s)
+  seed = each(500..510)
+  var rng = random.new(seed), run = Run.new(starts_in_autumn: seed % 2 == 0)
+  run.take_step(:pace(true))
+  for _ in 0..8 {
+    for _ in 0..25 { run.take_step(random_step(edit rng)) }
+    run.take_step(:retune(random_tuning(edit rng)))
   }
 }
 
