@@ -102,3 +102,13 @@ test "a policy that's wrong or missing is refused" with scenarios {
       == CommandResult { exit_code: 2, stderr: "allowance: \"x\": no such file or folder\n" }
   })
 }
+
+test "a gap of more than a day is refused" with scenarios {
+  with_tool(() => {
+    write_file("long", `{"daily_limit":3,"gap_minutes":1441}`)
+    expect run_command("long") == CommandResult {
+      exit_code: 1,
+      stderr: "allowance: policy: \"gap_minutes\": must be 0 to 1440\n",
+    }
+  })
+}

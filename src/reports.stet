@@ -48,6 +48,8 @@ fn explain(obstacle: Obstacle) -> Text {
     :digest_slot => "the digest, which had the last slot"
     :digest_full(rival) => "{rival_name(rival)} for the last place in the digest"
     :daily_limit(used_up) => "the daily limit of {used_up.limit}"
+    :gap_after_message(rival) => "the gap after {rival_name(rival)}"
+    :gap_after_digest => "the gap after the digest"
     :quiet_hours => "quiet hours"
     :clock_went_back => "a clock that went back"
   }

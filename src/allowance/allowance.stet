@@ -10,6 +10,7 @@ import ./candidates
 import ./contests { Contest }
 import ./days { Day }
 import ./decisions
+import ./gaps
 import ./history { History }
 import ./local_time
 import ./person
@@ -36,6 +37,7 @@ pub type Share = policies.Share
 pub type Percent = policies.Percent
 pub type Preferences = person.Preferences
 pub type DailyLimit = person.DailyLimit
+pub type GapMinutes = person.GapMinutes
 pub type QuietHours = person.QuietHours
 pub type ClockTime = local_time.ClockTime
 pub type TimeZone = local_time.TimeZone
@@ -102,6 +104,15 @@ pub fn Allowance.decide(
   claim @past.latest_forgotten_date == promises.latest_forgotten_date(old @past, now)
   claim if promises.has_gone_back(old @past, preferences.zone, now) { interruptions(result) == 0 }
 
+  // Nothing ordinary goes out less than either gap from another, in this call or in the last week.
+  claim if policy.gap_minutes > 0 or preferences.gap_minutes > 0 { interruptions(result) <= 1 }
+  claim if interruptions(result) > 0 {
+    every each in week {
+      promises.are_apart(each.at, now, policy.gap_minutes)
+        and promises.are_apart(each.at, now, preferences.gap_minutes)
+    }
+  }
+
   claim if promises.is_quiet(preferences, now) { interruptions(result) == 0 }
   claim result.safety_notices == promises.safety_notices(arrivals)
 
@@ -141,7 +152,7 @@ pub fn Allowance.decide(
   spec room = Room.at(old @past, old @waiting, policy, preferences, now)
 
   // Each message that's sent has a free slot, and never the one that's held for the digest.
-  claim every turn in 0..result.sent.size { room.after(turn).is_open() }
+  claim every turn in 0..result.sent.size { room.after(result.sent[..turn]).is_open() }
 
   // Some score reaches the bar for that slot, and the winner's is at least the lowest bar.
   spec had = messages_in(promises.earlier_today(old @past, preferences.zone, now))
@@ -151,7 +162,7 @@ pub fn Allowance.decide(
   claim every turn, winner in result.sent {
     score(winner, had + result.sent[..turn], policy) >= policy.lowest_bar
       and any best in result.sent[turn..] + waited {
-        score(best, had + result.sent[..turn], policy) >= room.after(turn).bar()
+        score(best, had + result.sent[..turn], policy) >= room.after(result.sent[..turn]).bar()
       }
   }
 
@@ -179,16 +190,17 @@ pub fn Allowance.decide(
   }
 
   // While a slot is free, nothing that reaches the bar is held back.
-  claim if room.after(result.sent.size).is_open() {
+  claim if room.after(result.sent).is_open() {
     every each in result.folded + result.delayed {
-      score(each.message, had + result.sent, policy) < room.after(result.sent.size).bar()
+      score(each.message, had + result.sent, policy) < room.after(result.sent).bar()
     }
   }
 
   // However scores and bars are worked out, nobody is interrupted for a trifle, and a first-rate
-  // message on a fresh topic doesn't wait while there's a slot to spare beyond the digest's.
+  // message on a fresh topic only waits for a gap while there's a slot to spare beyond the
+  // digest's.
   claim every message in result.sent { message.value >= policy.lowest_bar }
-  claim if room.after(result.sent.size + 1).may_interrupt() {
+  claim if room.after(result.sent).has_slot_to_spare() {
     every each in result.folded + result.delayed {
       each.message.value < policy.highest_bar
         or (had + result.sent).count(other => other.topic == each.message.topic) > 0
@@ -197,7 +209,7 @@ pub fn Allowance.decide(
 
   // A digest goes out just when it's due, and leaves a message waiting only if it's full.
   claim result.folded.size <= policy.digest_size
-  claim if room.after(result.sent.size).is_digest_due() {
+  claim if room.after(result.sent).is_digest_due() {
     result.delayed.is_empty() or result.folded.size == policy.digest_size
   } else {
     result.folded.is_empty()
@@ -229,7 +241,8 @@ pub fn Allowance.decide(
   minute = preferences.zone.minute(now)
   today = @past.on_same_day(preferences.zone, now)
   is_count_lost = @past.may_have_forgotten(preferences.zone, now)
-  var day = Day.new(policy, preferences, now, today, @waiting, is_count_lost)
+  gap = gaps.around(@past, gaps.length(policy, preferences), now)
+  var day = Day.new(policy, preferences, now, today, @waiting, is_count_lost, gap)
   prove today == promises.earlier_today(old @past, preferences.zone, now)
   prove identical(day.room(minute), room)
   ledger = Ledger.new(policy.shares, @past.charged_messages())
@@ -246,7 +259,7 @@ pub fn Allowance.decide(
   spec after_slots = contest
   prove every message in sent { before_slots.copies_of(message) > 0 }
   prove every message in sent { is_wanted(message, preferences, now) }
-  prove if room.after(sent.size + 1).may_interrupt() { room.after(sent.size).is_open() }
+  prove if room.after(sent).has_slot_to_spare() { room.after(sent).is_open() }
   folded: List<RunnerUp> = if day.is_digest_due(minute) { contest.fold_digest() } else { [] }
   if not folded.is_empty() { day.use_digest_slot() }
   @past.record(preferences.zone, now, sent, folded.map(each => each.message))

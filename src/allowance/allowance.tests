@@ -545,3 +545,74 @@ test "a decision can be passed on as JSON" {
       + `"beaten_by":{"kind":"daily_limit","limit":0}}],"dropped":[],`
       + `"next_check":"2027-01-08T10:00:00.000Z"}`
 }
+
+// It has a gap of an hour, and has had message a at noon.
+fn spaced_phone() -> Phone {
+  var phone = eager_phone(5)
+  phone.preferences.gap_minutes = 60
+  _ = phone.offer(at("12:00"), [message("a", 1)])
+  phone
+}
+
+fn gap_after(id: Str) -> Obstacle { :gap_after_message(Rival { id, team: "feed" }) }
+
+test "exactly the gap is enough, and the next check is at that very moment" {
+  var phone = spaced_phone()
+  first = phone.offer(at("13:00") + 1us, [message("b", 2), message("c", 1)])
+  expect sent_ids(first) == ["b"] and first.next_check == at("14:00") + 1us
+  phone.allowance = json.decode_saved<Allowance>(json.encode(phone.allowance))
+  expect phone.offer(at("14:00")).sent == []
+  expect sent_ids(phone.offer(at("14:00") + 1us)) == ["c"]
+}
+
+test "a change of the gap applies to what's already been sent" {
+  var phone = spaced_phone()
+  phone.policy.gap_minutes = 90
+  expect phone.offer(at("13:00"), [message("b", 1)]).next_check == at("13:30")
+  phone.policy.gap_minutes = 0
+  expect sent_ids(phone.offer(at("13:01"))) == ["b"]
+}
+
+test "a clock that's gone back is blocked only within the gap, on either side" {
+  var early = spaced_phone(), near = spaced_phone()
+  expect sent_ids(early.offer(at("11:00"), [message("b", 1)])) == ["b"]
+  blocked = near.offer(at("11:00") + 1us, [message("b", 1)])
+  expect delayed_by(blocked, "b") == gap_after("a") and blocked.next_check == at("13:00")
+}
+
+test "of two notifications that block a message, it names the one with the later time" {
+  var phone = spaced_phone()
+  _ = phone.offer(at("10:30"), [message("b", 1)])
+  expect delayed_by(phone.offer(at("11:15"), [message("c", 1)]), "c") == gap_after("a")
+}
+
+test "of notifications that went out together, a new gap names the last" {
+  var phone = digest_phone(5)
+  phone.policy = Policy { daily_limit: 5, highest_bar: 2, lowest_bar: 2 }
+  (value, named) = each((2, gap_after("b")), (1, Obstacle.gap_after_digest))
+  _ = phone.offer(at("18:00"), [message("a", 3), message("b", value)])
+  phone.preferences.gap_minutes = 60
+  expect delayed_by(phone.offer(at("18:30"), [message("c", 9)]), "c") == named
+}
+
+test "a gap is more telling than quiet hours, and less than the bar" {
+  var phone = spaced_phone()
+  phone.policy = Policy { daily_limit: 5, highest_bar: 5, lowest_bar: 5 }
+  phone.preferences.quiet_hours = quiet("13:10", "13:20")
+  _ = phone.offer(at("13:00"), [message("trifle", 1)])
+  _ = phone.offer(at("13:05"), [message("b", 9)])
+  expect delayed_by(phone.offer(at("13:15"), [message("c", 9)]), "c") == :quiet_hours
+  decision = phone.offer(at("13:20"))
+  expect delayed_by(decision, "c") == gap_after("b")
+  expect delayed_by(decision, "trifle") == :below_bar(Shortfall { score: 1, bar: 5 })
+}
+
+test "a notification in an old save starts a gap" {
+  saved = `{"past":{"interruptions":[{"at":"2027-01-08T23:50:00.000Z","content":{"digest":[`
+    + `{"id":"a","team":"feed","topic":"a","value":1,"expires":"2027-01-09T00:00:00.000Z"}]}}]},`
+    + `"waiting":[]}`
+  var phone = Phone { ..eager_phone(1), allowance: json.decode_saved<Allowance>(saved) }
+  phone.policy.gap_minutes = 60
+  decision = phone.offer(at("00:00") + 24h, [message("b", 1)])
+  expect delayed_by(decision, "b") == :gap_after_digest and decision.next_check == at("00:50") + 24h
+}

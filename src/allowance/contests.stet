@@ -94,8 +94,8 @@ pub fn Contest.award_slots(edit self, edit day: Day, minute: Minute) -> List<Mes
   claim day.used == old day.used + result.size
   spec room = (old day).room(minute)
 
-  claim identical(day.room(minute), room.after(result.size))
-  claim every turn in 0..result.size { room.after(turn).is_open() }
+  claim identical(day.room(minute), room.after(result))
+  claim every turn in 0..result.size { room.after(result[..turn]).is_open() }
   claim every each in @contenders { (old self).has_offer(each.message, each.offered_at) }
   claim identical(@policy, old @policy)
   claim result.is_empty() or (day.used <= day.limit() and not day.preferences.is_quiet(minute))
@@ -111,7 +111,8 @@ pub fn Contest.award_slots(edit self, edit day: Day, minute: Minute) -> List<Mes
     promises.score(winner, had + result[..turn], @policy) >= @policy.lowest_bar
       and any best: Message {
         (@copies_of(best) > 0 or result[turn..].has(best))
-          and promises.score(best, had + result[..turn], @policy) >= room.after(turn).bar()
+          and promises.score(best, had + result[..turn], @policy)
+            >= room.after(result[..turn]).bar()
       }
   }
 
@@ -141,9 +142,9 @@ pub fn Contest.award_slots(edit self, edit day: Day, minute: Minute) -> List<Mes
     }
   }
 
-  claim if room.after(result.size).is_open() {
+  claim if room.after(result).is_open() {
     every other: Message {
-      @copies_of(other) == 0 or promises.score(other, @had, @policy) < room.after(result.size).bar()
+      @copies_of(other) == 0 or promises.score(other, @had, @policy) < room.after(result).bar()
     }
   }
 
@@ -157,12 +158,12 @@ pub fn Contest.award_slots(edit self, edit day: Day, minute: Minute) -> List<Mes
   while day.gate(minute) is :open(bar) {
     invariant identical(@policy, old @policy) and @had == had + sent
     invariant @ledger.charged == charged + sent
-    invariant identical(day.room(minute), room.after(sent.size))
+    invariant identical(day.room(minute), room.after(sent))
     invariant every turn, winner in sent {
       promises.score(winner, had + sent[..turn], @policy) >= @policy.lowest_bar
         and any best: Message {
           (@copies_of(best) > 0 or sent[turn..].has(best))
-            and promises.score(best, had + sent[..turn], @policy) >= room.after(turn).bar()
+            and promises.score(best, had + sent[..turn], @policy) >= room.after(sent[..turn]).bar()
         }
     }
 
@@ -193,8 +194,9 @@ pub fn Contest.award_slots(edit self, edit day: Day, minute: Minute) -> List<Mes
       }
     }
 
-    sent.push(@award_slot(bar) else break)
-    day.use_slot()
+    awarded = @award_slot(bar) else break
+    day.use_slot(awarded)
+    sent.push(awarded)
   }
 
   @close_slots(day.gate(minute))

@@ -1,7 +1,8 @@
 // How much room a person's day has for ordinary notifications.
 
-import ./candidates { Value }
-import ./decisions { Obstacle, UsedUp, Waiting }
+import ./candidates { Message, Value }
+import ./decisions { Obstacle, Rival, UsedUp, Waiting }
+import ./gaps { Gap }
 import ./history { Interruption }
 import ./local_time { Minute }
 import ./person { DailyLimit, Preferences }
@@ -27,6 +28,8 @@ pub type Day {
   digest_timing: DigestTiming,
   has_had_digest: Bool,
   is_count_lost: Bool,
+  now: Moment,
+  pub readonly gap: Gap?,  // The one that `now` is in.
 }
 
 pub spec fn Day.room(self, minute: Int) -> Room {
@@ -40,6 +43,7 @@ pub spec fn Day.room(self, minute: Int) -> Room {
     digest_timing: @digest_timing,
     has_had_digest: @has_had_digest,
     has_gone_back: @is_count_lost,
+    blocker: @gap?.obstacle,
   }
 }
 
@@ -50,6 +54,7 @@ pub fn Day.new(
   today: [Interruption],
   waiting: [Waiting],
   is_count_lost: Bool,
+  take gap: Gap?,
 ) -> Day {
   from policy, preferences
 
@@ -65,6 +70,8 @@ pub fn Day.new(
     digest_timing,
     has_had_digest,
     is_count_lost,
+    now,
+    gap,
   }
 }
 
@@ -103,6 +110,7 @@ pub fn Day.fresh(self) -> Day {
     digest_timing: :on_time,
     has_had_digest: false,
     is_count_lost: false,
+    gap: none,
   }
 }
 
@@ -123,6 +131,7 @@ pub fn Day.gate(self, minute: Minute) -> Gate {
   if @used >= @limit() { return :closed(:daily_limit(UsedUp { limit: @limit() })) }
   free_slots = @free_slots(minute)
   if free_slots == 0 { return :closed(:digest_slot) }
+  if @gap is some(gap) { return :closed(gap.obstacle) }
   :open(@policy.bar(@waking_minutes(minute), free_slots, @singles))
 }
 
@@ -172,18 +181,25 @@ pub fn Day.is_digest_due(self, minute: Minute) -> Bool {
   claim result == @room(minute).is_digest_due()
 
   start = @digest_minute else return false
-  if @is_count_lost or @preferences.is_quiet(minute) { return false }
+  if @is_count_lost or @preferences.is_quiet(minute) or @gap is not none { return false }
 
   // When the clocks repeat an hour, a late call can show an earlier minute than the digest's.
   (minute >= start or @digest_timing == :late) and @holds_digest_slot(minute)
 }
 
-pub fn Day.use_slot(edit self) {
+pub fn Day.use_slot(edit self, message: Message) {
   @used += 1
   @singles += 1
+  @start_gap(:gap_after_message(Rival.of(message)))
 }
 
 pub fn Day.use_digest_slot(edit self) {
   @used += 1
   @has_had_digest = true
+  @start_gap(:gap_after_digest)
+}
+
+fn Day.start_gap(edit self, take obstacle: Obstacle) {
+  length = gaps.length(@policy, @preferences)
+  if length > 0s { @gap = Gap { ends: @now + length, obstacle } }
 }

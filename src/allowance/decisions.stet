@@ -38,6 +38,8 @@ pub type Obstacle =
   | digest_slot              // The last slot is being held for the digest.
   | digest_full(Rival)       // This message took the last place in the digest.
   | daily_limit(UsedUp)
+  | gap_after_message(Rival)  // It's too close to this message, which went out on its own.
+  | gap_after_digest
   | quiet_hours
   | clock_went_back  // The clock has gone back to a day whose count was already forgotten.
 
@@ -72,7 +74,7 @@ fn detail(obstacle: Obstacle) -> Int {
   match obstacle {
     :outscored(_) | :underserved_team(_) | :digest_full(_) => 3
     :below_bar(_) | :repeated_topic(_) => 2
-    :digest_slot | :daily_limit(_) => 1
+    :digest_slot | :daily_limit(_) | :gap_after_message(_) | :gap_after_digest => 1
     :quiet_hours | :clock_went_back => 0
   }
 }

@@ -199,7 +199,22 @@ fn Model.minutes_to_digest(self, clock: zone.Zone) -> Int? {
 fn Model.is_digest_due(self, clock: zone.Zone) -> Bool {
   wait = @minutes_to_digest(clock) else return false
   has_come = wait <= 0 or @now >= (@digest_ends(clock) else panic("there's a digest"))
-  has_come and @unused_slots(clock) > 0 and not @is_quiet(@minute(clock))
+  has_come and @unused_slots(clock) > 0 and not @is_quiet(@minute(clock)) and @blocker() is none
+}
+
+fn Model.gap(self) -> Duration { max(@policy.gap_minutes, @preferences.gap_minutes) * 1m }
+
+// The latest message that went out less than the gap from now, alone or in a digest.
+fn Model.blocker(self) -> Delivery? {
+  near = @this_week().filter(past => @now - @gap() < past.stamp.at < @now + @gap())
+  near.sorted_by(past => past.stamp.at).last()
+}
+
+pub fn Model.gap_ends(self) -> Moment? { (try @blocker()).stamp.at + @gap() }
+
+fn Model.gap_in_the_way(self) -> Obstacle? {
+  past = try @blocker()
+  if past.is_folded { :gap_after_digest } else { :gap_after_message(rival(past.message)) }
 }
 
 fn Model.bar(self, clock: zone.Zone) -> Int? {
@@ -253,7 +268,7 @@ fn Model.find_winner(self, clock: zone.Zone) -> Int? {
   var winner: Int = try ranking.first()
   best = @score(clock, winner)
   bar = try @bar(clock)
-  if best < bar { return none }
+  if best < bar or @gap_in_the_way() is not none { return none }
   for index in ranking {
     score = @score(clock, index)
     if score < @policy.lowest_bar { break }
@@ -275,7 +290,9 @@ fn Model.reason(self, message: Message) -> Obstacle {
   all = @setbacks[message]
   all.last_where(each => each is :outscored(_) | :underserved_team(_) | :digest_full(_))
     else all.last_where(each => each is :below_bar(_) | :repeated_topic(_))
-    else all.last_where(each => each is :digest_slot | :daily_limit(_))
+    else all.last_where(
+      each => each is :digest_slot | :daily_limit(_) | :gap_after_message(_) | :gap_after_digest
+    )
     else all[all.size - 1]
 }
 
@@ -295,6 +312,7 @@ fn Model.obstacle(self, clock: zone.Zone, index: Int) -> Obstacle {
   if @is_quiet(@minute(clock)) { return :quiet_hours }
   if @unused_slots(clock) <= 0 { return :daily_limit(UsedUp { limit: @limit() }) }
   bar = @bar(clock) else return :digest_slot
+  if @gap_in_the_way() is some(gap) { return gap }
   message = @waiting[index]
   if message.value < bar {
     return :below_bar(Shortfall { score: @score(clock, index), bar })

@@ -8,6 +8,9 @@ import ./promises
 
 pub type DailyLimit = Int where it >= 0
 
+// The least time between two ordinary notifications.
+pub type GapMinutes = Int where 0 <= it <= minutes_per_day
+
 // They include `from` but not `until`, and run past midnight if `until` is the earlier. Equal times
 // are refused, since they could mean either always or never.
 pub data QuietHours { from: ClockTime, until: ClockTime }
@@ -36,6 +39,7 @@ pub data Preferences {
   quiet_hours: QuietHours? = none,
   digest_at: ClockTime? = none,     // With none, they get no digest.
   daily_limit: DailyLimit? = none,  // This can lower the policy's limit, but can't raise it.
+  gap_minutes: GapMinutes = 0,      // This can lengthen the policy's gap, but can't shorten it.
   muted_teams: Set<Text> = Set(),
   muted_topics: Set<Text> = Set(),
 }

@@ -28,6 +28,10 @@ test "preferences with no clear meaning are refused" {
     `{"zone":"Berlin"}`,
     `{"quiet_hours":{"from":"08:00","until":"08:00"}}`,
     `{"daily_limit":-1}`,
+    `{"gap_minutes":-1}`,
+    `{"gap_minutes":1441}`,
+    `{"gap_minutes":1.5}`,
+    `{"gap_minutes":"60"}`,
   )
   expect json.decode<Preferences>(text) fails json.Error { .. }
 }

@@ -2,7 +2,7 @@
 
 import json { Json }
 import ./candidates { Value }
-import ./person { DailyLimit }
+import ./person { DailyLimit, GapMinutes }
 import ./promises
 
 pub type Percent = Int where 0 <= it <= 100
@@ -23,6 +23,7 @@ pub data Policy {
   close_call_percent: Percent = 10,  // How far below the best score an underserved team can win.
   digest_size: DigestSize = 5,       // The most messages that one digest holds.
   paced: Bool = false,               // Whether the bar spreads the slots over the waking day.
+  gap_minutes: GapMinutes = 0,
 } where lowest_bar <= highest_bar, "lowest_bar can't be above highest_bar"
 
 pub Policy is Json

@@ -1,7 +1,7 @@
 // The terms of the claims on `Allowance.decide`. They're written apart from the code that they
 // judge, so that one slip can't change both.
 
-part promises/reasons, promises/room, promises/scores
+part promises/gaps, promises/reasons, promises/room, promises/scores
 
 import time { Date }
 import ./candidates { Candidate, Message, SafetyNotice }

@@ -21,11 +21,10 @@ pub fn next_check(
   next_minute = preferences.end_of_quiet(minute)
     else first_chance(day, minute + 1, try best_score)
     else midnight_if_worthwhile(day, best_value)
-  if next_minute is some(next) {
-    min(first_expiry, preferences.zone.wait_for(next, now))
-  } else {
-    first_expiry
-  }
+  var soonest = first_expiry
+  if next_minute is some(next) { soonest = min(soonest, preferences.zone.wait_for(next, now)) }
+  if day.gap is some(gap) { soonest = min(soonest, gap.ends) }
+  soonest
 }
 
 // Messages that even a fresh day wouldn't let through aren't worth waking for every midnight.
@@ -34,7 +33,9 @@ fn midnight_if_worthwhile(day: Day, best_value: Value) -> Int? {
 }
 
 // Returns the first minute from `start` at which this score would go out, alone or in a digest.
+// Inside a gap there's none, and the call at its end looks again.
 fn first_chance(day: Day, start: Size, score: Value) -> Int? {
+  if day.gap is not none { return none }
   for minute in start..minutes_per_day {
     if day.is_digest_due(minute) { return minute }
     if day.gate(minute) is :open(bar) and score >= bar { return minute }

@@ -227,3 +227,87 @@ test "a digest's slot is only one of a paced day's slots once it's been freed" w
     "2027-01-08 23:00 bob dropped growth/d: expired, beaten by a bar of 35, with a score of 5",
   ])
 }
+
+// Any score of 50 is good enough under this policy.
+fn policy_with_gap(daily_limit: Int, gap_minutes: Int) -> Text {
+  `{"highest_bar":50,"lowest_bar":50,"daily_limit":`
+    + "{daily_limit}"
+    + `,"gap_minutes":`
+    + "{gap_minutes}"
+    + "}"
+}
+
+test "what's waiting is judged afresh as each gap ends, and a safety notice has none"
+    with scenarios {
+  events = [
+    event("08T09:00:30", [offer("friends", "a", 90), offer("groups", "b", 80)]),
+    event("08T09:20:00", [`{"kind":"safety","id":"login"}`]),
+    event("08T09:30:00", [offer("events", "c", 85), offer("events", "d", 99, "08T10:00:30", "d")]),
+    event("08T11:30:00", [offer("growth", "e", 30, expires: "08T13:00:00")]),
+  ]
+  expect_lines(policy_with_gap(5, 60), events, [
+    "2027-01-08 09:00 ann sent    friends/a",
+    "2027-01-08 09:00 ann delayed groups/b: beaten by friends/a",
+    "2027-01-08 09:20 ann sent    login: a safety notice",
+    "2027-01-08 09:30 ann delayed events/c: beaten by the gap after friends/a",
+    "2027-01-08 09:30 ann delayed events/d: beaten by the gap after friends/a",
+    "2027-01-08 10:00 ann dropped events/d: expired, beaten by the gap after friends/a",
+    "2027-01-08 10:00 ann sent    events/c",
+    "2027-01-08 11:00 ann sent    groups/b",
+    "2027-01-08 11:30 ann delayed growth/e: beaten by the gap after groups/b",
+    "2027-01-08 13:00 ann dropped growth/e: expired, beaten by a bar of 50, with a score of 30",
+  ])
+}
+
+test "the longer gap holds across midnight, travel and a change of the clocks" with scenarios {
+  first = offer("friends", "a", 90, expires: "09T12:00:00")
+  second = offer("groups", "b", 90, expires: "09T12:00:00")
+  pair = [offer("friends", "a", 90, "29T00:00:00"), offer("groups", "b", 80, "29T00:00:00")]
+  events = [
+    event("08T23:50:00", [first], "ann", `{"gap_minutes":10}`),
+    event("08T23:50:00", [first], "bob", `{"gap_minutes":120}`),
+    event("08T23:55:00", [second], "ann"),
+    event("08T23:56:00", [second], "bob", `{"gap_minutes":120,"zone":"Asia/Tokyo"}`),
+    event("28T00:30:00", pair, "cy", `{"zone":"Europe/Berlin"}`).replace("2027-01", "2027-03"),
+  ]
+  expect_lines(policy_with_gap(3, 60), events, [
+    "2027-01-08 23:50 ann sent    friends/a",
+    "2027-01-08 23:50 bob sent    friends/a",
+    "2027-01-08 23:55 ann delayed groups/b: beaten by the gap after friends/a",
+    "2027-01-09 08:56 bob delayed groups/b: beaten by the gap after friends/a",
+    "2027-01-09 00:50 ann sent    groups/b",
+    "2027-01-09 10:50 bob sent    groups/b",
+    "2027-03-28 01:30 cy sent    friends/a",
+    "2027-03-28 01:30 cy delayed groups/b: beaten by friends/a",
+    "2027-03-28 03:30 cy sent    groups/b",
+  ])
+}
+
+test "pacing and a gap work together, and a gap is only named if nothing else is in the way"
+    with scenarios {
+  policy = `{"daily_limit":3,"paced":true,"gap_minutes":60,"shares":{"friends":1,"groups":1}}`
+  first = offer("friends", "a", 95)
+  events = [
+    event("08T09:00:00", [first], "ann"),
+    event("08T09:05:00", [first], "bob", `{"daily_limit":1}`),
+    event("08T09:10:00", [offer("friends", "b", 92, "08T10:30:00", "b")], "ann"),
+    event("08T09:15:00", [offer("groups", "b", 95, "08T09:45:00")], "bob"),
+    event("08T09:20:00", [offer("groups", "c", 86, "08T10:30:00")], "ann"),
+    event("08T21:50:00", [first], "cy", quiet_at_night),
+    event("08T22:10:00", [offer("groups", "b", 95, "09T12:00:00")], "cy"),
+  ]
+  expect_lines(policy, events, [
+    "2027-01-08 09:00 ann sent    friends/a",
+    "2027-01-08 09:05 bob sent    friends/a",
+    "2027-01-08 09:10 ann delayed friends/b: beaten by the gap after friends/a",
+    "2027-01-08 09:15 bob delayed groups/b: beaten by the daily limit of 1",
+    "2027-01-08 09:20 ann delayed groups/c: beaten by the gap after friends/a",
+    "2027-01-08 09:45 bob dropped groups/b: expired, beaten by the daily limit of 1",
+    "2027-01-08 10:00 ann sent    groups/c",
+    "2027-01-08 10:30 ann dropped friends/b: expired, beaten by groups/c in a close call, as groups "
+      + "was underserved",
+    "2027-01-08 21:50 cy sent    friends/a",
+    "2027-01-08 22:10 cy delayed groups/b: beaten by quiet hours",
+    "2027-01-09 07:00 cy sent    groups/b",
+  ])
+}

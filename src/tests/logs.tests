@@ -83,6 +83,8 @@ fn words(obstacle: Obstacle) -> Text {
     :digest_slot => "the digest, which had the last slot"
     :digest_full(by) => "{by.team}/{by.id} for the last place in the digest"
     :daily_limit(by) => "the daily limit of {by.limit}"
+    :gap_after_message(by) => "the gap after {by.team}/{by.id}"
+    :gap_after_digest => "the gap after the digest"
     :quiet_hours => "quiet hours"
     :clock_went_back => panic("a log's clock never goes back")
   }
@@ -126,6 +128,7 @@ fn random_preferences(edit rng: random.Rng) -> Preferences {
   if rng.chance(0.3) { chosen.daily_limit = rng.below(3) }
   if rng.chance(0.2) { chosen.muted_teams.add("feed") }
   if rng.chance(0.2) { chosen.muted_topics.add("likes") }
+  if rng.chance(0.3) { chosen.gap_minutes = rng.below(10) * 30 }
   chosen
 }
 

@@ -37,12 +37,18 @@ pub spec fn lost_a_turn(
   }
 }
 
+// Nothing but a gap can stop a message that reaches the bar.
+spec fn Room.is_otherwise_open(self) -> Bool {
+  @free_slots() >= 1 and not @has_gone_back and not is_quiet_minute(@preferences, @minute)
+}
+
 pub spec fn Room.is_closed_by(self, reason: Obstacle) -> Bool {
   match reason {
     :clock_went_back => @has_gone_back
     :quiet_hours => is_quiet_minute(@preferences, @minute)
     :daily_limit(used_up) => used_up.limit == @limit() and @used >= @limit()
     :digest_slot => @used == @limit() - 1 and @minutes_to_digest() is not none
+    :gap_after_message(_) | :gap_after_digest => @is_otherwise_open() and @blocker == reason
     else => false
   }
 }
@@ -73,7 +79,7 @@ pub spec fn got_no_slot(
   sent: [Message],
 ) -> Bool {
   opaque
-  left = room.after(sent.size)
+  left = room.after(sent)
   lost_a_turn(message, reason, had, charged, sent, room.policy)
     or left.is_closed_by(reason)
     or (left.is_open() and missed_bar(message, reason, left.bar(), had + sent, room.policy))

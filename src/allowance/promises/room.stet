@@ -13,6 +13,7 @@ pub spec data Room {
   digest_timing: DigestTiming,
   has_had_digest: Bool,
   has_gone_back: Bool,
+  blocker: Obstacle?,  // It's none unless the call is inside the gap around a notification.
 }
 
 pub spec fn earlier_today(past: History, zone: TimeZone, now: Moment) -> [Interruption] {
@@ -79,12 +80,19 @@ pub spec fn Room.at(
     digest_timing: digest_timing(waiting, preferences, now),
     has_had_digest: any each in today { each.content is :digest(_) },
     has_gone_back: has_gone_back(past, preferences.zone, now),
+    blocker: blocker(last_week(past, now), gap_minutes(policy, preferences), now),
   }
 }
 
-// The room that's left once this many more messages have been sent.
-pub spec fn Room.after(self, sent: Int) -> Room {
-  Room { ..self, used: @used + sent, singles: @singles + sent }
+// The room that's left once these messages have been sent too.
+pub spec fn Room.after(self, sent: [Message]) -> Room {
+  starts_gap = sent.size > 0 and gap_minutes(@policy, @preferences) > 0
+  Room {
+    ..self,
+    used: @used + sent.size,
+    singles: @singles + sent.size,
+    blocker: if starts_gap { some(gap_after(sent[sent.size - 1])) } else { @blocker },
+  }
 }
 
 pub spec fn Room.limit(self) -> Int {
@@ -103,8 +111,14 @@ pub spec fn Room.minutes_to_digest(self) -> Int? {
 }
 
 pub spec fn Room.may_interrupt(self) -> Bool {
-  @used < @limit() and not @has_gone_back and not is_quiet_minute(@preferences, @minute)
+  @used < @limit()
+    and not @has_gone_back
+    and not is_quiet_minute(@preferences, @minute)
+    and @blocker is none
 }
+
+// It could interrupt, and would still have a slot left for a digest.
+pub spec fn Room.has_slot_to_spare(self) -> Bool { @may_interrupt() and @used + 1 < @limit() }
 
 pub spec fn Room.is_digest_due(self) -> Bool {
   @may_interrupt() and @minutes_to_digest() is some(wait) and (wait <= 0 or @digest_timing == :late)

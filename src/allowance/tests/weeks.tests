@@ -4,7 +4,7 @@ import json
 import random
 import tzdata
 import ../allowance {
-  Allowance, Candidate, Decision, Message, Percent, Policy, Preferences, SafetyNotice,
+  Allowance, Candidate, Decision, GapMinutes, Message, Percent, Policy, Preferences, SafetyNotice,
 }
 import ../model { Fates, Model }
 import ../samples { clock, moment, quiet, zone_named }
@@ -85,6 +85,8 @@ type Step =
   | limit(u8)
   | retune(Tuning)
   | pace(Bool)
+  | policy_gap(GapMinutes)
+  | own_gap(GapMinutes)
   | notice
   | restart  // The service goes on from what it saved.
 
@@ -132,6 +134,7 @@ fn fates(decision: Decision) -> Fates {
 
 fn Run.expect_nothing_before(self, next_check: Moment) {
   expect next_check > @model.now
+  if @model.gap_ends() is some(end) { expect next_check <= end }
   for now in [@model.now + (next_check - @model.now) / 2, next_check - 1us] {
     var early = Model { ..@model, now }
     outcome = early.decide([])
@@ -202,7 +205,13 @@ fn Run.take_step(edit self, step: Step) {
       hours.map(some_hours => quiet(some_hours.from, some_hours.until))
     :digest(choice) => @model.preferences.digest_at = choice.map(chosen => clock(chosen.text))
     :limit(limit) => @model.preferences.daily_limit = 5 - Int(limit) % 6
-    :retune(tuning) => @model.policy = Policy { ..tuning.policy(), paced: @model.policy.paced }
+    :retune(tuning) => @model.policy = Policy {
+      ..tuning.policy(),
+      paced: @model.policy.paced,
+      gap_minutes: @model.policy.gap_minutes,
+    }
+    :policy_gap(minutes) => @model.policy.gap_minutes = minutes
+    :own_gap(minutes) => @model.preferences.gap_minutes = minutes
     :pace(paced) => @model.policy.paced = paced
   }
 
@@ -309,6 +318,29 @@ test "the library agrees with the plain model over paced days" {
   for _ in 0..8 {
     for _ in 0..25 { run.take_step(random_step(edit rng)) }
     run.take_step(:retune(random_tuning(edit rng)))
+  }
+}
+
+fn random_gap(edit rng: random.Rng) -> GapMinutes {
+  choices: List<GapMinutes> = [0, 1, 15, 45, 60, 90, 240, 1440]
+  pick(edit rng, choices)
+}
+
+test "the library agrees with the plain model while gaps come and go" {
+  set_time_limit(120s)
+  seed = each(600..620)
+  var rng = random.new(seed), run = Run.new(starts_in_autumn: seed % 2 == 0)
+  run.take_step(:own_gap(60))
+  for _ in 0..200 {
+    run.take_step(match rng.below(40) {
+      0 => :policy_gap(random_gap(edit rng))
+      1 | 2 => :own_gap(random_gap(edit rng))
+      3 => :pace(rng.chance(0.5))
+      4 => :retune(random_tuning(edit rng))
+      5 => :set_back(u8(rng.below(16)))
+      6..=15 => :wait(u8(rng.below(8)))
+      else => random_step(edit rng)
+    })
   }
 }
 

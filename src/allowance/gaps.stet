@@ -1,0 +1,29 @@
+// Keeps ordinary notifications apart in real time, whatever the person's clock shows.
+
+import ./decisions { Obstacle, Rival }
+import ./history { History, Interruption }
+import ./person { Preferences }
+import ./policies { Policy }
+
+// A stretch in which nothing ordinary may go out, and what a message that it holds up is told.
+pub data Gap { ends: Moment, obstacle: Obstacle }
+
+pub fn length(policy: Policy, preferences: Preferences) -> Duration {
+  max(policy.gap_minutes, preferences.gap_minutes) * 1m
+}
+
+// Returns the gap that `now` is in. If the clock has gone back, it may be ahead of a notification.
+pub fn around(past: History, length: Duration, now: Moment) -> Gap? {
+  var latest: read Interruption? = none
+  for each in past.interruptions {
+    if (now - each.at).abs() < length and each.at >= (latest?.at else each.at) { latest = each }
+  }
+
+  blocker = try latest
+  obstacle: Obstacle = match blocker.content {
+    :single(message) => :gap_after_message(Rival.of(message))
+    :digest(_) => :gap_after_digest
+  }
+
+  Gap { ends: blocker.at + length, obstacle }
+}

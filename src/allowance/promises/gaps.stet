@@ -1,0 +1,38 @@
+// When two notifications are too close together.
+
+part of promises
+
+pub spec fn are_apart(one: Moment, other: Moment, minutes: Int) -> Bool {
+  (one.micros() - other.micros()).abs() >= minutes * 60_000_000
+}
+
+pub spec fn gap_minutes(policy: Policy, preferences: Preferences) -> Int {
+  if policy.gap_minutes > preferences.gap_minutes {
+    policy.gap_minutes
+  } else {
+    preferences.gap_minutes
+  }
+}
+
+pub spec fn gap_after(message: Message) -> Obstacle {
+  :gap_after_message(Rival { id: message.id, team: message.team })
+}
+
+// Of the entries that are too close to `now`, the last of those with the latest time.
+pub spec fn latest_too_close(entries: [Interruption], minutes: Int, now: Moment) -> Interruption? {
+  last = try entries.last()
+  rest = latest_too_close(entries[..entries.size - 1], minutes, now)
+  if are_apart(last.at, now, minutes) or (rest is some(other) and other.at > last.at) {
+    rest
+  } else {
+    last
+  }
+}
+
+// What a message is told if an earlier notification blocks it.
+pub spec fn blocker(entries: [Interruption], minutes: Int, now: Moment) -> Obstacle? {
+  match (try latest_too_close(entries, minutes, now)).content {
+    :single(message) => gap_after(message)
+    :digest(_) => :gap_after_digest
+  }
+}
