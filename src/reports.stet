@@ -48,6 +48,7 @@ fn explain(obstacle: Obstacle) -> Text {
     :digest_slot => "the digest, which had the last slot"
     :digest_full(rival) => "{rival_name(rival)} for the last place in the digest"
     :daily_limit(used_up) => "the daily limit of {used_up.limit}"
+    :gap_before_digest => "the gap before the digest"
     :gap_after_message(rival) => "the gap after {rival_name(rival)}"
     :gap_after_digest => "the gap after the digest"
     :quiet_hours => "quiet hours"

@@ -154,6 +154,14 @@ pub fn Allowance.decide(
   // Each message that's sent has a free slot, and never the one that's held for the digest.
   claim every turn in 0..result.sent.size { room.after(result.sent[..turn]).is_open() }
 
+  // While a digest is still to come, the gap after a message is over by the digest's time.
+  claim if not result.sent.is_empty()
+      and room.minutes_to_digest() is not none
+      and promises.digest_start(preferences, now) is some(start) {
+    not promises.would_hold_up(now, start, policy.gap_minutes)
+      and not promises.would_hold_up(now, start, preferences.gap_minutes)
+  }
+
   // Some score reaches the bar for that slot, and the winner's is at least the lowest bar.
   spec had = messages_in(promises.earlier_today(old @past, preferences.zone, now))
   spec charged = promises.singles_in(week)

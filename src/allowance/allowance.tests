@@ -616,3 +616,36 @@ test "a notification in an old save starts a gap" {
   decision = phone.offer(at("00:00") + 24h, [message("b", 1)])
   expect delayed_by(decision, "b") == :gap_after_digest and decision.next_check == at("00:50") + 24h
 }
+
+test "with a gap, a first-rate message doesn't go ahead of a digest that's due or late" {
+  var phone = digest_phone(3)
+  phone.preferences.gap_minutes = 1
+  _ = phone.offer(at("17:59") + 1us, [message("a", 1)])
+  decision = phone.offer(at(each("18:00", "18:59")), [message("b", 99)])
+  expect decision.sent == [] and folded_ids(decision) == ["b", "a"]
+}
+
+test "the gap before the digest is real time, on a night when the clocks change" {
+  var phone = eager_phone(3)
+  phone.preferences = Preferences {
+    zone: zone_named("Europe/Berlin"),
+    digest_at: clock("03:30"),
+    gap_minutes: 60,
+  }
+
+  (clock_time, sent) = each(
+    ("2027-03-28T01:30:00+01:00", 1),
+    ("2027-03-28T01:30:01+01:00", 0),
+    ("2027-10-31T02:59:00+02:00", 1),
+    ("2027-10-31T02:30:01+01:00", 0),
+  )
+  expect phone.offer(moment(clock_time), [message("a", 1)]).sent.size == sent
+}
+
+test "tomorrow's digest has no right of way, and goes when last night's gap ends" {
+  var phone = eager_phone(3)
+  phone.preferences = Preferences { digest_at: clock("00:30"), gap_minutes: 60 }
+  expect sent_ids(phone.offer(at("23:50"), [message("a", 2), message("b", 1)])) == ["a"]
+  expect phone.offer(at("00:30") + 24h).next_check == at("00:50") + 24h
+  expect folded_ids(phone.offer(at("00:50") + 24h)) == ["b"]
+}

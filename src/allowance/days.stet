@@ -27,6 +27,7 @@ pub type Day {
   digest_minute: Minute?,
   digest_timing: DigestTiming,
   has_had_digest: Bool,
+  is_digest_near: Bool,  // There's a gap, and the digest's minute begins less than that from now.
   is_count_lost: Bool,
   now: Moment,
   pub readonly gap: Gap?,  // The one that `now` is in.
@@ -42,6 +43,7 @@ pub spec fn Day.room(self, minute: Int) -> Room {
     digest_minute: @digest_minute.map(start => Int(start)),
     digest_timing: @digest_timing,
     has_had_digest: @has_had_digest,
+    is_digest_near: @is_digest_near,
     has_gone_back: @is_count_lost,
     blocker: @gap?.obstacle,
   }
@@ -58,9 +60,14 @@ pub fn Day.new(
 ) -> Day {
   from policy, preferences
 
-  digest_minute = preferences.digest_minute(preferences.zone.date(now))
+  date = preferences.zone.date(now)
+  digest_minute = preferences.digest_minute(date)
   digest_timing = time_digest(waiting, preferences, now)
   has_had_digest = today.any(each => each.content is :digest(_))
+  length = gaps.length(policy, preferences)
+  is_digest_near = length > 0s
+    and digest_minute is some(start)
+    and preferences.zone.first_reaches(date, start) - now < length
   Day {
     policy,
     preferences,
@@ -69,6 +76,7 @@ pub fn Day.new(
     digest_minute,
     digest_timing,
     has_had_digest,
+    is_digest_near,
     is_count_lost,
     now,
     gap,
@@ -109,6 +117,7 @@ pub fn Day.fresh(self) -> Day {
     digest_minute,
     digest_timing: :on_time,
     has_had_digest: false,
+    is_digest_near: false,
     is_count_lost: false,
     gap: none,
   }
@@ -131,6 +140,7 @@ pub fn Day.gate(self, minute: Minute) -> Gate {
   if @used >= @limit() { return :closed(:daily_limit(UsedUp { limit: @limit() })) }
   free_slots = @free_slots(minute)
   if free_slots == 0 { return :closed(:digest_slot) }
+  if @is_digest_near and @holds_digest_slot(minute) { return :closed(:gap_before_digest) }
   if @gap is some(gap) { return :closed(gap.obstacle) }
   :open(@policy.bar(@waking_minutes(minute), free_slots, @singles))
 }

@@ -38,6 +38,7 @@ pub type Obstacle =
   | digest_slot              // The last slot is being held for the digest.
   | digest_full(Rival)       // This message took the last place in the digest.
   | daily_limit(UsedUp)
+  | gap_before_digest         // It would hold up today's digest.
   | gap_after_message(Rival)  // It's too close to this message, which went out on its own.
   | gap_after_digest
   | quiet_hours
@@ -74,7 +75,8 @@ fn detail(obstacle: Obstacle) -> Int {
   match obstacle {
     :outscored(_) | :underserved_team(_) | :digest_full(_) => 3
     :below_bar(_) | :repeated_topic(_) => 2
-    :digest_slot | :daily_limit(_) | :gap_after_message(_) | :gap_after_digest => 1
+    :digest_slot | :daily_limit(_) => 1
+    :gap_before_digest | :gap_after_message(_) | :gap_after_digest => 1
     :quiet_hours | :clock_went_back => 0
   }
 }

@@ -212,7 +212,12 @@ fn Model.blocker(self) -> Delivery? {
 
 pub fn Model.gap_ends(self) -> Moment? { (try @blocker()).stamp.at + @gap() }
 
-fn Model.gap_in_the_way(self) -> Obstacle? {
+fn Model.gap_in_the_way(self, clock: zone.Zone) -> Obstacle? {
+  if @gap() > 0s and @minutes_to_digest(clock) is not none {
+    start = (@digest_ends(clock) else panic("there's a digest")) - 1m
+    if @now > start - @gap() { return :gap_before_digest }
+  }
+
   past = try @blocker()
   if past.is_folded { :gap_after_digest } else { :gap_after_message(rival(past.message)) }
 }
@@ -268,7 +273,7 @@ fn Model.find_winner(self, clock: zone.Zone) -> Int? {
   var winner: Int = try ranking.first()
   best = @score(clock, winner)
   bar = try @bar(clock)
-  if best < bar or @gap_in_the_way() is not none { return none }
+  if best < bar or @gap_in_the_way(clock) is not none { return none }
   for index in ranking {
     score = @score(clock, index)
     if score < @policy.lowest_bar { break }
@@ -285,14 +290,16 @@ fn Model.set_back(edit self, index: Int, obstacle: Obstacle) {
   @setbacks[@waiting[index]].push(obstacle)
 }
 
+fn is_gap(obstacle: Obstacle) -> Bool {
+  obstacle is :gap_before_digest | :gap_after_message(_) | :gap_after_digest
+}
+
 // The latest of the most telling things that have beaten a message.
 fn Model.reason(self, message: Message) -> Obstacle {
   all = @setbacks[message]
   all.last_where(each => each is :outscored(_) | :underserved_team(_) | :digest_full(_))
     else all.last_where(each => each is :below_bar(_) | :repeated_topic(_))
-    else all.last_where(
-      each => each is :digest_slot | :daily_limit(_) | :gap_after_message(_) | :gap_after_digest
-    )
+    else all.last_where(each => each is :digest_slot | :daily_limit(_) or is_gap(each))
     else all[all.size - 1]
 }
 
@@ -312,7 +319,7 @@ fn Model.obstacle(self, clock: zone.Zone, index: Int) -> Obstacle {
   if @is_quiet(@minute(clock)) { return :quiet_hours }
   if @unused_slots(clock) <= 0 { return :daily_limit(UsedUp { limit: @limit() }) }
   bar = @bar(clock) else return :digest_slot
-  if @gap_in_the_way() is some(gap) { return gap }
+  if @gap_in_the_way(clock) is some(gap) { return gap }
   message = @waiting[index]
   if message.value < bar {
     return :below_bar(Shortfall { score: @score(clock, index), bar })

@@ -33,7 +33,8 @@ fn midnight_if_worthwhile(day: Day, best_value: Value) -> Int? {
 }
 
 // Returns the first minute from `start` at which this score would go out, alone or in a digest.
-// Inside a gap there's none, and the call at its end looks again.
+// Inside a gap there's none, and the call at its end looks again. The minute may turn out to be
+// in the gap before the digest, which only costs a call.
 fn first_chance(day: Day, start: Size, score: Value) -> Int? {
   if day.gap is not none { return none }
   for minute in start..minutes_per_day {

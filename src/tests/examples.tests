@@ -311,3 +311,45 @@ test "pacing and a gap work together, and a gap is only named if nothing else is
     "2027-01-09 07:00 cy sent    groups/b",
   ])
 }
+
+test "a message can go exactly the gap before the digest, or once its slot is freed"
+    with scenarios {
+  first = offer("friends", "a", 90)
+  second = offer("groups", "b", 90)
+  events = [
+    event("08T18:00:00", [first], "ann", digest_at_seven),
+    event("08T18:00:01", [first], "bob", digest_at_seven),
+    event("08T18:30:00", [second], "ann"),
+    event("08T19:01:00", [first], "cy", digest_at_seven),
+    event("08T19:30:00", [second], "bob"),
+  ]
+  expect_lines(policy_with_gap(4, 60), events, [
+    "2027-01-08 18:00 ann sent    friends/a",
+    "2027-01-08 18:00 bob delayed friends/a: beaten by the gap before the digest",
+    "2027-01-08 18:30 ann delayed groups/b: beaten by the gap before the digest",
+    "2027-01-08 19:00 ann folded  groups/b: beaten by the gap before the digest",
+    "2027-01-08 19:00 bob folded  friends/a: beaten by the gap before the digest",
+    "2027-01-08 19:01 cy sent    friends/a",
+    "2027-01-08 19:30 bob delayed groups/b: beaten by the gap after the digest",
+    "2027-01-08 20:00 bob sent    groups/b",
+  ])
+}
+
+test "a digest that's due inside a gap goes when that ends, unless it's too late" with scenarios {
+  first = offer("friends", "a", 90)
+  second = offer("groups", "b", 70)
+  events = [
+    event("08T18:40:00", [first], "ann", digest_at_seven),
+    event("08T18:40:00", [first], "bob", digest_at_seven),
+    event("08T18:50:00", [second], "ann", `{"digest_at":"19:00","gap_minutes":60}`),
+    event("08T18:50:00", [second], "bob", `{"digest_at":"19:00","gap_minutes":90}`),
+  ]
+  expect_lines(`{"daily_limit":4,"highest_bar":50,"lowest_bar":50}`, events, [
+    "2027-01-08 18:40 ann sent    friends/a",
+    "2027-01-08 18:40 bob sent    friends/a",
+    "2027-01-08 18:50 ann delayed groups/b: beaten by the gap before the digest",
+    "2027-01-08 18:50 bob delayed groups/b: beaten by the gap before the digest",
+    "2027-01-08 19:40 ann folded  groups/b: beaten by the gap before the digest",
+    "2027-01-08 20:10 bob sent    groups/b",
+  ])
+}

@@ -83,6 +83,7 @@ fn words(obstacle: Obstacle) -> Text {
     :digest_slot => "the digest, which had the last slot"
     :digest_full(by) => "{by.team}/{by.id} for the last place in the digest"
     :daily_limit(by) => "the daily limit of {by.limit}"
+    :gap_before_digest => "the gap before the digest"
     :gap_after_message(by) => "the gap after {by.team}/{by.id}"
     :gap_after_digest => "the gap after the digest"
     :quiet_hours => "quiet hours"

@@ -6,6 +6,11 @@ pub spec fn are_apart(one: Moment, other: Moment, minutes: Int) -> Bool {
   (one.micros() - other.micros()).abs() >= minutes * 60_000_000
 }
 
+// The gap after a notification at `now` wouldn't be over by `later`.
+pub spec fn would_hold_up(now: Moment, later: Moment, minutes: Int) -> Bool {
+  minutes > 0 and now.micros() + minutes * 60_000_000 > later.micros()
+}
+
 pub spec fn gap_minutes(policy: Policy, preferences: Preferences) -> Int {
   if policy.gap_minutes > preferences.gap_minutes {
     policy.gap_minutes

@@ -48,7 +48,9 @@ pub spec fn Room.is_closed_by(self, reason: Obstacle) -> Bool {
     :quiet_hours => is_quiet_minute(@preferences, @minute)
     :daily_limit(used_up) => used_up.limit == @limit() and @used >= @limit()
     :digest_slot => @used == @limit() - 1 and @minutes_to_digest() is not none
-    :gap_after_message(_) | :gap_after_digest => @is_otherwise_open() and @blocker == reason
+    :gap_before_digest => @is_otherwise_open() and @gives_way_to_digest()
+    :gap_after_message(_) | :gap_after_digest =>
+      @is_otherwise_open() and not @gives_way_to_digest() and @blocker == reason
     else => false
   }
 }

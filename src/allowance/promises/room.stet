@@ -12,6 +12,7 @@ pub spec data Room {
   digest_minute: Int?,
   digest_timing: DigestTiming,
   has_had_digest: Bool,
+  is_digest_near: Bool,
   has_gone_back: Bool,
   blocker: Obstacle?,  // It's none unless the call is inside the gap around a notification.
 }
@@ -37,10 +38,14 @@ spec fn first_waking(preferences: Preferences, minute: Int) -> Int {
   }
 }
 
-// The end of the one minute that's today's digest's time.
-pub spec fn digest_end(preferences: Preferences, now: Moment) -> Moment? {
+// The start and the end of the one minute that's today's digest's time.
+pub spec fn digest_start(preferences: Preferences, now: Moment) -> Moment? {
   date = preferences.zone.date(now)
-  preferences.zone.first_reaches(date, try digest_minute(preferences, date)) + 1m
+  preferences.zone.first_reaches(date, try digest_minute(preferences, date))
+}
+
+pub spec fn digest_end(preferences: Preferences, now: Moment) -> Moment? {
+  (try digest_start(preferences, now)) + 1m
 }
 
 // A message with no time is from an older save.
@@ -79,6 +84,8 @@ pub spec fn Room.at(
     digest_minute: digest_minute(preferences, preferences.zone.date(now)),
     digest_timing: digest_timing(waiting, preferences, now),
     has_had_digest: any each in today { each.content is :digest(_) },
+    is_digest_near: digest_start(preferences, now) is some(start)
+      and would_hold_up(now, start, gap_minutes(policy, preferences)),
     has_gone_back: has_gone_back(past, preferences.zone, now),
     blocker: blocker(last_week(past, now), gap_minutes(policy, preferences), now),
   }
@@ -117,8 +124,14 @@ pub spec fn Room.may_interrupt(self) -> Bool {
     and @blocker is none
 }
 
-// It could interrupt, and would still have a slot left for a digest.
-pub spec fn Room.has_slot_to_spare(self) -> Bool { @may_interrupt() and @used + 1 < @limit() }
+pub spec fn Room.gives_way_to_digest(self) -> Bool {
+  @is_digest_near and @minutes_to_digest() is not none
+}
+
+// No gap is in a message's way, and it would still leave a slot for a digest.
+pub spec fn Room.has_slot_to_spare(self) -> Bool {
+  @may_interrupt() and not @gives_way_to_digest() and @used + 1 < @limit()
+}
 
 pub spec fn Room.is_digest_due(self) -> Bool {
   @may_interrupt() and @minutes_to_digest() is some(wait) and (wait <= 0 or @digest_timing == :late)
@@ -129,7 +142,9 @@ pub spec fn Room.free_slots(self) -> Int {
 }
 
 // Whether a message that reaches the bar can be sent on its own.
-pub spec fn Room.is_open(self) -> Bool { @may_interrupt() and @free_slots() >= 1 }
+pub spec fn Room.is_open(self) -> Bool {
+  @may_interrupt() and @free_slots() >= 1 and not @gives_way_to_digest()
+}
 
 pub spec fn waking_minutes(preferences: Preferences, start: Int) -> Int {
   range_list(start, 1440).count(minute => not is_quiet_minute(preferences, minute))

@@ -349,6 +349,11 @@ test "a service that calls every minute gets nothing before the next check" {
   set_time_limit(120s)
   seed = each(300..340)
   var rng = random.new(seed), run = Run.new(starts_in_autumn: seed % 2 == 0)
+  if each(false, true) {
+    run.take_step(:pace(rng.chance(0.5)))
+    run.take_step(:own_gap(random_gap(edit rng)))
+  }
+
   run.take_step(:retune(random_tuning(edit rng)))
   for _ in 0..10 { run.take_step(random_step(edit rng)) }
   run.offer([Offer { ..random_offer(edit rng), hours_to_live: 10 }])
@@ -365,6 +370,7 @@ test "a service that calls every minute gets nothing before the next check" {
 test "the library agrees with the plain model around the digest's time" {
   set_time_limit(120s)
   seed = each(400..440)
+  has_gaps = each(false, true)
   var rng = random.new(seed), run = Run.new(starts_in_autumn: seed % 2 == 0)
   run.take_step(:retune(random_tuning(edit rng)))
   run.take_step(:sleep(if rng.chance(0.5) { none } else { pick(edit rng, Sleep.all) }))
@@ -375,6 +381,7 @@ test "the library agrees with the plain model around the digest's time" {
     clock = tzdata.load(Place.berlin.zone) else panic("that's a zone")
     run.model.now = (run.model.digest_ends(clock) else panic("there's a digest")) - 2m
     for _ in 0..8 {
+      if has_gaps { run.take_step(:own_gap(random_gap(edit rng))) }
       run.model.now += pick(edit rng, [1us, 1m, 10m, 25m])
       run.take_step(match rng.below(8) {
         0 => :mute(pick(edit rng, Team.all), none)
