@@ -113,6 +113,12 @@ pub fn Allowance.decide(
     }
   }
 
+  // Nor does it go out until either gap after the latest forgotten entry is over.
+  claim if interruptions(result) > 0 and @past.latest_forgotten is some(at) {
+    not promises.would_hold_up(at, now, policy.gap_minutes)
+      and not promises.would_hold_up(at, now, preferences.gap_minutes)
+  }
+
   claim if promises.is_quiet(preferences, now) { interruptions(result) == 0 }
   claim result.safety_notices == promises.safety_notices(arrivals)
 

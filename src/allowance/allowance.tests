@@ -649,3 +649,12 @@ test "tomorrow's digest has no right of way, and goes when last night's gap ends
   expect phone.offer(at("00:30") + 24h).next_check == at("00:50") + 24h
   expect folded_ids(phone.offer(at("00:50") + 24h)) == ["b"]
 }
+
+test "a clock that jumps far ahead and back doesn't cut short a gap that runs past midnight" {
+  var phone = spaced_phone()
+  _ = phone.offer(at("23:50"), [message("b", 1)])
+  _ = phone.offer(moment("2099-01-01T00:00:00Z"))
+  decision = phone.offer(at("00:05") + 24h, [message("c", 1)])
+  expect delayed_by(decision, "c") == :clock_went_back and decision.next_check == at("00:50") + 24h
+  expect sent_ids(phone.offer(at("00:50") + 24h)) == ["c"]
+}

@@ -42,7 +42,7 @@ pub type Obstacle =
   | gap_after_message(Rival)  // It's too close to this message, which went out on its own.
   | gap_after_digest
   | quiet_hours
-  | clock_went_back  // The clock has gone back to a day whose count was already forgotten.
+  | clock_went_back  // The clock has gone back to a day or a gap that was already forgotten.
 
 pub data Rival { id: Text, team: Text }
 pub data Shortfall { score: Value, bar: Value }

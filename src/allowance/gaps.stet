@@ -19,11 +19,18 @@ pub fn around(past: History, length: Duration, now: Moment) -> Gap? {
     if (now - each.at).abs() < length and each.at >= (latest?.at else each.at) { latest = each }
   }
 
-  blocker = try latest
+  blocker = latest else return after_forgotten(past, length, now)
   obstacle: Obstacle = match blocker.content {
     :single(message) => :gap_after_message(Rival.of(message))
     :digest(_) => :gap_after_digest
   }
 
   Gap { ends: blocker.at + length, obstacle }
+}
+
+// A clock that was far ahead for one call can make the history forget last night's notification.
+fn after_forgotten(past: History, length: Duration, now: Moment) -> Gap? {
+  at = try past.latest_forgotten
+  if length == 0s or now - at >= length { return none }
+  Gap { ends: at + length, obstacle: :clock_went_back }
 }

@@ -206,11 +206,15 @@ fn Model.gap(self) -> Duration { max(@policy.gap_minutes, @preferences.gap_minut
 
 // The latest message that went out less than the gap from now, alone or in a digest.
 fn Model.blocker(self) -> Delivery? {
-  near = @this_week().filter(past => @now - @gap() < past.stamp.at < @now + @gap())
+  near = @deliveries.filter(past => @now - @gap() < past.stamp.at < @now + @gap())
   near.sorted_by(past => past.stamp.at).last()
 }
 
-pub fn Model.gap_ends(self) -> Moment? { (try @blocker()).stamp.at + @gap() }
+// The end of the gap around a remembered notification, at which the library has to ask for a call.
+pub fn Model.gap_ends(self) -> Moment? {
+  past = try @blocker()
+  if past.has_lapsed { none } else { past.stamp.at + @gap() }
+}
 
 fn Model.gap_in_the_way(self, clock: zone.Zone) -> Obstacle? {
   if @gap() > 0s and @minutes_to_digest(clock) is not none {
@@ -219,6 +223,7 @@ fn Model.gap_in_the_way(self, clock: zone.Zone) -> Obstacle? {
   }
 
   past = try @blocker()
+  if past.has_lapsed { return :clock_went_back }
   if past.is_folded { :gap_after_digest } else { :gap_after_message(rival(past.message)) }
 }
 

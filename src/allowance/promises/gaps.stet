@@ -6,9 +6,9 @@ pub spec fn are_apart(one: Moment, other: Moment, minutes: Int) -> Bool {
   (one.micros() - other.micros()).abs() >= minutes * 60_000_000
 }
 
-// The gap after a notification at `now` wouldn't be over by `later`.
-pub spec fn would_hold_up(now: Moment, later: Moment, minutes: Int) -> Bool {
-  minutes > 0 and now.micros() + minutes * 60_000_000 > later.micros()
+// The gap after a notification at `sent` wouldn't be over by `later`.
+pub spec fn would_hold_up(sent: Moment, later: Moment, minutes: Int) -> Bool {
+  minutes > 0 and sent.micros() + minutes * 60_000_000 > later.micros()
 }
 
 pub spec fn gap_minutes(policy: Policy, preferences: Preferences) -> Int {
@@ -35,8 +35,13 @@ pub spec fn latest_too_close(entries: [Interruption], minutes: Int, now: Moment)
 }
 
 // What a message is told if an earlier notification blocks it.
-pub spec fn blocker(entries: [Interruption], minutes: Int, now: Moment) -> Obstacle? {
-  match (try latest_too_close(entries, minutes, now)).content {
+pub spec fn blocker(past: History, minutes: Int, now: Moment) -> Obstacle? {
+  entry = latest_too_close(last_week(past, now), minutes, now) else {
+    forgotten = try latest_forgotten(past, now)
+    return if would_hold_up(forgotten, now, minutes) { some(:clock_went_back) } else { none }
+  }
+
+  match entry.content {
     :single(message) => gap_after(message)
     :digest(_) => :gap_after_digest
   }

@@ -44,7 +44,7 @@ spec fn Room.is_otherwise_open(self) -> Bool {
 
 pub spec fn Room.is_closed_by(self, reason: Obstacle) -> Bool {
   match reason {
-    :clock_went_back => @has_gone_back
+    :clock_went_back => @has_gone_back or @blocker == reason
     :quiet_hours => is_quiet_minute(@preferences, @minute)
     :daily_limit(used_up) => used_up.limit == @limit() and @used >= @limit()
     :digest_slot => @used == @limit() - 1 and @minutes_to_digest() is not none

@@ -338,7 +338,8 @@ test "the library agrees with the plain model while gaps come and go" {
       3 => :pace(rng.chance(0.5))
       4 => :retune(random_tuning(edit rng))
       5 => :set_back(u8(rng.below(16)))
-      6..=15 => :wait(u8(rng.below(8)))
+      6 => :glitch(u8(rng.between(6, 9)))
+      7..=15 => :wait(u8(rng.below(8)))
       else => random_step(edit rng)
     })
   }
