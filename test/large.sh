@@ -2,6 +2,7 @@
 # Runs large days through the built program, and checks the limits in what it prints.
 set -e
 policy=$(dirname "$0")/../demo/policy.json
+gap=0
 
 # Writes a day of events: $1 people, who each get $2 batches of $3 candidates.
 write_day() {
@@ -29,17 +30,29 @@ write_day() {
 check_day() {
   write_day "$@" > events
   "$PROGRAM" "$policy" events > out
-  awk -v offered=$(($1 * $2 * $3)) '
+  awk -v gap=$gap -v offered=$(($1 * $2 * $3)) '
     function fail(why) { print why; has_failed = 1; exit 1 }
     $4 != "delayed" { settled++ }
     $4 == "sent" || ($4 == "folded" && !in_digest[$1, $2, $3]++) {
       if (++interruptions[$1, $3] > 4) fail("over the limit: " $0)
       if ($2 < "07:00" || $2 >= "22:00") fail("in quiet hours: " $0)
+      minute = substr($1, 9) * 1440 + substr($2, 1, 2) * 60 + substr($2, 4)
+      if ($3 in latest && minute - latest[$3] < gap) fail("inside the gap: " $0)
+      latest[$3] = minute
     }
     END { if (!has_failed && settled != offered) fail(settled " of " offered " were settled") }
   ' out
 }
 
-check_day 5000 20 1   # many people
-check_day 1 1440 2    # one person, with an offer every minute
-check_day 1 1 100000  # one person, flooded all at once
+check_days() {
+  check_day 5000 20 1   # many people
+  check_day 1 1440 2    # one person, with an offer every minute
+  check_day 1 1 100000  # one person, flooded all at once
+}
+
+check_days
+
+gap=90
+sed "s/^{/{\"paced\": true, \"gap_minutes\": $gap, /" "$policy" > paced.json
+policy=paced.json
+check_days

@@ -104,3 +104,26 @@ test "a service that calls at any time sends a digest just if one is owed" {
     }
   }
 }
+
+// The trifle can only go in the digest, and the others would take any slot that they were given.
+test "whatever the gap, a day of first-rate messages never holds up its digest" {
+  set_time_limit(120s)
+  change = each(Change.all)
+  asked_for = any_half_hour()
+  minutes = change.minutes()
+  var rng = random.new(change.reaches(asked_for).seconds())
+  for gap_minutes in [1, 45, 60, 150, 1440] {
+    policy = Policy { daily_limit: 50, gap_minutes, paced: rng.chance(0.5) }
+    preferences = Preferences { zone: zone_named(change.zone), digest_at: asked_for }
+    var allowance = Allowance.new(), now = minutes[0]
+    var decision = allowance.decide(policy, preferences, now, [:ordinary(message("trifle", 1))])
+    while decision.folded.is_empty() and now <= minutes[minutes.size - 1] {
+      next_check = decision.next_check else panic("the trifle is still waiting")
+      now = min(next_check, now + rng.between(1, 5400) * 1s)
+      offered = message("{now}", 100, expires: now + 2h)
+      decision = allowance.decide(policy, preferences, now, [:ordinary(offered)])
+    }
+
+    expect now == change.reaches(asked_for)
+  }
+}
