@@ -255,7 +255,7 @@ pub fn Allowance.decide(
   minute = preferences.zone.minute(now)
   today = @past.on_same_day(preferences.zone, now)
   is_count_lost = @past.may_have_forgotten(preferences.zone, now)
-  gap = gaps.around(@past, gaps.length(policy, preferences), now)
+  gap = gaps.around(@past, gaps.minutes(policy, preferences), now)
   var day = Day.new(policy, preferences, now, today, @waiting, is_count_lost, gap)
   prove today == promises.earlier_today(old @past, preferences.zone, now)
   prove identical(day.room(minute), room)
@@ -271,7 +271,6 @@ pub fn Allowance.decide(
   spec before_slots = contest
   sent = contest.award_slots(edit day, minute)
   spec after_slots = contest
-  prove every message in sent { before_slots.copies_of(message) > 0 }
   prove every message in sent { is_wanted(message, preferences, now) }
   prove if room.after(sent).has_slot_to_spare() { room.after(sent).is_open() }
   folded: List<RunnerUp> = if day.is_digest_due(minute) { contest.fold_digest() } else { [] }

@@ -96,12 +96,16 @@ pub fn Contest.award_slots(edit self, edit day: Day, minute: Minute) -> List<Mes
 
   claim identical(day.room(minute), room.after(result))
   claim every turn in 0..result.size { room.after(result[..turn]).is_open() }
+  claim result.is_empty() or room.is_open()
+  claim result.size <= 1 or promises.gap_minutes(room.policy, room.preferences) == 0
   claim every each in @contenders { (old self).has_offer(each.message, each.offered_at) }
   claim identical(@policy, old @policy)
   claim result.is_empty() or (day.used <= day.limit() and not day.preferences.is_quiet(minute))
   claim every message: Message {
     @copies_of(message) + result.count(each => each == message) == (old self).copies_of(message)
   }
+
+  claim every message in result { (old self).copies_of(message) > 0 }
 
   spec had = old @had
   spec charged = old @ledger.charged

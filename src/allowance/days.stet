@@ -64,7 +64,7 @@ pub fn Day.new(
   digest_minute = preferences.digest_minute(date)
   digest_timing = time_digest(waiting, preferences, now)
   has_had_digest = today.any(each => each.content is :digest(_))
-  length = gaps.length(policy, preferences)
+  length = gaps.minutes(policy, preferences) * 1m
   is_digest_near = length > 0s
     and digest_minute is some(start)
     and preferences.zone.first_reaches(date, start) - now < length
@@ -210,6 +210,6 @@ pub fn Day.use_digest_slot(edit self) {
 }
 
 fn Day.start_gap(edit self, take obstacle: Obstacle) {
-  length = gaps.length(@policy, @preferences)
+  length = gaps.minutes(@policy, @preferences) * 1m
   if length > 0s { @gap = Gap { ends: @now + length, obstacle } }
 }

@@ -2,20 +2,28 @@
 
 import ./decisions { Obstacle, Rival }
 import ./history { History, Interruption }
-import ./person { Preferences }
+import ./person { GapMinutes, Preferences }
 import ./policies { Policy }
+import ./promises
 
 // A stretch in which nothing ordinary may go out, and what a message that it holds up is told.
 pub data Gap { ends: Moment, obstacle: Obstacle }
+  where obstacle is :gap_after_message(_) | :gap_after_digest | :clock_went_back
 
-pub fn length(policy: Policy, preferences: Preferences) -> Duration {
-  max(policy.gap_minutes, preferences.gap_minutes) * 1m
+pub fn minutes(policy: Policy, preferences: Preferences) -> GapMinutes {
+  max(policy.gap_minutes, preferences.gap_minutes)
 }
 
 // Returns the gap that `now` is in. If the clock has gone back, it may be ahead of a notification.
-pub fn around(past: History, length: Duration, now: Moment) -> Gap? {
+pub fn around(past: History, gap_minutes: GapMinutes, now: Moment) -> Gap? {
+  claim result?.obstacle
+    == promises.blocker(past.interruptions, past.latest_forgotten, gap_minutes, now)
+
+  length = gap_minutes * 1m
   var latest: read Interruption? = none
-  for each in past.interruptions {
+  for index, each in past.interruptions {
+    invariant latest == promises.latest_too_close(past.interruptions[..index], gap_minutes, now)
+
     if (now - each.at).abs() < length and each.at >= (latest?.at else each.at) { latest = each }
   }
 

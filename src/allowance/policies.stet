@@ -38,6 +38,12 @@ internal fn Policy.bar(self, waking: WakingMinutes, free_slots: Int, singles: Si
   require free_slots >= 1
   claim @lowest_bar <= result <= @highest_bar
 
+  // With pacing, it's at the top while the part of the slots that's gone is ahead of the clock.
+  claim if @paced
+      and singles * waking.total >= (waking.total - waking.left) * (free_slots + singles) {
+    result == @highest_bar
+  }
+
   spread = @highest_bar - @lowest_bar
   if @paced {
     return @lowest_bar + paced_part(spread, waking, free_slots, singles)
@@ -50,11 +56,43 @@ internal fn Policy.bar(self, waking: WakingMinutes, free_slots: Int, singles: Si
 // Scales the spread by the part of the day that's left, over the part of its slots that's free.
 fn paced_part(spread: Value, waking: WakingMinutes, free_slots: Int, singles: Size) -> Value {
   require free_slots >= 1
+  claim result == min(
+    spread * waking.left * (free_slots + singles) / (waking.total * free_slots),
+    spread,
+  ) by {
+    rounds_once(spread * waking.left, singles, free_slots, waking.total)
+  }
 
   // The day's slots are taken in two parts, since a huge limit would overflow the whole product.
   by_time = i128(spread) * waking.left
   by_slots = by_time + by_time * singles / free_slots
   Int(min(by_slots / waking.total, i128(spread)))
+}
+
+proof fn rounds_once(amount: Int, singles: Int, free: Int, total: Int) {
+  require amount >= 0, singles >= 0, free >= 1, total >= 1
+  claim (amount + amount * singles / free) / total == amount * (free + singles) / (total * free)
+
+  prove amount + amount * singles / free == amount * (free + singles) / free
+}
+
+proof fn paced_part_falls(
+  more: Int,
+  less: Int,
+  singles: Int,
+  fewer_slots: Int,
+  more_slots: Int,
+  total: Int,
+) {
+  require 0 <= less <= more, singles >= 0, 1 <= fewer_slots <= more_slots, total >= 1
+  claim less * (more_slots + singles) / (total * more_slots)
+    <= more * (fewer_slots + singles) / (total * fewer_slots)
+
+  rounds_once(more, singles, fewer_slots, total)
+  rounds_once(less, singles, more_slots, total)
+  prove less * singles <= more * singles
+  prove less * singles / more_slots <= less * singles / fewer_slots
+  prove less * singles / fewer_slots <= more * singles / fewer_slots
 }
 
 internal proof fn bar_falls(
@@ -67,6 +105,23 @@ internal proof fn bar_falls(
 ) {
   require later.total == earlier.total, later.left <= earlier.left, 1 <= fewer_slots <= more_slots
   claim policy.bar(later, more_slots, singles) <= policy.bar(earlier, fewer_slots, singles)
+
+  spec spread = policy.highest_bar - policy.lowest_bar
+  if policy.paced {
+    prove spread * later.left <= spread * earlier.left
+    paced_part_falls(
+      spread * earlier.left,
+      spread * later.left,
+      singles,
+      fewer_slots,
+      more_slots,
+      later.total,
+    )
+  } else {
+    prove spread * later.left / later.total <= spread * earlier.left / later.total
+    prove spread * later.left / later.total / more_slots
+      <= spread * earlier.left / later.total / fewer_slots
+  }
 }
 
 // Returns what's left of a score after this many messages on its topic, rounding down each time.

@@ -25,6 +25,8 @@ pub spec fn gap_after(message: Message) -> Obstacle {
 
 // Of the entries that are too close to `now`, the last of those with the latest time.
 pub spec fn latest_too_close(entries: [Interruption], minutes: Int, now: Moment) -> Interruption? {
+  claim (result is none) == every each in entries { are_apart(each.at, now, minutes) }
+
   last = try entries.last()
   rest = latest_too_close(entries[..entries.size - 1], minutes, now)
   if are_apart(last.at, now, minutes) or (rest is some(other) and other.at > last.at) {
@@ -35,10 +37,22 @@ pub spec fn latest_too_close(entries: [Interruption], minutes: Int, now: Moment)
 }
 
 // What a message is told if an earlier notification blocks it.
-pub spec fn blocker(past: History, minutes: Int, now: Moment) -> Obstacle? {
-  entry = latest_too_close(last_week(past, now), minutes, now) else {
-    forgotten = try latest_forgotten(past, now)
-    return if would_hold_up(forgotten, now, minutes) { some(:clock_went_back) } else { none }
+pub spec fn blocker(
+  week: [Interruption],
+  forgotten: Moment?,
+  minutes: Int,
+  now: Moment,
+) -> Obstacle? {
+  opaque
+
+  claim if result is none {
+    every each in week { are_apart(each.at, now, minutes) }
+  }
+
+  claim if result is none and forgotten is some(at) { not would_hold_up(at, now, minutes) }
+
+  entry = latest_too_close(week, minutes, now) else {
+    return if would_hold_up(try forgotten, now, minutes) { some(:clock_went_back) } else { none }
   }
 
   match entry.content {

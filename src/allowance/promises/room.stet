@@ -87,7 +87,12 @@ pub spec fn Room.at(
     is_digest_near: digest_start(preferences, now) is some(start)
       and would_hold_up(now, start, gap_minutes(policy, preferences)),
     has_gone_back: has_gone_back(past, preferences.zone, now),
-    blocker: blocker(past, gap_minutes(policy, preferences), now),
+    blocker: blocker(
+      last_week(past, now),
+      latest_forgotten(past, now),
+      gap_minutes(policy, preferences),
+      now,
+    ),
   }
 }
 
