@@ -34,6 +34,28 @@ has `at` and `person`, and may have `preferences` and `candidates`. After the la
 until nothing is waiting. The command exits with 1 at a bad policy or event, and with 2 if a file
 can't be read.
 
+## Pace the day, and keep a gap
+
+Two settings stop slots from going too early, or in bursts. They're off by default, and work alone
+or together:
+
+    {"daily_limit": 3, "paced": true, "gap_minutes": 60}
+
+- With `paced`, the bar starts near the top, and is at the top whenever sending is ahead of the
+  clock. That keeps slots for good messages later in the day.
+- With `gap_minutes`, no message or digest goes out less than that long after another. A person can
+  set their own, and the longer one counts. Safety notices neither wait for a gap nor start one.
+- Today's digest has right of way. With a gap of 60 and a digest at 19:00, a message can go at
+  18:00:00, but at 18:00:01 it waits for the digest.
+
+A message that a gap holds up is told that it was beaten by the gap after a message, as in `beaten
+by the gap after friends/1`, by the gap after the digest, or by the gap before the digest.
+
+**Both have a cost: a good message can expire while it waits,** even with slots to spare. A gap
+holds up a message of any value. A digest can also fall due inside a gap, after a change of settings
+or a notification the day before. It then goes when the gap ends, but only if a late digest still
+may. And a gap of 1440 leaves no time for a message ahead of a digest.
+
 ## Use the library
 
 Keep an `Allowance` for each person. Call `decide` when candidates arrive, when the preferences or
@@ -58,7 +80,8 @@ fn main() {
 
 A decision also lists what's `delayed` and `dropped`, with `beaten_by`. An `Allowance` can be saved
 as JSON. Make one person's calls one at a time, and save before you send, so that a crash can't
-refill their day.
+refill their day. A release from before `gap_minutes` can't load a save in which a waiting message
+names a gap.
 
 With a wrong clock, the daily limit comes first, and that has a cost. An allowance forgets what's a
 week old, and sends nothing ordinary on or before a day that it has forgotten. So if something is
@@ -78,6 +101,7 @@ that's ahead also drops waiting messages as expired too soon.
 | `quiet_hours` | none | `{"from": "22:00", "until": "07:00"}` |
 | `digest_at` | no digest | `"19:00"` |
 | `daily_limit` | the policy's, which it can only lower | `2` |
+| `gap_minutes` | the policy's, which it can only lengthen | `120` |
 | `muted_teams`, `muted_topics` | none | `["growth"]` |
 
 | Policy | Default | Meaning |
@@ -88,13 +112,17 @@ that's ahead also drops waiting messages as expired too soon.
 | `repeat_discount_percent` | 40 | What a score loses for each message on its topic that day. |
 | `close_call_percent` | 10 | How far below the best score an underserved team can win. |
 | `digest_size` | 5 | The most messages in a digest. |
+| `paced` | false | Whether the bar spreads the slots over the waking day. |
+| `gap_minutes` | 0 | The least time between ordinary notifications, from 0 to 1440. |
 
 ## How it decides
 
 1. Safety notices go out. Muted, expired and duplicate messages are dropped.
 2. A message's score is its value, less the discounts for its topic.
-3. A slot is given away if a score reaches the bar, which is
-   `lowest + (highest - lowest) × the part of the waking day that's left ÷ free slots`.
+3. A slot is given away if no gap is in the way and a score reaches the bar, which is
+   `lowest + (highest - lowest) × the part of the waking day that's left ÷ free slots`. With
+   `paced`, the second term is also multiplied by the day's slots, which are the free ones plus the
+   messages that have gone on their own today, and the bar is never above `highest_bar`.
 4. Of the messages that are close to the best and score at least `lowest_bar`, the one whose team is
    furthest behind its share of this person's last seven days wins. If no team is behind, the best
    does.
@@ -111,6 +139,10 @@ These are proved of every call of `decide` that returns, under any policy and pr
   person's own. A digest adds one to that count. What went out on today's date still counts after a
   change of time zone.
 - No ordinary notification or digest goes out in quiet hours.
+- No ordinary notification or digest goes out less than the policy's gap or the person's own from
+  another, whether that's in the same call, in the record or the latest that it has forgotten.
+- With a gap, and while a slot is held for today's digest, a message only goes out if the start of
+  the digest's minute is at least the gap ahead.
 - Every safety notice goes out in the call that it arrives in.
 - Nothing muted or expired is sent or folded, and nothing worth less than `lowest_bar` is sent on
   its own.
@@ -122,7 +154,8 @@ These are proved of every call of `decide` that returns, under any policy and pr
 **What's sent, and what waits**
 - A message is only sent when a slot is free and the best score reaches the bar. The score and the
   bar are exactly those in "How it decides", rounded down.
-- While a slot is still free, nothing whose score reaches the bar is delayed or folded.
+- While a slot is still free and no gap is in the way, nothing whose score reaches the bar is
+  delayed or folded.
 - A message is only sent ahead of one with a better score if it's a close call and its team is
   further behind its share.
 - Of the messages that are close to the best and score at least `lowest_bar`, the slot goes to the
@@ -131,8 +164,8 @@ These are proved of every call of `decide` that returns, under any policy and pr
   leaves a message waiting only if it's full. Which messages it picks is only tested.
 - After the digest's minute, its slot is held and it's due only if a message that was offered by the
   end of that minute, and isn't muted or expired, was waiting when the call began. Then it's due for
-  up to an hour, as the limit and quiet hours allow. A waiting message keeps the time of its offer.
-  That offering it again doesn't move that time is only tested.
+  up to an hour, as the limit, quiet hours and the gap allow. A waiting message keeps the time of
+  its offer. That offering it again doesn't move that time is only tested.
 
 **What the teams are told**
 - Every message that was offered or waiting is marked just once, and the delayed ones are kept.
@@ -141,26 +174,32 @@ These are proved of every call of `decide` that returns, under any policy and pr
   folded or delayed. That the earlier of two is the one to stand is only tested.
 - What a delayed or folded message names is either what it named while it waited, or is true of this
   call: the rival went out and beat it in the way that's said, the bar, score or limit is the real
-  one, or the day was closed for that reason. Which of several true reasons it names is only tested.
+  one, or the day was closed for that reason. A gap is only newly named with a slot free and outside
+  quiet hours: the one before the digest if that applies, or else that of the latest notification
+  that's too close. Otherwise, which of several true reasons it names is only tested.
 - A dropped message names what it named while it waited, and names nothing only if it has just been
   offered.
 
 It's also proved that the bar stays in its range, and is never higher at a later time on the same
-day's clock, if nothing has been sent, no setting has changed and a missed digest stays missed.
+day's clock, if nothing has been sent, no setting has changed and a missed digest stays missed. A
+paced bar is proved to be at the top whenever sending is ahead of the clock.
 
 The proofs take the person's local date and time as given, and are about one call. These are only
 tested:
-- Working out local time, including when a digest's minute ends, and where it moves to when the
-  clocks skip it.
+- Working out local time, including when a digest's minute begins and ends, and where it moves to
+  when the clocks skip it.
+- That over a whole day, no earlier message holds up the digest.
 - Saving an allowance, loading an older one, and that nothing panics.
-- That `next_check` is never too late. A delayed message depends on that to get its next call.
+- That `next_check` is never too late, and comes when a gap ends. A delayed message depends on that
+  to get its next call.
 - The command, whose lines are compared with the library's decisions on random logs, and read
   from the top to check that they always say rightly which messages are waiting.
 
 The tests compare whole decisions, apart from `next_check`, with a plain model over months of random
-events. Those include changing policies, safety notices, clocks that go back and restarts from a
-saved allowance.
+events. Those include changing policies and gaps, safety notices, clocks that go back and restarts
+from a saved allowance.
 
 A call takes time in proportion to the messages that are waiting, times those that go out. The
-command replays 100,000 candidates for 5,000 people in two or three seconds. But if 10,000 arrive
-one by one for the same person, and each waits for a day, it takes about a minute.
+command replays 100,000 candidates for 5,000 people in two or three seconds, or about five with
+pacing and a gap. But if 10,000 arrive one by one for the same person, and each waits for a day, it
+takes about a minute.
