@@ -1,10 +1,11 @@
 # Notes
 
 ## Open questions about the spec
-- **Should tomorrow's digest have right of way too?** Only today's has it. So with a gap of 120, a
-  message at 23:50 costs the person a digest that's set for 00:30, and with a gap of 1440 a digest
-  that's late once is as late on each day that follows. The alternative is to hold messages back for
-  the next digest, whichever day it's on.
+- **Should a message that's withdrawn after it went out give back its slot and its gap?** It's meant
+  to count for nothing, but the phone has already buzzed, so that would break rules 1 and 10. It
+  keeps both, and the bar and pacing count its slot as used. So a correction needs a slot of its
+  own, and can expire while it waits for one or for the gap. The alternative is to loosen those two
+  rules, which would let a team buzz a phone without limit by withdrawing each message.
 
 ## Rules that must always hold
 1. I never get more ordinary notifications in a day than my daily limit. A digest counts as one.
@@ -20,9 +21,11 @@
 10. Two ordinary notifications never reach me closer together than my gap.
 11. Unless settings change, a message sent earlier that day never holds up my digest.
 12. Without `paced` and `gap_minutes`, every answer is as it was before they were added.
+13. A message that's withdrawn while it waits never reaches me, even in a digest.
+14. A withdrawal takes back only the message with that team and that id.
 
 ## Other rules
-- A safety notice has no team, topic or expiry, so it can't be muted and can't expire.
+- A safety notice has no team, topic or expiry, so it can't be muted or withdrawn, and can't expire.
 - A digest takes a slot. So someone with a limit of 1 and a digest gets just the digest, unless
   there was nothing to put in it.
 - The day is the person's calendar day, in their time zone, and not any 24 hours.
@@ -35,7 +38,8 @@
 - Ids, teams and topics are compared exactly, so muting `Ads` doesn't mute `ads`.
 - A tie in score goes to the message that expires sooner, and then to the one that arrived first.
 - A message is a duplicate only if one with the same team and the same id is waiting, or went out in
-  the last seven days. The earlier one stands. A safety notice is never a duplicate.
+  the last seven days, and hasn't been withdrawn. The earlier one stands. A safety notice is never a
+  duplicate.
 - The slash in `TEAM/ID` is only for reading. Team `a/b` with id `c` isn't a duplicate of team `a`
   with id `b/c`, and each gets its own `delayed` line.
 - A team with no share can win on its score, but never gets the edge.
@@ -45,9 +49,10 @@
   skip comes when they change, or just before if that ends the day. If they repeat its time, only
   the first counts, and any call after that is late.
 - A digest's time is one whole minute, after any such move. A later decision holds the slot and
-  sends the digest only if, once muted and expired messages are dropped, a message that was offered
-  by the end of that minute is waiting. Otherwise the slot is free for any message, and the bar
-  counts it as free. A message that was saved without the time of its offer counts as in time.
+  sends the digest only if, once withdrawn, muted and expired messages are dropped, a message that
+  was offered by the end of that minute is waiting. Otherwise the slot is free for any message, and
+  the bar counts it as free. A message that was saved without the time of its offer counts as in
+  time.
 - A late decision looks just once for a message that was in time. If that message then wins a slot
   of its own, the digest still goes out, even if it holds only later arrivals.
 - A late digest may include later arrivals. It can be up to an hour late on the person's clock,
@@ -60,6 +65,8 @@
 - When a gap ends, what's waiting is judged at that very moment, and the winner is chosen afresh.
 - With a gap, and while a slot is held for today's digest, a message goes on its own only if the
   start of the digest's minute is at least the gap ahead.
+- Only today's digest has right of way. So with a gap of 120, a message at 23:50 costs the person a
+  digest that's set for 00:30, and with a gap of 1440 a digest that's late once stays as late.
 - A digest that falls due inside a gap goes when the gap ends, if a late digest may go then.
   Otherwise its slot is freed as usual.
 - A gap is named only when a slot is otherwise free and it isn't quiet hours, and then no bar is
@@ -67,6 +74,15 @@
   the message. That's the one with the latest time, and of those the last to go out.
 - A message names the most telling thing that has beaten it: a rival, then the bar or a repeated
   topic, then a lack of slots or a gap, then quiet hours. Among equals, it names the latest.
+- Withdrawals come before a decision's candidates. A withdrawn message's id is free again, it doesn't
+  discount its topic, and it counts toward neither its team's share nor the total that's shared.
+- A waiting message that's withdrawn is dropped as `withdrawn`, even if it's also muted or expired,
+  and still names what beat it. One that has gone out gets no line, and the rest of its digest stands.
+- A digest keeps its slot and its gap, and is still that day's digest, even if all of it is withdrawn.
+- A withdrawn message can still be named: by what it beat before, and by what its gap holds up.
+- A correction is a new message, so it's only in time for a late digest if its own offer was.
+- A withdrawal that matches nothing does nothing, and isn't remembered. So repeating one is harmless,
+  unless a correction has taken the id since, which it then takes back.
 - After a change of time zone, a notification counts toward today if it came on today's date in
   either the zone that the person was in or the one they're in now. So it can count on two days.
 - With a wrong clock, the daily limit comes first. If the clock goes back to a day that's been
@@ -78,5 +94,6 @@
 - In the command, a person has the default preferences until an event gives theirs, which replace
   all earlier ones. Each event is decided by itself, so candidates that should compete at the same
   moment go in one event. A message's delay is printed only once.
-- A decision's lines begin with the dropped messages that were already waiting. Then come the safety
-  notices, the sent, the folded and the delayed, and last those that were dropped as they arrived.
+- A decision's lines begin with the dropped messages that were already waiting, in the order that they
+  arrived, whatever the cause. Then come the safety notices, the sent, the folded and the delayed,
+  and last those that were dropped as they arrived.
