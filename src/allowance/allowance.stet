@@ -1,7 +1,7 @@
 // Shares one person's few daily notifications among competing teams.
 //
-// Keep an Allowance for each person, and call `decide` when candidates arrive for them, when their
-// preferences or the policy change, and at the last decision's `next_check`.
+// Keep an Allowance for each person, and call `decide` when candidates arrive for them or are
+// withdrawn, when their preferences or the policy change, and at the last decision's `next_check`.
 
 pub module
 
@@ -17,8 +17,8 @@ import ./person
 import ./policies
 import ./promises {
   Room, accepted, count_at, count_today, deserves_edge, has_true_cause, interruptions,
-  is_clearly_better, is_wanted, keeps_reason, may_go_ahead, messages_in, messages_of, score,
-  times_marked, times_offered, with_id,
+  is_clearly_better, is_wanted, is_withdrawn, keeps_reason, may_go_ahead, messages_in, messages_of,
+  score, times_marked, times_offered, with_id,
 }
 import ./screening
 import ./shares { Ledger }
@@ -31,6 +31,7 @@ pub type Candidate = candidates.Candidate
 pub type Message = candidates.Message
 pub type MessageKey = candidates.MessageKey
 pub type SafetyNotice = candidates.SafetyNotice
+pub type Withdrawal = candidates.Withdrawal
 pub type Value = candidates.Value
 pub type Policy = policies.Policy
 pub type Share = policies.Share
@@ -62,13 +63,15 @@ pub Allowance is Json { is_saved = true }
 pub fn Allowance.new() -> Allowance { Allowance { past: History.new(), waiting: [] } }
 
 // Decides what to do at `now` with the new arrivals and with all that's waiting. Whatever the
-// decision says to send is counted as sent.
+// decision says to send is counted as sent. Withdrawals come first, so an arrival can take the id
+// of a message that's withdrawn in the same call.
 pub fn Allowance.decide(
   edit self,
   policy: Policy,
   preferences: Preferences,
   now: Moment,
   arrivals: [Candidate] = [],
+  withdrawn: [Withdrawal] = [],
 ) -> Decision {
   // Nothing ordinary goes out that would take the day's count over either limit.
   claim if interruptions(result) > 0 {
@@ -133,7 +136,22 @@ pub fn Allowance.decide(
 
   claim promises.as_delayed(@waiting) == result.delayed
   claim every each in result.dropped {
-    each.cause == :duplicate or not is_wanted(each.message, preferences, now)
+    each.cause is :duplicate | :withdrawn or not is_wanted(each.message, preferences, now)
+  }
+
+  // What's dropped as withdrawn is exactly what was waiting with a withdrawal's team and id.
+  claim every message: Message {
+    promises.times_withdrawn(message, result.dropped)
+      == if is_withdrawn(message, withdrawn) {
+        promises.times_waiting(message, old @waiting)
+      } else {
+        0
+      }
+  }
+
+  // It doesn't go out or wait on, unless this call offers it anew.
+  claim every message in accepted(result) {
+    not is_withdrawn(message, withdrawn) or times_offered(message, [], arrivals) > 0
   }
 
   // A dropped message is given its true cause, and still names what had kept it waiting.
@@ -155,7 +173,8 @@ pub fn Allowance.decide(
     }
   }
 
-  spec room = Room.at(old @past, old @waiting, policy, preferences, now)
+  spec standing = promises.still_standing(old @waiting, withdrawn)
+  spec room = Room.at(old @past, standing, policy, preferences, now)
 
   // Each message that's sent has a free slot, and never the one that's held for the digest.
   claim every turn in 0..result.sent.size { room.after(result.sent[..turn]).is_open() }
@@ -231,32 +250,33 @@ pub fn Allowance.decide(
 
   // Once its minute is over, a digest only interrupts if something wanted was waiting in time.
   claim if not result.folded.is_empty() and promises.digest_end(preferences, now) is some(end) {
-    now < end or any each in old @waiting {
+    now < end or any each in standing {
       is_wanted(each.message, preferences, now) and promises.was_offered_before(each, end)
     }
   }
 
   // A waiting message keeps the time at which it was offered.
   claim every each in @waiting {
-    promises.is_offer_time(each.message, each.offered_at, old @waiting, arrivals, now)
+    promises.is_offer_time(each.message, each.offered_at, standing, arrivals, now)
   }
 
   // What's named as beating a message is true of this call, or is what it named while it waited.
   claim every each in result.folded + result.delayed {
-    promises.named_while_waiting(each.message, each.beaten_by, old @waiting)
+    promises.named_while_waiting(each.message, each.beaten_by, standing)
       or promises.got_no_slot(each.message, each.beaten_by, room, had, charged, result.sent)
       or promises.missed_digest(each.beaten_by, result.folded, policy)
   }
 
   @past.forget_old(now)
   prove @past.interruptions == week
+  withdrawn_keys = Set.of(withdrawn.map(each => each.key()))
   delivered = history.all_messages(@past.interruptions)
-  screened = screening.screen(@waiting, arrivals, delivered, preferences, now)
+  screened = screening.screen(@waiting, withdrawn_keys, arrivals, delivered, preferences, now)
   minute = preferences.zone.minute(now)
   today = @past.on_same_day(preferences.zone, now)
   is_count_lost = @past.may_have_forgotten(preferences.zone, now)
   gap = gaps.around(@past, gaps.minutes(policy, preferences), now)
-  var day = Day.new(policy, preferences, now, today, @waiting, is_count_lost, gap)
+  var day = Day.new(policy, preferences, now, today, @waiting, withdrawn_keys, is_count_lost, gap)
   prove today == promises.earlier_today(old @past, preferences.zone, now)
   prove identical(day.room(minute), room)
   ledger = Ledger.new(policy.shares, @past.charged_messages())

@@ -6,8 +6,14 @@ type Phone {
   allowance: Allowance = Allowance.new(),
 }
 
-fn Phone.offer(edit self, now: Moment, messages: [Message] = []) -> Decision {
-  @allowance.decide(@policy, @preferences, now, messages.map(each => Candidate.ordinary(each)))
+fn Phone.offer(
+  edit self,
+  now: Moment,
+  messages: [Message] = [],
+  withdrawn: [Withdrawal] = [],
+) -> Decision {
+  arrivals = messages.map(each => Candidate.ordinary(each))
+  @allowance.decide(@policy, @preferences, now, arrivals, withdrawn)
 }
 
 // Any message is good enough for this phone, while it has a slot.
@@ -657,4 +663,50 @@ test "a clock that jumps far ahead and back doesn't cut short a gap that runs pa
   decision = phone.offer(at("00:05") + 24h, [message("c", 1)])
   expect delayed_by(decision, "c") == :clock_went_back and decision.next_check == at("00:50") + 24h
   expect sent_ids(phone.offer(at("00:50") + 24h)) == ["c"]
+}
+
+fn withdrawal(id: Str, team: Str = "feed") -> Withdrawal { Withdrawal { team, id } }
+
+test "a withdrawn message is dropped in its turn, even if it's muted and expired too" {
+  var phone = digest_phone(1)
+  offered = ["a", "b", "c"].map(id => message(id, 1, expires: at("18:00")))
+  _ = phone.offer(at("09:00"), offered)
+  phone.preferences.muted_topics = Set.of(["b", "c"])
+  expect phone.offer(at("18:00"), withdrawn: [withdrawal("b")]).dropped == [
+    Dropped { message: offered[0], cause: :expired, beaten_by: :digest_slot },
+    Dropped { message: offered[1], cause: :withdrawn, beaten_by: :digest_slot },
+    Dropped { message: offered[2], cause: :muted, beaten_by: :digest_slot },
+  ]
+}
+
+test "a withdrawal takes back a waiting message only if both its team and its id match" {
+  var phone = digest_phone(1)
+  others = [message("b/c", 3, team: "a"), message("c", 2), message("C", 1, team: "a/b")]
+  _ = phone.offer(at("09:00"), others + [message("c", 9, team: "a/b")])
+  decision = phone.offer(at("18:00"), withdrawn: [withdrawal("c", team: "a/b")])
+  expect decision.folded.map(each => each.message) == others
+}
+
+test "a late digest isn't owed to a withdrawn message, or to its correction" {
+  var phone = digest_phone(1)
+  _ = phone.offer(at("09:00"), [message("a", 1)])
+  decision = phone.offer(at("18:10"), [message("a", 1)], withdrawn: [withdrawal("a")])
+  expect sent_ids(decision) == ["a"] and decision.folded == []
+}
+
+test "a correction inherits neither the reason nor the place of the message that it replaces" {
+  var phone = eager_phone(1)
+  _ = phone.offer(at("09:00"), [message("a", 2), message("b", 1), message("c", 1)])
+  decision = phone.offer(at("10:00"), [message("b", 1)], withdrawn: [withdrawal("b")])
+  expect delayed_by(decision, "b") == :daily_limit(UsedUp { limit: 1 })
+  expect sent_ids(phone.offer(at("00:00") + 24h)) == ["c"]
+}
+
+test "a withdrawal that matches nothing leaves no trace" {
+  var phone = eager_phone(1)
+  _ = phone.offer(at("09:00"), [message("a", 2), message("b", 1)])
+  var untouched = copy phone
+  unmatched = [withdrawal("c"), withdrawal("a", team: "groups"), withdrawal("b", team: "groups")]
+  expect phone.offer(at("10:00"), withdrawn: unmatched) == untouched.offer(at("10:00"))
+  expect phone.allowance == untouched.allowance
 }

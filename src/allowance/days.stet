@@ -1,6 +1,6 @@
 // How much room a person's day has for ordinary notifications.
 
-import ./candidates { Message, Value }
+import ./candidates { Message, MessageKey, Value }
 import ./decisions { Obstacle, Rival, UsedUp, Waiting }
 import ./gaps { Gap }
 import ./history { Interruption }
@@ -55,6 +55,7 @@ pub fn Day.new(
   now: Moment,
   today: [Interruption],
   waiting: [Waiting],
+  withdrawn: Set<MessageKey>,
   is_count_lost: Bool,
   take gap: Gap?,
 ) -> Day {
@@ -62,7 +63,7 @@ pub fn Day.new(
 
   date = preferences.zone.date(now)
   digest_minute = preferences.digest_minute(date)
-  digest_timing = time_digest(waiting, preferences, now)
+  digest_timing = time_digest(waiting, withdrawn, preferences, now)
   has_had_digest = today.any(each => each.content is :digest(_))
   length = gaps.minutes(policy, preferences) * 1m
   is_digest_near = length > 0s
@@ -85,10 +86,17 @@ pub fn Day.new(
 
 // What arrives in this call needn't be looked at, since it's only in time if the call is. A message
 // from an older save counts as in time.
-fn time_digest(waiting: [Waiting], preferences: Preferences, now: Moment) -> DigestTiming {
-  claim result == promises.digest_timing(waiting, preferences, now)
+fn time_digest(
+  waiting: [Waiting],
+  withdrawn: Set<MessageKey>,
+  preferences: Preferences,
+  now: Moment,
+) -> DigestTiming {
+  spec standing = waiting.filter(each => not withdrawn.has(each.message.key()))
+
+  claim result == promises.digest_timing(standing, preferences, now)
   claim if result != :missed and promises.digest_end(preferences, now) is some(deadline) {
-    now < deadline or any each in waiting {
+    now < deadline or any each in standing {
       promises.is_wanted(each.message, preferences, now)
         and promises.was_offered_before(each, deadline)
     }
@@ -99,6 +107,7 @@ fn time_digest(waiting: [Waiting], preferences: Preferences, now: Moment) -> Dig
   end = preferences.zone.first_reaches(date, start) + 1m
   if now < end { return :on_time }
   for each in waiting {
+    if withdrawn.has(each.message.key()) { continue }
     if preferences.mutes(each.message) or each.message.has_expired(now) { continue }
     offered_at = each.offered_at else return :late
     if offered_at < end { return :late }

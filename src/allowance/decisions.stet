@@ -59,6 +59,7 @@ pub type DropCause =
   | expired
   // A message with its team and id is waiting, or went out in the last seven days. That one stands.
   | duplicate
+  | withdrawn  // Its team took it back while it waited. It may be muted or expired too.
 
 internal fn Rival.of(message: Message) -> Rival { Rival { id: message.id, team: message.team } }
 

@@ -4,7 +4,7 @@
 import time { Date, TimeOfDay }
 import tzdata
 import zone
-import ./candidates { Candidate, Message, SafetyNotice }
+import ./candidates { Candidate, Message, SafetyNotice, Withdrawal }
 import ./decisions { DropCause, Dropped, Obstacle, Rival, RunnerUp, Shortfall, UsedUp }
 import ./person { Preferences }
 import ./policies { Policy }
@@ -39,14 +39,20 @@ pub data Model {
   setbacks: Map<Message, List<Obstacle>> = Map(),  // All that has beaten each one, in order.
 }
 
-pub fn Model.decide(edit self, arrivals: [Candidate]) -> Fates {
+pub fn Model.decide(edit self, arrivals: [Candidate], withdrawn: [Withdrawal] = []) -> Fates {
   clock = tzdata.load("{@preferences.zone}") else panic("that's a zone")
   for edit past in @deliveries {
     if @now - past.stamp.at >= 168h { past.has_lapsed = true }
   }
 
   var fates = Fates {}
-  for message in replace(edit @waiting, []) { @admit(message, @reason(message), edit fates) }
+  for message in replace(edit @waiting, []) {
+    if is_named(message, withdrawn) {
+      fates.dropped.push(Dropped { message, cause: :withdrawn, beaten_by: @reason(message) })
+    } else {
+      @admit(message, @reason(message), edit fates)
+    }
+  }
 
   for arrival in arrivals {
     match arrival {
@@ -82,6 +88,10 @@ pub fn Model.decide(edit self, arrivals: [Candidate]) -> Fates {
 
   delayed = @waiting.map(message => RunnerUp { message, beaten_by: @reason(message) })
   Fates { ..fates, delayed }
+}
+
+fn is_named(message: Message, withdrawn: [Withdrawal]) -> Bool {
+  withdrawn.has(Withdrawal { team: message.team, id: message.id })
 }
 
 fn Model.admit(edit self, message: Message, beaten_by: Obstacle?, edit fates: Fates) {

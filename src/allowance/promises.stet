@@ -1,10 +1,10 @@
 // The terms of the claims on `Allowance.decide`. They're written apart from the code that they
 // judge, so that one slip can't change both.
 
-part promises/gaps, promises/reasons, promises/room, promises/scores
+part promises/gaps, promises/reasons, promises/room, promises/scores, promises/withdrawals
 
 import time { Date }
-import ./candidates { Candidate, Message, SafetyNotice }
+import ./candidates { Candidate, Message, SafetyNotice, Withdrawal }
 import ./days { DigestTiming }
 import ./decisions { Decision, Dropped, Obstacle, Rival, RunnerUp, Waiting }
 import ./history { History, Interruption }
@@ -125,7 +125,8 @@ pub spec fn with_id(messages: [Message], team: Str, id: Str) -> Int {
   messages.count(each => each.team == team and each.id == id)
 }
 
-// A mute comes before an expiry, and either comes before being a duplicate.
+// A mute comes before an expiry, and either comes before being a duplicate. Which messages are
+// withdrawn is claimed apart, by `times_withdrawn`.
 pub spec fn has_true_cause(dropped: Dropped, preferences: Preferences, now: Moment) -> Bool {
   message = dropped.message
   is_muted =
@@ -134,6 +135,7 @@ pub spec fn has_true_cause(dropped: Dropped, preferences: Preferences, now: Mome
     :muted => is_muted
     :expired => not is_muted and now >= message.expires
     :duplicate => not is_muted and now < message.expires
+    :withdrawn => dropped.beaten_by is not none
   }
 }
 

@@ -27,6 +27,7 @@ spec fn Screened.is_tracked_by(self, taken: Set<MessageKey>, delivered: [Message
 // The waiting messages are screened again each time, since they may have been muted meanwhile.
 pub fn screen(
   waiting: [Waiting],
+  withdrawn: Set<MessageKey>,
   arrivals: [Candidate],
   delivered: [Message],
   preferences: Preferences,
@@ -36,7 +37,7 @@ pub fn screen(
   claim every each in result.entrants { is_wanted(each.message, preferences, now) }
   claim every each in result.entrants {
     if each.beaten_by is some(reason) {
-      any earlier in waiting {
+      not withdrawn.has(each.message.key()) and any earlier in waiting {
         earlier.message == each.message and earlier.beaten_by == reason
       }
     }
@@ -44,6 +45,15 @@ pub fn screen(
 
   claim every each in result.entrants {
     promises.is_offer_time(each.message, each.offered_at, waiting, arrivals, now)
+  }
+
+  claim every each in result.entrants {
+    if withdrawn.has(each.message.key()) { each.offered_at == now }
+  }
+
+  claim every message: Message {
+    promises.times_withdrawn(message, result.dropped)
+      == if withdrawn.has(message.key()) { promises.times_waiting(message, waiting) } else { 0 }
   }
 
   claim every each in result.dropped { has_true_cause(each, preferences, now) }
@@ -74,7 +84,12 @@ pub fn screen(
       dropped.cause != :duplicate or taken.has(dropped.message.key())
     }
 
-    cause = admit(each.message, edit taken, preferences, now)
+    cause: DropCause? = if withdrawn.has(each.message.key()) {
+      :withdrawn
+    } else {
+      admit(each.message, edit taken, preferences, now)
+    }
+
     entrant = Entrant {
       message: each.message,
       beaten_by: each.beaten_by,
