@@ -90,8 +90,9 @@ pub fn Allowance.decide(
     }
   }
 
-  // The history is the last week's, and then exactly the messages that have just gone out.
-  spec week = promises.last_week(old @past, now)
+  // The history is the last week's, less just the messages that are withdrawn, and then exactly the
+  // messages that have just gone out.
+  spec week = promises.taken_back(promises.last_week(old @past, now), withdrawn)
 
   claim week.is_prefix_of(@past.interruptions)
   claim promises.are_entries_for(
@@ -110,7 +111,7 @@ pub fn Allowance.decide(
   // Nothing ordinary goes out less than either gap from another, in this call or in the last week.
   claim if policy.gap_minutes > 0 or preferences.gap_minutes > 0 { interruptions(result) <= 1 }
   claim if interruptions(result) > 0 {
-    every each in week {
+    every each in promises.last_week(old @past, now) {
       promises.are_apart(each.at, now, policy.gap_minutes)
         and promises.are_apart(each.at, now, preferences.gap_minutes)
     }
@@ -173,6 +174,7 @@ pub fn Allowance.decide(
     }
   }
 
+  // The room is worked out from the history as it was, so a withdrawal gives back no slot or gap.
   spec standing = promises.still_standing(old @waiting, withdrawn)
   spec room = Room.at(old @past, standing, policy, preferences, now)
 
@@ -188,7 +190,7 @@ pub fn Allowance.decide(
   }
 
   // Some score reaches the bar for that slot, and the winner's is at least the lowest bar.
-  spec had = messages_in(promises.earlier_today(old @past, preferences.zone, now))
+  spec had = messages_in(week.filter(each => promises.is_from_today(each, preferences.zone, now)))
   spec charged = promises.singles_in(week)
   spec waited = messages_of(result.folded + result.delayed)
 
@@ -268,8 +270,9 @@ pub fn Allowance.decide(
   }
 
   @past.forget_old(now)
-  prove @past.interruptions == week
   withdrawn_keys = Set.of(withdrawn.map(each => each.key()))
+  @past.withdraw(withdrawn_keys)
+  prove @past.interruptions == week
   delivered = history.all_messages(@past.interruptions)
   screened = screening.screen(@waiting, withdrawn_keys, arrivals, delivered, preferences, now)
   minute = preferences.zone.minute(now)
@@ -277,7 +280,6 @@ pub fn Allowance.decide(
   is_count_lost = @past.may_have_forgotten(preferences.zone, now)
   gap = gaps.around(@past, gaps.minutes(policy, preferences), now)
   var day = Day.new(policy, preferences, now, today, @waiting, withdrawn_keys, is_count_lost, gap)
-  prove today == promises.earlier_today(old @past, preferences.zone, now)
   prove identical(day.room(minute), room)
   ledger = Ledger.new(policy.shares, @past.charged_messages())
   var contest = Contest.new(policy, ledger, screened.entrants, history.all_messages(today))

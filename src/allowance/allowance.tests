@@ -710,3 +710,80 @@ test "a withdrawal that matches nothing leaves no trace" {
   expect phone.offer(at("10:00"), withdrawn: unmatched) == untouched.offer(at("10:00"))
   expect phone.allowance == untouched.allowance
 }
+
+test "a message that's withdrawn after it went out frees its id and its topic, across a restart" {
+  var phone = choosy_phone(3)
+  sent = message("a", 60, topic: "meetup")
+  _ = phone.offer(at("06:00"), [sent])
+  expect phone.offer(at("06:05"), withdrawn: [withdrawal("a")]).dropped == []
+  phone.allowance = json.decode_saved<Allowance>(json.encode(phone.allowance))
+  expect phone.offer(at("06:10"), [sent]).sent == [sent]
+}
+
+test "a withdrawn message uses none of its team's share, and adds nothing to the others'" {
+  var phone = phone_that_owes_groups()
+  offered = [message("a", 100), message("b", 95, team: "groups")]
+  expect sent_ids(phone.offer(at("09:00"), offered, [withdrawal("yesterday")])) == ["a"]
+}
+
+test "a withdrawn message doesn't give back its slot" {
+  var phone = eager_phone(1)
+  _ = phone.offer(at("09:00"), [message("a", 1)])
+  decision = phone.offer(at("09:10"), [message("a", 2)], [withdrawal("a")])
+  expect delayed_by(decision, "a") == :daily_limit(UsedUp { limit: 1 })
+}
+
+test "a withdrawn message doesn't lower the bar" {
+  var phone = choosy_phone(3)
+  phone.policy.paced = each(false, true)
+  _ = phone.offer(at("06:00"), [message("a", 110)])
+  var untouched = copy phone
+  expect phone.offer(at("16:00"), [message("b", 1)], [withdrawal("a")])
+    == untouched.offer(at("16:00"), [message("b", 1)])
+}
+
+test "a correction waits for the gap after the message that it replaces" {
+  var phone = spaced_phone()
+  decision = phone.offer(at("12:10"), [message("a", 2)], [withdrawal("a")])
+  expect delayed_by(decision, "a") == gap_after("a") and decision.next_check == at("13:00")
+  phone.allowance = json.decode_saved<Allowance>(json.encode(phone.allowance))
+  expect phone.offer(at("13:00") - 1us).sent == []
+  expect phone.offer(at("13:00")).sent == [message("a", 2)]
+}
+
+test "a digest that's withdrawn in full keeps its slot and its gap, and isn't sent again" {
+  var phone = digest_phone(2)
+  phone.preferences.gap_minutes = 10
+  phone.policy.digest_size = 1
+  _ = phone.offer(at("18:00"), [message("a", 2), message("b", 1)])
+  corrected = phone.offer(at("18:05"), [message("a", 3)], [withdrawal("a")])
+  expect delayed_by(corrected, "a") == :gap_after_digest
+  phone.allowance = json.decode_saved<Allowance>(json.encode(phone.allowance))
+  decision = phone.offer(at("18:10"))
+  expect sent_ids(decision) == ["a"] and decision.folded == []
+  expect phone.offer(at("18:30")).sent == []
+}
+
+test "a message can be withdrawn from an old save, wherever it is" {
+  [a, b, c, d] = ["a", "b", "c", "d"].map(id => {
+    `{"id":"` + id + `","team":"feed","topic":"t","value":1,"expires":"2027-01-09T00:00:00.000Z"}`
+  }) else panic("there are four")
+
+  saved = `{"past":{"interruptions":[{"at":"2027-01-08T08:00:00.000Z","content":{"single":`
+    + a
+    + `}},{"at":"2027-01-08T09:00:00.000Z","content":{"digest":[`
+    + b
+    + ","
+    + c
+    + `]}}]},`
+    + `"waiting":[{"message":`
+    + d
+    + `,"beaten_by":{"kind":"digest_slot"}}]}`
+  var phone = Phone { ..eager_phone(4), allowance: json.decode_saved<Allowance>(saved) }
+  offered = ["a", "b", "c", "d"].map(id => message(id, 5))
+  decision = phone.offer(at("10:00"), offered, ["a", "b", "d"].map(id => withdrawal(id)))
+  expect decision.dropped.map(each => "{each.message.id} {each.cause.name}")
+    == ["d withdrawn", "c duplicate"]
+  expect sent_ids(decision) == ["a", "b"]
+  expect decision.delayed.map(each => each.message) == [message("d", 5)]
+}

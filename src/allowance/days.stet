@@ -23,7 +23,7 @@ pub type Day {
   policy: read Policy,
   pub readonly preferences: read Preferences,
   pub readonly used: Size,
-  singles: Size,  // How many of those slots went to a message on its own.
+  singles: Size,  // How many of those slots went to a message on its own, even if it was withdrawn.
   digest_minute: Minute?,
   digest_timing: DigestTiming,
   has_had_digest: Bool,
@@ -73,7 +73,7 @@ pub fn Day.new(
     policy,
     preferences,
     used: today.size,
-    singles: today.count(each => each.content is :single(_)),
+    singles: today.count(each => each.content is :single(_) | :withdrawn(_)),
     digest_minute,
     digest_timing,
     has_had_digest,

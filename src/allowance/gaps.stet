@@ -30,6 +30,7 @@ pub fn around(past: History, gap_minutes: GapMinutes, now: Moment) -> Gap? {
   blocker = latest else return after_forgotten(past, length, now)
   obstacle: Obstacle = match blocker.content {
     :single(message) => :gap_after_message(Rival.of(message))
+    :withdrawn(name) => :gap_after_message(name)
     :digest(_) => :gap_after_digest
   }
 

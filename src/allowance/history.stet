@@ -2,7 +2,8 @@
 
 import json { Json }
 import time { Date }
-import ./candidates { Message }
+import ./candidates { Message, MessageKey }
+import ./decisions { Rival }
 import ./local_time { TimeZone }
 import ./promises { are_entries_for, count_at, count_today, last_week }
 
@@ -14,7 +15,10 @@ pub data Interruption {
   content: Content,
 }
 
-pub type Content = single(Message) | digest(List<Message>)
+pub type Content =
+  | single(Message)
+  | digest(List<Message>)  // It's empty if all of its lines have been withdrawn.
+  | withdrawn(Rival)       // It went out on its own. Its name is kept for what its gap holds up.
 
 pub fn all_messages(interruptions: [Interruption]) -> List<Message> {
   claim result == promises.messages_in(interruptions)
@@ -24,6 +28,7 @@ pub fn all_messages(interruptions: [Interruption]) -> List<Message> {
     match interruption.content {
       :single(message) => messages.push(message)
       :digest(folded) => messages.extend(folded)
+      :withdrawn(_) => {}
     }
   }
 
@@ -64,6 +69,20 @@ pub fn History.record(
 
   if not folded.is_empty() {
     @interruptions.push(Interruption { at: now, date, content: :digest(folded) })
+  }
+}
+
+// The entries themselves stay, since the phone has buzzed. Otherwise a team could get round the
+// daily limit and the gap by withdrawing what it sends.
+pub fn History.withdraw(edit self, keys: Set<MessageKey>) {
+  for edit each in @interruptions {
+    match edit each.content {
+      :single(message) => {
+        if keys.has(message.key()) { each.content = :withdrawn(Rival.of(message)) }
+      }
+      :digest(lines) => lines.retain(line => not keys.has(line.key()))
+      :withdrawn(_) => {}
+    }
   }
 }
 

@@ -24,7 +24,8 @@ pub data Delivery {
   stamp: Stamp,
   message: Message,
   is_folded: Bool,
-  has_lapsed: Bool = false,  // It's been a week old, even if the clock has gone back since.
+  has_lapsed: Bool = false,    // It's been a week old, even if the clock has gone back since.
+  is_withdrawn: Bool = false,  // It has still taken a slot, and started a gap.
 }
 
 pub data Model {
@@ -43,6 +44,7 @@ pub fn Model.decide(edit self, arrivals: [Candidate], withdrawn: [Withdrawal] = 
   clock = tzdata.load("{@preferences.zone}") else panic("that's a zone")
   for edit past in @deliveries {
     if @now - past.stamp.at >= 168h { past.has_lapsed = true }
+    if is_named(past.message, withdrawn) { past.is_withdrawn = true }
   }
 
   var fates = Fates {}
@@ -117,7 +119,9 @@ fn Model.deliver(edit self, clock: zone.Zone, index: Int, is_folded: Bool) -> Me
   message
 }
 
-fn Model.this_week(self) -> List<Delivery> { @deliveries.filter(past => not past.has_lapsed) }
+fn Model.this_week(self) -> List<Delivery> {
+  @deliveries.filter(past => not past.has_lapsed and not past.is_withdrawn)
+}
 
 fn Model.has_gone_back(self, clock: zone.Zone) -> Bool {
   today = clock.to_local(@now).date
@@ -256,6 +260,7 @@ fn Model.bar(self, clock: zone.Zone) -> Int? {
 fn Model.score(self, clock: zone.Zone, index: Int) -> Int {
   var score: Int = @waiting[index].value
   for past in @deliveries {
+    if past.is_withdrawn { continue }
     if past.message.topic == @waiting[index].topic and @is_today(clock, past.stamp) {
       score = score * (100 - @policy.repeat_discount_percent) / 100
     }
@@ -341,7 +346,7 @@ fn Model.obstacle(self, clock: zone.Zone, index: Int) -> Obstacle {
   }
 
   earlier = @deliveries.last_where(past => {
-    past.message.topic == message.topic and @is_today(clock, past.stamp)
+    not past.is_withdrawn and past.message.topic == message.topic and @is_today(clock, past.stamp)
   })
 
   :repeated_topic(rival((earlier else panic("only a repeat scores less than its value")).message))

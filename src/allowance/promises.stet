@@ -7,7 +7,7 @@ import time { Date }
 import ./candidates { Candidate, Message, SafetyNotice, Withdrawal }
 import ./days { DigestTiming }
 import ./decisions { Decision, Dropped, Obstacle, Rival, RunnerUp, Waiting }
-import ./history { History, Interruption }
+import ./history { Content, History, Interruption }
 import ./local_time { TimeZone }
 import ./person { Preferences }
 import ./policies { Policy, Share }
@@ -38,6 +38,7 @@ pub spec fn messages_in(entries: [Interruption]) -> [Message] {
   entries.flat_map(entry => match entry.content {
     :single(message) => [message]
     :digest(lines) => lines
+    :withdrawn(_) => []
   })
 }
 
@@ -53,6 +54,7 @@ pub spec fn are_entries_for(
     entry.at == now and entry.date == zone.date(now) and match entry.content {
       :single(message) => index < sent.size and message == sent[index]
       :digest(lines) => index == sent.size and lines == folded
+      :withdrawn(_) => false
     }
   }
 }

@@ -57,6 +57,7 @@ pub spec fn blocker(
 
   match entry.content {
     :single(message) => gap_after(message)
+    :withdrawn(name) => :gap_after_message(name)
     :digest(_) => :gap_after_digest
   }
 }

@@ -80,7 +80,7 @@ pub spec fn Room.at(
     preferences,
     minute: preferences.zone.minute(now),
     used: today.size,
-    singles: today.count(each => each.content is :single(_)),
+    singles: today.count(each => each.content is not :digest(_)),
     digest_minute: digest_minute(preferences, preferences.zone.date(now)),
     digest_timing: digest_timing(waiting, preferences, now),
     has_had_digest: any each in today { each.content is :digest(_) },

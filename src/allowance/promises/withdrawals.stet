@@ -17,3 +17,17 @@ pub spec fn times_waiting(message: Message, waiting: [Waiting]) -> Int {
 pub spec fn times_withdrawn(message: Message, dropped: [Dropped]) -> Int {
   dropped.count(each => each.message == message and each.cause == :withdrawn)
 }
+
+// Every entry keeps its place, its time and its date, and loses only the withdrawn messages.
+pub spec fn taken_back(entries: [Interruption], withdrawn: [Withdrawal]) -> [Interruption] {
+  entries.map(entry => Interruption { ..entry, content: what_is_left(entry.content, withdrawn) })
+}
+
+spec fn what_is_left(content: Content, withdrawn: [Withdrawal]) -> Content {
+  match content {
+    :single(message) if is_withdrawn(message, withdrawn) =>
+      :withdrawn(Rival { id: message.id, team: message.team })
+    :digest(lines) => :digest(lines.filter(line => not is_withdrawn(line, withdrawn)))
+    else => content
+  }
+}
