@@ -5,6 +5,7 @@ import random
 import tzdata
 import ../allowance {
   Allowance, Candidate, Decision, GapMinutes, Message, Percent, Policy, Preferences, SafetyNotice,
+  Withdrawal,
 }
 import ../model { Fates, Model }
 import ../samples { clock, moment, quiet, zone_named }
@@ -87,6 +88,7 @@ type Step =
   | pace(Bool)
   | policy_gap(GapMinutes)
   | own_gap(GapMinutes)
+  | withdraw(back: Few, team: Team?, correction: Offer?)  // It may name another team than its own.
   | notice
   | restart  // The service goes on from what it saved.
 
@@ -95,6 +97,7 @@ type Run {
   allowance: Allowance = Allowance.new(),
   next_check: Moment? = none,
   ids: Int = 0,
+  offered: List<Message> = [],
 }
 
 // Every run starts shortly before Europe changes its clocks.
@@ -113,9 +116,9 @@ fn Run.new(starts_in_autumn: Bool) -> Run {
   }
 }
 
-fn Run.decide(edit self, arrivals: [Candidate] = []) {
-  decision = @allowance.decide(@model.policy, @model.preferences, @model.now, arrivals)
-  expected = @model.decide(arrivals)
+fn Run.decide(edit self, arrivals: [Candidate] = [], withdrawn: [Withdrawal] = []) {
+  decision = @allowance.decide(@model.policy, @model.preferences, @model.now, arrivals, withdrawn)
+  expected = @model.decide(arrivals, withdrawn)
   expect fates(decision) == expected
   @next_check = decision.next_check
   expect (@next_check is none) == decision.delayed.is_empty()
@@ -160,9 +163,27 @@ fn Run.offer(edit self, offers: [Offer]) {
     message = @message(offer)
     if offer.follows_notice { arrivals.push(:safety(SafetyNotice { id: message.id })) }
     arrivals.push(:ordinary(message))
+    @offered.push(message)
   }
 
   @decide(arrivals)
+}
+
+// Withdraws a recent offer and a recent delivery. A correction takes the id of the first of them.
+fn Run.withdraw(edit self, back: Few, team: Team?, correction: Offer?) {
+  var named = List<Message>()
+  if @offered.get(@offered.size - 1 - back) is some(message) { named.push(message) }
+  if @model.deliveries.get(@model.deliveries.size - 1 - back) is some(past) {
+    named.push(past.message)
+  }
+
+  withdrawn = named.map(each => Withdrawal { team: team?.name else each.team, id: each.id })
+  var arrivals = List<Candidate>()
+  if correction is some(offer) and named.first() is some(mistake) {
+    arrivals.push(:ordinary(Message { ..@message(offer), team: mistake.team, id: mistake.id }))
+  }
+
+  @decide(arrivals, withdrawn)
 }
 
 fn Run.restart(edit self) {
@@ -185,6 +206,7 @@ fn Run.take_step(edit self, step: Step) {
   match step {
     :offer(a, b, c) => return @offer([a, b, c])
     :notice => return @decide([:safety(SafetyNotice { id: "m{@ids}" })])
+    :withdraw(back, team, correction) => return @withdraw(back, team, correction)
     :restart => @restart()
     :wait(quarter_hours) => @wait(Int(quarter_hours) * 15m)
     :outage(hours) => @model.now += Int(hours) * 1h
@@ -345,6 +367,27 @@ test "the library agrees with the plain model while gaps come and go" {
   }
 }
 
+fn random_withdrawal(edit rng: random.Rng) -> Step {
+  team: Team? = if rng.chance(0.2) { pick(edit rng, Team.all) } else { none }
+  :withdraw(rng.below(4), team, if rng.chance(0.5) { random_offer(edit rng) } else { none })
+}
+
+test "the library agrees with the plain model while teams withdraw and correct messages" {
+  set_time_limit(120s)
+  seed = each(700..720)
+  var rng = random.new(seed), run = Run.new(starts_in_autumn: seed % 2 == 0)
+  for _ in 0..200 {
+    run.take_step(match rng.below(40) {
+      0 => :own_gap(random_gap(edit rng))
+      1 => :pace(rng.chance(0.5))
+      2 => :retune(random_tuning(edit rng))
+      3 => :set_back(u8(rng.below(16)))
+      4..=15 => random_withdrawal(edit rng)
+      else => random_step(edit rng)
+    })
+  }
+}
+
 // The model is asked at only two moments of each wait, which could miss a digest's hour.
 test "a service that calls every minute gets nothing before the next check" {
   set_time_limit(120s)
@@ -372,6 +415,7 @@ test "the library agrees with the plain model around the digest's time" {
   set_time_limit(120s)
   seed = each(400..440)
   has_gaps = each(false, true)
+  has_withdrawals = each(false, true)
   var rng = random.new(seed), run = Run.new(starts_in_autumn: seed % 2 == 0)
   run.take_step(:retune(random_tuning(edit rng)))
   run.take_step(:sleep(if rng.chance(0.5) { none } else { pick(edit rng, Sleep.all) }))
@@ -388,6 +432,7 @@ test "the library agrees with the plain model around the digest's time" {
         0 => :mute(pick(edit rng, Team.all), none)
         1 => :limit(u8(rng.below(6)))
         2 | 3 => :restart
+        4 | 5 if has_withdrawals => random_withdrawal(edit rng)
         else => :offer(random_offer(edit rng), random_offer(edit rng), random_offer(edit rng))
       })
     }
@@ -400,6 +445,7 @@ data Call {
   digest_at: allowance.ClockTime?,
   now: Moment,
   arrivals: List<Candidate>,
+  withdrawn: List<Withdrawal>,
 }
 
 test "any settings and any clock get a decision on every candidate" (
@@ -408,10 +454,10 @@ test "any settings and any clock get a decision on every candidate" (
 ) {
   var person = Allowance.new()
   for call in calls {
-    Call { place, quiet_hours, digest_at, now, arrivals } = call
+    Call { place, quiet_hours, digest_at, now, arrivals, withdrawn } = call
     preferences = Preferences { zone: zone_named(place.zone), quiet_hours, digest_at }
     considered = person.waiting.size + arrivals.size
-    decision = person.decide(policy, preferences, now, arrivals)
+    decision = person.decide(policy, preferences, now, arrivals, withdrawn)
     delivered = decision.safety_notices.size + decision.sent.size + decision.folded.size
     expect delivered + decision.delayed.size + decision.dropped.size == considered
     if decision.next_check is some(next) { expect next > now }
