@@ -112,3 +112,14 @@ test "a gap of more than a day is refused" with scenarios {
     }
   })
 }
+
+test "a withdrawal without a team or an id is refused" with scenarios {
+  (given, missing) = each(("id", "team"), ("team", "id"))
+  with_tool(() => {
+    input = event("09:00", "ann", `"withdrawn":[{"` + given + `":"1"}]`)
+    expect run_command("policy", input: input) == CommandResult {
+      exit_code: 1,
+      stderr: "allowance: line 1: \"withdrawn[0].{missing}\": is needed\n",
+    }
+  })
+}

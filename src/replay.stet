@@ -1,7 +1,7 @@
 // Plays the part of the notification service: it keeps an allowance for each person, passes events
 // to it, and calls it back when it asks.
 
-import allowance { Allowance, Candidate, Decision, MessageKey, Policy, Preferences }
+import allowance { Allowance, Candidate, Decision, MessageKey, Policy, Preferences, Withdrawal }
 import json { Json }
 
 pub data Event {
@@ -9,6 +9,7 @@ pub data Event {
   person: Text,
   preferences: Preferences? = none,  // These replace all of the person's earlier ones.
   candidates: List<Candidate> = [],
+  withdrawn: List<Withdrawal> = [],
 }
 
 pub Event is Json
@@ -51,7 +52,7 @@ pub fn Replay.play<E>(edit self, event: Event, report: fn(Entry) fails E) {
 
   edit person = @people.get_or_insert_by(event.person, () => Person {})
   if event.preferences is some(preferences) { person.preferences = preferences }
-  @decide(event.person, event.at, event.candidates, report)
+  @decide(event.person, event.at, event.candidates, event.withdrawn, report)
 }
 
 // Lets time run on until every message has gone out or been dropped.
@@ -61,7 +62,9 @@ pub fn Replay.finish<E>(edit self, report: fn(Entry) fails E) {
 
 fn Replay.run_next_check<E>(edit self, report: fn(Entry) fails E) {
   check = @checks.pop(is_sooner) else return
-  if @people[check.person].next_check == check.at { @decide(check.person, check.at, [], report) }
+  if @people[check.person].next_check == check.at {
+    @decide(check.person, check.at, [], [], report)
+  }
 }
 
 fn Replay.decide<E>(
@@ -69,6 +72,7 @@ fn Replay.decide<E>(
   name: Str,
   at: Moment,
   arrivals: [Candidate],
+  withdrawn: [Withdrawal],
   report: fn(Entry) fails E,
 ) {
   edit person = @people[name]
@@ -78,7 +82,7 @@ fn Replay.decide<E>(
   }
 
   for each in person.allowance.waiting { _ = new_keys.swap_remove(each.message.key()) }
-  decision = person.allowance.decide(@policy, person.preferences, at, arrivals)
+  decision = person.allowance.decide(@policy, person.preferences, at, arrivals, withdrawn)
   for each in decision.dropped {
     // A new message can take a key in the very call that drops the one that had it.
     if each.beaten_by is not none { new_keys.add(each.message.key()) }

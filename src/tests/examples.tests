@@ -12,13 +12,20 @@ fn expect_lines(policy: Str, events: [Text], expected: [Str]) {
 }
 
 // Times are in January 2027 and UTC, as in 08T09:00:00.
-fn event(at: Str, candidates: [Text], person: Str = "ann", preferences: Str = "null") -> Text {
+fn event(
+  at: Str,
+  candidates: [Text],
+  person: Str = "ann",
+  preferences: Str = "null",
+  withdrawn: [Text] = [],
+) -> Text {
   `{"at":"2027-01-`
     + at
     + `Z","person":"`
     + person
     + `","preferences":`
     + preferences
+    + (if withdrawn.is_empty() { "" } else { `,"withdrawn":[` + withdrawn.join(",") + "]" })
     + `,"candidates":[`
     + candidates.join(",")
     + "]}"
@@ -351,5 +358,170 @@ test "a digest that's due inside a gap goes when that ends, unless it's too late
     "2027-01-08 18:50 bob delayed groups/b: beaten by the gap before the digest",
     "2027-01-08 19:40 ann folded  groups/b: beaten by the gap before the digest",
     "2027-01-08 20:10 bob sent    groups/b",
+  ])
+}
+
+fn withdrawal(team: Str, id: Str) -> Text { `{"team":"` + team + `","id":"` + id + `"}` }
+
+const flat_bar = `{"daily_limit":10,"highest_bar":50,"lowest_bar":50}`
+
+test "a message that's withdrawn in quiet hours is dropped, and another team's with its id is sent"
+    with scenarios {
+  events = [
+    event(
+      "08T06:00:00",
+      [offer("friends", "1", 90, topic: "comments"), offer("groups", "1", 80, topic: "votes")],
+      preferences: `{"quiet_hours":{"from":"22:00","until":"07:00"}}`,
+    ),
+    event("08T06:30:00", [], withdrawn: [withdrawal("friends", "1")]),
+  ]
+  expect_lines(flat_bar, events, [
+    "2027-01-08 06:00 ann delayed friends/1: beaten by quiet hours",
+    "2027-01-08 06:00 ann delayed groups/1: beaten by quiet hours",
+    "2027-01-08 06:30 ann dropped friends/1: withdrawn, beaten by quiet hours",
+    "2027-01-08 07:00 ann sent    groups/1",
+  ])
+}
+
+test "a correction of a waiting message gets a delayed line of its own" with scenarios {
+  events = [
+    event("08T09:00:00", [offer("events", "1", 30, topic: "meetup")]),
+    event(
+      "08T10:00:00",
+      [offer("events", "1", 40, expires: "08T12:00:00", topic: "meetup")],
+      withdrawn: [withdrawal("events", "1")],
+    ),
+  ]
+  expect_lines(flat_bar, events, [
+    "2027-01-08 09:00 ann delayed events/1: beaten by a bar of 50, with a score of 30",
+    "2027-01-08 10:00 ann dropped events/1: withdrawn, beaten by a bar of 50, with a score of 30",
+    "2027-01-08 10:00 ann delayed events/1: beaten by a bar of 50, with a score of 40",
+    "2027-01-08 12:00 ann dropped events/1: expired, beaten by a bar of 50, with a score of 40",
+  ])
+}
+
+test "a correction of a sent message is neither a duplicate nor a repeat" with scenarios {
+  events = [
+    event("08T09:00:00", [offer("events", "1", 70, topic: "meetup")]),
+    event("08T09:10:00", [offer("events", "1", 70, topic: "meetup")]),
+    event("08T09:20:00", [offer("events", "1", 70, topic: "meetup")], withdrawn: [
+      withdrawal("events", "1"),
+    ]),
+    event("08T09:30:00", [offer("events", "1", 70, topic: "meetup")]),
+  ]
+  expect_lines(flat_bar, events, [
+    "2027-01-08 09:00 ann sent    events/1",
+    "2027-01-08 09:10 ann dropped events/1: duplicate",
+    "2027-01-08 09:20 ann sent    events/1",
+    "2027-01-08 09:30 ann dropped events/1: duplicate",
+  ])
+}
+
+test "what a withdrawn message had discounted is judged afresh at once" with scenarios {
+  events = [
+    event("08T09:00:00", [offer("friends", "1", 80, topic: "photos")]),
+    event("08T09:30:00", [offer("groups", "2", 70, topic: "photos")]),
+    event("08T10:00:00", [], withdrawn: [withdrawal("friends", "1")]),
+  ]
+  expect_lines(flat_bar, events, [
+    "2027-01-08 09:00 ann sent    friends/1",
+    "2027-01-08 09:30 ann delayed groups/2: beaten by friends/1 on the same topic",
+    "2027-01-08 10:00 ann sent    groups/2",
+  ])
+}
+
+test "a withdrawn message uses none of its team's share" with scenarios {
+  events = [
+    event("08T09:00:00", [offer("friends", "1", 80, topic: "photos")]),
+    event(
+      "09T09:00:00",
+      [
+        offer("friends", "2", 80, expires: "09T10:00:00", topic: "comments"),
+        offer("groups", "1", 75, expires: "09T10:00:00", topic: "votes"),
+      ],
+      withdrawn: [withdrawal("friends", "1")],
+    ),
+  ]
+  policy = `{"daily_limit":1,"highest_bar":50,"lowest_bar":50,"shares":{"friends":1,"groups":1}}`
+  expect_lines(policy, events, [
+    "2027-01-08 09:00 ann sent    friends/1",
+    "2027-01-09 09:00 ann sent    friends/2",
+    "2027-01-09 09:00 ann delayed groups/1: beaten by friends/2",
+    "2027-01-09 10:00 ann dropped groups/1: expired, beaten by friends/2",
+  ])
+}
+
+test "a message can be withdrawn just before its digest or after it, and the rest stands"
+    with scenarios {
+  events = [
+    event(
+      "08T18:00:00",
+      [
+        offer("friends", "1", 40, topic: "photos"),
+        offer("friends", "2", 30, topic: "comments"),
+        offer("friends", "3", 20, topic: "birthdays"),
+      ],
+      preferences: `{"digest_at":"19:00"}`,
+    ),
+    event("08T19:00:00", [], withdrawn: [withdrawal("friends", "1")]),
+    event(
+      "09T09:00:00",
+      [
+        offer("friends", "2", 60, expires: "09T10:00:00", topic: "comments"),
+        offer("friends", "3", 60, expires: "09T10:00:00", topic: "birthdays"),
+      ],
+      withdrawn: [withdrawal("friends", "2")],
+    ),
+  ]
+  expect_lines(flat_bar, events, [
+    "2027-01-08 18:00 ann delayed friends/1: beaten by a bar of 50, with a score of 40",
+    "2027-01-08 18:00 ann delayed friends/2: beaten by a bar of 50, with a score of 30",
+    "2027-01-08 18:00 ann delayed friends/3: beaten by a bar of 50, with a score of 20",
+    "2027-01-08 19:00 ann dropped friends/1: withdrawn, beaten by a bar of 50, with a score of 40",
+    "2027-01-08 19:00 ann folded  friends/2: beaten by a bar of 50, with a score of 30",
+    "2027-01-08 19:00 ann folded  friends/3: beaten by a bar of 50, with a score of 20",
+    "2027-01-09 09:00 ann sent    friends/2",
+    "2027-01-09 09:00 ann dropped friends/3: duplicate",
+  ])
+}
+
+test "a withdrawal that matches nothing or is repeated does nothing" with scenarios {
+  events = [
+    event("08T09:00:00", [offer("friends", "1", 30, expires: "08T12:00:00", topic: "photos")]),
+    event("08T10:00:00", [], withdrawn: [withdrawal("groups", "1"), withdrawal("friends", "2")]),
+    event("08T10:00:00", [], "bob", withdrawn: [withdrawal("friends", "1")]),
+    event("08T11:00:00", [offer("friends", "2", 60, topic: "comments")]),
+    event(
+      "08T12:00:00",
+      [`{"kind":"safety","id":"1"}`],
+      preferences: `{"muted_teams":["friends"]}`,
+      withdrawn: [withdrawal("friends", "1"), withdrawal("friends", "1")],
+    ),
+  ]
+  expect_lines(flat_bar, events, [
+    "2027-01-08 09:00 ann delayed friends/1: beaten by a bar of 50, with a score of 30",
+    "2027-01-08 11:00 ann sent    friends/2",
+    "2027-01-08 12:00 ann dropped friends/1: withdrawn, beaten by a bar of 50, with a score of 30",
+    "2027-01-08 12:00 ann sent    1: a safety notice",
+  ])
+}
+
+test "a correction waits for the gap and for a slot, since the mistake has buzzed" with scenarios {
+  same = offer("events", "1", 70)
+  taken_back = [withdrawal("events", "1")]
+  events = [
+    event("08T09:00:00", [same]),
+    event("08T09:10:00", [same], withdrawn: taken_back),
+    event("08T09:20:00", [same], withdrawn: taken_back),
+    event("08T12:00:00", [same], withdrawn: taken_back),
+  ]
+  expect_lines(`{"daily_limit":2,"highest_bar":50,"lowest_bar":50,"gap_minutes":60}`, events, [
+    "2027-01-08 09:00 ann sent    events/1",
+    "2027-01-08 09:10 ann delayed events/1: beaten by the gap after events/1",
+    "2027-01-08 09:20 ann dropped events/1: withdrawn, beaten by the gap after events/1",
+    "2027-01-08 09:20 ann delayed events/1: beaten by the gap after events/1",
+    "2027-01-08 10:00 ann sent    events/1",
+    "2027-01-08 12:00 ann delayed events/1: beaten by the daily limit of 2",
+    "2027-01-08 23:00 ann dropped events/1: expired, beaten by the daily limit of 2",
   ])
 }

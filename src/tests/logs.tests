@@ -1,6 +1,8 @@
 // Runs the real main on random logs, and checks every line against the library's own decisions.
 
-import allowance { Allowance, Candidate, ClockTime, Message, Obstacle, Policy, Preferences }
+import allowance {
+  Allowance, Candidate, ClockTime, Message, Obstacle, Policy, Preferences, Withdrawal,
+}
 import json
 import random
 import server/scenarios { run_command }
@@ -26,7 +28,7 @@ fn expected_lines(policy: Policy, events: [Event]) -> List<Text> {
     service.run_checks(before: event.at)
     index = names.find(event.person) else panic("that's a reader")
     if event.preferences is some(chosen) { service.readers[index].preferences = chosen }
-    service.decide(index, event.at, event.candidates)
+    service.decide(index, event.at, event.candidates, event.withdrawn)
   }
 
   service.run_checks(before: none)
@@ -40,10 +42,18 @@ fn Service.run_checks(edit self, before: Moment?) {
   }
 }
 
-fn Service.decide(edit self, index: Int, at: Moment, arrivals: [Candidate]) {
+fn Service.decide(
+  edit self,
+  index: Int,
+  at: Moment,
+  arrivals: [Candidate],
+  withdrawn: [Withdrawal] = [],
+) {
   edit reader = @readers[index]
-  announced = reader.allowance.waiting.map(each => each.message)
-  decision = reader.allowance.decide(@policy, reader.preferences, at, arrivals)
+  announced = reader.allowance.waiting
+    .map(each => each.message)
+    .filter(each => not withdrawn.has(Withdrawal { team: each.team, id: each.id }))
+  decision = reader.allowance.decide(@policy, reader.preferences, at, arrivals, withdrawn)
   reader.next_check = decision.next_check
 
   start = "{reader.preferences.zone.format(at)} {reader.name}"
@@ -146,6 +156,18 @@ fn random_candidate(edit rng: random.Rng, now: Moment) -> Candidate {
   })
 }
 
+// Some name the event's own candidates, which makes those corrections.
+fn random_withdrawals(edit rng: random.Rng, candidates: [Candidate]) -> List<Withdrawal> {
+  var withdrawn = List<Withdrawal>()
+  for each in candidates + List.filled_by(8, _ => random_candidate(edit rng, Moment.epoch())) {
+    if each is :ordinary(message) and rng.chance(0.5) {
+      withdrawn.push(Withdrawal { team: message.team, id: message.id })
+    }
+  }
+
+  withdrawn
+}
+
 // Events fall on the hour, so that they often meet each other, an expiry or a digest.
 fn random_log(edit rng: random.Rng) -> List<Event> {
   var events = List<Event>(), at = Moment.from_seconds(1_806_105_600)  // 2027-03-27, 00:00 UTC.
@@ -154,6 +176,10 @@ fn random_log(edit rng: random.Rng) -> List<Event> {
     var event = Event { at, person: names[rng.below(names.size)] }
     if rng.chance(0.2) { event.preferences = random_preferences(edit rng) }
     for _ in 0..rng.below(6) { event.candidates.push(random_candidate(edit rng, at)) }
+    if rng.chance(0.3) {
+      event.withdrawn = random_withdrawals(edit rng, event.candidates)
+    }
+
     events.push(event)
   }
 
