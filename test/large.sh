@@ -3,10 +3,11 @@
 set -e
 policy=$(dirname "$0")/../demo/policy.json
 gap=0
+withdraws=0  # The chance that an event withdraws each candidate of the person's last one.
 
 # Writes a day of events: $1 people, who each get $2 batches of $3 candidates.
 write_day() {
-  awk -v people="$1" -v batches="$2" -v size="$3" 'BEGIN {
+  awk -v people="$1" -v batches="$2" -v size="$3" -v withdraws=$withdraws 'BEGIN {
     split("friends groups events growth", teams)
     for (batch = 0; batch < batches; batch++) for (person = 0; person < people; person++) {
       minute = int(batch * 1440 / batches)
@@ -16,10 +17,20 @@ write_day() {
         printf "\"preferences\":{\"zone\":\"Europe/Berlin\",\"digest_at\":\"19:00\","
         printf "\"quiet_hours\":{\"from\":\"22:00\",\"until\":\"07:00\"}},"
       }
+      if (withdraws && batch > 0) {
+        printf "\"withdrawn\":["
+        count = 0
+        for (earlier = id - people * size; earlier < id - (people - 1) * size; earlier++) {
+          if (rand() >= withdraws) continue
+          printf "%s{\"team\":\"%s\",\"id\":\"m%d\"}", (count++ ? "," : ""), team[earlier], earlier
+        }
+        printf "],"
+      }
       printf "\"candidates\":["
       for (i = 0; i < size; i++) {
+        team[id + 0] = teams[1 + int(rand() * 4)]
         printf "%s{\"kind\":\"ordinary\",\"id\":\"m%d\",", (i ? "," : ""), id++
-        printf "\"team\":\"%s\",\"topic\":\"t%d\",", teams[1 + int(rand() * 4)], rand() * 9
+        printf "\"team\":\"%s\",\"topic\":\"t%d\",", team[id - 1], rand() * 9
         printf "\"value\":%d,\"expires\":\"2027-01-10T00:00:00Z\"}", rand() * 100
       }
       print "]}"
@@ -56,3 +67,8 @@ gap=90
 sed "s/^{/{\"paced\": true, \"gap_minutes\": $gap, /" "$policy" > paced.json
 policy=paced.json
 check_days
+
+withdraws=0.5
+check_day 5000 20 1
+check_day 1 2 100000  # half of a flood is withdrawn at once
+grep -q ': withdrawn, ' out
