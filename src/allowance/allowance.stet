@@ -23,6 +23,7 @@ import ./promises {
 import ./screening
 import ./shares { Ledger }
 import ./wakeups
+import ./withdrawals { Withdrawals }
 
 pub type DigestSize = policies.DigestSize
 
@@ -150,9 +151,11 @@ pub fn Allowance.decide(
       }
   }
 
-  // It doesn't go out or wait on, unless this call offers it anew.
-  claim every message in accepted(result) {
-    not is_withdrawn(message, withdrawn) or times_offered(message, [], arrivals) > 0
+  // It doesn't go out or wait on, and only a new offer in this call can take its place.
+  claim every message: Message {
+    if is_withdrawn(message, withdrawn) {
+      promises.times_accepted(message, result) <= times_offered(message, [], arrivals)
+    }
   }
 
   // A dropped message is given its true cause, and still names what had kept it waiting.
@@ -190,7 +193,7 @@ pub fn Allowance.decide(
   }
 
   // Some score reaches the bar for that slot, and the winner's is at least the lowest bar.
-  spec had = messages_in(week.filter(each => promises.is_from_today(each, preferences.zone, now)))
+  spec had = messages_in(promises.earlier_today(week, preferences.zone, now))
   spec charged = promises.singles_in(week)
   spec waited = messages_of(result.folded + result.delayed)
 
@@ -270,17 +273,24 @@ pub fn Allowance.decide(
   }
 
   @past.forget_old(now)
-  withdrawn_keys = Set.of(withdrawn.map(each => each.key()))
-  @past.withdraw(withdrawn_keys)
+  spec remembered = @past.interruptions
+  prove remembered == promises.last_week(old @past, now)
+  taken_back = Withdrawals.new(withdrawn)
+  @past.withdraw(taken_back)
   prove @past.interruptions == week
   delivered = history.all_messages(@past.interruptions)
-  screened = screening.screen(@waiting, withdrawn_keys, arrivals, delivered, preferences, now)
+  screened = screening.screen(@waiting, taken_back, arrivals, delivered, preferences, now)
   minute = preferences.zone.minute(now)
   today = @past.on_same_day(preferences.zone, now)
   is_count_lost = @past.may_have_forgotten(preferences.zone, now)
   gap = gaps.around(@past, gaps.minutes(policy, preferences), now)
-  var day = Day.new(policy, preferences, now, today, @waiting, withdrawn_keys, is_count_lost, gap)
+  var day = Day.new(policy, preferences, now, today, @waiting, taken_back, is_count_lost, gap)
+  prove today == promises.earlier_today(week, preferences.zone, now)
+  spec gap_minutes = promises.gap_minutes(policy, preferences)
+  proof promises.slots_stay_used(remembered, withdrawn, preferences.zone, now)
+  proof promises.gap_stays(remembered, withdrawn, @past.latest_forgotten, gap_minutes, now)
   prove identical(day.room(minute), room)
+
   ledger = Ledger.new(policy.shares, @past.charged_messages())
   var contest = Contest.new(policy, ledger, screened.entrants, history.all_messages(today))
 

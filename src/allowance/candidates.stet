@@ -21,8 +21,6 @@ pub fn Message.key(self) -> MessageKey { MessageKey { team: @team, id: @id } }
 // A team's request to take back its message with this id.
 pub data Withdrawal { team: Text, id: Text }
 
-pub fn Withdrawal.key(self) -> MessageKey { MessageKey { team: @team, id: @id } }
-
 // An account safety notice. It has no team, topic or expiry, so it can't be muted or withdrawn,
 // can't expire and can't be charged to a team.
 pub data SafetyNotice { id: Text }

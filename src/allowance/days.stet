@@ -1,6 +1,6 @@
 // How much room a person's day has for ordinary notifications.
 
-import ./candidates { Message, MessageKey, Value }
+import ./candidates { Message, Value }
 import ./decisions { Obstacle, Rival, UsedUp, Waiting }
 import ./gaps { Gap }
 import ./history { Interruption }
@@ -8,6 +8,7 @@ import ./local_time { Minute }
 import ./person { DailyLimit, Preferences }
 import ./policies { Policy, WakingMinutes }
 import ./promises { Room }
+import ./withdrawals { Withdrawals }
 
 // A digest can go out up to this long after its time, so that a service that's a little late
 // doesn't miss it. After that, its slot is free for any message.
@@ -55,7 +56,7 @@ pub fn Day.new(
   now: Moment,
   today: [Interruption],
   waiting: [Waiting],
-  withdrawn: Set<MessageKey>,
+  withdrawals: Withdrawals,
   is_count_lost: Bool,
   take gap: Gap?,
 ) -> Day {
@@ -63,7 +64,7 @@ pub fn Day.new(
 
   date = preferences.zone.date(now)
   digest_minute = preferences.digest_minute(date)
-  digest_timing = time_digest(waiting, withdrawn, preferences, now)
+  digest_timing = time_digest(waiting, withdrawals, preferences, now)
   has_had_digest = today.any(each => each.content is :digest(_))
   length = gaps.minutes(policy, preferences) * 1m
   is_digest_near = length > 0s
@@ -88,11 +89,11 @@ pub fn Day.new(
 // from an older save counts as in time.
 fn time_digest(
   waiting: [Waiting],
-  withdrawn: Set<MessageKey>,
+  withdrawals: Withdrawals,
   preferences: Preferences,
   now: Moment,
 ) -> DigestTiming {
-  spec standing = waiting.filter(each => not withdrawn.has(each.message.key()))
+  spec standing = promises.still_standing(waiting, withdrawals.listed)
 
   claim result == promises.digest_timing(standing, preferences, now)
   claim if result != :missed and promises.digest_end(preferences, now) is some(deadline) {
@@ -107,7 +108,7 @@ fn time_digest(
   end = preferences.zone.first_reaches(date, start) + 1m
   if now < end { return :on_time }
   for each in waiting {
-    if withdrawn.has(each.message.key()) { continue }
+    if withdrawals.has(each.message) { continue }
     if preferences.mutes(each.message) or each.message.has_expired(now) { continue }
     offered_at = each.offered_at else return :late
     if offered_at < end { return :late }

@@ -2,10 +2,11 @@
 
 import json { Json }
 import time { Date }
-import ./candidates { Message, MessageKey }
+import ./candidates { Message }
 import ./decisions { Rival }
 import ./local_time { TimeZone }
 import ./promises { are_entries_for, count_at, count_today, last_week }
+import ./withdrawals { Withdrawals }
 
 pub const memory = 7 * 24h
 
@@ -74,13 +75,16 @@ pub fn History.record(
 
 // The entries themselves stay, since the phone has buzzed. Otherwise a team could get round the
 // daily limit and the gap by withdrawing what it sends.
-pub fn History.withdraw(edit self, keys: Set<MessageKey>) {
+pub fn History.withdraw(edit self, withdrawals: Withdrawals) {
+  claim @interruptions == promises.taken_back(old @interruptions, withdrawals.listed)
+  claim every at: Moment { count_at(self, at) == count_at(old self, at) }
+
   for edit each in @interruptions {
     match edit each.content {
       :single(message) => {
-        if keys.has(message.key()) { each.content = :withdrawn(Rival.of(message)) }
+        if withdrawals.has(message) { each.content = :withdrawn(Rival.of(message)) }
       }
-      :digest(lines) => lines.retain(line => not keys.has(line.key()))
+      :digest(lines) => lines.retain(line => not withdrawals.has(line))
       :withdrawn(_) => {}
     }
   }

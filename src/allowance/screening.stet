@@ -5,6 +5,7 @@ import ./contests { Entrant }
 import ./decisions { DropCause, Dropped, RunnerUp, Waiting }
 import ./person { Preferences }
 import ./promises { has_true_cause, is_wanted, keeps_reason, messages_of, times_offered, with_id }
+import ./withdrawals { Withdrawals }
 
 pub data Screened {
   safety_notices: List<SafetyNotice> = [],
@@ -13,6 +14,10 @@ pub data Screened {
 }
 
 pub spec fn Screened.entered(self) -> [Message] { @entrants.map(each => each.message) }
+
+spec fn Screened.times_listed(self, message: Message) -> Int {
+  @entrants.count(each => each.message == message) + @dropped.count(each => each.message == message)
+}
 
 spec fn Screened.is_tracked_by(self, taken: Set<MessageKey>, delivered: [Message]) -> Bool {
   every team: Text {
@@ -27,33 +32,41 @@ spec fn Screened.is_tracked_by(self, taken: Set<MessageKey>, delivered: [Message
 // The waiting messages are screened again each time, since they may have been muted meanwhile.
 pub fn screen(
   waiting: [Waiting],
-  withdrawn: Set<MessageKey>,
+  withdrawals: Withdrawals,
   arrivals: [Candidate],
   delivered: [Message],
   preferences: Preferences,
   now: Moment,
 ) -> Screened {
+  spec standing = promises.still_standing(waiting, withdrawals.listed)
+
   claim result.safety_notices == promises.safety_notices(arrivals)
   claim every each in result.entrants { is_wanted(each.message, preferences, now) }
   claim every each in result.entrants {
     if each.beaten_by is some(reason) {
-      not withdrawn.has(each.message.key()) and any earlier in waiting {
+      any earlier in standing {
         earlier.message == each.message and earlier.beaten_by == reason
       }
     }
   }
 
   claim every each in result.entrants {
-    promises.is_offer_time(each.message, each.offered_at, waiting, arrivals, now)
-  }
-
-  claim every each in result.entrants {
-    if withdrawn.has(each.message.key()) { each.offered_at == now }
+    promises.is_offer_time(each.message, each.offered_at, standing, arrivals, now)
   }
 
   claim every message: Message {
     promises.times_withdrawn(message, result.dropped)
-      == if withdrawn.has(message.key()) { promises.times_waiting(message, waiting) } else { 0 }
+      == if promises.is_withdrawn(message, withdrawals.listed) {
+        promises.times_waiting(message, waiting)
+      } else {
+        0
+      }
+  }
+
+  claim every message: Message {
+    if promises.is_withdrawn(message, withdrawals.listed) {
+      result.entrants.count(each => each.message == message) <= times_offered(message, [], arrivals)
+    }
   }
 
   claim every each in result.dropped { has_true_cause(each, preferences, now) }
@@ -78,13 +91,17 @@ pub fn screen(
 
   var screened = Screened {}
   var taken = Set.of(delivered.map(message => message.key()))  // And then each entrant's.
-  for each in waiting {
+  for index, each in waiting {
+    invariant every message: Message {
+      screened.times_listed(message) == promises.times_waiting(message, waiting[..index])
+    }
+
     invariant screened.is_tracked_by(taken, delivered)
     invariant every dropped in screened.dropped {
       dropped.cause != :duplicate or taken.has(dropped.message.key())
     }
 
-    cause: DropCause? = if withdrawn.has(each.message.key()) {
+    cause: DropCause? = if withdrawals.has(each.message) {
       :withdrawn
     } else {
       admit(each.message, edit taken, preferences, now)
@@ -99,7 +116,11 @@ pub fn screen(
     screened.add(entrant, cause)
   }
 
-  for arrival in arrivals {
+  for index, arrival in arrivals {
+    invariant every message: Message {
+      screened.times_listed(message) == times_offered(message, waiting, arrivals[..index])
+    }
+
     invariant screened.is_tracked_by(taken, delivered)
     invariant every dropped in screened.dropped {
       dropped.cause != :duplicate or taken.has(dropped.message.key())

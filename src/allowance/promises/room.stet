@@ -17,8 +17,8 @@ pub spec data Room {
   blocker: Obstacle?,  // It's none unless the call is inside the gap around a notification.
 }
 
-pub spec fn earlier_today(past: History, zone: TimeZone, now: Moment) -> [Interruption] {
-  last_week(past, now).filter(each => is_from_today(each, zone, now))
+pub spec fn earlier_today(week: [Interruption], zone: TimeZone, now: Moment) -> [Interruption] {
+  week.filter(each => is_from_today(each, zone, now))
 }
 
 // It's put off to the end of quiet hours, both before and after allowing for a change of the
@@ -74,7 +74,7 @@ pub spec fn Room.at(
   preferences: Preferences,
   now: Moment,
 ) -> Room {
-  today = earlier_today(past, preferences.zone, now)
+  today = earlier_today(last_week(past, now), preferences.zone, now)
   Room {
     policy,
     preferences,

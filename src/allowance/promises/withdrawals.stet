@@ -3,6 +3,7 @@
 part of promises
 
 pub spec fn is_withdrawn(message: Message, withdrawn: [Withdrawal]) -> Bool {
+  opaque
   any each in withdrawn { each.team == message.team and each.id == message.id }
 }
 
@@ -14,20 +15,74 @@ pub spec fn times_waiting(message: Message, waiting: [Waiting]) -> Int {
   waiting.count(each => each.message == message)
 }
 
+pub spec fn times_accepted(message: Message, decision: Decision) -> Int {
+  decision.sent.count(each => each == message)
+    + decision.folded.count(each => each.message == message)
+    + decision.delayed.count(each => each.message == message)
+}
+
 pub spec fn times_withdrawn(message: Message, dropped: [Dropped]) -> Int {
   dropped.count(each => each.message == message and each.cause == :withdrawn)
 }
 
 // Every entry keeps its place, its time and its date, and loses only the withdrawn messages.
 pub spec fn taken_back(entries: [Interruption], withdrawn: [Withdrawal]) -> [Interruption] {
-  entries.map(entry => Interruption { ..entry, content: what_is_left(entry.content, withdrawn) })
+  entries.map(entry => what_is_left(entry, withdrawn))
 }
 
-spec fn what_is_left(content: Content, withdrawn: [Withdrawal]) -> Content {
-  match content {
+pub spec fn what_is_left(entry: Interruption, withdrawn: [Withdrawal]) -> Interruption {
+  content: Content = match entry.content {
     :single(message) if is_withdrawn(message, withdrawn) =>
       :withdrawn(Rival { id: message.id, team: message.team })
     :digest(lines) => :digest(lines.filter(line => not is_withdrawn(line, withdrawn)))
-    else => content
+    else => entry.content
+  }
+
+  Interruption { ..entry, content }
+}
+
+// The same slots are used, by messages and by a digest.
+pub proof fn slots_stay_used(
+  entries: [Interruption],
+  withdrawn: [Withdrawal],
+  zone: TimeZone,
+  now: Moment,
+) {
+  spec before = earlier_today(entries, zone, now)
+  spec after = earlier_today(taken_back(entries, withdrawn), zone, now)
+
+  claim after.size == before.size
+  claim after.count(each => each.content is not :digest(_))
+    == before.count(each => each.content is not :digest(_))
+  claim (any each in after { each.content is :digest(_) })
+    == any each in before { each.content is :digest(_) }
+}
+
+pub proof fn gap_stays(
+  entries: [Interruption],
+  withdrawn: [Withdrawal],
+  forgotten: Moment?,
+  minutes: Int,
+  now: Moment,
+) {
+  claim blocker(taken_back(entries, withdrawn), forgotten, minutes, now)
+    == blocker(entries, forgotten, minutes, now)
+
+  same_entry_is_too_close(entries, withdrawn, minutes, now)
+}
+
+proof fn same_entry_is_too_close(
+  entries: [Interruption],
+  withdrawn: [Withdrawal],
+  minutes: Int,
+  now: Moment,
+) {
+  claim latest_too_close(taken_back(entries, withdrawn), minutes, now)
+    == latest_too_close(entries, minutes, now).map(entry => what_is_left(entry, withdrawn))
+
+  if entries.size > 0 {
+    spec rest = entries[..entries.size - 1]
+    same_entry_is_too_close(rest, withdrawn, minutes, now)
+    prove taken_back(entries, withdrawn)[..entries.size - 1] == taken_back(rest, withdrawn)
   }
 }
