@@ -30,9 +30,9 @@ That prints what became of each candidate, at the person's own time. An ordinary
     2027-01-08 19:00 ann folded  events/concert: beaten by a bar of 71, with a score of 30
 
 The events are JSON, one to a line and in order of time, from a file or from standard input. Each
-has `at` and `person`, and may have `preferences` and `candidates`. After the last one, time runs on
-until nothing is waiting. The command exits with 1 at a bad policy or event, and with 2 if a file
-can't be read.
+has `at` and `person`, and may have `preferences`, `candidates` and `withdrawn`. After the last one,
+time runs on until nothing is waiting. The command exits with 1 at a bad policy or event, and with 2
+if a file can't be read.
 
 ## Pace the day, and keep a gap
 
@@ -56,10 +56,35 @@ holds up a message of any value. A digest can also fall due inside a gap, after 
 or a notification the day before. It then goes when the gap ends, but only if a late digest still
 may. And a gap of 1440 leaves no time for a message ahead of a digest.
 
+## Take a message back, or correct it
+
+An event's `withdrawn` lists messages of that person's, each by its `team` and its `id`. A withdrawn
+message's id is free again, it doesn't discount its topic, and it uses none of its team's share.
+Withdrawals come first, so a correction can have the same id and come in the same event. Here a
+meetup moves twice, first while its message waits, and then after it has gone out:
+
+    {"at": "2027-01-08T09:00:00Z", "person": "ann", "candidates": [{"kind": "ordinary", "id": "1", "team": "events", "topic": "meetup", "value": 30, "expires": "2027-01-08T18:00:00Z"}]}
+    {"at": "2027-01-08T09:30:00Z", "person": "ann", "withdrawn": [{"team": "events", "id": "1"}], "candidates": [{"kind": "ordinary", "id": "1", "team": "events", "topic": "meetup", "value": 70, "expires": "2027-01-08T19:00:00Z"}]}
+    {"at": "2027-01-08T11:00:00Z", "person": "ann", "withdrawn": [{"team": "events", "id": "1"}], "candidates": [{"kind": "ordinary", "id": "1", "team": "events", "topic": "meetup", "value": 70, "expires": "2027-01-08T20:00:00Z"}]}
+
+`tmp/main demo/policy.json demo/correction.jsonl` prints:
+
+    2027-01-08 09:00 ann sent    events/1
+    2027-01-08 09:30 ann sent    events/1
+    2027-01-08 11:00 ann sent    events/1
+
+- A waiting message is dropped as `withdrawn`. One that has gone out, alone or in a digest, gets no
+  line, and it's the service's job to take it off the phone.
+- **What has gone out keeps its slot and its gap,** since the phone has buzzed. So a correction needs
+  a slot of its own, and may have to wait, or expire while it does.
+- A withdrawal that matches nothing does nothing. But one that's repeated after a correction has
+  taken the id takes back the correction, so don't retry an event that has already been decided.
+
 ## Use the library
 
-Keep an `Allowance` for each person. Call `decide` when candidates arrive, when the preferences or
-the policy change, and at the last decision's `next_check`. It reads no clock and sends nothing.
+Keep an `Allowance` for each person. Call `decide` when candidates arrive or are withdrawn, when the
+preferences or the policy change, and at the last decision's `next_check`. It reads no clock and
+sends nothing.
 
 ```stet
 import allowance { Allowance, Message, Policy, Preferences }
@@ -78,10 +103,16 @@ fn main() {
 }
 ```
 
+To correct that message, pass a `Withdrawal` along with the new one:
+
+    withdrawn = [Withdrawal { team: "friends", id: "tag-1" }]
+    ann.decide(policy, Preferences {}, later, [:ordinary(corrected)], withdrawn)
+
 A decision also lists what's `delayed` and `dropped`, with `beaten_by`. An `Allowance` can be saved
 as JSON. Make one person's calls one at a time, and save before you send, so that a crash can't
 refill their day. A release from before `gap_minutes` can't load a save in which a waiting message
-names a gap.
+names a gap. One from before withdrawals can't load a save that remembers a message as withdrawn
+after it went out on its own.
 
 With a wrong clock, the daily limit comes first, and that has a cost. An allowance forgets what's a
 week old, and sends nothing ordinary on or before a day that it has forgotten. So if something is
@@ -117,7 +148,7 @@ that's ahead also drops waiting messages as expired too soon.
 
 ## How it decides
 
-1. Safety notices go out. Muted, expired and duplicate messages are dropped.
+1. Safety notices go out. Withdrawn, muted, expired and duplicate messages are dropped.
 2. A message's score is its value, less the discounts for its topic.
 3. A slot is given away if no gap is in the way and a score reaches the bar, which is
    `lowest + (highest - lowest) × the part of the waking day that's left ÷ free slots`. With
@@ -147,7 +178,8 @@ These are proved of every call of `decide` that returns, under any policy and pr
 - Nothing muted or expired is sent or folded, and nothing worth less than `lowest_bar` is sent on
   its own.
 - The record from which limits, shares, repeats and duplicates are counted is the last seven days'
-  record, followed by exactly what was sent and folded. So a safety notice adds nothing to it.
+  record, less the withdrawn messages, followed by exactly what was sent and folded. So a safety
+  notice adds nothing to it.
 - If the clock goes back, nothing ordinary goes out on or before the date of the latest notification
   that the record has forgotten.
 
@@ -163,9 +195,17 @@ These are proved of every call of `decide` that returns, under any policy and pr
 - A digest goes out just when it's due and something is waiting. It keeps to `digest_size`, and
   leaves a message waiting only if it's full. Which messages it picks is only tested.
 - After the digest's minute, its slot is held and it's due only if a message that was offered by the
-  end of that minute, and isn't muted or expired, was waiting when the call began. Then it's due for
-  up to an hour, as the limit, quiet hours and the gap allow. A waiting message keeps the time of
-  its offer. That offering it again doesn't move that time is only tested.
+  end of that minute, and isn't withdrawn, muted or expired, was waiting when the call began. Then
+  it's due for up to an hour, as the limit, quiet hours and the gap allow. A waiting message keeps
+  the time of its offer. That offering it again doesn't move that time is only tested.
+
+**What a withdrawal does**
+- A waiting message with its team and id is dropped as withdrawn, and no other message is. It isn't
+  sent, folded or kept, though a new offer with that id can be, which inherits neither its reason
+  nor the time of its offer.
+- The record loses the messages with that team and id and no others, so they no longer count as
+  duplicates, as repeats or toward shares.
+- It gives back no slot and no gap, and doesn't allow the day a second digest.
 
 **What the teams are told**
 - Every message that was offered or waiting is marked just once, and the delayed ones are kept.
@@ -196,8 +236,8 @@ tested:
   from the top to check that they always say rightly which messages are waiting.
 
 The tests compare whole decisions, apart from `next_check`, with a plain model over months of random
-events. Those include changing policies and gaps, safety notices, clocks that go back and restarts
-from a saved allowance.
+events. Those include changing policies and gaps, safety notices, withdrawals and corrections, clocks
+that go back and restarts from a saved allowance.
 
 A call takes time in proportion to the messages that are waiting, times those that go out. The
 command replays 100,000 candidates for 5,000 people in two or three seconds, or about five with

@@ -1,5 +1,5 @@
 #!/bin/sh
-# Runs the demo through the built program, from a file and from a pipe.
+# Runs the demos through the built program, from a file and from a pipe.
 set -e
 demo=$(dirname "$0")/../demo
 
@@ -8,3 +8,6 @@ diff "$demo/day.txt" out
 
 cat "$demo/day.jsonl" | "$PROGRAM" "$demo/policy.json" > out
 diff "$demo/day.txt" out
+
+"$PROGRAM" "$demo/policy.json" "$demo/correction.jsonl" > out
+diff "$demo/correction.txt" out
