@@ -74,15 +74,18 @@
   the message. That's the one with the latest time, and of those the last to go out.
 - A message names the most telling thing that has beaten it: a rival, then the bar or a repeated
   topic, then a lack of slots or a gap, then quiet hours. Among equals, it names the latest.
-- Withdrawals come before a decision's candidates. A withdrawn message's id is free again, it doesn't
-  discount its topic, and it counts toward neither its team's share nor the total that's shared.
+- Withdrawals come before a decision's candidates. A withdrawn message's id is free again, it
+  doesn't discount its topic, and it counts toward neither its team's share nor the total that's
+  shared.
 - A waiting message that's withdrawn is dropped as `withdrawn`, even if it's also muted or expired,
-  and still names what beat it. One that has gone out gets no line, and the rest of its digest stands.
-- A digest keeps its slot and its gap, and is still that day's digest, even if all of it is withdrawn.
+  and still names what beat it. One that has gone out gets no line, and the rest of its digest
+  stands.
+- A digest keeps its slot and its gap, and is still that day's digest, even if all of it is
+  withdrawn.
 - A withdrawn message can still be named: by what it beat before, and by what its gap holds up.
 - A correction is a new message, so it's only in time for a late digest if its own offer was.
-- A withdrawal that matches nothing does nothing, and isn't remembered. So repeating one is harmless,
-  unless a correction has taken the id since, which it then takes back.
+- A withdrawal that matches nothing does nothing, and isn't remembered. So repeating one is
+  harmless, unless a correction has taken the id since, which it then takes back.
 - After a change of time zone, a notification counts toward today if it came on today's date in
   either the zone that the person was in or the one they're in now. So it can count on two days.
 - With a wrong clock, the daily limit comes first. If the clock goes back to a day that's been
@@ -94,6 +97,6 @@
 - In the command, a person has the default preferences until an event gives theirs, which replace
   all earlier ones. Each event is decided by itself, so candidates that should compete at the same
   moment go in one event. A message's delay is printed only once.
-- A decision's lines begin with the dropped messages that were already waiting, in the order that they
-  arrived, whatever the cause. Then come the safety notices, the sent, the folded and the delayed,
-  and last those that were dropped as they arrived.
+- A decision's lines begin with the dropped messages that were already waiting, in the order that
+  they arrived, whatever the cause. Then come the safety notices, the sent, the folded and the
+  delayed, and last those that were dropped as they arrived.

@@ -63,20 +63,21 @@ message's id is free again, it doesn't discount its topic, and it uses none of i
 Withdrawals come first, so a correction can have the same id and come in the same event. Here a
 meetup moves twice, first while its message waits, and then after it has gone out:
 
-    {"at": "2027-01-08T09:00:00Z", "person": "ann", "candidates": [{"kind": "ordinary", "id": "1", "team": "events", "topic": "meetup", "value": 30, "expires": "2027-01-08T18:00:00Z"}]}
+    {"at": "2027-01-08T09:00:00Z", "person": "ann", "candidates": [{"kind": "ordinary", "id": "1", "team": "events", "topic": "meetup", "value": 25, "expires": "2027-01-08T18:00:00Z"}]}
     {"at": "2027-01-08T09:30:00Z", "person": "ann", "withdrawn": [{"team": "events", "id": "1"}], "candidates": [{"kind": "ordinary", "id": "1", "team": "events", "topic": "meetup", "value": 70, "expires": "2027-01-08T19:00:00Z"}]}
     {"at": "2027-01-08T11:00:00Z", "person": "ann", "withdrawn": [{"team": "events", "id": "1"}], "candidates": [{"kind": "ordinary", "id": "1", "team": "events", "topic": "meetup", "value": 70, "expires": "2027-01-08T20:00:00Z"}]}
 
 `tmp/main demo/policy.json demo/correction.jsonl` prints:
 
-    2027-01-08 09:00 ann sent    events/1
+    2027-01-08 09:00 ann delayed events/1: beaten by a bar of 30, with a score of 25
+    2027-01-08 09:30 ann dropped events/1: withdrawn, beaten by a bar of 30, with a score of 25
     2027-01-08 09:30 ann sent    events/1
     2027-01-08 11:00 ann sent    events/1
 
 - A waiting message is dropped as `withdrawn`. One that has gone out, alone or in a digest, gets no
   line, and it's the service's job to take it off the phone.
-- **What has gone out keeps its slot and its gap,** since the phone has buzzed. So a correction needs
-  a slot of its own, and may have to wait, or expire while it does.
+- **What has gone out keeps its slot and its gap,** since the phone has buzzed. So a correction
+  needs a slot of its own, and may have to wait, or expire while it does.
 - A withdrawal that matches nothing does nothing. But one that's repeated after a correction has
   taken the id takes back the correction, so don't retry an event that has already been decided.
 
@@ -236,8 +237,8 @@ tested:
   from the top to check that they always say rightly which messages are waiting.
 
 The tests compare whole decisions, apart from `next_check`, with a plain model over months of random
-events. Those include changing policies and gaps, safety notices, withdrawals and corrections, clocks
-that go back and restarts from a saved allowance.
+events. Those include changing policies and gaps, safety notices, withdrawals and corrections,
+clocks that go back and restarts from a saved allowance.
 
 A call takes time in proportion to the messages that are waiting, times those that go out. The
 command replays 100,000 candidates for 5,000 people in two or three seconds, or about five with
