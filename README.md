@@ -164,77 +164,86 @@ that's ahead also drops waiting messages as expired too soon.
 
 ## What's proved, and what's tested
 
-These are proved of every call of `decide` that returns, under any policy and preferences.
+These are proved of every call of `decide` that returns, under any policy and preferences. The
+*record* is the allowance's memory of what went out in the last seven days.
 
 **What reaches the person**
 - No ordinary notification goes out that would take the day's count over the policy's limit or the
-  person's own. A digest adds one to that count. What went out on today's date still counts after a
-  change of time zone.
+  person's own. A digest counts as one. What went out on today's date still counts after a change
+  of time zone.
 - No ordinary notification or digest goes out in quiet hours.
-- No ordinary notification or digest goes out less than the policy's gap or the person's own from
-  another, whether that's in the same call, in the record or the latest that it has forgotten.
-- With a gap, and while a slot is held for today's digest, a message only goes out if the start of
-  the digest's minute is at least the gap ahead.
+- No ordinary notification or digest goes out closer to another than the policy's gap or the
+  person's own. Of those that the record has forgotten, this covers only the latest.
+- With a gap, and while a slot is held for today's digest, a message only goes out on its own if
+  the digest's time is at least the gap away.
 - Every safety notice goes out in the call that it arrives in.
 - Nothing muted or expired is sent or folded, and nothing worth less than `lowest_bar` is sent on
   its own.
-- The record from which limits, shares, repeats and duplicates are counted is the last seven days'
-  record, less the withdrawn messages, followed by exactly what was sent and folded. So a safety
-  notice adds nothing to it.
+- The record gains exactly what's sent and folded, and keeps it for seven days, apart from what a
+  withdrawal changes (below). So a safety notice uses no slot and no share.
 - If the clock goes back, nothing ordinary goes out on or before the date of the latest notification
   that the record has forgotten.
 
 **What's sent, and what waits**
 - A message is only sent when a slot is free and the best score reaches the bar. The score and the
   bar are exactly those in "How it decides", rounded down.
-- While a slot is still free and no gap is in the way, nothing whose score reaches the bar is
-  delayed or folded.
+- While a slot is still free, nothing whose score reaches the bar is delayed or folded, unless quiet
+  hours, a gap or a clock that went back is in the way.
 - A message is only sent ahead of one with a better score if it's a close call and its team is
   further behind its share.
 - Of the messages that are close to the best and score at least `lowest_bar`, the slot goes to the
   team that's furthest behind its share. How ties are broken is only tested.
-- A digest goes out just when it's due and something is waiting. It keeps to `digest_size`, and
-  leaves a message waiting only if it's full. Which messages it picks is only tested.
-- After the digest's minute, its slot is held and it's due only if a message that was offered by the
-  end of that minute, and isn't withdrawn, muted or expired, was waiting when the call began. Then
-  it's due for up to an hour, as the limit, quiet hours and the gap allow. A waiting message keeps
-  the time of its offer. That offering it again doesn't move that time is only tested.
+- A digest goes out if, and only if, it's due and something is waiting. It's due once a day, from
+  its time until an hour later or midnight, as the rules above allow.
+- Once its minute is over, a digest is only due, and only keeps its slot, if a message that was
+  offered by the end of that minute is still waiting. A withdrawn, muted or expired one doesn't
+  count.
+- A waiting message keeps the time of its offer. That offering it again doesn't move that time is
+  only tested.
+- A digest keeps to `digest_size`, and leaves a message waiting only if it's full. Which messages it
+  picks, and their order, are only tested.
+- The bar stays between `lowest_bar` and `highest_bar`. It doesn't rise later on the same day's
+  clock, unless something is sent, a setting changes or a missed digest gets its slot back.
+- A paced bar is at the top whenever sending is ahead of the clock.
 
 **What a withdrawal does**
-- A waiting message with its team and id is dropped as withdrawn, and no other message is. It isn't
-  sent, folded or kept, though a new offer with that id can be, which inherits neither its reason
-  nor the time of its offer.
-- The record loses the messages with that team and id and no others, so they no longer count as
-  duplicates, as repeats or toward shares.
-- It gives back no slot and no gap, and doesn't allow the day a second digest.
+- A waiting message with its team and id is dropped as withdrawn, and no other message is. It's
+  neither sent, folded nor kept.
+- A correction with the same id starts afresh. It inherits neither what beat the old message nor the
+  time of its offer.
+- A message with that team and id that has gone out no longer makes a duplicate, discounts its topic
+  or counts toward a share. No other message leaves the record with it.
+- What has gone out still counts toward the daily limit, and keeps its gap. A withdrawal doesn't
+  allow the day a second digest.
 
 **What the teams are told**
 - Every message that was offered or waiting is marked just once, and the delayed ones are kept.
-- A message is only dropped as muted or expired if it is, and as a duplicate if another with its
-  team and id is in the record, or is sent, folded or delayed in this call. No duplicate is sent,
-  folded or delayed. That the earlier of two is the one to stand is only tested.
-- What a delayed or folded message names is either what it named while it waited, or is true of this
-  call: the rival went out and beat it in the way that's said, the bar, score or limit is the real
-  one, or the day was closed for that reason. A gap is only newly named with a slot free and outside
-  quiet hours: the one before the digest if that applies, or else that of the latest notification
-  that's too close. Otherwise, which of several true reasons it names is only tested.
-- A dropped message names what it named while it waited, and names nothing only if it has just been
-  offered.
-
-It's also proved that the bar stays in its range, and is never higher at a later time on the same
-day's clock, if nothing has been sent, no setting has changed and a missed digest stays missed. A
-paced bar is proved to be at the top whenever sending is ahead of the clock.
+- A message is only dropped as muted or expired if it is.
+- It's only dropped as a duplicate if another with its team and id is in the record, or is sent,
+  folded or delayed in this call. No duplicate is sent, folded or delayed. That the earlier of two
+  is the one to stand is only tested.
+- A delayed or folded message either keeps the reason that it had, which may be out of date, or gets
+  one that's true of this call. A rival for a slot really won it in the way that's said, a bar,
+  score or limit is the real one, and so on. For a full digest, it's only proved that the message
+  that's named was the digest's last.
+- A gap only becomes the reason when a slot is free and it isn't quiet hours. The gap before the
+  digest is named first, or else that of the latest notification that's too close. Otherwise, which
+  of several true reasons is named is only tested.
+- A dropped message keeps the reason that it had while it waited. It has none only if it has just
+  been offered.
 
 The proofs take the person's local date and time as given, and are about one call. These are only
 tested:
 - Working out local time, including when a digest's minute begins and ends, and where it moves to
-  when the clocks skip it.
+  when the clocks skip it. The time zone rules are built in, so rebuild when they change.
 - That over a whole day, no earlier message holds up the digest.
-- Saving an allowance, loading an older one, and that nothing panics.
+- Saving an allowance and loading it again, including an older one. The limit, the gap and
+  withdrawals depend on that to survive a restart.
+- That nothing panics.
 - That `next_check` is never too late, and comes when a gap ends. A delayed message depends on that
   to get its next call.
-- The command, whose lines are compared with the library's decisions on random logs, and read
-  from the top to check that they always say rightly which messages are waiting.
+- The command: reading the policy and events, and printing the lines. On random logs, its lines are
+  compared with the library's decisions, and checked to show rightly which messages are waiting.
 
 The tests compare whole decisions, apart from `next_check`, with a plain model over months of random
 events. Those include changing policies and gaps, safety notices, withdrawals and corrections,
