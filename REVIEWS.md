@@ -34,7 +34,7 @@ Worst first, with the policy's defaults unless they're given:
    of 1, a/1 is sent at 09:00 and corrected at 09:10. The mistake is taken off the phone, and the
    correction expires at 19:00. With a gap of 60, so does one that expires at 10:00.
 4. **A withdrawal that overtakes its message is lost.** Withdraw a/1 at 09:00 and offer it at 09:01,
-   and it's sent. The ticket asks for that, but README.md doesn't tell the service to keep the order.
+   and it's sent. The ticket asks for that, but README.md doesn't say to keep them in order.
 5. **A team can escape its share by withdrawing what's already been read.** With equal shares and a
    limit of 1, a offers 95 and b offers 94 each day, and a withdraws yesterday's. Team a wins all
    four days, and b never gets the edge.
@@ -51,5 +51,5 @@ Worst first, with the policy's defaults unless they're given:
 10. **A flood for one person is slow if its messages expire at different times.** One event with
     10,000 of them takes 14 seconds, and with 20,000 it takes 50.
 
-The time zone rules are built into the program (2026f), which README.md doesn't mention. If a country
-changes its clocks, quiet hours there will be wrong until it's rebuilt with newer rules.
+The time zone rules are built into the program (2026f). If a country changes its clocks, quiet hours
+there will be wrong until it's rebuilt with newer rules. README.md now says that they're built in.
