@@ -53,3 +53,50 @@ Worst first, with the policy's defaults unless they're given:
 
 The time zone rules are built into the program (2026f). If a country changes its clocks, quiet hours
 there will be wrong until it's rebuilt with newer rules. README.md now says that they're built in.
+
+## 2027-01-08, of 33e02d5 (a second look, at what the review above left out)
+
+**No bug found.**
+
+### What was tried
+- What beat each message. 300,000 calls of the library for 6,000 people agreed with a new model on
+  every outcome and reason. They had changes of policy, late calls, withdrawals, travel, and clock
+  changes of 30, 60 and 120 minutes, and half came after a save and a load. The model was written
+  after reading the code, so it may share its reading of the rules. At 1.4 million moments before a
+  `next_check`, the model found nothing due.
+- Rule 12, and that withdrawals changed nothing else: 300 random logs each against the builds from
+  before pacing (bcc5104) and before withdrawals (b384bf9). The output was the same.
+- README.md's library example, policies, preferences and decisions through JSON and back, and a save
+  that's cut short at each byte, doubled or another kind of document. Each bad save was refused.
+- Links, folders, pipes, a full disk, and a log with each event twice. Repeated and misspelled keys,
+  other ways to write a time, and the years 1 and 9999.
+- 200,000 people with a time zone each (3 seconds and 1 GB), ten years for one person, 10,000 teams
+  and 100,000 mutes. The slowest was a year of 20 messages a day that never expire, at 17 seconds.
+
+### For the owner to decide
+These are new, and the ten above still stand. None breaks a written rule, but each could hurt a
+user. All were seen. Worst first, with the policy's defaults unless they're given:
+
+1. **Shares can shut a small team out.** With a limit of 3 and shares of a 3, b 1 and c 1, each day
+   c offers two messages worth 100 at 09:00, and then a offers 90 and b offers 95 at 10:00. All have
+   their own topics, and expire at 23:00. In 28 days c sends 56, a sends 28 and b sends none, and b
+   is told that a was underserved. With no shares, b sends all 28. Team a is always more
+   notifications short than b, even though b has had none. Should "furthest behind" go by the part
+   of its share that a team is missing?
+2. **In the command, one person's slip stops everyone's safety notices.** If bob's `muted_teams` is
+   `["x", "x"]`, it exits with 1. A later safety notice for ann isn't sent, and her waiting message
+   gets no last line. A safety notice is also lost with a bad candidate in its own event. Should a
+   repeated mute be accepted?
+3. **A message can expire naming a reason that ended days ago.** With a limit of 1, a/1 is sent on
+   the 8th at 09:00, and a/2, worth 10, is offered at 20:00. It expires on the 12th, "beaten by the
+   daily limit of 1", after three days with a free slot. Its team isn't told that it was below the
+   bar. Add a safety notice on the 9th, and it does name the bar.
+4. **Without quiet hours or a gap, two days' slots can go in about an hour.** With a limit of 3,
+   offer three messages worth 20 at noon, and three worth 95 at 23:59, all on different topics. The
+   phone buzzes at 22:58, 23:18 and 23:39, and three times at midnight.
+5. **A withdrawal can lose to an event with the same time.** a/1, worth 95, waits for quiet hours to
+   end at 07:00. One event at 07:00 has a safety notice, and the next, also at 07:00, withdraws a/1.
+   It's sent. In the other order it's dropped. NOTES.md only says to put candidates in one event.
+6. **A service that uses the library can lose a mute to a misspelling.** `json.decode<Preferences>`
+   reads `muted_team` and `quietHours` as no mutes and no quiet hours. The command refuses unknown
+   keys, since it uses `json.decode_strict`, but README.md doesn't tell a service to.
