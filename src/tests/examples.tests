@@ -525,3 +525,91 @@ test "a correction waits for the gap and for a slot, since the mistake has buzze
     "2027-01-08 23:00 ann dropped events/1: expired, beaten by the daily limit of 2",
   ])
 }
+
+const uneven_shares = `"shares":{"a":3,"b":1,"c":1},"highest_bar":50,"lowest_bar":50}`
+
+// It has a topic to itself.
+fn fresh_offer(team: Str, id: Str, value: Int, expires: Str) -> Text {
+  offer(team, id, value, expires, topic: "{team}{id}")
+}
+
+test "a small team gets its turn, though a large one is more notifications short" with scenarios {
+  var events = List<Text>()
+  for n in 1..=5 {
+    day = (7 + n).zero_pad(2)
+    expires = "{day}T23:00:00"
+    first = [fresh_offer("c", "{n}x", 100, expires), fresh_offer("c", "{n}y", 100, expires)]
+    rivals = [fresh_offer("a", "{n}", 90, expires), fresh_offer("b", "{n}", 95, expires)]
+    events.push(event("{day}T09:00:00", first))
+    events.push(event("{day}T10:00:00", rivals))
+  }
+
+  expect_lines(`{"daily_limit":3,` + uneven_shares, events, [
+    "2027-01-08 09:00 ann sent    c/1x",
+    "2027-01-08 09:00 ann sent    c/1y",
+    "2027-01-08 10:00 ann sent    b/1",
+    "2027-01-08 10:00 ann delayed a/1: beaten by b/1",
+    "2027-01-08 23:00 ann dropped a/1: expired, beaten by b/1",
+    "2027-01-09 09:00 ann sent    c/2x",
+    "2027-01-09 09:00 ann sent    c/2y",
+    "2027-01-09 10:00 ann sent    a/2",
+    "2027-01-09 10:00 ann delayed b/2: beaten by a/2 in a close call, as a was underserved",
+    "2027-01-09 23:00 ann dropped b/2: expired, beaten by a/2 in a close call, as a was underserved",
+    "2027-01-10 09:00 ann sent    c/3x",
+    "2027-01-10 09:00 ann sent    c/3y",
+    "2027-01-10 10:00 ann sent    a/3",
+    "2027-01-10 10:00 ann delayed b/3: beaten by a/3 in a close call, as a was underserved",
+    "2027-01-10 23:00 ann dropped b/3: expired, beaten by a/3 in a close call, as a was underserved",
+    "2027-01-11 09:00 ann sent    c/4x",
+    "2027-01-11 09:00 ann sent    c/4y",
+    "2027-01-11 10:00 ann sent    a/4",
+    "2027-01-11 10:00 ann delayed b/4: beaten by a/4 in a close call, as a was underserved",
+    "2027-01-11 23:00 ann dropped b/4: expired, beaten by a/4 in a close call, as a was underserved",
+    "2027-01-12 09:00 ann sent    c/5x",
+    "2027-01-12 09:00 ann sent    c/5y",
+    "2027-01-12 10:00 ann sent    b/5",
+    "2027-01-12 10:00 ann delayed a/5: beaten by b/5",
+    "2027-01-12 23:00 ann dropped a/5: expired, beaten by b/5",
+  ])
+}
+
+test "a team that has had nothing is furthest behind, but only wins a call that's close"
+    with scenarios {
+  expires = "08T11:00:00"
+  first = [
+    fresh_offer("c", "1", 99, expires),
+    fresh_offer("c", "2", 98, expires),
+    fresh_offer("c", "3", 97, expires),
+    fresh_offer("a", "1", 60, expires),
+  ]
+  close = [fresh_offer("a", "2", 95, expires), fresh_offer("b", "1", 90, expires)]
+  not_close = [
+    fresh_offer("a", "2", 90, expires),
+    fresh_offer("b", "1", 85, expires),
+    fresh_offer("d", "1", 95, expires),
+  ]
+  events = [
+    event("08T09:00:00", first, "ann"),
+    event("08T09:00:00", first, "bob"),
+    event("08T10:00:00", close, "ann"),
+    event("08T10:00:00", not_close, "bob"),
+  ]
+  expect_lines(`{"daily_limit":5,` + uneven_shares, events, [
+    "2027-01-08 09:00 ann sent    c/1",
+    "2027-01-08 09:00 ann sent    c/2",
+    "2027-01-08 09:00 ann sent    c/3",
+    "2027-01-08 09:00 ann sent    a/1",
+    "2027-01-08 09:00 bob sent    c/1",
+    "2027-01-08 09:00 bob sent    c/2",
+    "2027-01-08 09:00 bob sent    c/3",
+    "2027-01-08 09:00 bob sent    a/1",
+    "2027-01-08 10:00 ann sent    b/1",
+    "2027-01-08 10:00 ann delayed a/2: beaten by b/1 in a close call, as b was underserved",
+    "2027-01-08 10:00 bob sent    a/2",
+    "2027-01-08 10:00 bob delayed b/1: beaten by a/2",
+    "2027-01-08 10:00 bob delayed d/1: beaten by a/2 in a close call, as a was underserved",
+    "2027-01-08 11:00 ann dropped a/2: expired, beaten by b/1 in a close call, as b was underserved",
+    "2027-01-08 11:00 bob dropped b/1: expired, beaten by a/2",
+    "2027-01-08 11:00 bob dropped d/1: expired, beaten by a/2 in a close call, as a was underserved",
+  ])
+}
