@@ -227,6 +227,15 @@ pub fn Allowance.decide(
     }
   }
 
+  // However that's measured, an underserved team that has had nothing never loses to a worse score.
+  claim every turn, winner in result.sent {
+    every other in result.sent[turn..] + waited {
+      not promises.is_shut_out(other, charged + result.sent[..turn], policy)
+        or score(winner, had + result.sent[..turn], policy)
+          >= score(other, had + result.sent[..turn], policy)
+    }
+  }
+
   // While a slot is free, nothing that reaches the bar is held back.
   claim if room.after(result.sent).is_open() {
     every each in result.folded + result.delayed {

@@ -269,17 +269,17 @@ fn Model.score(self, clock: zone.Zone, index: Int) -> Int {
   score
 }
 
-fn Model.shortfall(self, team: Str) -> Int {
-  var shortfall = 0
+// How much of its share a team has had, or 1 if it isn't underserved. The tests' numbers are small,
+// so equal parts round alike, and unequal ones stay apart.
+fn Model.part_had(self, team: Str) -> F64 {
+  var due = 0, got = 0
   for past in @this_week() {
     if past.is_folded { continue }
-    shortfall += @policy.shares.get(team) else 0
-    if past.message.team == team {
-      shortfall -= @policy.shares.values().sum(share => Int(share))
-    }
+    due += @policy.shares.get(team) else 0
+    if past.message.team == team { got += @policy.shares.values().sum(share => Int(share)) }
   }
 
-  max(shortfall, 0)
+  if got < due { F64(got) / F64(due) } else { 1.0 }
 }
 
 // The positions of the waiting messages, best first.
@@ -298,7 +298,7 @@ fn Model.find_winner(self, clock: zone.Zone) -> Int? {
     score = @score(clock, index)
     if score < @policy.lowest_bar { break }
     if (best - score) * 100 > best * @policy.close_call_percent { break }
-    if @shortfall(@waiting[index].team) > @shortfall(@waiting[winner].team) { winner = index }
+    if @part_had(@waiting[index].team) < @part_had(@waiting[winner].team) { winner = index }
   }
 
   winner
@@ -329,8 +329,8 @@ fn Model.defeat(self, clock: zone.Zone, index: Int, winner: Int) -> Obstacle? {
   if index == winner or score < try @bar(clock) { return none }
   named = rival(@waiting[winner])
   if score < @score(clock, winner) { return :outscored(named) }
-  is_owed_as_much = @shortfall(@waiting[index].team) == @shortfall(named.team)
-  if is_owed_as_much { :outscored(named) } else { :underserved_team(named) }
+  is_as_far_behind = @part_had(@waiting[index].team) == @part_had(named.team)
+  if is_as_far_behind { :outscored(named) } else { :underserved_team(named) }
 }
 
 // Why a message gets no slot, once no more are being given away.

@@ -33,13 +33,30 @@ pub spec fn owed(team: Str, charged: [Message], shares: Map<Text, Share>) -> Int
   max(due - got, 0)
 }
 
+pub spec fn times_charged(team: Str, charged: [Message]) -> Int {
+  charged.count(each => each.team == team)
+}
+
+pub spec fn is_underserved(team: Str, charged: [Message], shares: Map<Text, Share>) -> Bool {
+  owed(team, charged, shares) > 0
+}
+
+pub spec fn is_shut_out(message: Message, charged: [Message], policy: Policy) -> Bool {
+  is_underserved(message.team, charged, policy.shares) and times_charged(message.team, charged) == 0
+}
+
+// Its team is underserved, and has had a smaller part of its share than the other's has.
 pub spec fn is_further_behind(
   winner: Message,
   other: Message,
   charged: [Message],
   policy: Policy,
 ) -> Bool {
-  owed(winner.team, charged, policy.shares) > owed(other.team, charged, policy.shares)
+  shares = policy.shares
+  is_underserved(winner.team, charged, shares)
+    and (not is_underserved(other.team, charged, shares)
+      or times_charged(winner.team, charged) * (shares.get(other.team) else 0)
+        < times_charged(other.team, charged) * (shares.get(winner.team) else 0))
 }
 
 // The winner scores at least as much as the other, or else it's a close call and the winner's team
