@@ -20,9 +20,10 @@
 9. A service that calls a little late still delivers the digest that was waiting.
 10. Two ordinary notifications never reach me closer together than my gap.
 11. Unless settings change, a message sent earlier that day never holds up my digest.
-12. Without `paced` and `gap_minutes`, every answer is as it was before they were added.
+12. Pacing and the gap change no answer unless `paced` or `gap_minutes` is set.
 13. A message that's withdrawn while it waits never reaches me, even in a digest.
 14. A withdrawal takes back only the message with that team and that id.
+15. An underserved team that has had nothing never loses a close call to a worse message.
 
 ## Other rules
 - A safety notice has no team, topic or expiry, so it can't be muted or withdrawn, and can't expire.

@@ -156,8 +156,9 @@ that's ahead also drops waiting messages as expired too soon.
    `paced`, the second term is also multiplied by the day's slots, which are the free ones plus the
    messages that have gone on their own today, and the bar is never above `highest_bar`.
 4. Of the messages that are close to the best and score at least `lowest_bar`, the one whose team is
-   furthest behind its share of this person's last seven days wins. If no team is behind, the best
-   does.
+   furthest behind wins. A team is underserved if it has had less than its share of this person's
+   last seven days, and the furthest behind is the underserved one that has had the smallest part of
+   its share. Between equal parts, or if no team is underserved, the best score wins.
 5. One slot is held for the digest, which takes the best of those still waiting at its time. A call
    up to an hour late still sends it, if a message that was offered by the end of the digest's
    minute is waiting. If none is, the slot is free.
@@ -193,6 +194,7 @@ These are proved of every call of `decide` that returns, under any policy and pr
   further behind its share.
 - Of the messages that are close to the best and score at least `lowest_bar`, the slot goes to the
   team that's furthest behind its share. How ties are broken is only tested.
+- An underserved team that has had nothing never loses a slot to a message with a worse score.
 - A digest goes out if, and only if, it's due and something is waiting. It's due once a day, from
   its time until an hour later or midnight, as the rules above allow.
 - Once its minute is over, a digest is only due, and only keeps its slot, if a message that was

@@ -230,7 +230,7 @@ pub fn Allowance.decide(
   // However that's measured, an underserved team that has had nothing never loses to a worse score.
   claim every turn, winner in result.sent {
     every other in result.sent[turn..] + waited {
-      not promises.is_shut_out(other, charged + result.sent[..turn], policy)
+      not promises.is_shut_out(other.team, charged + result.sent[..turn], policy.shares)
         or score(winner, had + result.sent[..turn], policy)
           >= score(other, had + result.sent[..turn], policy)
     }

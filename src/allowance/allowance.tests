@@ -261,6 +261,17 @@ test "over a week of close calls, each team gets its share" {
   expect ["feed", "groups", "events"].map(team => teams.count(each => each == team)) == [2, 4, 8]
 }
 
+test "parts of a share are compared exactly, however large the shares are" {
+  huge = Int.max_value() - 1
+  (groups_share, winner) = each((huge, "c"), (huge + 1, "d"))
+  var phone = eager_phone(6)
+  phone.policy.shares = Map.of_pairs([("feed", huge), ("groups", groups_share)])
+  others = ["x", "y", "z"].map(id => message(id, 1, team: "unlisted"))
+  _ = phone.offer(at("09:00"), others + [message("a", 1), message("b", 1, team: "groups")])
+  offered = [message("c", 100), message("d", 95, team: "groups")]
+  expect sent_ids(phone.offer(at("10:00"), offered)) == [winner]
+}
+
 test "close calls follow the shares, however long the messages wait for the bar" {
   best = each(30..=100)
   var phone = Phone { policy: Policy { daily_limit: 1 } }, teams = List<Text>()

@@ -260,8 +260,8 @@ fn Contest.award_slot(edit self, bar: Value) -> Message? {
   winner.message
 }
 
-// Once the best score reaches the bar, the team that's owed the most wins, of those that are close
-// to it. They needn't reach the bar themselves, since a falling bar always comes to the best first.
+// Once the best score reaches the bar, the team that's furthest behind wins, of those that are
+// close to it. They needn't reach the bar themselves, since a falling bar comes to the best first.
 fn Contest.find_winner(self, bar: Value) -> Int? {
   proved require bar >= @policy.lowest_bar
   claim (result is none) == every each in @contenders { each.score < bar }
@@ -276,15 +276,20 @@ fn Contest.find_winner(self, bar: Value) -> Int? {
     }
   }
 
-  // Only a team that's owed more goes ahead of a better score.
+  // Only a team that's further behind goes ahead of a better score.
   claim if result is some(index) {
     every other in @contenders {
       other.score <= @contenders[index].score
-        or is_further_behind(@contenders[index].message, other.message, @ledger.charged, @policy)
+        or is_further_behind(
+          @contenders[index].message.team,
+          other.message.team,
+          @ledger.charged,
+          @policy.shares,
+        )
     }
   }
 
-  // No team that's owed more is passed over in a close call.
+  // No team that's further behind is passed over in a close call.
   claim if result is some(index) {
     any best in @contenders {
       best.score >= bar and every other in @contenders {
@@ -314,15 +319,58 @@ fn Contest.find_winner(self, bar: Value) -> Int? {
     }
   }
 
-  try finalists.min_by(index => {
-    finalist = @contenders[index]
-    (-@ledger.owed(finalist.message.team), finalist.rank())
-  })
+  var winner = try finalists.first()
+  for turn, index in finalists {
+    invariant finalists.has(winner)
+    invariant every seen in finalists[..turn] {
+      @contenders[winner].stays_ahead_of(@contenders[seen], @ledger)
+    }
+
+    if @contenders[index].goes_before(@contenders[winner], @ledger) {
+      prove every seen in finalists[..turn] {
+        @contenders[index].stays_ahead_of(@contenders[seen], @ledger)
+      } by {
+        lead_passes_on(@contenders[index], @contenders[winner], @contenders[seen], @ledger)
+      }
+
+      winner = index
+    }
+  }
+
+  winner
+}
+
+// The team that's further behind goes first, and if neither is, the better rank does.
+fn Contender.goes_before(self, other: Contender, ledger: Ledger) -> Bool {
+  claim if result { @stays_ahead_of(other, ledger) } else { other.stays_ahead_of(self, ledger) }
+
+  if @rank() < other.rank() {
+    not ledger.is_further_behind(other.message.team, @message.team)
+  } else {
+    ledger.is_further_behind(@message.team, other.message.team)
+  }
+}
+
+spec fn Contender.stays_ahead_of(self, other: Contender, ledger: Ledger) -> Bool {
+  not is_further_behind(other.message.team, @message.team, ledger.charged, ledger.shares)
+    and (@score >= other.score
+      or is_further_behind(@message.team, other.message.team, ledger.charged, ledger.shares))
+}
+
+proof fn lead_passes_on(a: Contender, b: Contender, c: Contender, ledger: Ledger) {
+  claim if a.stays_ahead_of(b, ledger) and b.stays_ahead_of(c, ledger) {
+    a.stays_ahead_of(c, ledger)
+  }
+
+  spec (x, y, z) = (a.message.team, b.message.team, c.message.team)
+  promises.teams_are_in_order(x, y, z, ledger.charged, ledger.shares)
+  promises.teams_are_in_order(y, z, x, ledger.charged, ledger.shares)
+  promises.teams_are_in_order(z, x, y, ledger.charged, ledger.shares)
 }
 
 fn defeat(loser: Contender, winner: Contender, ledger: Ledger) -> Obstacle {
   is_settled_by_shares = loser.score >= winner.score
-    and ledger.owed(loser.message.team) < ledger.owed(winner.message.team)
+    and ledger.is_further_behind(winner.message.team, loser.message.team)
   rival = Rival.of(winner.message)
   if is_settled_by_shares { :underserved_team(rival) } else { :outscored(rival) }
 }

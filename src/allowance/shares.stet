@@ -34,12 +34,21 @@ pub fn Ledger.charge(edit self, message: Message) {
   @charged = proof_only(@charged + [message])
 }
 
-// Returns how many notifications a team is short of its share, or 0 if it isn't underserved. To
-// keep it exact, it's multiplied by the total of the shares.
-pub fn Ledger.owed(self, team: Str) -> i128 {
-  claim result == promises.owed(team, @charged, @shares)
+// Whether `team` is underserved, and has had a smaller part of its share than `other` has.
+pub fn Ledger.is_further_behind(self, team: Str, other: Str) -> Bool {
+  claim result == promises.is_further_behind(team, other, @charged, @shares)
 
-  share = @shares.get(team) else return 0
+  ours = @if_underserved(team) else return false
+  theirs = @if_underserved(other) else return true
+
+  // The fractions are multiplied out, to keep them exact.
+  i128(ours.sent) * theirs.share < i128(theirs.sent) * ours.share
+}
+
+data Account { sent: Int, share: Share }
+
+fn Ledger.if_underserved(self, team: Str) -> Account? {
+  share = try @shares.get(team)
   sent = @sent_by_team.get(team) else 0
-  max(i128(share) * @total_sent - @total_shares * sent, 0)
+  if @total_shares * sent < i128(share) * @total_sent { Account { sent, share } } else { none }
 }

@@ -18,8 +18,9 @@ pub spec fn lost_to(
   lead = score(winner, had, policy) - score(loser, had, policy)
   match reason {
     :outscored(rival) => names(rival, winner) and lead >= 0
-    :underserved_team(rival) =>
-      names(rival, winner) and lead <= 0 and is_further_behind(winner, loser, charged, policy)
+    :underserved_team(rival) => names(rival, winner)
+      and lead <= 0
+      and is_further_behind(winner.team, loser.team, charged, policy.shares)
     else => false
   }
 }

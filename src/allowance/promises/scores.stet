@@ -25,38 +25,54 @@ pub spec fn singles_in(entries: [Interruption]) -> [Message] {
   messages_in(entries.filter(entry => entry.content is :single(_)))
 }
 
-// How far a team is behind its share of `charged`, multiplied by the total of the shares.
-pub spec fn owed(team: Str, charged: [Message], shares: Map<Text, Share>) -> Int {
-  opaque
-  due = (shares.get(team) else 0) * charged.size
-  got = charged.count(each => each.team == team) * shares.entry_list().sum(each => each.value)
-  max(due - got, 0)
-}
-
 pub spec fn times_charged(team: Str, charged: [Message]) -> Int {
   charged.count(each => each.team == team)
 }
 
+// It has had less than its share of `charged`. Both sides are multiplied by the total of the
+// shares.
 pub spec fn is_underserved(team: Str, charged: [Message], shares: Map<Text, Share>) -> Bool {
-  owed(team, charged, shares) > 0
+  opaque
+
+  claim if result { (shares.get(team) else 0) > 0 }
+
+  due = (shares.get(team) else 0) * charged.size
+  times_charged(team, charged) * shares.entry_list().sum(each => each.value) < due
 }
 
-pub spec fn is_shut_out(message: Message, charged: [Message], policy: Policy) -> Bool {
-  is_underserved(message.team, charged, policy.shares) and times_charged(message.team, charged) == 0
+pub spec fn is_shut_out(team: Str, charged: [Message], shares: Map<Text, Share>) -> Bool {
+  is_underserved(team, charged, shares) and times_charged(team, charged) == 0
 }
 
-// Its team is underserved, and has had a smaller part of its share than the other's has.
+// It's underserved, and has had a smaller part of its share than the other team has.
 pub spec fn is_further_behind(
-  winner: Message,
-  other: Message,
+  team: Str,
+  other: Str,
   charged: [Message],
-  policy: Policy,
+  shares: Map<Text, Share>,
 ) -> Bool {
-  shares = policy.shares
-  is_underserved(winner.team, charged, shares)
-    and (not is_underserved(other.team, charged, shares)
-      or times_charged(winner.team, charged) * (shares.get(other.team) else 0)
-        < times_charged(other.team, charged) * (shares.get(winner.team) else 0))
+  opaque
+
+  claim if result { team != other and not is_shut_out(other, charged, shares) }
+
+  is_underserved(team, charged, shares)
+    and (not is_underserved(other, charged, shares)
+      or times_charged(team, charged) * (shares.get(other) else 0)
+        < times_charged(other, charged) * (shares.get(team) else 0))
+}
+
+// Being further behind puts the teams in an order, which may have ties.
+pub proof fn teams_are_in_order(
+  a: Str,
+  b: Str,
+  c: Str,
+  charged: [Message],
+  shares: Map<Text, Share>,
+) {
+  claim if is_further_behind(a, b, charged, shares) {
+    not is_further_behind(b, a, charged, shares)
+      and (is_further_behind(a, c, charged, shares) or is_further_behind(c, b, charged, shares))
+  }
 }
 
 // The winner scores at least as much as the other, or else it's a close call and the winner's team
@@ -69,9 +85,14 @@ pub spec fn may_go_ahead(
   policy: Policy,
 ) -> Bool {
   opaque
+
+  claim if result and is_shut_out(other.team, charged, policy.shares) {
+    score(winner, had, policy) >= score(other, had, policy)
+  }
+
   gap = score(other, had, policy) - score(winner, had, policy)
   gap * 100 <= score(other, had, policy) * policy.close_call_percent
-    and (gap <= 0 or is_further_behind(winner, other, charged, policy))
+    and (gap <= 0 or is_further_behind(winner.team, other.team, charged, policy.shares))
 }
 
 // It's good enough to be sent on its own, and its team is further behind than the winner's.
@@ -84,7 +105,7 @@ pub spec fn deserves_edge(
 ) -> Bool {
   opaque
   score(message, had, policy) >= policy.lowest_bar
-    and is_further_behind(message, winner, charged, policy)
+    and is_further_behind(message.team, winner.team, charged, policy.shares)
 }
 
 // It's so far ahead of the other that they aren't a close call.
