@@ -613,3 +613,26 @@ test "a team that has had nothing is furthest behind, but only wins a call that'
     "2027-01-08 11:00 bob dropped d/1: expired, beaten by a/2 in a close call, as a was underserved",
   ])
 }
+
+test "a name that's muted twice is just muted, and stops nobody's safety notice" with scenarios {
+  expires = "08T18:00:00"
+  offered = [
+    fresh_offer("x", "1", 90, expires),
+    offer("a", "1", 90, expires, topic: "ads"),
+    fresh_offer("a", "2", 90, expires),
+  ]
+  mutes = `{"muted_teams":["x","x"],"muted_topics":["ads","tips","ads"]}`
+  events = [
+    event("08T08:00:00", [fresh_offer("a", "1", 10, expires)], "ann"),
+    event("08T09:00:00", offered, "bob", mutes),
+    event("08T10:00:00", [`{"kind":"safety","id":"login"}`], "ann"),
+  ]
+  expect_lines(`{"daily_limit":3,"highest_bar":50,"lowest_bar":50}`, events, [
+    "2027-01-08 08:00 ann delayed a/1: beaten by a bar of 50, with a score of 10",
+    "2027-01-08 09:00 bob sent    a/2",
+    "2027-01-08 09:00 bob dropped x/1: muted",
+    "2027-01-08 09:00 bob dropped a/1: muted",
+    "2027-01-08 10:00 ann sent    login: a safety notice",
+    "2027-01-08 18:00 ann dropped a/1: expired, beaten by a bar of 50, with a score of 10",
+  ])
+}
