@@ -45,3 +45,23 @@ test "the waking minutes are those that aren't quiet" (quiet_hours: QuietHours?,
 
   expect preferences.waking_minutes_from(start) == counted
 }
+
+// With so few, a list often repeats one.
+type Name = ads | likes | tips
+
+test "any lists of names can be read as mutes, and mute just those names" (
+  teams: List<Name>,
+  topics: List<Name>,
+) {
+  text = `{"muted_teams":`
+    + json.encode(teams.map(each => copy each.name))
+    + `,"muted_topics":`
+    + json.encode(topics.map(each => copy each.name))
+    + "}"
+  for preferences in [json.decode<Preferences>(text), json.decode_strict<Preferences>(text)] {
+    for name in Name.all {
+      expect preferences.mutes(message("a", 1, team: name.name)) == teams.has(name)
+      expect preferences.mutes(message("a", 1, topic: name.name)) == topics.has(name)
+    }
+  }
+}
