@@ -134,7 +134,7 @@ that's ahead also drops waiting messages as expired too soon.
 | `digest_at` | no digest | `"19:00"` |
 | `daily_limit` | the policy's, which it can only lower | `2` |
 | `gap_minutes` | the policy's, which it can only lengthen | `120` |
-| `muted_teams`, `muted_topics` | none | `["growth"]` |
+| `muted_teams`, `muted_topics` | none | `["growth"]`, in which a name may be repeated |
 
 | Policy | Default | Meaning |
 |-|-|-|

@@ -46,6 +46,43 @@ pub data Preferences {
 
 pub Preferences is Json
 
+// Preferences as they're written. The mutes are lists here, since a set's reader refuses a repeat.
+data WrittenPreferences {
+  zone: TimeZone = TimeZone.utc(),
+  quiet_hours: QuietHours? = none,
+  digest_at: ClockTime? = none,
+  daily_limit: DailyLimit? = none,
+  gap_minutes: GapMinutes = 0,
+  muted_teams: List<Text> = [],
+  muted_topics: List<Text> = [],
+}
+
+pub Preferences is StandIn {
+  fn stand_in(self) -> WrittenPreferences {
+    WrittenPreferences {
+      zone: @zone,
+      quiet_hours: @quiet_hours,
+      digest_at: @digest_at,
+      daily_limit: @daily_limit,
+      gap_minutes: @gap_minutes,
+      muted_teams: @muted_teams.keys(),
+      muted_topics: @muted_topics.keys(),
+    }
+  }
+
+  fn from_stand_in(take written: WrittenPreferences) -> Preferences? {
+    Preferences {
+      zone: written.zone,
+      quiet_hours: written.quiet_hours,
+      digest_at: written.digest_at,
+      daily_limit: written.daily_limit,
+      gap_minutes: written.gap_minutes,
+      muted_teams: Set.of(written.muted_teams),
+      muted_topics: Set.of(written.muted_topics),
+    }
+  }
+}
+
 internal fn Preferences.is_quiet(self, minute: Minute) -> Bool {
   claim result == promises.is_quiet_minute(self, minute)
 

@@ -23,6 +23,15 @@ test "a message is muted by its team or by its topic" {
   expect not preferences.mutes(message("a", 1, team: "likes", topic: "ads"))
 }
 
+test "preferences keep their defaults and every setting through JSON" {
+  unset = json.decode<Preferences>(each(`{}`, `{"muted_teams":null}`))
+  expect json.encode(unset) == json.encode(Preferences {})
+  text = `{"zone":"Europe/Berlin","quiet_hours":{"from":"22:00","until":"07:00"},`
+    + `"digest_at":"19:00","daily_limit":2,"gap_minutes":60,`
+    + `"muted_teams":["ads"],"muted_topics":["likes","tips"]}`
+  expect json.encode(json.decode_strict<Preferences>(text)) == text
+}
+
 test "preferences with no clear meaning are refused" {
   text = each(
     `{"zone":"Berlin"}`,
@@ -32,6 +41,8 @@ test "preferences with no clear meaning are refused" {
     `{"gap_minutes":1441}`,
     `{"gap_minutes":1.5}`,
     `{"gap_minutes":"60"}`,
+    `{"muted_teams":["ads"],"muted_teams":["tips"]}`,
+    `{"muted_topics":["ads",null]}`,
   )
   expect json.decode<Preferences>(text) fails json.Error { .. }
 }
