@@ -18,7 +18,7 @@ import ./policies
 import ./promises {
   Room, accepted, count_at, count_today, deserves_edge, has_true_cause, interruptions,
   is_clearly_better, is_wanted, is_withdrawn, keeps_reason, may_go_ahead, messages_in, messages_of,
-  score, times_marked, times_offered, with_id,
+  score, teams_of, times_marked, times_offered, with_id,
 }
 import ./screening
 import ./shares { Ledger }
@@ -194,7 +194,7 @@ pub fn Allowance.decide(
 
   // Some score reaches the bar for that slot, and the winner's is at least the lowest bar.
   spec had = messages_in(promises.earlier_today(week, preferences.zone, now))
-  spec charged = promises.singles_in(week)
+  spec charged = promises.charged_teams(week)
   spec waited = messages_of(result.folded + result.delayed)
 
   claim every turn, winner in result.sent {
@@ -207,7 +207,13 @@ pub fn Allowance.decide(
   // The winner only goes ahead of a better score in a close call that a share settles.
   claim every turn, winner in result.sent {
     every other in result.sent[turn..] + waited {
-      may_go_ahead(winner, other, had + result.sent[..turn], charged + result.sent[..turn], policy)
+      may_go_ahead(
+        winner,
+        other,
+        had + result.sent[..turn],
+        charged + teams_of(result.sent[..turn]),
+        policy,
+      )
     }
   }
 
@@ -218,7 +224,7 @@ pub fn Allowance.decide(
         other,
         winner,
         had + result.sent[..turn],
-        charged + result.sent[..turn],
+        charged + teams_of(result.sent[..turn]),
         policy,
       )
         or any better in result.sent[turn..] + waited {
@@ -230,7 +236,7 @@ pub fn Allowance.decide(
   // However that's measured, an underserved team that has had nothing never loses to a worse score.
   claim every turn, winner in result.sent {
     every other in result.sent[turn..] + waited {
-      not promises.is_shut_out(other.team, charged + result.sent[..turn], policy.shares)
+      not promises.is_shut_out(other.team, charged + teams_of(result.sent[..turn]), policy.shares)
         or score(winner, had + result.sent[..turn], policy)
           >= score(other, had + result.sent[..turn], policy)
     }
@@ -300,7 +306,7 @@ pub fn Allowance.decide(
   proof promises.gap_stays(remembered, withdrawn, @past.latest_forgotten, gap_minutes, now)
   prove identical(day.room(minute), room)
 
-  ledger = Ledger.new(policy.shares, @past.charged_messages())
+  ledger = Ledger.new(policy.shares, @past.charged_teams())
   var contest = Contest.new(policy, ledger, screened.entrants, history.all_messages(today))
 
   prove contest.had == had

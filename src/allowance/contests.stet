@@ -7,7 +7,7 @@ import ./local_time { Minute }
 import ./policies { Policy }
 import ./promises {
   deserves_edge, got_no_slot, is_clearly_better, is_further_behind, lost_a_turn, lost_to,
-  may_go_ahead, missed_bar, missed_digest,
+  may_go_ahead, missed_bar, missed_digest, teams_of,
 }
 import ./shares { Ledger }
 
@@ -127,7 +127,7 @@ pub fn Contest.award_slots(edit self, edit day: Day, minute: Minute) -> List<Mes
             other,
             winner,
             had + result[..turn],
-            charged + result[..turn],
+            charged + teams_of(result[..turn]),
             @policy,
           ) {
         any better: Message {
@@ -141,7 +141,13 @@ pub fn Contest.award_slots(edit self, edit day: Day, minute: Minute) -> List<Mes
   claim every turn, winner in result {
     every other: Message {
       if @copies_of(other) > 0 or result[turn..].has(other) {
-        may_go_ahead(winner, other, had + result[..turn], charged + result[..turn], @policy)
+        may_go_ahead(
+          winner,
+          other,
+          had + result[..turn],
+          charged + teams_of(result[..turn]),
+          @policy,
+        )
       }
     }
   }
@@ -161,7 +167,7 @@ pub fn Contest.award_slots(edit self, edit day: Day, minute: Minute) -> List<Mes
   var sent = List<Message>()
   while day.gate(minute) is :open(bar) {
     invariant identical(@policy, old @policy) and @had == had + sent
-    invariant @ledger.charged == charged + sent
+    invariant @ledger.charged == charged + teams_of(sent)
     invariant identical(day.room(minute), room.after(sent))
     invariant every turn, winner in sent {
       promises.score(winner, had + sent[..turn], @policy) >= @policy.lowest_bar
@@ -174,7 +180,13 @@ pub fn Contest.award_slots(edit self, edit day: Day, minute: Minute) -> List<Mes
     invariant every turn, winner in sent {
       every other: Message {
         if (@copies_of(other) > 0 or sent[turn..].has(other))
-            and deserves_edge(other, winner, had + sent[..turn], charged + sent[..turn], @policy) {
+            and deserves_edge(
+              other,
+              winner,
+              had + sent[..turn],
+              charged + teams_of(sent[..turn]),
+              @policy,
+            ) {
           any better: Message {
             (@copies_of(better) > 0 or sent[turn..].has(better))
               and is_clearly_better(better, other, had + sent[..turn], @policy)
@@ -186,7 +198,7 @@ pub fn Contest.award_slots(edit self, edit day: Day, minute: Minute) -> List<Mes
     invariant every turn, winner in sent {
       every other: Message {
         if @copies_of(other) > 0 or sent[turn..].has(other) {
-          may_go_ahead(winner, other, had + sent[..turn], charged + sent[..turn], @policy)
+          may_go_ahead(winner, other, had + sent[..turn], charged + teams_of(sent[..turn]), @policy)
         }
       }
     }
@@ -218,7 +230,7 @@ fn Contest.award_slot(edit self, bar: Value) -> Message? {
   claim identical(@policy, old @policy)
   claim if result is some(winner) {
     @had == old @had + [winner]
-      and @ledger.charged == old @ledger.charged + [winner]
+      and @ledger.charged == old @ledger.charged + [winner.team]
       and promises.score(winner, old @had, @policy) >= @policy.lowest_bar
       and every other: Message {
         (old self).copies_of(other) == 0
@@ -255,7 +267,7 @@ fn Contest.award_slot(edit self, bar: Value) -> Message? {
     if loser.score >= bar { loser.beaten_by = defeat(loser, winner, @ledger) }
   }
 
-  @ledger.charge(winner.message)
+  @ledger.charge(winner.message.team)
   @discount_topic_of(winner.message)
   winner.message
 }

@@ -91,10 +91,18 @@ pub fn History.withdraw(edit self, withdrawals: Withdrawals) {
 }
 
 // Only a notification of its own counts toward a team's share, and a line in a digest doesn't.
-pub fn History.charged_messages(self) -> List<Message> {
-  claim result == promises.singles_in(@interruptions)
+pub fn History.charged_teams(self) -> List<Text> {
+  claim result == promises.charged_teams(@interruptions)
 
-  all_messages(@interruptions.filter(each => each.content is :single(_)))
+  var teams = List<Text>()
+  for each in @interruptions {
+    match each.content {
+      :single(message) => teams.push(message.team)
+      :digest(_) | :withdrawn(_) => {}
+    }
+  }
+
+  teams
 }
 
 pub fn History.forget_old(edit self, now: Moment) {

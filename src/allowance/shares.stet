@@ -1,6 +1,5 @@
 // Compares what each team has sent a person with its share.
 
-import ./candidates { Message }
 import ./policies { Share }
 import ./promises
 
@@ -9,29 +8,30 @@ pub type Ledger {
   total_shares: i128,
   sent_by_team: Map<Text, Int> = Map(),
   total_sent: Int = 0,
-  pub readonly charged: ProofOnly<List<Message>> = proof_only([]),
+  pub readonly charged: ProofOnly<List<Text>> = proof_only([]),
 }
   claim @total_shares == @shares.entry_list().sum(each => each.value)
   claim @total_sent == @charged.size
   claim every team: Text {
-    (@sent_by_team.get(team) else 0) == @charged.count(each => each.team == team)
+    (@sent_by_team.get(team) else 0) == @charged.count(each => each == team)
   }
 
-pub fn Ledger.new(shares: Map<Text, Share>, sent: [Message]) -> Ledger {
+// `charged` has the team of each notification that counts.
+pub fn Ledger.new(shares: Map<Text, Share>, charged: [Text]) -> Ledger {
   from shares
-  claim identical(result.shares, shares) and result.charged == sent
+  claim identical(result.shares, shares) and result.charged == charged
 
   var ledger = Ledger { shares, total_shares: shares.values().sum(share => i128(share)) }
-  for message in sent { ledger.charge(message) }
+  for team in charged { ledger.charge(team) }
   ledger
 }
 
-pub fn Ledger.charge(edit self, message: Message) {
-  claim identical(@shares, old @shares) and @charged == old @charged + [message]
+pub fn Ledger.charge(edit self, team: Text) {
+  claim identical(@shares, old @shares) and @charged == old @charged + [team]
 
-  @sent_by_team.increment(message.team)
+  @sent_by_team.increment(team)
   @total_sent += 1
-  @charged = proof_only(@charged + [message])
+  @charged = proof_only(@charged + [team])
 }
 
 // Whether `team` is underserved, and has had a smaller part of its share than `other` has.

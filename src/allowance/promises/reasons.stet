@@ -12,7 +12,7 @@ pub spec fn lost_to(
   loser: Message,
   reason: Obstacle,
   had: [Message],
-  charged: [Message],
+  charged: [Text],
   policy: Policy,
 ) -> Bool {
   lead = score(winner, had, policy) - score(loser, had, policy)
@@ -29,12 +29,12 @@ pub spec fn lost_a_turn(
   loser: Message,
   reason: Obstacle,
   had: [Message],
-  charged: [Message],
+  charged: [Text],
   sent: [Message],
   policy: Policy,
 ) -> Bool {
   any turn, winner in sent {
-    lost_to(winner, loser, reason, had + sent[..turn], charged + sent[..turn], policy)
+    lost_to(winner, loser, reason, had + sent[..turn], charged + teams_of(sent[..turn]), policy)
   }
 }
 
@@ -78,7 +78,7 @@ pub spec fn got_no_slot(
   reason: Obstacle,
   room: Room,
   had: [Message],
-  charged: [Message],
+  charged: [Text],
   sent: [Message],
 ) -> Bool {
   opaque

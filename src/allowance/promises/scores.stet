@@ -20,18 +20,21 @@ pub spec fn score(message: Message, had: [Message], policy: Policy) -> Int {
   discounted(message.value, policy.repeat_discount_percent, repeats)
 }
 
-// The messages that count toward shares, which are those that went out on their own.
-pub spec fn singles_in(entries: [Interruption]) -> [Message] {
-  messages_in(entries.filter(entry => entry.content is :single(_)))
+pub spec fn teams_of(messages: [Message]) -> [Text] { messages.map(each => each.team) }
+
+// The team of each message that counts toward a share, which is each that went out on its own.
+pub spec fn charged_teams(entries: [Interruption]) -> [Text] {
+  entries.flat_map(entry => match entry.content {
+    :single(message) => [message.team]
+    :digest(_) | :withdrawn(_) => []
+  })
 }
 
-pub spec fn times_charged(team: Str, charged: [Message]) -> Int {
-  charged.count(each => each.team == team)
-}
+pub spec fn times_charged(team: Str, charged: [Text]) -> Int { charged.count(each => each == team) }
 
 // It has had less than its share of `charged`. Both sides are multiplied by the total of the
 // shares.
-pub spec fn is_underserved(team: Str, charged: [Message], shares: Map<Text, Share>) -> Bool {
+pub spec fn is_underserved(team: Str, charged: [Text], shares: Map<Text, Share>) -> Bool {
   opaque
 
   claim if result { (shares.get(team) else 0) > 0 }
@@ -40,7 +43,7 @@ pub spec fn is_underserved(team: Str, charged: [Message], shares: Map<Text, Shar
   times_charged(team, charged) * shares.entry_list().sum(each => each.value) < due
 }
 
-pub spec fn is_shut_out(team: Str, charged: [Message], shares: Map<Text, Share>) -> Bool {
+pub spec fn is_shut_out(team: Str, charged: [Text], shares: Map<Text, Share>) -> Bool {
   is_underserved(team, charged, shares) and times_charged(team, charged) == 0
 }
 
@@ -48,7 +51,7 @@ pub spec fn is_shut_out(team: Str, charged: [Message], shares: Map<Text, Share>)
 pub spec fn is_further_behind(
   team: Str,
   other: Str,
-  charged: [Message],
+  charged: [Text],
   shares: Map<Text, Share>,
 ) -> Bool {
   opaque
@@ -62,13 +65,7 @@ pub spec fn is_further_behind(
 }
 
 // Being further behind puts the teams in an order, which may have ties.
-pub proof fn teams_are_in_order(
-  a: Str,
-  b: Str,
-  c: Str,
-  charged: [Message],
-  shares: Map<Text, Share>,
-) {
+pub proof fn teams_are_in_order(a: Str, b: Str, c: Str, charged: [Text], shares: Map<Text, Share>) {
   claim if is_further_behind(a, b, charged, shares) {
     not is_further_behind(b, a, charged, shares)
       and (is_further_behind(a, c, charged, shares) or is_further_behind(c, b, charged, shares))
@@ -81,7 +78,7 @@ pub spec fn may_go_ahead(
   winner: Message,
   other: Message,
   had: [Message],
-  charged: [Message],
+  charged: [Text],
   policy: Policy,
 ) -> Bool {
   opaque
@@ -100,7 +97,7 @@ pub spec fn deserves_edge(
   message: Message,
   winner: Message,
   had: [Message],
-  charged: [Message],
+  charged: [Text],
   policy: Policy,
 ) -> Bool {
   opaque
