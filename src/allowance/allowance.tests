@@ -731,10 +731,19 @@ test "a message that's withdrawn after it went out frees its id and its topic, a
   expect phone.offer(at("06:10"), [sent]).sent == [sent]
 }
 
-test "a withdrawn message uses none of its team's share, and adds nothing to the others'" {
+test "a withdrawn message still uses its team's share, and adds to the others'" {
   var phone = phone_that_owes_groups()
   offered = [message("a", 100), message("b", 95, team: "groups")]
-  expect sent_ids(phone.offer(at("09:00"), offered, [withdrawal("yesterday")])) == ["a"]
+  expect sent_ids(phone.offer(at("09:00"), offered, [withdrawal("yesterday")])) == ["b"]
+}
+
+test "a message that an older save remembers as withdrawn counts toward the shares" {
+  saved = `{"past":{"interruptions":[{"at":"2027-01-07T09:00:00.000Z","date":"2027-01-07",`
+    + `"content":{"withdrawn":{"id":"a","team":"feed"}}}]},"waiting":[]}`
+  var phone = Phone { ..eager_phone(1), allowance: json.decode_saved<Allowance>(saved) }
+  phone.policy.shares = Map.of_pairs([("feed", 1), ("groups", 1)])
+  offered = [message("a", 100), message("b", 95, team: "groups")]
+  expect sent_ids(phone.offer(at("09:00"), offered)) == ["b"]
 }
 
 test "a withdrawn message doesn't give back its slot" {

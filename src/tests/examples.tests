@@ -430,7 +430,7 @@ test "what a withdrawn message had discounted is judged afresh at once" with sce
   ])
 }
 
-test "a withdrawn message uses none of its team's share" with scenarios {
+test "a withdrawn message still uses its team's share" with scenarios {
   events = [
     event("08T09:00:00", [offer("friends", "1", 80, topic: "photos")]),
     event(
@@ -445,9 +445,11 @@ test "a withdrawn message uses none of its team's share" with scenarios {
   policy = `{"daily_limit":1,"highest_bar":50,"lowest_bar":50,"shares":{"friends":1,"groups":1}}`
   expect_lines(policy, events, [
     "2027-01-08 09:00 ann sent    friends/1",
-    "2027-01-09 09:00 ann sent    friends/2",
-    "2027-01-09 09:00 ann delayed groups/1: beaten by friends/2",
-    "2027-01-09 10:00 ann dropped groups/1: expired, beaten by friends/2",
+    "2027-01-09 09:00 ann sent    groups/1",
+    "2027-01-09 09:00 ann delayed friends/2: beaten by groups/1 in a close call, as groups was "
+      + "underserved",
+    "2027-01-09 10:00 ann dropped friends/2: expired, beaten by groups/1 in a close call, as "
+      + "groups was underserved",
   ])
 }
 
@@ -634,5 +636,63 @@ test "a name that's muted twice is just muted, and stops nobody's safety notice"
     "2027-01-08 09:00 bob dropped a/1: muted",
     "2027-01-08 10:00 ann sent    login: a safety notice",
     "2027-01-08 18:00 ann dropped a/1: expired, beaten by a bar of 50, with a score of 10",
+  ])
+}
+
+const even_shares = `"shares":{"a":1,"b":1},"highest_bar":50,"lowest_bar":50}`
+
+test "teams take turns, though one withdraws each message the next day" with scenarios {
+  var events = List<Text>()
+  for n in 1..=4 {
+    day = (7 + n).zero_pad(2)
+    expires = "{day}T19:00:00"
+    rivals = [fresh_offer("a", "{n}", 95, expires), fresh_offer("b", "{n}", 94, expires)]
+    withdrawn: List<Text> = if n > 1 { [withdrawal("a", "{n - 1}")] } else { [] }
+    events.push(event("{day}T09:00:00", rivals, withdrawn: withdrawn))
+  }
+
+  expect_lines(`{"daily_limit":1,` + even_shares, events, [
+    "2027-01-08 09:00 ann sent    a/1",
+    "2027-01-08 09:00 ann delayed b/1: beaten by a/1",
+    "2027-01-08 19:00 ann dropped b/1: expired, beaten by a/1",
+    "2027-01-09 09:00 ann sent    b/2",
+    "2027-01-09 09:00 ann delayed a/2: beaten by b/2 in a close call, as b was underserved",
+    "2027-01-09 19:00 ann dropped a/2: expired, beaten by b/2 in a close call, as b was underserved",
+    "2027-01-10 09:00 ann sent    a/3",
+    "2027-01-10 09:00 ann delayed b/3: beaten by a/3",
+    "2027-01-10 19:00 ann dropped b/3: expired, beaten by a/3",
+    "2027-01-11 09:00 ann sent    b/4",
+    "2027-01-11 09:00 ann delayed a/4: beaten by b/4 in a close call, as b was underserved",
+    "2027-01-11 19:00 ann dropped a/4: expired, beaten by b/4 in a close call, as b was underserved",
+  ])
+}
+
+test "a correction counts toward a share, and so does the mistake if it went out" with scenarios {
+  expires = "08T13:00:00"
+  right = fresh_offer("a", "1", 70, expires)
+  other = fresh_offer("b", "1", 60, expires)
+  rivals = [fresh_offer("a", "2", 95, expires), fresh_offer("b", "2", 94, expires)]
+  events = [
+    event("08T09:00:00", [right, other], "ann"),
+    event("08T09:00:00", [fresh_offer("a", "1", 30, expires), other], "bob", `{"daily_limit":3}`),
+    event("08T10:00:00", [right], "ann", withdrawn: [withdrawal("a", "1")]),
+    event("08T10:00:00", [right], "bob", withdrawn: [withdrawal("a", "1")]),
+    event("08T11:00:00", rivals, "ann"),
+    event("08T11:00:00", rivals, "bob"),
+  ]
+  expect_lines(`{"daily_limit":4,` + even_shares, events, [
+    "2027-01-08 09:00 ann sent    a/1",
+    "2027-01-08 09:00 ann sent    b/1",
+    "2027-01-08 09:00 bob sent    b/1",
+    "2027-01-08 09:00 bob delayed a/1: beaten by a bar of 50, with a score of 30",
+    "2027-01-08 10:00 ann sent    a/1",
+    "2027-01-08 10:00 bob dropped a/1: withdrawn, beaten by a bar of 50, with a score of 30",
+    "2027-01-08 10:00 bob sent    a/1",
+    "2027-01-08 11:00 ann sent    b/2",
+    "2027-01-08 11:00 ann delayed a/2: beaten by b/2 in a close call, as b was underserved",
+    "2027-01-08 11:00 bob sent    a/2",
+    "2027-01-08 11:00 bob delayed b/2: beaten by a/2",
+    "2027-01-08 13:00 ann dropped a/2: expired, beaten by b/2 in a close call, as b was underserved",
+    "2027-01-08 13:00 bob dropped b/2: expired, beaten by a/2",
   ])
 }
