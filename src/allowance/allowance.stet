@@ -192,9 +192,14 @@ pub fn Allowance.decide(
       and not promises.would_hold_up(now, start, preferences.gap_minutes)
   }
 
-  // Some score reaches the bar for that slot, and the winner's is at least the lowest bar.
+  // Shares go by the history as it was too, and only what's sent adds to them. So a withdrawal
+  // never changes who is underserved, in this call or a later one.
+  spec charged = promises.charged_teams(promises.last_week(old @past, now))
+
+  claim promises.charged_teams(@past.interruptions) == charged + teams_of(result.sent)
+
+  // Some score reaches the bar for each slot, and the winner's is at least the lowest bar.
   spec had = messages_in(promises.earlier_today(week, preferences.zone, now))
-  spec charged = promises.charged_teams(week)
   spec waited = messages_of(result.folded + result.delayed)
 
   claim every turn, winner in result.sent {

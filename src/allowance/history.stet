@@ -78,6 +78,7 @@ pub fn History.record(
 pub fn History.withdraw(edit self, withdrawals: Withdrawals) {
   claim @interruptions == promises.taken_back(old @interruptions, withdrawals.listed)
   claim every at: Moment { count_at(self, at) == count_at(old self, at) }
+  claim promises.charged_teams(@interruptions) == promises.charged_teams(old @interruptions)
 
   for edit each in @interruptions {
     match edit each.content {

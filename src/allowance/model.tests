@@ -25,7 +25,7 @@ pub data Delivery {
   message: Message,
   is_folded: Bool,
   has_lapsed: Bool = false,    // It's been a week old, even if the clock has gone back since.
-  is_withdrawn: Bool = false,  // It has still taken a slot, and started a gap.
+  is_withdrawn: Bool = false,  // It still has its slot and its gap, and uses a share.
 }
 
 pub data Model {
@@ -119,9 +119,7 @@ fn Model.deliver(edit self, clock: zone.Zone, index: Int, is_folded: Bool) -> Me
   message
 }
 
-fn Model.this_week(self) -> List<Delivery> {
-  @deliveries.filter(past => not past.has_lapsed and not past.is_withdrawn)
-}
+fn Model.this_week(self) -> List<Delivery> { @deliveries.filter(past => not past.has_lapsed) }
 
 fn Model.has_gone_back(self, clock: zone.Zone) -> Bool {
   today = clock.to_local(@now).date
@@ -132,7 +130,7 @@ fn Model.drop_cause(self, message: Message) -> DropCause? {
   if @preferences.muted_teams.has(message.team) { return :muted }
   if @preferences.muted_topics.has(message.topic) { return :muted }
   if @now >= message.expires { return :expired }
-  earlier = @waiting + @this_week().map(past => past.message)
+  earlier = @waiting + @this_week().filter(past => not past.is_withdrawn).map(past => past.message)
   if earlier.any(other => other.team == message.team and other.id == message.id) {
     return :duplicate
   }

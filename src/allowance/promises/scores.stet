@@ -26,7 +26,8 @@ pub spec fn teams_of(messages: [Message]) -> [Text] { messages.map(each => each.
 pub spec fn charged_teams(entries: [Interruption]) -> [Text] {
   entries.flat_map(entry => match entry.content {
     :single(message) => [message.team]
-    :digest(_) | :withdrawn(_) => []
+    :withdrawn(name) => [name.team]
+    :digest(_) => []
   })
 }
 
