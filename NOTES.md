@@ -1,11 +1,7 @@
 # Notes
 
 ## Open questions about the spec
-- **Should a message that's withdrawn after it went out give back its slot and its gap?** It's meant
-  to count for nothing, but the phone has already buzzed, so that would break rules 1 and 10. It
-  keeps both, and the bar and pacing count its slot as used. So a correction needs a slot of its
-  own, and can expire while it waits for one or for the gap. The alternative is to loosen those two
-  rules, which would let a team buzz a phone without limit by withdrawing each message.
+None.
 
 ## Rules that must always hold
 1. I never get more ordinary notifications in a day than my daily limit. A digest counts as one.
@@ -24,6 +20,7 @@
 13. A message that's withdrawn while it waits never reaches me, even in a digest.
 14. A withdrawal takes back only the message with that team and that id.
 15. An underserved team that has had nothing never loses a close call to a worse message.
+16. Withdrawing what has gone out never changes who is underserved.
 
 ## Other rules
 - A safety notice has no team, topic or expiry, so it can't be muted or withdrawn, and can't expire.
@@ -75,9 +72,11 @@
   the message. That's the one with the latest time, and of those the last to go out.
 - A message names the most telling thing that has beaten it: a rival, then the bar or a repeated
   topic, then a lack of slots or a gap, then quiet hours. Among equals, it names the latest.
-- Withdrawals come before a decision's candidates. A withdrawn message's id is free again, it
-  doesn't discount its topic, and it counts toward neither its team's share nor the total that's
-  shared.
+- Withdrawals come before a decision's candidates. A withdrawn message's id is free again, and it
+  doesn't discount its topic.
+- A message that's withdrawn after it went out keeps its slot and its gap, and the bar and pacing
+  count that slot as used. If it went on its own, it still counts toward its team's share and the
+  total that's shared, even if an older release saved it as withdrawn.
 - A waiting message that's withdrawn is dropped as `withdrawn`, even if it's also muted or expired,
   and still names what beat it. One that has gone out gets no line, and the rest of its digest
   stands.

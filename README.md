@@ -59,9 +59,9 @@ may. And a gap of 1440 leaves no time for a message ahead of a digest.
 ## Take a message back, or correct it
 
 An event's `withdrawn` lists messages of that person's, each by its `team` and its `id`. A withdrawn
-message's id is free again, it doesn't discount its topic, and it uses none of its team's share.
-Withdrawals come first, so a correction can have the same id and come in the same event. Here a
-meetup moves twice, first while its message waits, and then after it has gone out:
+message's id is free again, and it doesn't discount its topic. Withdrawals come first, so a
+correction can have the same id and come in the same event. Here a meetup moves twice, first while
+its message waits, and then after it has gone out:
 
     {"at": "2027-01-08T09:00:00Z", "person": "ann", "candidates": [{"kind": "ordinary", "id": "1", "team": "events", "topic": "meetup", "value": 25, "expires": "2027-01-08T18:00:00Z"}]}
     {"at": "2027-01-08T09:30:00Z", "person": "ann", "withdrawn": [{"team": "events", "id": "1"}], "candidates": [{"kind": "ordinary", "id": "1", "team": "events", "topic": "meetup", "value": 70, "expires": "2027-01-08T19:00:00Z"}]}
@@ -78,6 +78,8 @@ meetup moves twice, first while its message waits, and then after it has gone ou
   line, and it's the service's job to take it off the phone.
 - **What has gone out keeps its slot and its gap,** since the phone has buzzed. So a correction
   needs a slot of its own, and may have to wait, or expire while it does.
+- A message that went out on its own still counts toward its team's share, and a correction that
+  goes out on its own counts as well.
 - A withdrawal that matches nothing does nothing. But one that's repeated after a correction has
   taken the id takes back the correction, so don't retry an event that has already been decided.
 
@@ -213,8 +215,9 @@ These are proved of every call of `decide` that returns, under any policy and pr
   neither sent, folded nor kept.
 - A correction with the same id starts afresh. It inherits neither what beat the old message nor the
   time of its offer.
-- A message with that team and id that has gone out no longer makes a duplicate, discounts its topic
-  or counts toward a share. No other message leaves the record with it.
+- A message with that team and id that has gone out no longer makes a duplicate or discounts its
+  topic. No other message leaves the record with it.
+- It never changes who is underserved. What went out on its own still counts toward the shares.
 - What has gone out still counts toward the daily limit, and keeps its gap. A withdrawal doesn't
   allow the day a second digest.
 

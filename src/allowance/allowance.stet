@@ -298,6 +298,7 @@ pub fn Allowance.decide(
   taken_back = Withdrawals.new(withdrawn)
   @past.withdraw(taken_back)
   prove @past.interruptions == week
+  prove promises.charged_teams(@past.interruptions) == charged
   delivered = history.all_messages(@past.interruptions)
   screened = screening.screen(@waiting, taken_back, arrivals, delivered, preferences, now)
   minute = preferences.zone.minute(now)

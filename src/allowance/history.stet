@@ -19,7 +19,7 @@ pub data Interruption {
 pub type Content =
   | single(Message)
   | digest(List<Message>)  // It's empty if all of its lines have been withdrawn.
-  | withdrawn(Rival)       // It went out on its own. Its name is kept for what its gap holds up.
+  | withdrawn(Rival)       // It went out on its own. Its name is kept for its gap and its share.
 
 pub fn all_messages(interruptions: [Interruption]) -> List<Message> {
   claim result == promises.messages_in(interruptions)
@@ -62,6 +62,8 @@ pub fn History.record(
 
   claim (old @interruptions).is_prefix_of(@interruptions)
   claim are_entries_for(@interruptions[old @interruptions.size..], zone, now, sent, old folded)
+  claim promises.charged_teams(@interruptions)
+    == promises.charged_teams(old @interruptions) + promises.teams_of(sent)
 
   date = zone.date(now)
   for message in sent {
@@ -74,7 +76,7 @@ pub fn History.record(
 }
 
 // The entries themselves stay, since the phone has buzzed. Otherwise a team could get round the
-// daily limit and the gap by withdrawing what it sends.
+// daily limit, the gap and its share by withdrawing what it sends.
 pub fn History.withdraw(edit self, withdrawals: Withdrawals) {
   claim @interruptions == promises.taken_back(old @interruptions, withdrawals.listed)
   claim every at: Moment { count_at(self, at) == count_at(old self, at) }
@@ -99,7 +101,8 @@ pub fn History.charged_teams(self) -> List<Text> {
   for each in @interruptions {
     match each.content {
       :single(message) => teams.push(message.team)
-      :digest(_) | :withdrawn(_) => {}
+      :withdrawn(name) => teams.push(name.team)
+      :digest(_) => {}
     }
   }
 

@@ -24,6 +24,7 @@ pub spec fn teams_of(messages: [Message]) -> [Text] { messages.map(each => each.
 
 // The team of each message that counts toward a share, which is each that went out on its own.
 pub spec fn charged_teams(entries: [Interruption]) -> [Text] {
+  opaque
   entries.flat_map(entry => match entry.content {
     :single(message) => [message.team]
     :withdrawn(name) => [name.team]
