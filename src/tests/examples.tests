@@ -342,7 +342,7 @@ test "a message can go exactly the gap before the digest, or once its slot is fr
   ])
 }
 
-test "a digest that's due inside a gap goes when that ends, unless it's too late" with scenarios {
+test "a digest that's due inside a gap goes when that ends" with scenarios {
   first = offer("friends", "a", 90)
   second = offer("groups", "b", 70)
   events = [
@@ -357,7 +357,7 @@ test "a digest that's due inside a gap goes when that ends, unless it's too late
     "2027-01-08 18:50 ann delayed groups/b: beaten by the gap before the digest",
     "2027-01-08 18:50 bob delayed groups/b: beaten by the gap before the digest",
     "2027-01-08 19:40 ann folded  groups/b: beaten by the gap before the digest",
-    "2027-01-08 20:10 bob sent    groups/b",
+    "2027-01-08 20:10 bob folded  groups/b: beaten by the gap before the digest",
   ])
 }
 
@@ -694,5 +694,64 @@ test "a correction counts toward a share, and so does the mistake if it went out
     "2027-01-08 11:00 bob delayed b/2: beaten by a/2",
     "2027-01-08 13:00 ann dropped a/2: expired, beaten by b/2 in a close call, as b was underserved",
     "2027-01-08 13:00 bob dropped b/2: expired, beaten by a/2",
+  ])
+}
+
+test "with a gap of a day, the spring clock change only makes the digests later" with scenarios {
+  var events = List<Text>()
+  for n in 1..=3 {
+    expires = "{26 + n}T21:00:00"
+    offered = [fresh_offer("a", "{n}", 95, expires), fresh_offer("b", "{n}", 10, expires)]
+    preferences = if n == 1 { `{"zone":"Europe/Berlin","digest_at":"19:00"}` } else { "null" }
+    events.push(
+      event("{26 + n}T08:00:00", offered, "ann", preferences).replace("2027-01", "2027-03")
+    )
+  }
+
+  expect_lines(policy_with_gap(3, 1440), events, [
+    "2027-03-27 09:00 ann delayed a/1: beaten by the gap before the digest",
+    "2027-03-27 09:00 ann delayed b/1: beaten by the gap before the digest",
+    "2027-03-27 19:00 ann folded  a/1: beaten by the gap before the digest",
+    "2027-03-27 19:00 ann folded  b/1: beaten by the gap before the digest",
+    "2027-03-28 10:00 ann delayed a/2: beaten by the gap before the digest",
+    "2027-03-28 10:00 ann delayed b/2: beaten by the gap before the digest",
+    "2027-03-28 20:00 ann folded  a/2: beaten by the gap before the digest",
+    "2027-03-28 20:00 ann folded  b/2: beaten by the gap before the digest",
+    "2027-03-29 10:00 ann delayed a/3: beaten by the gap before the digest",
+    "2027-03-29 10:00 ann delayed b/3: beaten by the gap before the digest",
+    "2027-03-29 20:00 ann folded  a/3: beaten by the gap before the digest",
+    "2027-03-29 20:00 ann folded  b/3: beaten by the gap before the digest",
+  ])
+}
+
+fn early_digest_with_quiet(until: Str) -> Text {
+  `{"digest_at":"00:30","quiet_hours":{"from":"01:00","until":"` + until + `"}}`
+}
+
+test "a digest that a gap puts off has an hour from its end, for what was offered in time"
+    with scenarios {
+  first = fresh_offer("a", "1", 90, "09T12:00:00")
+  trifle = fresh_offer("a", "2", 10, "09T12:00:00")
+  shorter_lived = fresh_offer("a", "2", 10, "09T11:00:00")
+  events = [
+    event("08T23:50:00", [first, trifle], "ann", `{"digest_at":"00:30"}`),
+    event("08T23:50:00", [first, shorter_lived], "bob", early_digest_with_quiet("02:50")),
+    event("08T23:50:00", [first, trifle], "cy", early_digest_with_quiet("02:49")),
+    event("08T23:50:00", [first], "dee", `{"digest_at":"00:30"}`),
+    event("09T00:31:00", [trifle], "dee"),
+  ]
+  expect_lines(policy_with_gap(3, 120), events, [
+    "2027-01-08 23:50 ann sent    a/1",
+    "2027-01-08 23:50 ann delayed a/2: beaten by the gap after a/1",
+    "2027-01-08 23:50 bob sent    a/1",
+    "2027-01-08 23:50 bob delayed a/2: beaten by the gap after a/1",
+    "2027-01-08 23:50 cy sent    a/1",
+    "2027-01-08 23:50 cy delayed a/2: beaten by the gap after a/1",
+    "2027-01-08 23:50 dee sent    a/1",
+    "2027-01-09 00:31 dee delayed a/2: beaten by the gap after a/1",
+    "2027-01-09 01:50 ann folded  a/2: beaten by the gap before the digest",
+    "2027-01-09 02:49 cy folded  a/2: beaten by the gap before the digest",
+    "2027-01-09 11:00 bob dropped a/2: expired, beaten by a bar of 50, with a score of 10",
+    "2027-01-09 12:00 dee dropped a/2: expired, beaten by a bar of 50, with a score of 10",
   ])
 }
