@@ -38,11 +38,13 @@ pub spec fn Day.room(self, minute: Int) -> Room {
   Room {
     policy: @policy,
     preferences: @preferences,
+    now: @now,
     minute,
     used: @used,
     singles: @singles,
     digest_minute: @digest_minute.map(start => Int(start)),
     digest_timing: @digest_timing,
+    digest_put_off_to: none,
     has_had_digest: @has_had_digest,
     is_digest_near: @is_digest_near,
     has_gone_back: @is_count_lost,

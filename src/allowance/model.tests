@@ -204,8 +204,17 @@ pub fn Model.digest_ends(self, clock: zone.Zone) -> Moment? {
 // It's none if no digest is still to come today.
 fn Model.minutes_to_digest(self, clock: zone.Zone) -> Int? {
   wait = (try @digest_minute(clock)) - @minute(clock)
-  if @is_digest_missed or wait <= -60 { return none }
-  if @digests.any(stamp => @is_today(clock, stamp)) { none } else { wait }
+  if @is_digest_missed or @digests.any(stamp => @is_today(clock, stamp)) { return none }
+  gap_ends = @ends_of_gaps_over_digest(clock)
+  is_in_time = if gap_ends.is_empty() { wait > -60 } else { gap_ends.any(end => @now < end + 1h) }
+  if is_in_time { wait } else { none }
+}
+
+fn Model.ends_of_gaps_over_digest(self, clock: zone.Zone) -> List<Moment> {
+  if @gap() == 0s { return [] }
+  end = @digest_ends(clock) else panic("there's a digest")
+  covering = @deliveries.filter(past => end - 1m - @gap() < past.stamp.at < end)
+  covering.map(past => past.stamp.at + @gap())
 }
 
 fn Model.is_digest_due(self, clock: zone.Zone) -> Bool {

@@ -36,6 +36,19 @@ pub spec fn latest_too_close(entries: [Interruption], minutes: Int, now: Moment)
   }
 }
 
+// The end of the last gap that covers any of the minute from `start`, if one does.
+pub spec fn end_of_gap_over(
+  start: Moment,
+  week: [Interruption],
+  forgotten: Moment?,
+  minutes: Int,
+) -> Moment? {
+  opaque
+  times = week.map(each => each.at) + (if forgotten is some(at) { [at] } else { [] })
+  latest = try times.filter(at => at < start + 1m and would_hold_up(at, start, minutes)).max()
+  latest + minutes * 1m
+}
+
 // What a message is told if an earlier notification blocks it.
 pub spec fn blocker(
   week: [Interruption],

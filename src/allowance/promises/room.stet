@@ -6,11 +6,13 @@ part of promises
 pub spec data Room {
   policy: Policy,
   preferences: Preferences,
+  now: Moment,
   minute: Int,
   used: Int,
   singles: Int,
   digest_minute: Int?,
   digest_timing: DigestTiming,
+  digest_put_off_to: Moment?,  // It's none unless the digest's time is inside a gap.
   has_had_digest: Bool,
   is_digest_near: Bool,
   has_gone_back: Bool,
@@ -67,6 +69,20 @@ pub spec fn digest_timing(
   if now < end { :on_time } else if is_owed { :late } else { :missed }
 }
 
+spec fn digest_put_off_to(
+  past: History,
+  policy: Policy,
+  preferences: Preferences,
+  now: Moment,
+) -> Moment? {
+  end_of_gap_over(
+    try digest_start(preferences, now),
+    last_week(past, now),
+    latest_forgotten(past, now),
+    gap_minutes(policy, preferences),
+  )
+}
+
 pub spec fn Room.at(
   past: History,
   waiting: [Waiting],
@@ -78,11 +94,13 @@ pub spec fn Room.at(
   Room {
     policy,
     preferences,
+    now,
     minute: preferences.zone.minute(now),
     used: today.size,
     singles: today.count(each => each.content is not :digest(_)),
     digest_minute: digest_minute(preferences, preferences.zone.date(now)),
     digest_timing: digest_timing(waiting, preferences, now),
+    digest_put_off_to: digest_put_off_to(past, policy, preferences, now),
     has_had_digest: any each in today { each.content is :digest(_) },
     is_digest_near: digest_start(preferences, now) is some(start)
       and would_hold_up(now, start, gap_minutes(policy, preferences)),
@@ -115,11 +133,13 @@ pub spec fn Room.limit(self) -> Int {
 // It's by the clock's face, and is none if no digest is still to come today.
 pub spec fn Room.minutes_to_digest(self) -> Int? {
   start = try @digest_minute
-  if @has_had_digest or @digest_timing == :missed or @minute - start >= 60 {
-    none
+  is_too_late = if @digest_put_off_to is some(end) {
+    @now - end >= 1h
   } else {
-    start - @minute
+    @minute - start >= 60
   }
+
+  if @has_had_digest or @digest_timing == :missed or is_too_late { none } else { start - @minute }
 }
 
 pub spec fn Room.may_interrupt(self) -> Bool {

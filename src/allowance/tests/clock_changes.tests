@@ -127,3 +127,35 @@ test "whatever the gap, a day of first-rate messages never holds up its digest" 
     expect now == change.reaches(asked_for)
   }
 }
+
+// The gap begins before the person asks for a digest, which would otherwise have right of way.
+test "a gap only puts a digest off, until midnight or a real hour after the gap ends" {
+  set_time_limit(120s)
+  change = each(Change.all)
+  asked_for = any_half_hour()
+  due = change.reaches(asked_for)
+  midnight = (change.minutes().last() else panic("a day has minutes")) + 1m
+  var rng = random.new(due.seconds())
+  for gap_minutes in [1, 45, 60, 150, 1440] {
+    policy = Policy { daily_limit: 3, gap_minutes }
+    var preferences = Preferences { zone: zone_named(change.zone) }, allowance = Allowance.new()
+    var now = due - rng.below(gap_minutes * 60) * 1s
+    gap_ends = now + gap_minutes * 1m
+    _ = allowance.decide(policy, preferences, now, [:ordinary(message("first", 100))])
+    preferences.digest_at = asked_for
+    var decision = allowance.decide(policy, preferences, now, [:ordinary(message("trifle", 1))])
+
+    for delay in [0s, 1h - 1us, 1h] {
+      if gap_ends + delay >= midnight { break }
+      var late = copy allowance
+      expect late.decide(policy, preferences, gap_ends + delay).folded.is_empty() == (delay == 1h)
+    }
+
+    while decision.folded.is_empty() and now < midnight {
+      now = decision.next_check else panic("the trifle is still waiting")
+      decision = allowance.decide(policy, preferences, now)
+    }
+
+    expect min(now, midnight) == min(gap_ends, midnight)
+  }
+}
