@@ -53,8 +53,9 @@ None.
   time.
 - A late decision looks just once for a message that was in time. If that message then wins a slot
   of its own, the digest still goes out, even if it holds only later arrivals.
-- A late digest may include later arrivals. It can be up to an hour late on the person's clock,
-  though not past midnight or into quiet hours. After that hour its slot is free for any message.
+- A late digest may include later arrivals. Unless a gap puts it off, it can be up to an hour late
+  on the person's clock. It never goes past midnight or into quiet hours. After its hour, its slot
+  is free for any message.
 - A paced bar counts the day's slots as the free ones plus the messages that have gone on their own
   today. So a digest's slot isn't among them, whether it's held or used.
 - A person's gap is the longer of the policy's and their own, as they're set at each decision. It's
@@ -63,10 +64,12 @@ None.
 - When a gap ends, what's waiting is judged at that very moment, and the winner is chosen afresh.
 - With a gap, and while a slot is held for today's digest, a message goes on its own only if the
   start of the digest's minute is at least the gap ahead.
-- Only today's digest has right of way. So with a gap of 120, a message at 23:50 costs the person a
-  digest that's set for 00:30, and with a gap of 1440 a digest that's late once stays as late.
-- A digest that falls due inside a gap goes when the gap ends, if a late digest may go then.
-  Otherwise its slot is freed as usual.
+- Only today's digest has right of way. So with a gap of 120, a message at 23:50 moves a digest
+  that's set for 00:30 to 01:50.
+- A digest is put off if the gap after a notification covers any of its minute, even if that
+  notification has been withdrawn or forgotten. Its hour for being late is then real time from the
+  end of the last such gap. Its slot is held through that hour, even if quiet hours or midnight will
+  stop it, so long as a message that was in time is waiting.
 - A gap is named only when a slot is otherwise free and it isn't quiet hours, and then no bar is
   looked at. The gap before the digest is named first, or else the latest notification that blocks
   the message. That's the one with the latest time, and of those the last to go out.

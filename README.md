@@ -52,9 +52,18 @@ A message that a gap holds up is told that it was beaten by the gap after a mess
 by the gap after friends/1`, by the gap after the digest, or by the gap before the digest.
 
 **Both have a cost: a good message can expire while it waits,** even with slots to spare. A gap
-holds up a message of any value. A digest can also fall due inside a gap, after a change of settings
-or a notification the day before. It then goes when the gap ends, but only if a late digest still
-may. And a gap of 1440 leaves no time for a message ahead of a digest.
+holds up a message of any value, and a gap of 1440 leaves no time for a message ahead of a digest.
+
+A digest's time can fall inside a gap, after a change of settings or a notification the day before.
+It then goes when the gap ends, or up to an hour after that in real time, and its slot is held until
+then. With a gap of 120, a message at 23:50 moves a 00:30 digest to 01:50.
+
+- **A gap can still cost a digest:** if it runs to midnight, if quiet hours cover all of the hour
+  after it or what's left of the day, or if all that was offered by the end of the digest's own
+  minute expires, or is muted or withdrawn, in the meantime.
+- **With a gap of 1440, a late digest stays late,** since each day's waits for the gap after the
+  last. In Berlin, a 19:00 digest comes at 20:00 from the spring clock change on, until a day goes
+  by with nothing sent or the clocks go back.
 
 ## Take a message back, or correct it
 
@@ -162,8 +171,8 @@ that's ahead also drops waiting messages as expired too soon.
    last seven days, and the furthest behind is the underserved one that has had the smallest part of
    its share. Between equal parts, or if no team is underserved, the best score wins.
 5. One slot is held for the digest, which takes the best of those still waiting at its time. A call
-   up to an hour late still sends it, if a message that was offered by the end of the digest's
-   minute is waiting. If none is, the slot is free.
+   up to an hour after that, or after a gap that puts it off, still sends it if a message that was
+   offered by the end of the digest's minute is waiting. If none is, the slot is free.
 
 ## What's proved, and what's tested
 
@@ -198,7 +207,8 @@ These are proved of every call of `decide` that returns, under any policy and pr
   team that's furthest behind its share. How ties are broken is only tested.
 - An underserved team that has had nothing never loses a slot to a message with a worse score.
 - A digest goes out if, and only if, it's due and something is waiting. It's due once a day, from
-  its time until an hour later or midnight, as the rules above allow.
+  its time until an hour later or midnight, as the rules above allow. If its time is inside the gap
+  after a notification, that hour runs from the end of the gap, and its slot is held until then.
 - Once its minute is over, a digest is only due, and only keeps its slot, if a message that was
   offered by the end of that minute is still waiting. A withdrawn, muted or expired one doesn't
   count.

@@ -305,7 +305,8 @@ pub fn Allowance.decide(
   today = @past.on_same_day(preferences.zone, now)
   is_count_lost = @past.may_have_forgotten(preferences.zone, now)
   gap = gaps.around(@past, gaps.minutes(policy, preferences), now)
-  var day = Day.new(policy, preferences, now, today, @waiting, taken_back, is_count_lost, gap)
+  var day =
+    Day.new(policy, preferences, now, @past, today, @waiting, taken_back, is_count_lost, gap)
   prove today == promises.earlier_today(week, preferences.zone, now)
   spec gap_minutes = promises.gap_minutes(policy, preferences)
   proof promises.slots_stay_used(remembered, withdrawn, preferences.zone, now)

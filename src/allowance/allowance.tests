@@ -667,6 +667,35 @@ test "tomorrow's digest has no right of way, and goes when last night's gap ends
   expect folded_ids(phone.offer(at("00:50") + 24h)) == ["b"]
 }
 
+test "a gap that covers any of a digest's minute puts it off, and an earlier or later one doesn't" {
+  (sent_at, called_at, folded) = each(
+    (at("17:00"), at("19:00"), 0),
+    (at("17:00") + 1us, at("19:00"), 1),
+    (at("18:01") - 1us, at("19:01"), 1),
+    (at("18:01"), at("19:01"), 0),
+  )
+  var phone = Phone { policy: Policy { daily_limit: 3, gap_minutes: 60 } }
+  _ = phone.offer(at("09:00"), [message("trifle", 1)])
+  _ = phone.offer(sent_at, [message("a", 100)])
+  phone.preferences.digest_at = clock("18:00")
+  expect phone.offer(called_at).folded.size == folded
+}
+
+test "the gap after a withdrawn or forgotten message puts a digest off too" {
+  var phone = eager_phone(1)
+  phone.preferences = Preferences { digest_at: clock("00:30"), gap_minutes: 120 }
+  _ = phone.offer(at("23:50"), [message("a", 1)])
+  if each(false, true) {
+    _ = phone.offer(at("23:55"), withdrawn: [withdrawal("a")])
+  } else {
+    _ = phone.offer(moment("2099-01-01T00:00:00Z"))
+  }
+
+  _ = phone.offer(at("00:10") + 24h, [message("b", 1)])
+  phone.allowance = json.decode_saved<Allowance>(json.encode(phone.allowance))
+  expect folded_ids(phone.offer(at("02:49") + 24h)) == ["b"]
+}
+
 test "a clock that jumps far ahead and back doesn't cut short a gap that runs past midnight" {
   var phone = spaced_phone()
   _ = phone.offer(at("23:50"), [message("b", 1)])

@@ -3,15 +3,15 @@
 import ./candidates { Message, Value }
 import ./decisions { Obstacle, Rival, UsedUp, Waiting }
 import ./gaps { Gap }
-import ./history { Interruption }
+import ./history { History, Interruption }
 import ./local_time { Minute }
 import ./person { DailyLimit, Preferences }
 import ./policies { Policy, WakingMinutes }
 import ./promises { Room }
 import ./withdrawals { Withdrawals }
 
-// A digest can go out up to this long after its time, so that a service that's a little late
-// doesn't miss it. After that, its slot is free for any message.
+// A digest can go out up to this long after its time, or after a gap that puts it off, so that a
+// service that's a little late doesn't miss it. After that, its slot is free for any message.
 const digest_window_minutes = 60
 
 // Where a decision stands in relation to the minute that's set for today's digest.
@@ -27,6 +27,7 @@ pub type Day {
   singles: Size,  // How many of those slots went to a message on its own, even if it was withdrawn.
   digest_minute: Minute?,
   digest_timing: DigestTiming,
+  digest_put_off_to: Moment?,  // The end of the gap that the digest's time is in.
   has_had_digest: Bool,
   is_digest_near: Bool,  // There's a gap, and the digest's minute begins less than that from now.
   is_count_lost: Bool,
@@ -44,7 +45,7 @@ pub spec fn Day.room(self, minute: Int) -> Room {
     singles: @singles,
     digest_minute: @digest_minute.map(start => Int(start)),
     digest_timing: @digest_timing,
-    digest_put_off_to: none,
+    digest_put_off_to: @digest_put_off_to,
     has_had_digest: @has_had_digest,
     is_digest_near: @is_digest_near,
     has_gone_back: @is_count_lost,
@@ -56,6 +57,7 @@ pub fn Day.new(
   policy: Policy,
   preferences: Preferences,
   now: Moment,
+  past: History,
   today: [Interruption],
   waiting: [Waiting],
   withdrawals: Withdrawals,
@@ -68,10 +70,14 @@ pub fn Day.new(
   digest_minute = preferences.digest_minute(date)
   digest_timing = time_digest(waiting, withdrawals, preferences, now)
   has_had_digest = today.any(each => each.content is :digest(_))
-  length = gaps.minutes(policy, preferences) * 1m
-  is_digest_near = length > 0s
-    and digest_minute is some(start)
-    and preferences.zone.first_reaches(date, start) - now < length
+  gap_minutes = gaps.minutes(policy, preferences)
+  var is_digest_near = false, digest_put_off_to: Moment? = none
+  if gap_minutes > 0 and digest_minute is some(minute) {
+    start = preferences.zone.first_reaches(date, minute)
+    is_digest_near = start - now < gap_minutes * 1m
+    digest_put_off_to = gaps.end_over_minute(past, gap_minutes, start)
+  }
+
   Day {
     policy,
     preferences,
@@ -79,6 +85,7 @@ pub fn Day.new(
     singles: today.count(each => each.content is :single(_) | :withdrawn(_)),
     digest_minute,
     digest_timing,
+    digest_put_off_to,
     has_had_digest,
     is_digest_near,
     is_count_lost,
@@ -128,6 +135,7 @@ pub fn Day.fresh(self) -> Day {
     singles: 0,
     digest_minute,
     digest_timing: :on_time,
+    digest_put_off_to: none,
     has_had_digest: false,
     is_digest_near: false,
     is_count_lost: false,
@@ -171,11 +179,17 @@ fn Day.waking_minutes(self, minute: Minute) -> WakingMinutes {
 
 // While nothing is sent, the bar never rises as the day goes on, whatever becomes of a digest that
 // was still to come.
-pub proof fn bar_never_rises(day: Day, earlier: Minute, later: Minute, timing: DigestTiming) {
-  require earlier <= later
+pub proof fn bar_never_rises(
+  day: Day,
+  earlier: Minute,
+  later: Minute,
+  now: Moment,
+  timing: DigestTiming,
+) {
+  require earlier <= later, day.now <= now
   require day.digest_timing != :missed or timing == :missed
 
-  spec later_day = Day { ..day, digest_timing: timing }
+  spec later_day = Day { ..day, now, digest_timing: timing }
 
   claim if day.gate(earlier) is :open(first) and later_day.gate(later) is :open(second) {
     second <= first
@@ -195,8 +209,9 @@ pub proof fn bar_never_rises(day: Day, earlier: Minute, later: Minute, timing: D
 
 fn Day.holds_digest_slot(self, minute: Minute) -> Bool {
   start = @digest_minute else return false
-  if @has_had_digest or @digest_timing == :missed { return false }
-  @used < @limit() and minute < start + digest_window_minutes
+  if @has_had_digest or @digest_timing == :missed or @used >= @limit() { return false }
+  if @digest_put_off_to is some(end) { return @now - end < digest_window_minutes * 1m }
+  minute < start + digest_window_minutes
 }
 
 pub fn Day.is_digest_due(self, minute: Minute) -> Bool {

@@ -43,3 +43,16 @@ fn after_forgotten(past: History, length: Duration, now: Moment) -> Gap? {
   if length == 0s or now - at >= length { return none }
   Gap { ends: at + length, obstacle: :clock_went_back }
 }
+
+// If the gap after a notification covers any of the minute from `start`, returns when it ends.
+pub fn end_over_minute(past: History, gap_minutes: GapMinutes, start: Moment) -> Moment? {
+  require gap_minutes > 0
+  claim result
+    == promises.end_of_gap_over(start, past.interruptions, past.latest_forgotten, gap_minutes)
+
+  length = gap_minutes * 1m
+  var times = past.interruptions.map(each => each.at)
+  if past.latest_forgotten is some(at) { times.push(at) }
+  latest = try times.filter(at => at < start + 1m).max()
+  if start - latest < length { latest + length } else { none }
+}
