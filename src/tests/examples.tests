@@ -755,3 +755,31 @@ test "a digest that a gap puts off has an hour from its end, for what was offere
     "2027-01-09 12:00 dee dropped a/2: expired, beaten by a bar of 50, with a score of 10",
   ])
 }
+
+test "a message names the bar once a slot has been free, though no event comes" with scenarios {
+  first = [fresh_offer("a", "1", 95, "08T18:00:00")]
+  events = [
+    event("08T09:00:00", first, "ann"),
+    event("08T09:00:00", first, "bob"),
+    event("08T09:00:00", first, "cy", quiet_at_night),
+    event("08T09:00:00", first, "dee", quiet_at_night),
+    event("08T20:00:00", [fresh_offer("a", "2", 10, "12T12:00:00")], "ann"),
+    event("08T20:00:00", [fresh_offer("a", "2", 10, "09T00:00:00")], "bob"),
+    event("08T20:00:00", [fresh_offer("a", "2", 10, "09T07:00:00")], "cy"),
+    event("08T20:00:00", [fresh_offer("a", "2", 10, "09T07:01:00")], "dee"),
+  ]
+  expect_lines(`{"daily_limit":1,"highest_bar":50,"lowest_bar":50}`, events, [
+    "2027-01-08 09:00 ann sent    a/1",
+    "2027-01-08 09:00 bob sent    a/1",
+    "2027-01-08 09:00 cy sent    a/1",
+    "2027-01-08 09:00 dee sent    a/1",
+    "2027-01-08 20:00 ann delayed a/2: beaten by the daily limit of 1",
+    "2027-01-08 20:00 bob delayed a/2: beaten by the daily limit of 1",
+    "2027-01-08 20:00 cy delayed a/2: beaten by the daily limit of 1",
+    "2027-01-08 20:00 dee delayed a/2: beaten by the daily limit of 1",
+    "2027-01-09 00:00 bob dropped a/2: expired, beaten by the daily limit of 1",
+    "2027-01-09 07:00 cy dropped a/2: expired, beaten by the daily limit of 1",
+    "2027-01-09 07:01 dee dropped a/2: expired, beaten by a bar of 50, with a score of 10",
+    "2027-01-12 12:00 ann dropped a/2: expired, beaten by a bar of 50, with a score of 10",
+  ])
+}
