@@ -4,11 +4,11 @@ import json
 import random
 import tzdata
 import ../allowance {
-  Allowance, Candidate, Decision, GapMinutes, Message, Percent, Policy, Preferences, SafetyNotice,
-  Withdrawal,
+  Allowance, Candidate, Decision, GapMinutes, Message, Percent, Policy, Preferences, RunnerUp,
+  SafetyNotice, Withdrawal,
 }
 import ../model { Fates, Model }
-import ../samples { clock, moment, quiet, zone_named }
+import ../samples { clock, message, moment, quiet, zone_named }
 
 // With so few of each, steps often name the same one.
 type Team = feed | groups | events | unlisted
@@ -122,7 +122,7 @@ fn Run.decide(edit self, arrivals: [Candidate] = [], withdrawn: [Withdrawal] = [
   expect fates(decision) == expected
   @next_check = decision.next_check
   expect (@next_check is none) == decision.delayed.is_empty()
-  if @next_check is some(next) { @expect_nothing_before(next) }
+  if @next_check is some(next) { @expect_nothing_before(next, decision.delayed) }
 }
 
 fn fates(decision: Decision) -> Fates {
@@ -135,7 +135,7 @@ fn fates(decision: Decision) -> Fates {
   }
 }
 
-fn Run.expect_nothing_before(self, next_check: Moment) {
+fn Run.expect_nothing_before(self, next_check: Moment, told: [RunnerUp]) {
   expect next_check > @model.now
   if @model.gap_ends() is some(end) { expect next_check <= end }
   for now in [@model.now + (next_check - @model.now) / 2, next_check - 1us] {
@@ -143,7 +143,19 @@ fn Run.expect_nothing_before(self, next_check: Moment) {
     outcome = early.decide([])
     expect outcome == Fates { delayed: outcome.delayed }
     expect outcome.delayed.map(each => each.message) == @model.waiting
+    expect kinds_of_reason(outcome.delayed) == kinds_of_reason(told)
   }
+}
+
+// An extra call may name a later bar, or another way to have no slot, but never a new kind.
+type KindOfReason = rival | bar | no_slot
+
+fn kinds_of_reason(delayed: [RunnerUp]) -> List<KindOfReason> {
+  delayed.map(each => match each.beaten_by {
+    :outscored(_) | :underserved_team(_) | :digest_full(_) => KindOfReason.rival
+    :below_bar(_) | :repeated_topic(_) => KindOfReason.bar
+    else => KindOfReason.no_slot
+  })
 }
 
 fn Run.message(edit self, offer: Offer) -> Message {
@@ -402,11 +414,32 @@ test "a service that calls every minute gets nothing before the next check" {
   for _ in 0..10 { run.take_step(random_step(edit rng)) }
   run.offer([Offer { ..random_offer(edit rng), hours_to_live: 10 }])
   next_check = run.next_check else return
+  told = run.allowance.waiting.map(each => each.runner_up())
   var now = run.model.now + 1m
   while now < next_check {
     decision = run.allowance.decide(run.model.policy, run.model.preferences, now)
     expect fates(decision) == Fates { delayed: decision.delayed }
+    expect kinds_of_reason(decision.delayed) == kinds_of_reason(told)
     now += 1m
+  }
+}
+
+// In the other runs, something that could go out tomorrow is nearly always waiting.
+test "a trifle that waits alone learns of the bar as soon as any call would tell it" {
+  set_time_limit(120s)
+  seed = each(800..900)
+  var rng = random.new(seed), run = Run.new(starts_in_autumn: seed % 2 == 0)
+  run.model.policy.daily_limit = rng.below(3)
+  run.take_step(:sleep(if rng.chance(0.5) { none } else { pick(edit rng, Sleep.all) }))
+  run.take_step(:digest(if rng.chance(0.8) { none } else { pick(edit rng, DigestTime.all) }))
+  run.take_step(:own_gap(if rng.chance(0.5) { 0 } else { random_gap(edit rng) }))
+  for turn in 0..10 {
+    now = run.model.now
+    run.decide([:ordinary(message("good-{turn}", 100, expires: now + 1m))])
+    if rng.chance(0.1) { run.take_step(:glitch(9)) }
+    if rng.chance(0.1) { run.take_step(:travel(pick(edit rng, Place.all))) }
+    run.decide([:ordinary(message("trifle-{turn}", 1, expires: now + rng.below(72) * 1h))])
+    run.wait(rng.below(48) * 1h)
   }
 }
 
