@@ -1,7 +1,10 @@
 # Notes
 
 ## Open questions about the spec
-None.
+- **Should a message name the bar if it was below it only in a decision that gave the last open slot
+  to another?** It names what's in its way once that slot has gone: the daily limit, the digest's
+  slot or the gap. The owner's own case has that for a message that has just arrived, and one that
+  was waiting is treated alike. It names the bar as soon as a slot stays open.
 
 ## Rules that must always hold
 1. I never get more ordinary notifications in a day than my daily limit. A digest counts as one.
@@ -75,6 +78,9 @@ None.
   the message. That's the one with the latest time, and of those the last to go out.
 - A message names the most telling thing that has beaten it: a rival, then the bar or a repeated
   topic, then a lack of slots or a gap, then quiet hours. Among equals, it names the latest.
+- A waiting message that's below the bar names it from the first moment that a slot stays open, even
+  if no event comes, since `next_check` asks for a call then. The numbers that it gives are those of
+  the last call that had an open slot.
 - Withdrawals come before a decision's candidates. A withdrawn message's id is free again, and it
   doesn't discount its topic.
 - A message that's withdrawn after it went out keeps its slot and its gap, and the bar and pacing

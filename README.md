@@ -256,7 +256,7 @@ tested:
   withdrawals depend on that to survive a restart.
 - That nothing panics.
 - That `next_check` is never too late, and comes when a gap ends. A delayed message depends on that
-  to get its next call.
+  to get its next call, and to name the bar once a slot is open.
 - The command: reading the policy and events, and printing the lines. On random logs, its lines are
   compared with the library's decisions, and checked to show rightly which messages are waiting.
 

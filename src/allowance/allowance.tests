@@ -483,6 +483,23 @@ test "a message that could never go out is left until it expires" {
   expect phone.offer(at("09:00"), [message("a", 9, expires: expires)]).next_check == expires
 }
 
+test "a trifle that came with no slot free gets just one call, to name the bar" {
+  var phone = Phone { policy: Policy { daily_limit: 1 } }
+  expires = moment("9999-01-01T00:00:00Z")
+  _ = phone.offer(at("09:00"), [message("a", 100)])
+  expect phone.offer(at("20:00"), [message("b", 9, expires: expires)]).next_check
+    == at("00:00") + 24h
+  decision = phone.offer(at("00:00") + 24h)
+  expect delayed_by(decision, "b") == :below_bar(Shortfall { score: 9, bar: 89 })
+  expect decision.next_check == expires
+}
+
+test "with a limit of 0, no midnight is worth a call" {
+  var phone = eager_phone(0)
+  expires = moment("9999-01-01T00:00:00Z")
+  expect phone.offer(at("09:00"), [message("a", 9, expires: expires)]).next_check == expires
+}
+
 test "quiet hours that end in a skipped hour end when the clocks change" {
   var phone = eager_phone(1)
   phone.preferences = Preferences {

@@ -72,6 +72,10 @@ internal fn more_telling(earlier: Obstacle?, latest: Obstacle) -> Obstacle {
   if earlier is some(kept) and detail(kept) > detail(latest) { kept } else { latest }
 }
 
+internal fn Obstacle.yields_to_bar(self) -> Bool {
+  detail(self) < detail(:below_bar(Shortfall { score: 0, bar: 0 }))
+}
+
 fn detail(obstacle: Obstacle) -> Int {
   match obstacle {
     :outscored(_) | :underserved_team(_) | :digest_full(_) => 3

@@ -21,6 +21,7 @@ pub fn next_check(
   next_minute = preferences.end_of_quiet(minute)
     else first_chance(day, minute + 1, try best_score)
     else midnight_if_worthwhile(day, best_value)
+    else midnight_to_name_bar(day, waiting)
   var soonest = first_expiry
   if next_minute is some(next) { soonest = min(soonest, preferences.zone.wait_for(next, now)) }
   if day.gap is some(gap) { soonest = min(soonest, gap.ends) }
@@ -30,6 +31,14 @@ pub fn next_check(
 // Messages that even a fresh day wouldn't let through aren't worth waking for every midnight.
 fn midnight_if_worthwhile(day: Day, best_value: Value) -> Int? {
   if first_chance(day.fresh(), 0, best_value) is none { none } else { minutes_per_day }
+}
+
+// A message that has only lacked a slot needs a call once there is one, to be told about the bar.
+// Before midnight, only the end of quiet hours or of a gap can open one, and each gets its own
+// call.
+fn midnight_to_name_bar(day: Day, waiting: [Waiting]) -> Int? {
+  if day.gap is not none or day.limit() == 0 { return none }
+  if waiting.any(each => each.beaten_by.yields_to_bar()) { minutes_per_day } else { none }
 }
 
 // Returns the first minute from `start` at which this score would go out, alone or in a digest.
