@@ -311,6 +311,11 @@ pub fn Allowance.decide(
   spec gap_minutes = promises.gap_minutes(policy, preferences)
   proof promises.slots_stay_used(remembered, withdrawn, preferences.zone, now)
   proof promises.gap_stays(remembered, withdrawn, @past.latest_forgotten, gap_minutes, now)
+  spec digest_start = promises.digest_start(preferences, now)
+  proof promises.digest_stays_put_off(
+    remembered, withdrawn, @past.latest_forgotten, gap_minutes, digest_start,
+  )
+  prove day.room(minute).digest_put_off_to == room.digest_put_off_to
   prove identical(day.room(minute), room)
 
   ledger = Ledger.new(policy.shares, @past.charged_teams())

@@ -65,6 +65,17 @@ pub fn Day.new(
   take gap: Gap?,
 ) -> Day {
   from policy, preferences
+  claim result.digest_put_off_to
+    == if promises.digest_start(preferences, now) is some(start) {
+      promises.end_of_gap_over(
+        start,
+        past.interruptions,
+        past.latest_forgotten,
+        promises.gap_minutes(policy, preferences),
+      )
+    } else {
+      none
+    }
 
   date = preferences.zone.date(now)
   digest_minute = preferences.digest_minute(date)

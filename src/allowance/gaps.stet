@@ -50,9 +50,16 @@ pub fn end_over_minute(past: History, gap_minutes: GapMinutes, start: Moment) ->
   claim result
     == promises.end_of_gap_over(start, past.interruptions, past.latest_forgotten, gap_minutes)
 
+  end = start + 1m
+  var latest: Moment? = none
+  if past.latest_forgotten is some(at) and at < end { latest = at }
+  for index, each in past.interruptions {
+    invariant latest
+      == promises.latest_before(end, past.interruptions[..index], past.latest_forgotten)
+
+    if each.at < end { latest = max(each.at, latest else each.at) }
+  }
+
   length = gap_minutes * 1m
-  var times = past.interruptions.map(each => each.at)
-  if past.latest_forgotten is some(at) { times.push(at) }
-  latest = try times.filter(at => at < start + 1m).max()
-  if start - latest < length { latest + length } else { none }
+  if latest is some(at) and start - at < length { at + length } else { none }
 }

@@ -44,9 +44,15 @@ pub spec fn end_of_gap_over(
   minutes: Int,
 ) -> Moment? {
   opaque
-  times = week.map(each => each.at) + (if forgotten is some(at) { [at] } else { [] })
-  latest = try times.filter(at => at < start + 1m and would_hold_up(at, start, minutes)).max()
-  latest + minutes * 1m
+  latest = try latest_before(start + 1m, week, forgotten)
+  if would_hold_up(latest, start, minutes) { latest + minutes * 1m } else { none }
+}
+
+// The time of the last notification before `end`, whether it's remembered or the latest forgotten.
+pub spec fn latest_before(end: Moment, week: [Interruption], forgotten: Moment?) -> Moment? {
+  last = week.last() else return if forgotten is some(at) and at < end { forgotten } else { none }
+  rest = latest_before(end, week[..week.size - 1], forgotten)
+  if last.at >= end or (rest is some(other) and other > last.at) { rest } else { last.at }
 }
 
 // What a message is told if an earlier notification blocks it.

@@ -86,3 +86,34 @@ proof fn same_entry_is_too_close(
     prove taken_back(entries, withdrawn)[..entries.size - 1] == taken_back(rest, withdrawn)
   }
 }
+
+pub proof fn digest_stays_put_off(
+  entries: [Interruption],
+  withdrawn: [Withdrawal],
+  forgotten: Moment?,
+  minutes: Int,
+  start: Moment?,
+) {
+  claim if start is some(at) {
+    end_of_gap_over(at, taken_back(entries, withdrawn), forgotten, minutes)
+      == end_of_gap_over(at, entries, forgotten, minutes)
+  }
+
+  if start is some(at) { same_time_is_latest(entries, withdrawn, forgotten, at + 1m) }
+}
+
+proof fn same_time_is_latest(
+  entries: [Interruption],
+  withdrawn: [Withdrawal],
+  forgotten: Moment?,
+  end: Moment,
+) {
+  claim latest_before(end, taken_back(entries, withdrawn), forgotten)
+    == latest_before(end, entries, forgotten)
+
+  if entries.size > 0 {
+    spec rest = entries[..entries.size - 1]
+    same_time_is_latest(rest, withdrawn, forgotten, end)
+    prove taken_back(entries, withdrawn)[..entries.size - 1] == taken_back(rest, withdrawn)
+  }
+}
