@@ -381,6 +381,17 @@ proof fn lead_passes_on(a: Contender, b: Contender, c: Contender, ledger: Ledger
 }
 
 fn defeat(loser: Contender, winner: Contender, ledger: Ledger) -> Obstacle {
+  spec is_behind =
+    is_further_behind(winner.message.team, loser.message.team, ledger.charged, ledger.shares)
+
+  claim match result {
+    :underserved_team(rival) =>
+      promises.names(rival, winner.message) and loser.score >= winner.score and is_behind
+    :outscored(rival) =>
+      promises.names(rival, winner.message) and (loser.score < winner.score or not is_behind)
+    else => false
+  }
+
   is_settled_by_shares = loser.score >= winner.score
     and ledger.is_further_behind(winner.message.team, loser.message.team)
   rival = Rival.of(winner.message)
