@@ -363,6 +363,7 @@ fn Contender.goes_before(self, other: Contender, ledger: Ledger) -> Bool {
   }
 }
 
+// What the claims need of `goes_before`, which leaves out how a tie in score is broken.
 spec fn Contender.stays_ahead_of(self, other: Contender, ledger: Ledger) -> Bool {
   not is_further_behind(other.message.team, @message.team, ledger.charged, ledger.shares)
     and (@score >= other.score

@@ -189,7 +189,7 @@ fn Day.waking_minutes(self, minute: Minute) -> WakingMinutes {
 }
 
 // While nothing is sent, the bar never rises as the day goes on, whatever becomes of a digest that
-// was still to come.
+// was still to come. `now` and `timing` are those of the later call.
 pub proof fn bar_never_rises(
   day: Day,
   earlier: Minute,

@@ -34,8 +34,7 @@ fn midnight_if_worthwhile(day: Day, best_value: Value) -> Int? {
 }
 
 // A message that has only lacked a slot needs a call once there is one, to be told about the bar.
-// Before midnight, only the end of quiet hours or of a gap can open one, and each gets its own
-// call.
+// Before midnight, only the end of quiet hours or of a gap can open one, and each has a call.
 fn midnight_to_name_bar(day: Day, waiting: [Waiting]) -> Int? {
   if day.gap is not none or day.limit() == 0 { return none }
   if waiting.any(each => each.beaten_by.yields_to_bar()) { minutes_per_day } else { none }
