@@ -1,29 +1,25 @@
 // These tests run the real main on a simulated machine.
 import server/scenarios { CommandResult, run_command, write_file }
+import ./tests/inputs { event, offer }
+
+const next_month = "02-01T00:00"
 
 fn with_tool(scene: fn()) {
   policy = `{"daily_limit":1,"highest_bar":0,"lowest_bar":0}`
   scenarios.run(main, autostart: false, files: [("policy", policy)], scene)
 }
 
-fn event(time: Str, person: Str, fields: Str) -> Text {
-  `{"at":"2027-01-08T` + time + `:00Z","person":"` + person + `",` + fields + "}\n"
-}
-
-fn offer(time: Str, person: Str, id: Str, expires: Str = "2027-02-01T00:00:00Z") -> Text {
-  rest = `"team":"feed","topic":"likes","value":50,"expires":"` + expires + `"`
-  event(time, person, `"candidates":[{"kind":"ordinary","id":"` + id + `",` + rest + `}]`)
-}
-
 test "each person has their own allowance, and what's delayed is followed to its end"
     with scenarios {
-  input = offer("09:00", "ann", "a")
-    + offer("10:00", "ann", "b")
-    + "\n"
-    + offer("10:00", "bob", "a")
-    + offer("11:00", "ann", "c")
+  events = [
+    event("01-08T09:00", [offer("feed", "a", 50, next_month)], "ann"),
+    event("01-08T10:00", [offer("feed", "b", 50, next_month)], "ann"),
+    "",
+    event("01-08T10:00", [offer("feed", "a", 50, next_month)], "bob"),
+    event("01-08T11:00", [offer("feed", "c", 50, next_month)], "ann"),
+  ]
   with_tool(() => {
-    expect run_command("policy", input: input).stdout.lines() == [
+    expect run_command("policy", input: events.join("\n")).stdout.lines() == [
       "2027-01-08 09:00 ann sent    feed/a",
       "2027-01-08 10:00 ann delayed feed/b: beaten by the daily limit of 1",
       "2027-01-08 10:00 bob sent    feed/a",
@@ -35,11 +31,13 @@ test "each person has their own allowance, and what's delayed is followed to its
 }
 
 test "a mute at the very moment of the digest is in time" with scenarios {
-  input = event("08:00", "ann", `"preferences":{"digest_at":"18:00"}`)
-    + offer("09:00", "ann", "a")
-    + event("18:00", "ann", `"preferences":{"digest_at":"18:00","muted_topics":["likes"]}`)
+  events = [
+    event("01-08T08:00", preferences: `{"digest_at":"18:00"}`),
+    event("01-08T09:00", [offer("feed", "a", 50, topic: "likes")]),
+    event("01-08T18:00", preferences: `{"digest_at":"18:00","muted_topics":["likes"]}`),
+  ]
   with_tool(() => {
-    expect run_command("policy -", input: input).stdout.lines() == [
+    expect run_command("policy -", input: events.join("\n")).stdout.lines() == [
       "2027-01-08 09:00 ann delayed feed/a: beaten by the digest, which had the last slot",
       "2027-01-08 18:00 ann dropped feed/a: muted, beaten by the digest, which had the last slot",
     ]
@@ -48,11 +46,13 @@ test "a mute at the very moment of the digest is in time" with scenarios {
 
 test "a message is reported as delayed when it takes the id of one that has just expired"
     with scenarios {
-  input = offer("09:00", "ann", "a")
-    + offer("10:00", "ann", "b", expires: "2027-01-08T11:00:00Z")
-    + offer("11:00", "ann", "b")
+  events = [
+    event("01-08T09:00", [offer("feed", "a", 50)]),
+    event("01-08T10:00", [offer("feed", "b", 50, expires: "01-08T11:00")]),
+    event("01-08T11:00", [offer("feed", "b", 50, next_month)]),
+  ]
   with_tool(() => {
-    expect run_command("policy", input: input).stdout.lines() == [
+    expect run_command("policy", input: events.join("\n")).stdout.lines() == [
       "2027-01-08 09:00 ann sent    feed/a",
       "2027-01-08 10:00 ann delayed feed/b: beaten by the daily limit of 1",
       "2027-01-08 11:00 ann dropped feed/b: expired, beaten by the daily limit of 1",
@@ -62,26 +62,42 @@ test "a message is reported as delayed when it takes the id of one that has just
   })
 }
 
-test "an id can't forge a line of the report" with scenarios {
+test "null preferences and empty lists change nothing" with scenarios {
+  events = [
+    event("01-08T08:00", preferences: `{"muted_teams":["feed"]}`),
+    `{"at":"2027-01-08T09:00:00Z","person":"ann","preferences":null,"candidates":[]}`,
+    event("01-08T10:00", [offer("feed", "a", 50)]),
+  ]
   with_tool(() => {
-    expect run_command("policy", input: offer("09:00", "ann", `a\nb`)).stdout.lines().size == 1
+    expect run_command("policy", input: events.join("\n"))
+      == CommandResult { exit_code: 0, stdout: "2027-01-08 10:00 ann dropped feed/a: muted\n" }
+  })
+}
+
+test "an id can't forge a line of the report" with scenarios {
+  input = event("01-08T09:00", [offer("feed", "a\nb", 50)])
+  with_tool(() => {
+    expect run_command("policy", input: input).stdout.lines().size == 1
   })
 }
 
 test "an event that's out of order stops the replay" with scenarios {
+  events = [
+    event("01-08T09:00", [offer("feed", "a", 50)], "ann"),
+    event("01-08T08:59", [offer("feed", "b", 50)], "bob"),
+  ]
   with_tool(() => {
-    expect run_command("policy", input: offer("09:00", "ann", "a") + offer("08:59", "bob", "b"))
-      == CommandResult {
-        exit_code: 1,
-        stdout: "2027-01-08 09:00 ann sent    feed/a\n",
-        stderr: "allowance: line 2: it's earlier than the event before\n",
-      }
+    expect run_command("policy", input: events.join("\n")) == CommandResult {
+      exit_code: 1,
+      stdout: "2027-01-08 09:00 ann sent    feed/a\n",
+      stderr: "allowance: line 2: it's earlier than the event before\n",
+    }
   })
 }
 
 test "a misspelled preference is refused, and not ignored" with scenarios {
   with_tool(() => {
-    expect run_command("policy", input: event("09:00", "ann", `"preferences":{"muted":["ads"]}`))
+    expect run_command("policy", input: event("01-08T09:00", preferences: `{"muted":["ads"]}`))
       == CommandResult {
         exit_code: 1,
         stderr: "allowance: line 1: \"preferences\": the name at column 60 isn't allowed here. "
@@ -116,7 +132,7 @@ test "a gap of more than a day is refused" with scenarios {
 test "a withdrawal without a team or an id is refused" with scenarios {
   (given, missing) = each(("id", "team"), ("team", "id"))
   with_tool(() => {
-    input = event("09:00", "ann", `"withdrawn":[{"` + given + `":"1"}]`)
+    input = event("01-08T09:00", withdrawn: [`{"` + given + `":"1"}`])
     expect run_command("policy", input: input) == CommandResult {
       exit_code: 1,
       stderr: "allowance: line 1: \"withdrawn[0].{missing}\": is needed\n",

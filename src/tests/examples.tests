@@ -2,6 +2,14 @@
 
 import server/scenarios { run_command }
 import ../main
+import ./inputs { event, flat_bar, offer, safety_notice, withdrawal }
+
+const digest_at_seven = `{"digest_at":"19:00"}`
+const quiet_at_night = `{"quiet_hours":{"from":"22:00","until":"07:00"}}`
+
+fn early_digest_with_quiet(until: Str) -> Text {
+  `{"digest_at":"00:30","quiet_hours":{"from":"01:00","until":"` + until + `"}}`
+}
 
 fn expect_lines(policy: Str, events: [Text], expected: [Str]) {
   scenarios.run(main.main, autostart: false, files: [("policy", policy)], () => {
@@ -11,45 +19,10 @@ fn expect_lines(policy: Str, events: [Text], expected: [Str]) {
   })
 }
 
-// Times are in January 2027 and UTC, as in 08T09:00:00.
-fn event(
-  at: Str,
-  candidates: [Text],
-  person: Str = "ann",
-  preferences: Str = "null",
-  withdrawn: [Text] = [],
-) -> Text {
-  `{"at":"2027-01-`
-    + at
-    + `Z","person":"`
-    + person
-    + `","preferences":`
-    + preferences
-    + (if withdrawn.is_empty() { "" } else { `,"withdrawn":[` + withdrawn.join(",") + "]" })
-    + `,"candidates":[`
-    + candidates.join(",")
-    + "]}"
-}
-
-// Unless the test says otherwise, each team has a topic to itself.
-fn offer(team: Str, id: Str, value: Int, expires: Str = "08T23:00:00", topic: Str? = none) -> Text {
-  `{"kind":"ordinary","id":"`
-    + id
-    + `","team":"`
-    + team
-    + `","topic":"`
-    + (topic else team)
-    + `","value":`
-    + "{value}"
-    + `,"expires":"2027-01-`
-    + expires
-    + `Z"}`
-}
-
 test "a team's message is sent while another team's with the same id waits" with scenarios {
   events = [
-    event("08T09:00:00", [offer("growth", "1", 5)]),
-    event("08T09:30:00", [offer("friends", "1", 95)]),
+    event("01-08T09:00", [offer("growth", "1", 5)]),
+    event("01-08T09:30", [offer("friends", "1", 95)]),
   ]
   expect_lines(`{"daily_limit":3}`, events, [
     "2027-01-08 09:00 ann delayed growth/1: beaten by a bar of 34, with a score of 5",
@@ -60,10 +33,10 @@ test "a team's message is sent while another team's with the same id waits" with
 
 test "each team's message is delayed once, and only its own repeat is a duplicate" with scenarios {
   events = [
-    event("08T09:00:00", [offer("friends", "7", 95)]),
-    event("08T10:00:00", [offer("groups", "7", 80, expires: "08T12:00:00")]),
-    event("08T10:30:00", [offer("events", "7", 80, expires: "08T13:00:00")]),
-    event("08T11:00:00", [offer("friends", "7", 99), offer("groups", "7", 99)]),
+    event("01-08T09:00", [offer("friends", "7", 95)]),
+    event("01-08T10:00", [offer("groups", "7", 80, expires: "01-08T12:00")]),
+    event("01-08T10:30", [offer("events", "7", 80, expires: "01-08T13:00")]),
+    event("01-08T11:00", [offer("friends", "7", 99), offer("groups", "7", 99)]),
   ]
   expect_lines(`{"daily_limit":1}`, events, [
     "2027-01-08 09:00 ann sent    friends/7",
@@ -78,8 +51,8 @@ test "each team's message is delayed once, and only its own repeat is a duplicat
 
 test "two messages whose names read the same are still two" with scenarios {
   events = [
-    event("08T09:00:00", [offer("a/b", "c", 50, expires: "08T11:00:00")]),
-    event("08T10:00:00", [offer("a", "b/c", 50, expires: "08T12:00:00")]),
+    event("01-08T09:00", [offer("a/b", "c", 50, expires: "01-08T11:00")]),
+    event("01-08T10:00", [offer("a", "b/c", 50, expires: "01-08T12:00")]),
   ]
   expect_lines(`{"daily_limit":0}`, events, [
     "2027-01-08 09:00 ann delayed a/b/c: beaten by the daily limit of 0",
@@ -92,14 +65,14 @@ test "two messages whose names read the same are still two" with scenarios {
 test "a rival with the same id is named by its team, on a topic and in a digest" with scenarios {
   events = [
     event(
-      "08T09:00:00",
+      "01-08T09:00",
       [offer("friends", "1", 90, topic: "photos")],
-      preferences: `{"digest_at":"19:00"}`,
+      preferences: digest_at_seven,
     ),
-    event("08T10:00:00", [offer("groups", "1", 60, expires: "08T20:00:00", topic: "photos")]),
-    event("08T11:00:00", [offer("events", "1", 40)]),
+    event("01-08T10:00", [offer("groups", "1", 60, expires: "01-08T20:00", topic: "photos")]),
+    event("01-08T11:00", [offer("events", "1", 40)]),
   ]
-  expect_lines(`{"daily_limit":3,"digest_size":1,"highest_bar":50,"lowest_bar":50}`, events, [
+  expect_lines(flat_bar(daily_limit: 3, digest_size: 1), events, [
     "2027-01-08 09:00 ann sent    friends/1",
     "2027-01-08 10:00 ann delayed groups/1: beaten by friends/1 on the same topic",
     "2027-01-08 11:00 ann delayed events/1: beaten by a bar of 50, with a score of 40",
@@ -110,11 +83,11 @@ test "a rival with the same id is named by its team, on a topic and in a digest"
 }
 
 test "a rival with the same id is named by its team in a close call" with scenarios {
-  policy = `{"daily_limit":2,"shares":{"friends":1,"groups":1},"highest_bar":50,"lowest_bar":50}`
-  noon = "08T12:00:00"
+  policy = flat_bar(daily_limit: 2, shares: `{"friends":1,"groups":1}`)
+  noon = "01-08T12:00"
   events = [
-    event("08T09:00:00", [offer("friends", "1", 90, topic: "photos")]),
-    event("08T10:00:00", [offer("friends", "2", 80, noon), offer("groups", "2", 78, noon)]),
+    event("01-08T09:00", [offer("friends", "1", 90, topic: "photos")]),
+    event("01-08T10:00", [offer("friends", "2", 80, noon), offer("groups", "2", 78, noon)]),
   ]
   beaten = "beaten by groups/2 in a close call, as groups was underserved"
   expect_lines(policy, events, [
@@ -125,13 +98,11 @@ test "a rival with the same id is named by its team in a close call" with scenar
   ])
 }
 
-const digest_at_seven = `{"digest_at":"19:00"}`
-
 test "a trifle that comes after an empty digest waits, and leaves the slot free" with scenarios {
   events = [
-    event("08T08:00:00", [], preferences: digest_at_seven),
-    event("08T19:20:00", [offer("growth", "tip", 3)]),
-    event("08T19:21:00", [offer("friends", "tag", 95)]),
+    event("01-08T08:00", [], preferences: digest_at_seven),
+    event("01-08T19:20", [offer("growth", "tip", 3)]),
+    event("01-08T19:21", [offer("friends", "tag", 95)]),
   ]
   expect_lines(`{"daily_limit":1}`, events, [
     "2027-01-08 19:20 ann delayed growth/tip: beaten by a bar of 33, with a score of 3",
@@ -141,12 +112,12 @@ test "a trifle that comes after an empty digest waits, and leaves the slot free"
 }
 
 test "a digest's time is one whole minute" with scenarios {
-  tip = offer("growth", "tip", 3, expires: "10T00:00:00")
+  tip = offer("growth", "tip", 3, expires: "01-10T00:00")
   events = [
-    event("08T08:00:00", [], "ann", digest_at_seven),
-    event("08T08:00:00", [], "bob", digest_at_seven),
-    event("08T19:00:59", [tip], "ann"),
-    event("08T19:01:00", [tip], "bob"),
+    event("01-08T08:00", [], "ann", digest_at_seven),
+    event("01-08T08:00", [], "bob", digest_at_seven),
+    event("01-08T19:00:59", [tip], "ann"),
+    event("01-08T19:01", [tip], "bob"),
   ]
   expect_lines(`{"daily_limit":3}`, events, [
     "2027-01-08 19:00 ann folded  growth/tip: beaten by a bar of 27, with a score of 3",
@@ -158,10 +129,10 @@ test "a digest's time is one whole minute" with scenarios {
 test "a late digest takes later arrivals, unless all that was in time is muted" with scenarios {
   muting = `{"digest_at":"19:00","muted_teams":["growth"]}`
   events = [
-    event("08T10:00:00", [offer("growth", "old", 10)], "ann"),
-    event("08T10:00:00", [offer("growth", "old", 10)], "bob"),
-    event("08T19:20:00", [offer("groups", "new", 15)], "ann", digest_at_seven),
-    event("08T19:20:00", [offer("groups", "new", 15)], "bob", muting),
+    event("01-08T10:00", [offer("growth", "old", 10)], "ann"),
+    event("01-08T10:00", [offer("growth", "old", 10)], "bob"),
+    event("01-08T19:20", [offer("groups", "new", 15)], "ann", digest_at_seven),
+    event("01-08T19:20", [offer("groups", "new", 15)], "bob", muting),
   ]
   expect_lines(`{"daily_limit":3}`, events, [
     "2027-01-08 10:00 ann delayed growth/old: beaten by a bar of 33, with a score of 10",
@@ -176,11 +147,11 @@ test "a late digest takes later arrivals, unless all that was in time is muted" 
 
 test "what was waiting is dropped first, and what has just arrived is dropped last" with scenarios {
   events = [
-    event("08T09:00:00", [offer("growth", "a", 5, expires: "08T10:00:00")]),
-    event("08T10:00:00", [
-      offer("events", "late", 90, expires: "08T10:00:00"),
-      offer("growth", "a", 5, expires: "08T11:00:00"),
-      `{"kind":"safety","id":"login"}`,
+    event("01-08T09:00", [offer("growth", "a", 5, expires: "01-08T10:00")]),
+    event("01-08T10:00", [
+      offer("events", "late", 90, expires: "01-08T10:00"),
+      offer("growth", "a", 5, expires: "01-08T11:00"),
+      safety_notice("login"),
     ]),
   ]
   expect_lines(`{"daily_limit":3}`, events, [
@@ -193,13 +164,11 @@ test "what was waiting is dropped first, and what has just arrived is dropped la
   ])
 }
 
-const quiet_at_night = `{"quiet_hours":{"from":"22:00","until":"07:00"}}`
-
 test "a paced day still has a slot for a good message in the evening" with scenarios {
   night = [offer("friends", "tag", 70), offer("groups", "poll", 60), offer("growth", "tip", 50)]
   events = [
-    event("08T03:00:00", night, preferences: quiet_at_night),
-    event("08T19:00:00", [offer("friends", "engaged", 95, topic: "engaged")]),
+    event("01-08T03:00", night, preferences: quiet_at_night),
+    event("01-08T19:00", [offer("friends", "engaged", 95, topic: "engaged")]),
   ]
   expect_lines(`{"daily_limit":3,"paced":true}`, events, [
     "2027-01-08 03:00 ann delayed friends/tag: beaten by quiet hours",
@@ -215,11 +184,11 @@ test "a paced day still has a slot for a good message in the evening" with scena
 test "a digest's slot is only one of a paced day's slots once it's been freed" with scenarios {
   chosen = `{"digest_at":"19:00","daily_limit":4}`
   events = [
-    event("08T12:00:00", [offer("growth", "a", 10, topic: "a")], "ann", chosen),
-    event("08T13:00:00", [offer("friends", "b", 90), offer("growth", "c", 9, topic: "c")], "ann"),
-    event("08T13:00:00", [offer("friends", "b", 90)], "bob", chosen),
-    event("08T20:00:00", [offer("growth", "d", 5)], "ann"),
-    event("08T20:00:00", [offer("growth", "d", 5)], "bob"),
+    event("01-08T12:00", [offer("growth", "a", 10, topic: "a")], "ann", chosen),
+    event("01-08T13:00", [offer("friends", "b", 90), offer("growth", "c", 9, topic: "c")], "ann"),
+    event("01-08T13:00", [offer("friends", "b", 90)], "bob", chosen),
+    event("01-08T20:00", [offer("growth", "d", 5)], "ann"),
+    event("01-08T20:00", [offer("growth", "d", 5)], "bob"),
   ]
   expect_lines(`{"daily_limit":5,"paced":true}`, events, [
     "2027-01-08 12:00 ann delayed growth/a: beaten by a bar of 54, with a score of 10",
@@ -235,24 +204,18 @@ test "a digest's slot is only one of a paced day's slots once it's been freed" w
   ])
 }
 
-// Any score of 50 is good enough under this policy.
-fn policy_with_gap(daily_limit: Int, gap_minutes: Int) -> Text {
-  `{"highest_bar":50,"lowest_bar":50,"daily_limit":`
-    + "{daily_limit}"
-    + `,"gap_minutes":`
-    + "{gap_minutes}"
-    + "}"
-}
-
 test "what's waiting is judged afresh as each gap ends, and a safety notice has none"
     with scenarios {
   events = [
-    event("08T09:00:30", [offer("friends", "a", 90), offer("groups", "b", 80)]),
-    event("08T09:20:00", [`{"kind":"safety","id":"login"}`]),
-    event("08T09:30:00", [offer("events", "c", 85), offer("events", "d", 99, "08T10:00:30", "d")]),
-    event("08T11:30:00", [offer("growth", "e", 30, expires: "08T13:00:00")]),
+    event("01-08T09:00:30", [offer("friends", "a", 90), offer("groups", "b", 80)]),
+    event("01-08T09:20", [safety_notice("login")]),
+    event("01-08T09:30", [
+      offer("events", "c", 85),
+      offer("events", "d", 99, "01-08T10:00:30", "d"),
+    ]),
+    event("01-08T11:30", [offer("growth", "e", 30, expires: "01-08T13:00")]),
   ]
-  expect_lines(policy_with_gap(5, 60), events, [
+  expect_lines(flat_bar(daily_limit: 5, gap_minutes: 60), events, [
     "2027-01-08 09:00 ann sent    friends/a",
     "2027-01-08 09:00 ann delayed groups/b: beaten by friends/a",
     "2027-01-08 09:20 ann sent    login: a safety notice",
@@ -267,17 +230,17 @@ test "what's waiting is judged afresh as each gap ends, and a safety notice has 
 }
 
 test "the longer gap holds across midnight, travel and a change of the clocks" with scenarios {
-  first = offer("friends", "a", 90, expires: "09T12:00:00")
-  second = offer("groups", "b", 90, expires: "09T12:00:00")
-  pair = [offer("friends", "a", 90, "29T00:00:00"), offer("groups", "b", 80, "29T00:00:00")]
+  first = offer("friends", "a", 90, expires: "01-09T12:00")
+  second = offer("groups", "b", 90, expires: "01-09T12:00")
+  pair = [offer("friends", "a", 90, "03-29T00:00"), offer("groups", "b", 80, "03-29T00:00")]
   events = [
-    event("08T23:50:00", [first], "ann", `{"gap_minutes":10}`),
-    event("08T23:50:00", [first], "bob", `{"gap_minutes":120}`),
-    event("08T23:55:00", [second], "ann"),
-    event("08T23:56:00", [second], "bob", `{"gap_minutes":120,"zone":"Asia/Tokyo"}`),
-    event("28T00:30:00", pair, "cy", `{"zone":"Europe/Berlin"}`).replace("2027-01", "2027-03"),
+    event("01-08T23:50", [first], "ann", `{"gap_minutes":10}`),
+    event("01-08T23:50", [first], "bob", `{"gap_minutes":120}`),
+    event("01-08T23:55", [second], "ann"),
+    event("01-08T23:56", [second], "bob", `{"gap_minutes":120,"zone":"Asia/Tokyo"}`),
+    event("03-28T00:30", pair, "cy", `{"zone":"Europe/Berlin"}`),
   ]
-  expect_lines(policy_with_gap(3, 60), events, [
+  expect_lines(flat_bar(daily_limit: 3, gap_minutes: 60), events, [
     "2027-01-08 23:50 ann sent    friends/a",
     "2027-01-08 23:50 bob sent    friends/a",
     "2027-01-08 23:55 ann delayed groups/b: beaten by the gap after friends/a",
@@ -295,13 +258,13 @@ test "pacing and a gap work together, and a gap is only named if nothing else is
   policy = `{"daily_limit":3,"paced":true,"gap_minutes":60,"shares":{"friends":1,"groups":1}}`
   first = offer("friends", "a", 95)
   events = [
-    event("08T09:00:00", [first], "ann"),
-    event("08T09:05:00", [first], "bob", `{"daily_limit":1}`),
-    event("08T09:10:00", [offer("friends", "b", 92, "08T10:30:00", "b")], "ann"),
-    event("08T09:15:00", [offer("groups", "b", 95, "08T09:45:00")], "bob"),
-    event("08T09:20:00", [offer("groups", "c", 86, "08T10:30:00")], "ann"),
-    event("08T21:50:00", [first], "cy", quiet_at_night),
-    event("08T22:10:00", [offer("groups", "b", 95, "09T12:00:00")], "cy"),
+    event("01-08T09:00", [first], "ann"),
+    event("01-08T09:05", [first], "bob", `{"daily_limit":1}`),
+    event("01-08T09:10", [offer("friends", "b", 92, "01-08T10:30", "b")], "ann"),
+    event("01-08T09:15", [offer("groups", "b", 95, "01-08T09:45")], "bob"),
+    event("01-08T09:20", [offer("groups", "c", 86, "01-08T10:30")], "ann"),
+    event("01-08T21:50", [first], "cy", quiet_at_night),
+    event("01-08T22:10", [offer("groups", "b", 95, "01-09T12:00")], "cy"),
   ]
   expect_lines(policy, events, [
     "2027-01-08 09:00 ann sent    friends/a",
@@ -324,13 +287,13 @@ test "a message can go exactly the gap before the digest, or once its slot is fr
   first = offer("friends", "a", 90)
   second = offer("groups", "b", 90)
   events = [
-    event("08T18:00:00", [first], "ann", digest_at_seven),
-    event("08T18:00:01", [first], "bob", digest_at_seven),
-    event("08T18:30:00", [second], "ann"),
-    event("08T19:01:00", [first], "cy", digest_at_seven),
-    event("08T19:30:00", [second], "bob"),
+    event("01-08T18:00", [first], "ann", digest_at_seven),
+    event("01-08T18:00:01", [first], "bob", digest_at_seven),
+    event("01-08T18:30", [second], "ann"),
+    event("01-08T19:01", [first], "cy", digest_at_seven),
+    event("01-08T19:30", [second], "bob"),
   ]
-  expect_lines(policy_with_gap(4, 60), events, [
+  expect_lines(flat_bar(daily_limit: 4, gap_minutes: 60), events, [
     "2027-01-08 18:00 ann sent    friends/a",
     "2027-01-08 18:00 bob delayed friends/a: beaten by the gap before the digest",
     "2027-01-08 18:30 ann delayed groups/b: beaten by the gap before the digest",
@@ -346,12 +309,12 @@ test "a digest that's due inside a gap goes when that ends" with scenarios {
   first = offer("friends", "a", 90)
   second = offer("groups", "b", 70)
   events = [
-    event("08T18:40:00", [first], "ann", digest_at_seven),
-    event("08T18:40:00", [first], "bob", digest_at_seven),
-    event("08T18:50:00", [second], "ann", `{"digest_at":"19:00","gap_minutes":60}`),
-    event("08T18:50:00", [second], "bob", `{"digest_at":"19:00","gap_minutes":90}`),
+    event("01-08T18:40", [first], "ann", digest_at_seven),
+    event("01-08T18:40", [first], "bob", digest_at_seven),
+    event("01-08T18:50", [second], "ann", `{"digest_at":"19:00","gap_minutes":60}`),
+    event("01-08T18:50", [second], "bob", `{"digest_at":"19:00","gap_minutes":90}`),
   ]
-  expect_lines(`{"daily_limit":4,"highest_bar":50,"lowest_bar":50}`, events, [
+  expect_lines(flat_bar(daily_limit: 4), events, [
     "2027-01-08 18:40 ann sent    friends/a",
     "2027-01-08 18:40 bob sent    friends/a",
     "2027-01-08 18:50 ann delayed groups/b: beaten by the gap before the digest",
@@ -361,21 +324,17 @@ test "a digest that's due inside a gap goes when that ends" with scenarios {
   ])
 }
 
-fn withdrawal(team: Str, id: Str) -> Text { `{"team":"` + team + `","id":"` + id + `"}` }
-
-const flat_bar = `{"daily_limit":10,"highest_bar":50,"lowest_bar":50}`
-
 test "a message that's withdrawn in quiet hours is dropped, and another team's with its id is sent"
     with scenarios {
   events = [
     event(
-      "08T06:00:00",
+      "01-08T06:00",
       [offer("friends", "1", 90, topic: "comments"), offer("groups", "1", 80, topic: "votes")],
-      preferences: `{"quiet_hours":{"from":"22:00","until":"07:00"}}`,
+      preferences: quiet_at_night,
     ),
-    event("08T06:30:00", [], withdrawn: [withdrawal("friends", "1")]),
+    event("01-08T06:30", [], withdrawn: [withdrawal("friends", "1")]),
   ]
-  expect_lines(flat_bar, events, [
+  expect_lines(flat_bar(daily_limit: 10), events, [
     "2027-01-08 06:00 ann delayed friends/1: beaten by quiet hours",
     "2027-01-08 06:00 ann delayed groups/1: beaten by quiet hours",
     "2027-01-08 06:30 ann dropped friends/1: withdrawn, beaten by quiet hours",
@@ -385,14 +344,14 @@ test "a message that's withdrawn in quiet hours is dropped, and another team's w
 
 test "a correction of a waiting message gets a delayed line of its own" with scenarios {
   events = [
-    event("08T09:00:00", [offer("events", "1", 30, topic: "meetup")]),
+    event("01-08T09:00", [offer("events", "1", 30, topic: "meetup")]),
     event(
-      "08T10:00:00",
-      [offer("events", "1", 40, expires: "08T12:00:00", topic: "meetup")],
+      "01-08T10:00",
+      [offer("events", "1", 40, expires: "01-08T12:00", topic: "meetup")],
       withdrawn: [withdrawal("events", "1")],
     ),
   ]
-  expect_lines(flat_bar, events, [
+  expect_lines(flat_bar(daily_limit: 10), events, [
     "2027-01-08 09:00 ann delayed events/1: beaten by a bar of 50, with a score of 30",
     "2027-01-08 10:00 ann dropped events/1: withdrawn, beaten by a bar of 50, with a score of 30",
     "2027-01-08 10:00 ann delayed events/1: beaten by a bar of 50, with a score of 40",
@@ -402,14 +361,14 @@ test "a correction of a waiting message gets a delayed line of its own" with sce
 
 test "a correction of a sent message is neither a duplicate nor a repeat" with scenarios {
   events = [
-    event("08T09:00:00", [offer("events", "1", 70, topic: "meetup")]),
-    event("08T09:10:00", [offer("events", "1", 70, topic: "meetup")]),
-    event("08T09:20:00", [offer("events", "1", 70, topic: "meetup")], withdrawn: [
+    event("01-08T09:00", [offer("events", "1", 70, topic: "meetup")]),
+    event("01-08T09:10", [offer("events", "1", 70, topic: "meetup")]),
+    event("01-08T09:20", [offer("events", "1", 70, topic: "meetup")], withdrawn: [
       withdrawal("events", "1"),
     ]),
-    event("08T09:30:00", [offer("events", "1", 70, topic: "meetup")]),
+    event("01-08T09:30", [offer("events", "1", 70, topic: "meetup")]),
   ]
-  expect_lines(flat_bar, events, [
+  expect_lines(flat_bar(daily_limit: 10), events, [
     "2027-01-08 09:00 ann sent    events/1",
     "2027-01-08 09:10 ann dropped events/1: duplicate",
     "2027-01-08 09:20 ann sent    events/1",
@@ -419,11 +378,11 @@ test "a correction of a sent message is neither a duplicate nor a repeat" with s
 
 test "what a withdrawn message had discounted is judged afresh at once" with scenarios {
   events = [
-    event("08T09:00:00", [offer("friends", "1", 80, topic: "photos")]),
-    event("08T09:30:00", [offer("groups", "2", 70, topic: "photos")]),
-    event("08T10:00:00", [], withdrawn: [withdrawal("friends", "1")]),
+    event("01-08T09:00", [offer("friends", "1", 80, topic: "photos")]),
+    event("01-08T09:30", [offer("groups", "2", 70, topic: "photos")]),
+    event("01-08T10:00", [], withdrawn: [withdrawal("friends", "1")]),
   ]
-  expect_lines(flat_bar, events, [
+  expect_lines(flat_bar(daily_limit: 10), events, [
     "2027-01-08 09:00 ann sent    friends/1",
     "2027-01-08 09:30 ann delayed groups/2: beaten by friends/1 on the same topic",
     "2027-01-08 10:00 ann sent    groups/2",
@@ -432,17 +391,17 @@ test "what a withdrawn message had discounted is judged afresh at once" with sce
 
 test "a withdrawn message still uses its team's share" with scenarios {
   events = [
-    event("08T09:00:00", [offer("friends", "1", 80, topic: "photos")]),
+    event("01-08T09:00", [offer("friends", "1", 80, topic: "photos")]),
     event(
-      "09T09:00:00",
+      "01-09T09:00",
       [
-        offer("friends", "2", 80, expires: "09T10:00:00", topic: "comments"),
-        offer("groups", "1", 75, expires: "09T10:00:00", topic: "votes"),
+        offer("friends", "2", 80, expires: "01-09T10:00", topic: "comments"),
+        offer("groups", "1", 75, expires: "01-09T10:00", topic: "votes"),
       ],
       withdrawn: [withdrawal("friends", "1")],
     ),
   ]
-  policy = `{"daily_limit":1,"highest_bar":50,"lowest_bar":50,"shares":{"friends":1,"groups":1}}`
+  policy = flat_bar(daily_limit: 1, shares: `{"friends":1,"groups":1}`)
   expect_lines(policy, events, [
     "2027-01-08 09:00 ann sent    friends/1",
     "2027-01-09 09:00 ann sent    groups/1",
@@ -457,25 +416,25 @@ test "a message can be withdrawn just before its digest or after it, and the res
     with scenarios {
   events = [
     event(
-      "08T18:00:00",
+      "01-08T18:00",
       [
         offer("friends", "1", 40, topic: "photos"),
         offer("friends", "2", 30, topic: "comments"),
         offer("friends", "3", 20, topic: "birthdays"),
       ],
-      preferences: `{"digest_at":"19:00"}`,
+      preferences: digest_at_seven,
     ),
-    event("08T19:00:00", [], withdrawn: [withdrawal("friends", "1")]),
+    event("01-08T19:00", [], withdrawn: [withdrawal("friends", "1")]),
     event(
-      "09T09:00:00",
+      "01-09T09:00",
       [
-        offer("friends", "2", 60, expires: "09T10:00:00", topic: "comments"),
-        offer("friends", "3", 60, expires: "09T10:00:00", topic: "birthdays"),
+        offer("friends", "2", 60, expires: "01-09T10:00", topic: "comments"),
+        offer("friends", "3", 60, expires: "01-09T10:00", topic: "birthdays"),
       ],
       withdrawn: [withdrawal("friends", "2")],
     ),
   ]
-  expect_lines(flat_bar, events, [
+  expect_lines(flat_bar(daily_limit: 10), events, [
     "2027-01-08 18:00 ann delayed friends/1: beaten by a bar of 50, with a score of 40",
     "2027-01-08 18:00 ann delayed friends/2: beaten by a bar of 50, with a score of 30",
     "2027-01-08 18:00 ann delayed friends/3: beaten by a bar of 50, with a score of 20",
@@ -489,18 +448,18 @@ test "a message can be withdrawn just before its digest or after it, and the res
 
 test "a withdrawal that matches nothing or is repeated does nothing" with scenarios {
   events = [
-    event("08T09:00:00", [offer("friends", "1", 30, expires: "08T12:00:00", topic: "photos")]),
-    event("08T10:00:00", [], withdrawn: [withdrawal("groups", "1"), withdrawal("friends", "2")]),
-    event("08T10:00:00", [], "bob", withdrawn: [withdrawal("friends", "1")]),
-    event("08T11:00:00", [offer("friends", "2", 60, topic: "comments")]),
+    event("01-08T09:00", [offer("friends", "1", 30, expires: "01-08T12:00", topic: "photos")]),
+    event("01-08T10:00", [], withdrawn: [withdrawal("groups", "1"), withdrawal("friends", "2")]),
+    event("01-08T10:00", [], "bob", withdrawn: [withdrawal("friends", "1")]),
+    event("01-08T11:00", [offer("friends", "2", 60, topic: "comments")]),
     event(
-      "08T12:00:00",
-      [`{"kind":"safety","id":"1"}`],
+      "01-08T12:00",
+      [safety_notice("1")],
       preferences: `{"muted_teams":["friends"]}`,
       withdrawn: [withdrawal("friends", "1"), withdrawal("friends", "1")],
     ),
   ]
-  expect_lines(flat_bar, events, [
+  expect_lines(flat_bar(daily_limit: 10), events, [
     "2027-01-08 09:00 ann delayed friends/1: beaten by a bar of 50, with a score of 30",
     "2027-01-08 11:00 ann sent    friends/2",
     "2027-01-08 12:00 ann dropped friends/1: withdrawn, beaten by a bar of 50, with a score of 30",
@@ -512,12 +471,12 @@ test "a correction waits for the gap and for a slot, since the mistake has buzze
   same = offer("events", "1", 70)
   taken_back = [withdrawal("events", "1")]
   events = [
-    event("08T09:00:00", [same]),
-    event("08T09:10:00", [same], withdrawn: taken_back),
-    event("08T09:20:00", [same], withdrawn: taken_back),
-    event("08T12:00:00", [same], withdrawn: taken_back),
+    event("01-08T09:00", [same]),
+    event("01-08T09:10", [same], withdrawn: taken_back),
+    event("01-08T09:20", [same], withdrawn: taken_back),
+    event("01-08T12:00", [same], withdrawn: taken_back),
   ]
-  expect_lines(`{"daily_limit":2,"highest_bar":50,"lowest_bar":50,"gap_minutes":60}`, events, [
+  expect_lines(flat_bar(daily_limit: 2, gap_minutes: 60), events, [
     "2027-01-08 09:00 ann sent    events/1",
     "2027-01-08 09:10 ann delayed events/1: beaten by the gap after events/1",
     "2027-01-08 09:20 ann dropped events/1: withdrawn, beaten by the gap after events/1",
@@ -528,25 +487,18 @@ test "a correction waits for the gap and for a slot, since the mistake has buzze
   ])
 }
 
-const uneven_shares = `"shares":{"a":3,"b":1,"c":1},"highest_bar":50,"lowest_bar":50}`
-
-// It has a topic to itself.
-fn fresh_offer(team: Str, id: Str, value: Int, expires: Str) -> Text {
-  offer(team, id, value, expires, topic: "{team}{id}")
-}
-
 test "a small team gets its turn, though a large one is more notifications short" with scenarios {
   var events = List<Text>()
   for n in 1..=5 {
     day = (7 + n).zero_pad(2)
-    expires = "{day}T23:00:00"
-    first = [fresh_offer("c", "{n}x", 100, expires), fresh_offer("c", "{n}y", 100, expires)]
-    rivals = [fresh_offer("a", "{n}", 90, expires), fresh_offer("b", "{n}", 95, expires)]
-    events.push(event("{day}T09:00:00", first))
-    events.push(event("{day}T10:00:00", rivals))
+    expires = "01-{day}T23:00"
+    first = [offer("c", "{n}x", 100, expires), offer("c", "{n}y", 100, expires)]
+    rivals = [offer("a", "{n}", 90, expires), offer("b", "{n}", 95, expires)]
+    events.push(event("01-{day}T09:00", first))
+    events.push(event("01-{day}T10:00", rivals))
   }
 
-  expect_lines(`{"daily_limit":3,` + uneven_shares, events, [
+  expect_lines(flat_bar(daily_limit: 3, shares: `{"a":3,"b":1,"c":1}`), events, [
     "2027-01-08 09:00 ann sent    c/1x",
     "2027-01-08 09:00 ann sent    c/1y",
     "2027-01-08 10:00 ann sent    b/1",
@@ -577,26 +529,26 @@ test "a small team gets its turn, though a large one is more notifications short
 
 test "a team that has had nothing is furthest behind, but only wins a call that's close"
     with scenarios {
-  expires = "08T11:00:00"
+  expires = "01-08T11:00"
   first = [
-    fresh_offer("c", "1", 99, expires),
-    fresh_offer("c", "2", 98, expires),
-    fresh_offer("c", "3", 97, expires),
-    fresh_offer("a", "1", 60, expires),
+    offer("c", "1", 99, expires),
+    offer("c", "2", 98, expires),
+    offer("c", "3", 97, expires),
+    offer("a", "1", 60, expires),
   ]
-  close = [fresh_offer("a", "2", 95, expires), fresh_offer("b", "1", 90, expires)]
+  close = [offer("a", "2", 95, expires), offer("b", "1", 90, expires)]
   not_close = [
-    fresh_offer("a", "2", 90, expires),
-    fresh_offer("b", "1", 85, expires),
-    fresh_offer("d", "1", 95, expires),
+    offer("a", "2", 90, expires),
+    offer("b", "1", 85, expires),
+    offer("d", "1", 95, expires),
   ]
   events = [
-    event("08T09:00:00", first, "ann"),
-    event("08T09:00:00", first, "bob"),
-    event("08T10:00:00", close, "ann"),
-    event("08T10:00:00", not_close, "bob"),
+    event("01-08T09:00", first, "ann"),
+    event("01-08T09:00", first, "bob"),
+    event("01-08T10:00", close, "ann"),
+    event("01-08T10:00", not_close, "bob"),
   ]
-  expect_lines(`{"daily_limit":5,` + uneven_shares, events, [
+  expect_lines(flat_bar(daily_limit: 5, shares: `{"a":3,"b":1,"c":1}`), events, [
     "2027-01-08 09:00 ann sent    c/1",
     "2027-01-08 09:00 ann sent    c/2",
     "2027-01-08 09:00 ann sent    c/3",
@@ -617,19 +569,19 @@ test "a team that has had nothing is furthest behind, but only wins a call that'
 }
 
 test "a name that's muted twice is just muted, and stops nobody's safety notice" with scenarios {
-  expires = "08T18:00:00"
+  expires = "01-08T18:00"
   offered = [
-    fresh_offer("x", "1", 90, expires),
+    offer("x", "1", 90, expires),
     offer("a", "1", 90, expires, topic: "ads"),
-    fresh_offer("a", "2", 90, expires),
+    offer("a", "2", 90, expires),
   ]
   mutes = `{"muted_teams":["x","x"],"muted_topics":["ads","tips","ads"]}`
   events = [
-    event("08T08:00:00", [fresh_offer("a", "1", 10, expires)], "ann"),
-    event("08T09:00:00", offered, "bob", mutes),
-    event("08T10:00:00", [`{"kind":"safety","id":"login"}`], "ann"),
+    event("01-08T08:00", [offer("a", "1", 10, expires)], "ann"),
+    event("01-08T09:00", offered, "bob", mutes),
+    event("01-08T10:00", [safety_notice("login")], "ann"),
   ]
-  expect_lines(`{"daily_limit":3,"highest_bar":50,"lowest_bar":50}`, events, [
+  expect_lines(flat_bar(daily_limit: 3), events, [
     "2027-01-08 08:00 ann delayed a/1: beaten by a bar of 50, with a score of 10",
     "2027-01-08 09:00 bob sent    a/2",
     "2027-01-08 09:00 bob dropped x/1: muted",
@@ -639,19 +591,17 @@ test "a name that's muted twice is just muted, and stops nobody's safety notice"
   ])
 }
 
-const even_shares = `"shares":{"a":1,"b":1},"highest_bar":50,"lowest_bar":50}`
-
 test "teams take turns, though one withdraws each message the next day" with scenarios {
   var events = List<Text>()
   for n in 1..=4 {
     day = (7 + n).zero_pad(2)
-    expires = "{day}T19:00:00"
-    rivals = [fresh_offer("a", "{n}", 95, expires), fresh_offer("b", "{n}", 94, expires)]
+    expires = "01-{day}T19:00"
+    rivals = [offer("a", "{n}", 95, expires), offer("b", "{n}", 94, expires)]
     withdrawn: List<Text> = if n > 1 { [withdrawal("a", "{n - 1}")] } else { [] }
-    events.push(event("{day}T09:00:00", rivals, withdrawn: withdrawn))
+    events.push(event("01-{day}T09:00", rivals, withdrawn: withdrawn))
   }
 
-  expect_lines(`{"daily_limit":1,` + even_shares, events, [
+  expect_lines(flat_bar(daily_limit: 1, shares: `{"a":1,"b":1}`), events, [
     "2027-01-08 09:00 ann sent    a/1",
     "2027-01-08 09:00 ann delayed b/1: beaten by a/1",
     "2027-01-08 19:00 ann dropped b/1: expired, beaten by a/1",
@@ -668,19 +618,19 @@ test "teams take turns, though one withdraws each message the next day" with sce
 }
 
 test "a correction counts toward a share, and so does the mistake if it went out" with scenarios {
-  expires = "08T13:00:00"
-  right = fresh_offer("a", "1", 70, expires)
-  other = fresh_offer("b", "1", 60, expires)
-  rivals = [fresh_offer("a", "2", 95, expires), fresh_offer("b", "2", 94, expires)]
+  expires = "01-08T13:00"
+  right = offer("a", "1", 70, expires)
+  other = offer("b", "1", 60, expires)
+  rivals = [offer("a", "2", 95, expires), offer("b", "2", 94, expires)]
   events = [
-    event("08T09:00:00", [right, other], "ann"),
-    event("08T09:00:00", [fresh_offer("a", "1", 30, expires), other], "bob", `{"daily_limit":3}`),
-    event("08T10:00:00", [right], "ann", withdrawn: [withdrawal("a", "1")]),
-    event("08T10:00:00", [right], "bob", withdrawn: [withdrawal("a", "1")]),
-    event("08T11:00:00", rivals, "ann"),
-    event("08T11:00:00", rivals, "bob"),
+    event("01-08T09:00", [right, other], "ann"),
+    event("01-08T09:00", [offer("a", "1", 30, expires), other], "bob", `{"daily_limit":3}`),
+    event("01-08T10:00", [right], "ann", withdrawn: [withdrawal("a", "1")]),
+    event("01-08T10:00", [right], "bob", withdrawn: [withdrawal("a", "1")]),
+    event("01-08T11:00", rivals, "ann"),
+    event("01-08T11:00", rivals, "bob"),
   ]
-  expect_lines(`{"daily_limit":4,` + even_shares, events, [
+  expect_lines(flat_bar(daily_limit: 4, shares: `{"a":1,"b":1}`), events, [
     "2027-01-08 09:00 ann sent    a/1",
     "2027-01-08 09:00 ann sent    b/1",
     "2027-01-08 09:00 bob sent    b/1",
@@ -698,17 +648,15 @@ test "a correction counts toward a share, and so does the mistake if it went out
 }
 
 test "with a gap of a day, the spring clock change only makes the digests later" with scenarios {
+  in_berlin = `{"zone":"Europe/Berlin","digest_at":"19:00"}`
   var events = List<Text>()
   for n in 1..=3 {
-    expires = "{26 + n}T21:00:00"
-    offered = [fresh_offer("a", "{n}", 95, expires), fresh_offer("b", "{n}", 10, expires)]
-    preferences = if n == 1 { `{"zone":"Europe/Berlin","digest_at":"19:00"}` } else { "null" }
-    events.push(
-      event("{26 + n}T08:00:00", offered, "ann", preferences).replace("2027-01", "2027-03")
-    )
+    expires = "03-{26 + n}T21:00"
+    offered = [offer("a", "{n}", 95, expires), offer("b", "{n}", 10, expires)]
+    events.push(event("03-{26 + n}T08:00", offered, "ann", if n == 1 { in_berlin } else { none }))
   }
 
-  expect_lines(policy_with_gap(3, 1440), events, [
+  expect_lines(flat_bar(daily_limit: 3, gap_minutes: 1440), events, [
     "2027-03-27 09:00 ann delayed a/1: beaten by the gap before the digest",
     "2027-03-27 09:00 ann delayed b/1: beaten by the gap before the digest",
     "2027-03-27 19:00 ann folded  a/1: beaten by the gap before the digest",
@@ -724,23 +672,19 @@ test "with a gap of a day, the spring clock change only makes the digests later"
   ])
 }
 
-fn early_digest_with_quiet(until: Str) -> Text {
-  `{"digest_at":"00:30","quiet_hours":{"from":"01:00","until":"` + until + `"}}`
-}
-
 test "a digest that a gap puts off has an hour from its end, for what was offered in time"
     with scenarios {
-  first = fresh_offer("a", "1", 90, "09T12:00:00")
-  trifle = fresh_offer("a", "2", 10, "09T12:00:00")
-  shorter_lived = fresh_offer("a", "2", 10, "09T11:00:00")
+  first = offer("a", "1", 90, "01-09T12:00")
+  trifle = offer("a", "2", 10, "01-09T12:00")
+  shorter_lived = offer("a", "2", 10, "01-09T11:00")
   events = [
-    event("08T23:50:00", [first, trifle], "ann", `{"digest_at":"00:30"}`),
-    event("08T23:50:00", [first, shorter_lived], "bob", early_digest_with_quiet("02:50")),
-    event("08T23:50:00", [first, trifle], "cy", early_digest_with_quiet("02:49")),
-    event("08T23:50:00", [first], "dee", `{"digest_at":"00:30"}`),
-    event("09T00:31:00", [trifle], "dee"),
+    event("01-08T23:50", [first, trifle], "ann", `{"digest_at":"00:30"}`),
+    event("01-08T23:50", [first, shorter_lived], "bob", early_digest_with_quiet("02:50")),
+    event("01-08T23:50", [first, trifle], "cy", early_digest_with_quiet("02:49")),
+    event("01-08T23:50", [first], "dee", `{"digest_at":"00:30"}`),
+    event("01-09T00:31", [trifle], "dee"),
   ]
-  expect_lines(policy_with_gap(3, 120), events, [
+  expect_lines(flat_bar(daily_limit: 3, gap_minutes: 120), events, [
     "2027-01-08 23:50 ann sent    a/1",
     "2027-01-08 23:50 ann delayed a/2: beaten by the gap after a/1",
     "2027-01-08 23:50 bob sent    a/1",
@@ -757,18 +701,18 @@ test "a digest that a gap puts off has an hour from its end, for what was offere
 }
 
 test "a message names the bar once a slot has been free, though no event comes" with scenarios {
-  first = [fresh_offer("a", "1", 95, "08T18:00:00")]
+  first = [offer("a", "1", 95, "01-08T18:00")]
   events = [
-    event("08T09:00:00", first, "ann"),
-    event("08T09:00:00", first, "bob"),
-    event("08T09:00:00", first, "cy", quiet_at_night),
-    event("08T09:00:00", first, "dee", quiet_at_night),
-    event("08T20:00:00", [fresh_offer("a", "2", 10, "12T12:00:00")], "ann"),
-    event("08T20:00:00", [fresh_offer("a", "2", 10, "09T00:00:00")], "bob"),
-    event("08T20:00:00", [fresh_offer("a", "2", 10, "09T07:00:00")], "cy"),
-    event("08T20:00:00", [fresh_offer("a", "2", 10, "09T07:01:00")], "dee"),
+    event("01-08T09:00", first, "ann"),
+    event("01-08T09:00", first, "bob"),
+    event("01-08T09:00", first, "cy", quiet_at_night),
+    event("01-08T09:00", first, "dee", quiet_at_night),
+    event("01-08T20:00", [offer("a", "2", 10, "01-12T12:00")], "ann"),
+    event("01-08T20:00", [offer("a", "2", 10, "01-09T00:00")], "bob"),
+    event("01-08T20:00", [offer("a", "2", 10, "01-09T07:00")], "cy"),
+    event("01-08T20:00", [offer("a", "2", 10, "01-09T07:01")], "dee"),
   ]
-  expect_lines(`{"daily_limit":1,"highest_bar":50,"lowest_bar":50}`, events, [
+  expect_lines(flat_bar(daily_limit: 1), events, [
     "2027-01-08 09:00 ann sent    a/1",
     "2027-01-08 09:00 bob sent    a/1",
     "2027-01-08 09:00 cy sent    a/1",
