@@ -96,13 +96,15 @@ test "an event that's out of order stops the replay" with scenarios {
 }
 
 test "a misspelled preference is refused, and not ignored" with scenarios {
+  (given, named) =
+    each((`{"muted":["ads"]}`, "the name at column 60"), (`{"muted_team":["ads"]}`, "muted_team"))
+  input = event("01-08T09:00", [offer("ads", "1", 90)], preferences: given)
   with_tool(() => {
-    expect run_command("policy", input: event("01-08T09:00", preferences: `{"muted":["ads"]}`))
-      == CommandResult {
-        exit_code: 1,
-        stderr: "allowance: line 1: \"preferences\": the name at column 60 isn't allowed here. "
-          + "Did you mean muted_teams?\n",
-      }
+    expect run_command("policy", input: input) == CommandResult {
+      exit_code: 1,
+      stderr: "allowance: line 1: \"preferences\": {named} isn't allowed here. "
+        + "Did you mean muted_teams?\n",
+    }
   })
 }
 
@@ -130,9 +132,9 @@ test "a gap of more than a day is refused" with scenarios {
 }
 
 test "a withdrawal without a team or an id is refused" with scenarios {
-  (given, missing) = each(("id", "team"), ("team", "id"))
+  (given, missing) = each((`{"id":"1"}`, "team"), (`{"team":"1"}`, "id"), (`{}`, "team"))
   with_tool(() => {
-    input = event("01-08T09:00", withdrawn: [`{"` + given + `":"1"}`])
+    input = event("01-08T09:00", withdrawn: [given])
     expect run_command("policy", input: input) == CommandResult {
       exit_code: 1,
       stderr: "allowance: line 1: \"withdrawn[0].{missing}\": is needed\n",

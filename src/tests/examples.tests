@@ -727,3 +727,118 @@ test "a message names the bar once a slot has been free, though no event comes" 
     "2027-01-12 12:00 ann dropped a/2: expired, beaten by a bar of 50, with a score of 10",
   ])
 }
+
+test "preferences that give only a zone clear the mutes and the quiet hours" with scenarios {
+  events = [
+    event(
+      "01-08T01:00",
+      [offer("growth", "1", 90), offer("friends", "1", 90)],
+      preferences: `{"quiet_hours":{"from":"22:00","until":"07:00"},"muted_teams":["growth"]}`,
+    ),
+    event("01-08T02:00", [offer("growth", "2", 80)], preferences: `{"zone":"Europe/Berlin"}`),
+  ]
+  expect_lines(flat_bar(daily_limit: 3), events, [
+    "2027-01-08 01:00 ann delayed friends/1: beaten by quiet hours",
+    "2027-01-08 01:00 ann dropped growth/1: muted",
+    "2027-01-08 03:00 ann sent    friends/1",
+    "2027-01-08 03:00 ann sent    growth/2",
+  ])
+}
+
+test "events with the same time are decided one by one, in order" with scenarios {
+  events = [
+    event("01-08T06:00", [offer("a", "1", 95)], preferences: quiet_at_night),
+    event("01-08T06:00", [offer("a", "1", 95)], "bob", preferences: quiet_at_night),
+    event("01-08T07:00", [safety_notice("login")]),
+    event("01-08T07:00", withdrawn: [withdrawal("a", "1")]),
+    event("01-08T07:00", [], "bob", withdrawn: [withdrawal("a", "1")]),
+    event("01-08T07:00", [safety_notice("login")], "bob"),
+  ]
+  expect_lines(flat_bar(daily_limit: 3), events, [
+    "2027-01-08 06:00 ann delayed a/1: beaten by quiet hours",
+    "2027-01-08 06:00 bob delayed a/1: beaten by quiet hours",
+    "2027-01-08 07:00 ann sent    login: a safety notice",
+    "2027-01-08 07:00 ann sent    a/1",
+    "2027-01-08 07:00 bob dropped a/1: withdrawn, beaten by quiet hours",
+    "2027-01-08 07:00 bob sent    login: a safety notice",
+  ])
+}
+
+test "another team waits for a withdrawn message's gap, and doesn't get its slot" with scenarios {
+  events = [
+    event("01-08T09:00", [offer("a", "1", 90)]),
+    event("01-08T09:10", [offer("b", "1", 80)], withdrawn: [withdrawal("a", "1")]),
+    event("01-08T12:00", [offer("c", "1", 99)], withdrawn: [withdrawal("b", "1")]),
+  ]
+  expect_lines(flat_bar(daily_limit: 2, gap_minutes: 60), events, [
+    "2027-01-08 09:00 ann sent    a/1",
+    "2027-01-08 09:10 ann delayed b/1: beaten by the gap after a/1",
+    "2027-01-08 10:00 ann sent    b/1",
+    "2027-01-08 12:00 ann delayed c/1: beaten by the daily limit of 2",
+    "2027-01-08 23:00 ann dropped c/1: expired, beaten by the daily limit of 2",
+  ])
+}
+
+test "a person's own limit is named, and a tie goes by expiry and then by arrival" with scenarios {
+  events = [
+    event(
+      "01-08T06:00",
+      [offer("a", "1", 90), offer("b", "1", 10, expires: "01-08T12:00")],
+      "bob",
+      preferences: `{"quiet_hours":{"from":"22:00","until":"07:00"},"daily_limit":1}`,
+    ),
+    event("01-08T09:00", [
+      offer("b", "1", 80),
+      offer("a", "1", 80),
+      offer("c", "1", 80, expires: "01-08T22:00"),
+    ]),
+  ]
+  expect_lines(flat_bar(daily_limit: 2), events, [
+    "2027-01-08 06:00 bob delayed a/1: beaten by quiet hours",
+    "2027-01-08 06:00 bob delayed b/1: beaten by quiet hours",
+    "2027-01-08 07:00 bob sent    a/1",
+    "2027-01-08 09:00 ann sent    c/1",
+    "2027-01-08 09:00 ann sent    b/1",
+    "2027-01-08 09:00 ann delayed a/1: beaten by b/1",
+    "2027-01-08 12:00 bob dropped b/1: expired, beaten by the daily limit of 1",
+    "2027-01-08 23:00 ann dropped a/1: expired, beaten by b/1",
+  ])
+}
+
+test "a digest moves to the end of quiet hours, or of an hour that the clocks skip" with scenarios {
+  events = [
+    event(
+      "01-08T12:00",
+      [offer("a", "1", 10, expires: "01-09T12:00")],
+      preferences: `{"quiet_hours":{"from":"22:00","until":"07:00"},"digest_at":"23:00"}`,
+    ),
+    event(
+      "03-28T00:00",
+      [offer("a", "1", 10, expires: "03-28T12:00")],
+      "bob",
+      preferences: `{"zone":"Europe/Berlin","digest_at":"02:30"}`,
+    ),
+  ]
+  expect_lines(flat_bar(daily_limit: 3), events, [
+    "2027-01-08 12:00 ann delayed a/1: beaten by a bar of 50, with a score of 10",
+    "2027-01-09 07:00 ann folded  a/1: beaten by a bar of 50, with a score of 10",
+    "2027-03-28 01:00 bob delayed a/1: beaten by a bar of 50, with a score of 10",
+    "2027-03-28 03:00 bob folded  a/1: beaten by a bar of 50, with a score of 10",
+  ])
+}
+
+test "flying west doesn't refill the allowance" with scenarios {
+  events = [
+    event("01-08T06:00", [offer("a", "1", 90)], preferences: `{"zone":"Europe/Berlin"}`),
+    event(
+      "01-08T20:00",
+      [offer("a", "2", 90, expires: "01-09T20:00")],
+      preferences: `{"zone":"America/Los_Angeles"}`,
+    ),
+  ]
+  expect_lines(flat_bar(daily_limit: 1), events, [
+    "2027-01-08 07:00 ann sent    a/1",
+    "2027-01-08 12:00 ann delayed a/2: beaten by the daily limit of 1",
+    "2027-01-09 00:00 ann sent    a/2",
+  ])
+}
