@@ -1,31 +1,8 @@
-import ./samples { at, clock, message, moment, quiet, zone_named }
-
-type Phone {
-  policy: Policy,
-  preferences: Preferences = Preferences {},
-  allowance: Allowance = Allowance.new(),
+import ./phones {
+  Phone, choosy_phone, delayed_by, digest_phone, eager_phone, folded_ids, gap_after,
+  phone_that_owes_groups, sent_ids, spaced_phone,
 }
-
-fn Phone.offer(
-  edit self,
-  now: Moment,
-  messages: [Message] = [],
-  withdrawn: [Withdrawal] = [],
-) -> Decision {
-  arrivals = messages.map(each => Candidate.ordinary(each))
-  @allowance.decide(@policy, @preferences, now, arrivals, withdrawn)
-}
-
-// Any message is good enough for this phone, while it has a slot.
-fn eager_phone(daily_limit: DailyLimit) -> Phone {
-  Phone { policy: Policy { daily_limit, highest_bar: 0, lowest_bar: 0 } }
-}
-
-fn sent_ids(decision: Decision) -> List<Text> { decision.sent.map(each => each.id) }
-
-fn delayed_by(decision: Decision, id: Str) -> Obstacle? {
-  decision.delayed.first_where(each => each.message.id == id)?.beaten_by
-}
+import ./samples { at, clock, message, moment, quiet, reloaded, withdrawal, zone_named }
 
 test "the best messages get the slots, and the others name the last winner" {
   var phone = eager_phone(2)
@@ -127,14 +104,6 @@ test "a message that expires still names the rival that beat it" {
     == [Dropped { message: loser, cause: :expired, beaten_by }]
 }
 
-// It's awake for 1,000 minutes, so the bar for its last slot falls by a point every 10 minutes.
-fn choosy_phone(daily_limit: DailyLimit) -> Phone {
-  Phone {
-    policy: Policy { daily_limit, highest_bar: 110, lowest_bar: 10 },
-    preferences: Preferences { quiet_hours: quiet("22:40", "06:00") },
-  }
-}
-
 test "a middling message goes out once the bar has fallen to it" {
   var phone = choosy_phone(1)
   early = phone.offer(at("06:00"), [message("a", 49)])
@@ -180,14 +149,6 @@ test "a topic is fresh again the next day" {
   var phone = choosy_phone(2)
   _ = phone.offer(at("20:00"), [message("a", 90, topic: "likes")])
   expect sent_ids(phone.offer(at("06:00") + 24h, [message("b", 60, topic: "likes")])) == ["b"]
-}
-
-// The feed has had a notification on this phone, and groups hasn't.
-fn phone_that_owes_groups() -> Phone {
-  var phone = eager_phone(1)
-  phone.policy.shares = Map.of_pairs([("feed", 1), ("groups", 1)])
-  _ = phone.offer(at("09:00") - 24h, [message("yesterday", 50)])
-  phone
 }
 
 test "an underserved team wins a close call" {
@@ -292,12 +253,6 @@ test "close calls follow the shares, however long the messages wait for the bar"
   expect ["feed", "groups"].map(team => teams.count(each => each == team)) == [2, 4]
 }
 
-fn digest_phone(daily_limit: DailyLimit) -> Phone {
-  Phone { ..eager_phone(daily_limit), preferences: Preferences { digest_at: clock("18:00") } }
-}
-
-fn folded_ids(decision: Decision) -> List<Text> { decision.folded.map(each => each.message.id) }
-
 test "the runners-up are folded into a digest, which takes the last slot" {
   var phone = digest_phone(2)
   expect sent_ids(phone.offer(at("09:00"), [message("a", 30), message("b", 10)])) == ["a"]
@@ -351,7 +306,7 @@ test "a message that missed the digest's minute doesn't set it off, however long
   phone.preferences.digest_at = clock("18:00")
   first = phone.offer(at("18:01"), [message("a", 1)])
   expect first.folded == [] and first.next_check == at("00:00") + 24h
-  phone.allowance = json.decode_saved<Allowance>(json.encode(phone.allowance))
+  phone.restart()
   expect phone.offer(at("18:02")).folded == []
   expect folded_ids(phone.offer(at("18:30") + 24h)) == ["a"]
 }
@@ -533,7 +488,7 @@ test "a saved allowance keeps the day's count and the waiting messages" {
   var phone = digest_phone(2)
   phone.policy.digest_size = 1
   _ = phone.offer(at("18:00") + 1us, [message("a", 3), message("b", 2), message("c", 1)])
-  restored = json.decode_saved<Allowance>(json.encode(phone.allowance))
+  restored = reloaded(phone.allowance)
   expect restored == phone.allowance
   phone.allowance = restored
   expect phone.offer(at("20:00")).sent == []
@@ -556,7 +511,7 @@ test "a message that was saved without the time of its offer is in time for a la
   var phone = Phone { ..digest_phone(1), allowance: json.decode_saved<Allowance>(saved) }
   phone.preferences.quiet_hours = quiet("18:05", "18:15")
   expect phone.offer(at("18:10")).folded == []
-  phone.allowance = json.decode_saved<Allowance>(json.encode(phone.allowance))
+  phone.restart()
   expect folded_ids(phone.offer(at("18:15"))) == ["a"]
 }
 
@@ -580,21 +535,11 @@ test "a decision can be passed on as JSON" {
       + `"next_check":"2027-01-08T10:00:00.000Z"}`
 }
 
-// It has a gap of an hour, and has had message a at noon.
-fn spaced_phone() -> Phone {
-  var phone = eager_phone(5)
-  phone.preferences.gap_minutes = 60
-  _ = phone.offer(at("12:00"), [message("a", 1)])
-  phone
-}
-
-fn gap_after(id: Str) -> Obstacle { :gap_after_message(Rival { id, team: "feed" }) }
-
 test "exactly the gap is enough, and the next check is at that very moment" {
   var phone = spaced_phone()
   first = phone.offer(at("13:00") + 1us, [message("b", 2), message("c", 1)])
   expect sent_ids(first) == ["b"] and first.next_check == at("14:00") + 1us
-  phone.allowance = json.decode_saved<Allowance>(json.encode(phone.allowance))
+  phone.restart()
   expect phone.offer(at("14:00")).sent == []
   expect sent_ids(phone.offer(at("14:00") + 1us)) == ["c"]
 }
@@ -709,7 +654,7 @@ test "the gap after a withdrawn or forgotten message puts a digest off too" {
   }
 
   _ = phone.offer(at("00:10") + 24h, [message("b", 1)])
-  phone.allowance = json.decode_saved<Allowance>(json.encode(phone.allowance))
+  phone.restart()
   expect folded_ids(phone.offer(at("02:49") + 24h)) == ["b"]
 }
 
@@ -721,8 +666,6 @@ test "a clock that jumps far ahead and back doesn't cut short a gap that runs pa
   expect delayed_by(decision, "c") == :clock_went_back and decision.next_check == at("00:50") + 24h
   expect sent_ids(phone.offer(at("00:50") + 24h)) == ["c"]
 }
-
-fn withdrawal(id: Str, team: Str = "feed") -> Withdrawal { Withdrawal { team, id } }
 
 test "a withdrawn message is dropped in its turn, even if it's muted and expired too" {
   var phone = digest_phone(1)
@@ -773,7 +716,7 @@ test "a message that's withdrawn after it went out frees its id and its topic, a
   sent = message("a", 60, topic: "meetup")
   _ = phone.offer(at("06:00"), [sent])
   expect phone.offer(at("06:05"), withdrawn: [withdrawal("a")]).dropped == []
-  phone.allowance = json.decode_saved<Allowance>(json.encode(phone.allowance))
+  phone.restart()
   expect phone.offer(at("06:10"), [sent]).sent == [sent]
 }
 
@@ -812,7 +755,7 @@ test "a correction waits for the gap after the message that it replaces" {
   var phone = spaced_phone()
   decision = phone.offer(at("12:10"), [message("a", 2)], [withdrawal("a")])
   expect delayed_by(decision, "a") == gap_after("a") and decision.next_check == at("13:00")
-  phone.allowance = json.decode_saved<Allowance>(json.encode(phone.allowance))
+  phone.restart()
   expect phone.offer(at("13:00") - 1us).sent == []
   expect phone.offer(at("13:00")).sent == [message("a", 2)]
 }
@@ -824,7 +767,7 @@ test "a digest that's withdrawn in full keeps its slot and its gap, and isn't se
   _ = phone.offer(at("18:00"), [message("a", 2), message("b", 1)])
   corrected = phone.offer(at("18:05"), [message("a", 3)], [withdrawal("a")])
   expect delayed_by(corrected, "a") == :gap_after_digest
-  phone.allowance = json.decode_saved<Allowance>(json.encode(phone.allowance))
+  phone.restart()
   decision = phone.offer(at("18:10"))
   expect sent_ids(decision) == ["a"] and decision.folded == []
   expect phone.offer(at("18:30")).sent == []

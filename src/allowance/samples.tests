@@ -1,7 +1,9 @@
 // Short ways for the tests to write their inputs.
 
+import json
 import time
-import ./candidates { Message, Value }
+import ./allowance { Allowance }
+import ./candidates { Message, Value, Withdrawal }
 import ./local_time { ClockTime, TimeZone }
 import ./person { QuietHours }
 
@@ -28,3 +30,8 @@ pub fn message(
 ) -> Message {
   Message { id, team, topic: topic else id, value, expires }
 }
+
+pub fn withdrawal(id: Str, team: Str = "feed") -> Withdrawal { Withdrawal { team, id } }
+
+// The allowance that a service has after it saves this one and restarts.
+pub fn reloaded(saved: Allowance) -> Allowance { json.decode_saved<Allowance>(json.encode(saved)) }

@@ -1,11 +1,10 @@
 // Follows a digest through days on which the clocks change.
 
-import json
 import random
 import time
 import tzdata
 import ../allowance { Allowance, Candidate, ClockTime, Message, Policy, Preferences }
-import ../samples { message, quiet, zone_named }
+import ../samples { message, quiet, reloaded, zone_named }
 
 table Change       | zone: Str             | date: Str {
   skips_two        | "Europe/Berlin"       | "2027-03-28"
@@ -99,7 +98,7 @@ test "a service that calls at any time sends a digest just if one is owed" {
       decision = allowance.decide(Policy { daily_limit: 3 }, preferences, now, arrivals)
       expect (not decision.folded.is_empty()) == is_owed
       if is_owed { has_had_digest = true }
-      allowance = json.decode_saved<Allowance>(json.encode(allowance))
+      allowance = reloaded(allowance)
       now += [1us, 1m - 1us, 1m, 7m, 30m, 50m][rng.below(6)]
     }
   }

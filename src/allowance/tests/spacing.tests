@@ -1,10 +1,9 @@
 // Keeps a person's own diary of when their phone buzzed, which knows nothing of how the library
 // finds a gap.
 
-import json
 import random
 import ../allowance { Allowance, Candidate, ClockTime, GapMinutes, Policy, Preferences }
-import ../samples { message, moment, zone_named }
+import ../samples { message, moment, reloaded, zone_named }
 
 const zones: List<Text> = ["Europe/Berlin", "Pacific/Pago_Pago", "Pacific/Kiritimati"]
 const gaps: List<GapMinutes> = [0, 1, 30, 60, 300, 1440]
@@ -21,7 +20,7 @@ test "no two notifications in a diary are closer than the gap, whatever the cloc
       1 | 2 => preferences.gap_minutes = gaps[rng.below(gaps.size)]
       3 => preferences.zone = zone_named(zones[rng.below(zones.size)])
       4 => preferences.digest_at = ClockTime { hour: rng.below(24) }
-      5 => allowance = json.decode_saved<Allowance>(json.encode(allowance))
+      5 => allowance = reloaded(allowance)
       6 => {
         // A call with a clock that's a month ahead makes the library forget the week.
         ahead = allowance.decide(policy, preferences, now + 30 * 24h)

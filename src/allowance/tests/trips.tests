@@ -1,10 +1,9 @@
 // Keeps a traveler's own diary of their notifications, which knows nothing of how the library
 // counts a day.
 
-import json
 import random
 import ../allowance { Allowance, Policy, Preferences }
-import ../samples { at, clock, message, zone_named }
+import ../samples { at, clock, message, reloaded, zone_named }
 
 const zones: List<Text> = [
   "Pacific/Pago_Pago",
@@ -24,9 +23,7 @@ test "no date in a traveler's diary has more than the limit, or two digests" (se
   for turn in 0..60 {
     now += rng.below(5) * 1h
     if rng.chance(0.3) { preferences.zone = zone_named(zones[rng.below(zones.size)]) }
-    if rng.chance(0.1) {
-      allowance = json.decode_saved<Allowance>(json.encode(allowance))
-    }
+    if rng.chance(0.1) { allowance = reloaded(allowance) }
 
     // A call with a clock that's a month ahead makes the library forget the week.
     if rng.chance(0.05) { _ = allowance.decide(policy, preferences, now + 30 * 24h) }

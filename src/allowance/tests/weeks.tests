@@ -1,6 +1,5 @@
 // Runs the library through generated weeks of offers, mutes, travel and changes of mind.
 
-import json
 import random
 import tzdata
 import ../allowance {
@@ -8,7 +7,7 @@ import ../allowance {
   SafetyNotice, Withdrawal,
 }
 import ../model { Fates, Model }
-import ../samples { clock, message, moment, quiet, zone_named }
+import ../samples { clock, message, moment, quiet, reloaded, zone_named }
 
 // With so few of each, steps often name the same one.
 type Team = feed | groups | events | unlisted
@@ -199,7 +198,7 @@ fn Run.withdraw(edit self, back: Few, team: Team?, correction: Offer?) {
 }
 
 fn Run.restart(edit self) {
-  restored = json.decode_saved<Allowance>(json.encode(@allowance))
+  restored = reloaded(@allowance)
   expect restored == @allowance
   @allowance = restored
 }
@@ -494,6 +493,6 @@ test "any settings and any clock get a decision on every candidate" (
     delivered = decision.safety_notices.size + decision.sent.size + decision.folded.size
     expect delivered + decision.delayed.size + decision.dropped.size == considered
     if decision.next_check is some(next) { expect next > now }
-    expect json.decode_saved<Allowance>(json.encode(person)) == person
+    expect reloaded(person) == person
   }
 }

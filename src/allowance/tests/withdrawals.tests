@@ -1,10 +1,9 @@
 // Keeps a person's own diary while teams withdraw and correct as much as they like. It knows
 // nothing of how the library takes a message back.
 
-import json
 import random
 import ../allowance { Allowance, Candidate, Message, Policy, Preferences, Withdrawal }
-import ../samples { at, clock, message }
+import ../samples { at, clock, message, reloaded }
 
 const teams: List<Text> = ["feed", "groups"]
 
@@ -23,9 +22,7 @@ test "withdrawing never gets a team an extra buzz, and takes back just what it n
   // This is under a week, and nothing expires, so only a withdrawal frees an id.
   for turn in 0..200 {
     now += rng.below(4) * 15m
-    if rng.chance(0.1) {
-      allowance = json.decode_saved<Allowance>(json.encode(allowance))
-    }
+    if rng.chance(0.1) { allowance = reloaded(allowance) }
 
     withdrawn = List.filled_by(rng.below(3), _ => random_name(edit rng))
     standing.retain(each => not withdrawn.has(Withdrawal { team: each.team, id: each.id }))
