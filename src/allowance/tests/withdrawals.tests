@@ -1,55 +1,98 @@
-// Keeps a person's own diary while teams withdraw and correct as much as they like. It knows
-// nothing of how the library takes a message back.
+// Taking a message back, and correcting it.
 
-import random
-import ../allowance { Allowance, Candidate, Message, Policy, Preferences, Withdrawal }
-import ../samples { at, clock, message, reloaded }
+import ../allowance { Dropped, UsedUp }
+import ../phones {
+  choosy_phone, delayed_by, digest_phone, eager_phone, gap_after, phone_that_owes_groups, sent_ids,
+  spaced_phone,
+}
+import ../samples { at, message, withdrawal }
 
-const teams: List<Text> = ["feed", "groups"]
-
-fn random_name(edit rng: random.Rng) -> Withdrawal {
-  Withdrawal { team: teams[rng.below(teams.size)], id: "m{rng.below(4)}" }
+test "a withdrawn message is dropped in its turn, even if it's muted and expired too" {
+  var phone = digest_phone(1)
+  offered = ["a", "b", "c"].map(id => message(id, 1, expires: at("18:00")))
+  _ = phone.offer(at("09:00"), offered)
+  phone.preferences.muted_topics = Set.of(["b", "c"])
+  expect phone.offer(at("18:00"), withdrawn: [withdrawal("b")]).dropped == [
+    Dropped { message: offered[0], cause: :expired, beaten_by: :digest_slot },
+    Dropped { message: offered[1], cause: :withdrawn, beaten_by: :digest_slot },
+    Dropped { message: offered[2], cause: :muted, beaten_by: :digest_slot },
+  ]
 }
 
-test "withdrawing never gets a team an extra buzz, and takes back just what it names" {
-  set_time_limit(120s)
-  var rng = random.new(each(0..60)), allowance = Allowance.new(), now = at("00:00")
-  policy = Policy { daily_limit: rng.between(1, 5), paced: rng.chance(0.5), digest_size: 2 }
-  preferences = Preferences { digest_at: clock("18:00"), gap_minutes: rng.below(3) * 45 }
-  var buzzes = List<Moment>(), digest_days = Set<Int>()
-  var standing = List<Message>()  // What's been accepted, and not withdrawn since.
+test "a withdrawal takes back a waiting message only if both its team and its id match" {
+  var phone = digest_phone(1)
+  others = [message("b/c", 3, team: "a"), message("c", 2), message("C", 1, team: "a/b")]
+  _ = phone.offer(at("09:00"), others + [message("c", 9, team: "a/b")])
+  decision = phone.offer(at("18:00"), withdrawn: [withdrawal("c", team: "a/b")])
+  expect decision.folded.map(each => each.message) == others
+}
 
-  // This is under a week, and nothing expires, so only a withdrawal frees an id.
-  for turn in 0..200 {
-    now += rng.below(4) * 15m
-    if rng.chance(0.1) { allowance = reloaded(allowance) }
+test "a correction inherits neither the reason nor the place of the message that it replaces" {
+  var phone = eager_phone(1)
+  _ = phone.offer(at("09:00"), [message("a", 2), message("b", 1), message("c", 1)])
+  decision = phone.offer(at("10:00"), [message("b", 1)], withdrawn: [withdrawal("b")])
+  expect delayed_by(decision, "b") == :daily_limit(UsedUp { limit: 1 })
+  expect sent_ids(phone.offer(at("00:00") + 24h)) == ["c"]
+}
 
-    withdrawn = List.filled_by(rng.below(3), _ => random_name(edit rng))
-    standing.retain(each => not withdrawn.has(Withdrawal { team: each.team, id: each.id }))
+test "a withdrawal that matches nothing leaves no trace" {
+  var phone = eager_phone(1)
+  _ = phone.offer(at("09:00"), [message("a", 2), message("b", 1)])
+  var untouched = copy phone
+  unmatched = [withdrawal("c"), withdrawal("a", team: "groups"), withdrawal("b", team: "groups")]
+  expect phone.offer(at("10:00"), withdrawn: unmatched) == untouched.offer(at("10:00"))
+  expect phone.allowance == untouched.allowance
+}
 
-    // Its topic tells it from an earlier message with its id.
-    name = random_name(edit rng)
-    offered = message(name.id, rng.below(101), name.team, topic: "turn {turn}")
-    is_repeat = standing.any(each => each.team == name.team and each.id == name.id)
-    if not is_repeat { standing.push(offered) }
+test "a message that's withdrawn after it went out frees its id and its topic, across a restart" {
+  var phone = choosy_phone(3)
+  sent = message("a", 60, topic: "meetup")
+  _ = phone.offer(at("06:00"), [sent])
+  expect phone.offer(at("06:05"), withdrawn: [withdrawal("a")]).dropped == []
+  phone.restart()
+  expect phone.offer(at("06:10"), [sent]).sent == [sent]
+}
 
-    decision = allowance.decide(policy, preferences, now, [Candidate.ordinary(offered)], withdrawn)
-    expect decision.sent.all(each => standing.has(each))
-    expect (decision.folded + decision.delayed).all(each => standing.has(each.message))
-    expect decision.dropped.all(each => not standing.has(each.message))
+test "a withdrawn message still uses its team's share, and adds to the others'" {
+  var phone = phone_that_owes_groups()
+  offered = [message("a", 100), message("b", 95, team: "groups")]
+  expect sent_ids(phone.offer(at("09:00"), offered, [withdrawal("yesterday")])) == ["b"]
+}
 
-    day = now.seconds() / 86_400
-    for _ in 0..decision.sent.size + min(decision.folded.size, 1) {
-      if buzzes.last() is some(last) { expect now - last >= preferences.gap_minutes * 1m }
-      buzzes.push(now)
-    }
+test "a withdrawn message doesn't give back its slot" {
+  var phone = eager_phone(1)
+  _ = phone.offer(at("09:00"), [message("a", 1)])
+  decision = phone.offer(at("09:10"), [message("a", 2)], [withdrawal("a")])
+  expect delayed_by(decision, "a") == :daily_limit(UsedUp { limit: 1 })
+}
 
-    expect buzzes.count(each => each.seconds() / 86_400 == day) <= policy.daily_limit
-    if not decision.folded.is_empty() {
-      expect not digest_days.has(day)
-      digest_days.add(day)
-    }
-  }
+test "a withdrawn message doesn't lower the bar" {
+  var phone = choosy_phone(3)
+  phone.policy.paced = each(false, true)
+  _ = phone.offer(at("06:00"), [message("a", 110)])
+  var untouched = copy phone
+  expect phone.offer(at("16:00"), [message("b", 1)], [withdrawal("a")])
+    == untouched.offer(at("16:00"), [message("b", 1)])
+}
 
-  expect buzzes.size > 1
+test "a correction waits for the gap after the message that it replaces" {
+  var phone = spaced_phone()
+  decision = phone.offer(at("12:10"), [message("a", 2)], [withdrawal("a")])
+  expect delayed_by(decision, "a") == gap_after("a") and decision.next_check == at("13:00")
+  phone.restart()
+  expect phone.offer(at("13:00") - 1us).sent == []
+  expect phone.offer(at("13:00")).sent == [message("a", 2)]
+}
+
+test "a digest that's withdrawn in full keeps its slot and its gap, and isn't sent again" {
+  var phone = digest_phone(2)
+  phone.preferences.gap_minutes = 10
+  phone.policy.digest_size = 1
+  _ = phone.offer(at("18:00"), [message("a", 2), message("b", 1)])
+  corrected = phone.offer(at("18:05"), [message("a", 3)], [withdrawal("a")])
+  expect delayed_by(corrected, "a") == :gap_after_digest
+  phone.restart()
+  decision = phone.offer(at("18:10"))
+  expect sent_ids(decision) == ["a"] and decision.folded == []
+  expect phone.offer(at("18:30")).sent == []
 }

@@ -2,8 +2,8 @@
 // finds a gap.
 
 import random
-import ../allowance { Allowance, Candidate, ClockTime, GapMinutes, Policy, Preferences }
-import ../samples { message, moment, reloaded, zone_named }
+import ../../allowance { Allowance, Candidate, ClockTime, GapMinutes, Policy, Preferences }
+import ../../samples { message, moment, reloaded, zone_named }
 
 const zones: List<Text> = ["Europe/Berlin", "Pacific/Pago_Pago", "Pacific/Kiritimati"]
 const gaps: List<GapMinutes> = [0, 1, 30, 60, 300, 1440]

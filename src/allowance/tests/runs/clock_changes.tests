@@ -3,8 +3,8 @@
 import random
 import time
 import tzdata
-import ../allowance { Allowance, Candidate, ClockTime, Message, Policy, Preferences }
-import ../samples { message, quiet, reloaded, zone_named }
+import ../../allowance { Allowance, Candidate, ClockTime, Message, Policy, Preferences }
+import ../../samples { message, quiet, reloaded, zone_named }
 
 table Change       | zone: Str             | date: Str {
   skips_two        | "Europe/Berlin"       | "2027-03-28"

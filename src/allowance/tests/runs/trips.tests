@@ -2,8 +2,8 @@
 // counts a day.
 
 import random
-import ../allowance { Allowance, Policy, Preferences }
-import ../samples { at, clock, message, reloaded, zone_named }
+import ../../allowance { Allowance, Policy, Preferences }
+import ../../samples { at, clock, message, reloaded, zone_named }
 
 const zones: List<Text> = [
   "Pacific/Pago_Pago",

@@ -2,12 +2,12 @@
 
 import random
 import tzdata
-import ../allowance {
+import ../../allowance {
   Allowance, Candidate, Decision, GapMinutes, Message, Percent, Policy, Preferences, RunnerUp,
   SafetyNotice, Withdrawal,
 }
-import ../model { Fates, Model }
-import ../samples { clock, message, moment, quiet, reloaded, zone_named }
+import ../../model { Fates, Model }
+import ../../samples { clock, message, moment, quiet, reloaded, zone_named }
 
 // With so few of each, steps often name the same one.
 type Team = feed | groups | events | unlisted
