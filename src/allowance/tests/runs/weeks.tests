@@ -266,6 +266,10 @@ test "the library agrees with the plain model, and never checks too late" (
   }
 }
 
+fn seeded_run(seed: Int) -> (Run, random.Rng) {
+  (Run.new(starts_in_autumn: seed % 2 == 0), random.new(seed))
+}
+
 fn pick<T: Copy + Owned>(edit rng: random.Rng, choices: [T]) -> T {
   choices[rng.below(choices.size)]
 }
@@ -315,15 +319,13 @@ fn random_step(edit rng: random.Rng) -> Step {
 // Generated lists are short, and seldom build up a week of shares.
 test "the library agrees with the plain model over busy months" {
   set_time_limit(120s)
-  seed = each(0..10)
-  var rng = random.new(seed), run = Run.new(starts_in_autumn: seed % 2 == 0)
+  var (run, rng) = seeded_run(each(0..10))
   for _ in 0..600 { run.take_step(random_step(edit rng)) }
 }
 
 test "the library agrees with the plain model while the policy keeps changing" {
   set_time_limit(120s)
-  seed = each(100..110)
-  var rng = random.new(seed), run = Run.new(starts_in_autumn: seed % 2 == 0)
+  var (run, rng) = seeded_run(each(100..110))
   for _ in 0..20 {
     run.take_step(:retune(random_tuning(edit rng)))
     for _ in 0..20 { run.take_step(random_step(edit rng)) }
@@ -332,8 +334,7 @@ test "the library agrees with the plain model while the policy keeps changing" {
 
 test "the library agrees with the plain model under a clock that jumps both ways" {
   set_time_limit(120s)
-  seed = each(200..210)
-  var rng = random.new(seed), run = Run.new(starts_in_autumn: seed % 2 == 0)
+  var (run, rng) = seeded_run(each(200..210))
   for _ in 0..400 {
     run.take_step(match rng.below(30) {
       0 | 1 => :set_back(u8(rng.below(128)))
@@ -345,8 +346,7 @@ test "the library agrees with the plain model under a clock that jumps both ways
 
 test "the library agrees with the plain model over paced days" {
   set_time_limit(120s)
-  seed = each(500..510)
-  var rng = random.new(seed), run = Run.new(starts_in_autumn: seed % 2 == 0)
+  var (run, rng) = seeded_run(each(500..510))
   run.take_step(:pace(true))
   for _ in 0..8 {
     for _ in 0..25 { run.take_step(random_step(edit rng)) }
@@ -361,8 +361,7 @@ fn random_gap(edit rng: random.Rng) -> GapMinutes {
 
 test "the library agrees with the plain model while gaps come and go" {
   set_time_limit(120s)
-  seed = each(600..620)
-  var rng = random.new(seed), run = Run.new(starts_in_autumn: seed % 2 == 0)
+  var (run, rng) = seeded_run(each(600..620))
   run.take_step(:own_gap(60))
   for _ in 0..200 {
     run.take_step(match rng.below(40) {
@@ -385,8 +384,7 @@ fn random_withdrawal(edit rng: random.Rng) -> Step {
 
 test "the library agrees with the plain model while teams withdraw and correct messages" {
   set_time_limit(120s)
-  seed = each(700..720)
-  var rng = random.new(seed), run = Run.new(starts_in_autumn: seed % 2 == 0)
+  var (run, rng) = seeded_run(each(700..720))
   for _ in 0..200 {
     run.take_step(match rng.below(40) {
       0 => :own_gap(random_gap(edit rng))
@@ -402,8 +400,7 @@ test "the library agrees with the plain model while teams withdraw and correct m
 // The model is asked at only two moments of each wait, which could miss a digest's hour.
 test "a service that calls every minute gets nothing before the next check" {
   set_time_limit(120s)
-  seed = each(300..340)
-  var rng = random.new(seed), run = Run.new(starts_in_autumn: seed % 2 == 0)
+  var (run, rng) = seeded_run(each(300..340))
   if each(false, true) {
     run.take_step(:pace(rng.chance(0.5)))
     run.take_step(:own_gap(random_gap(edit rng)))
@@ -426,8 +423,7 @@ test "a service that calls every minute gets nothing before the next check" {
 // In the other runs, something that could go out tomorrow is nearly always waiting.
 test "a trifle that waits alone learns of the bar as soon as any call would tell it" {
   set_time_limit(120s)
-  seed = each(800..900)
-  var rng = random.new(seed), run = Run.new(starts_in_autumn: seed % 2 == 0)
+  var (run, rng) = seeded_run(each(800..900))
   run.model.policy.daily_limit = rng.below(3)
   run.take_step(:sleep(if rng.chance(0.5) { none } else { pick(edit rng, Sleep.all) }))
   run.take_step(:digest(if rng.chance(0.8) { none } else { pick(edit rng, DigestTime.all) }))
@@ -445,10 +441,9 @@ test "a trifle that waits alone learns of the bar as soon as any call would tell
 // The other runs seldom call within the hour after a digest's time.
 test "the library agrees with the plain model around the digest's time" {
   set_time_limit(120s)
-  seed = each(400..440)
+  var (run, rng) = seeded_run(each(400..440))
   has_gaps = each(false, true)
   has_withdrawals = each(false, true)
-  var rng = random.new(seed), run = Run.new(starts_in_autumn: seed % 2 == 0)
   run.take_step(:retune(random_tuning(edit rng)))
   run.take_step(:sleep(if rng.chance(0.5) { none } else { pick(edit rng, Sleep.all) }))
   run.take_step(:digest(pick(edit rng, DigestTime.all)))
