@@ -10,7 +10,6 @@ import ./candidates
 import ./contests { Contest }
 import ./days { Day }
 import ./decisions
-import ./gaps
 import ./history { History }
 import ./local_time
 import ./person
@@ -302,12 +301,8 @@ pub fn Allowance.decide(
   delivered = history.all_messages(@past.interruptions)
   screened = screening.screen(@waiting, taken_back, arrivals, delivered, preferences, now)
   minute = preferences.zone.minute(now)
-  today = @past.on_same_day(preferences.zone, now)
-  is_count_lost = @past.may_have_forgotten(preferences.zone, now)
-  gap = gaps.around(@past, gaps.minutes(policy, preferences), now)
-  var day =
-    Day.new(policy, preferences, now, @past, today, @waiting, taken_back, is_count_lost, gap)
-  prove today == promises.earlier_today(week, preferences.zone, now)
+  var day = Day.new(policy, preferences, now, @past, @waiting, taken_back)
+  prove day.earlier == promises.earlier_today(week, preferences.zone, now)
   spec gap_minutes = promises.gap_minutes(policy, preferences)
   proof promises.slots_stay_used(remembered, withdrawn, preferences.zone, now)
   proof promises.gap_stays(remembered, withdrawn, @past.latest_forgotten, gap_minutes, now)
@@ -319,7 +314,7 @@ pub fn Allowance.decide(
   prove identical(day.room(minute), room)
 
   ledger = Ledger.new(policy.shares, @past.charged_teams())
-  var contest = Contest.new(policy, ledger, screened.entrants, history.all_messages(today))
+  var contest = Contest.new(policy, ledger, screened.entrants, history.all_messages(day.earlier))
 
   prove contest.had == had
   prove contest.ledger.charged == charged

@@ -131,19 +131,27 @@ pub fn History.forget_old(edit self, now: Moment) {
   @interruptions.retain(each => each.at > cutoff)
 }
 
-// This is only true if the clock has gone back by days, as when it was set far ahead by mistake and
-// then put right. The day's count may then be short, so it can't be trusted to keep to the limit.
-pub fn History.may_have_forgotten(self, zone: TimeZone, now: Moment) -> Bool {
+// Whether the clock has gone back to a day that's been forgotten, as when it was set far ahead by
+// mistake and then put right. That day's count may be short, so it can't keep to the limit.
+pub fn History.has_gone_back(self, zone: TimeZone, now: Moment) -> Bool {
   today = zone.date(now)
   (@latest_forgotten is some(at) and zone.date(at) >= today)
     or (@latest_forgotten_date is some(date) and date >= today)
 }
 
-// An entry is today's if it was today either where the person was or where they are now, so that a
-// change of zone can't reset the count. Going west needs the first, and going east the second.
 pub fn History.on_same_day(self, zone: TimeZone, now: Moment) -> List<Interruption> {
   claim result.size == count_today(self, zone, now)
 
   today = zone.date(now)
-  @interruptions.filter(each => each.date == today or zone.date(each.at) == today)
+  @interruptions.filter(each => each.is_on(today, zone))
+}
+
+pub fn History.has_digest_on(self, date: Date, zone: TimeZone) -> Bool {
+  @interruptions.any(each => each.content is :digest(_) and each.is_on(date, zone))
+}
+
+// It's on a date if it was so either where the person was or where they are now, so that a change
+// of zone can't reset the count. Going west needs the first, and going east the second.
+fn Interruption.is_on(self, date: Date, zone: TimeZone) -> Bool {
+  @date == date or zone.date(@at) == date
 }

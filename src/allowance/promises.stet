@@ -5,8 +5,8 @@ part promises/gaps, promises/reasons, promises/room, promises/scores, promises/w
 
 import time { Date }
 import ./candidates { Candidate, Message, SafetyNotice, Withdrawal }
-import ./days { DigestTiming }
 import ./decisions { Decision, Dropped, Obstacle, Rival, RunnerUp, Waiting }
+import ./digests { DigestTiming }
 import ./history { Content, History, Interruption }
 import ./local_time { TimeZone }
 import ./person { Preferences }
