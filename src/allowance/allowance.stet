@@ -350,6 +350,6 @@ pub fn Allowance.decide(
     folded,
     delayed,
     dropped: screened.dropped,
-    next_check: wakeups.next_check(@waiting, contest.best_score(), day, preferences, now),
+    next_check: wakeups.next_check(@waiting, contest.best_score(), day),
   }
 }

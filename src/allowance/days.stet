@@ -16,7 +16,7 @@ import ./withdrawals { Withdrawals }
 pub type Day {
   policy: read Policy,
   pub readonly preferences: read Preferences,
-  now: Moment,
+  pub readonly now: Moment,
   digest: Digest?,
   pub readonly earlier: List<Interruption> = [],  // What had gone out before this decision.
   pub readonly used: Size = 0,

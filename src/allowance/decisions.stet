@@ -69,19 +69,24 @@ pub Obstacle is Json { tag = :member("kind") }
 // A message that lost to a rival at noon was beaten by that rival, and not by the night that
 // followed. So a later obstacle replaces an earlier one only if it says as much.
 internal fn more_telling(earlier: Obstacle?, latest: Obstacle) -> Obstacle {
-  if earlier is some(kept) and detail(kept) > detail(latest) { kept } else { latest }
+  if earlier is some(kept) and latest.detail().says_less_than(kept.detail()) {
+    kept
+  } else {
+    latest
+  }
 }
 
-internal fn Obstacle.yields_to_bar(self) -> Bool {
-  detail(self) < detail(:below_bar(Shortfall { score: 0, bar: 0 }))
-}
+// How much an obstacle tells a team, from the least to the most.
+internal type Detail = wrong_time | no_slot | bar | rival
 
-fn detail(obstacle: Obstacle) -> Int {
-  match obstacle {
-    :outscored(_) | :underserved_team(_) | :digest_full(_) => 3
-    :below_bar(_) | :repeated_topic(_) => 2
-    :digest_slot | :daily_limit(_) => 1
-    :gap_before_digest | :gap_after_message(_) | :gap_after_digest => 1
-    :quiet_hours | :clock_went_back => 0
+internal fn Detail.says_less_than(self, other: Detail) -> Bool { Int(self) < Int(other) }
+
+internal fn Obstacle.detail(self) -> Detail {
+  match self {
+    :quiet_hours | :clock_went_back => :wrong_time
+    :digest_slot | :daily_limit(_) => :no_slot
+    :gap_before_digest | :gap_after_message(_) | :gap_after_digest => :no_slot
+    :below_bar(_) | :repeated_topic(_) => :bar
+    :outscored(_) | :underserved_team(_) | :digest_full(_) => :rival
   }
 }

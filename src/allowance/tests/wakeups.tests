@@ -48,6 +48,13 @@ test "a trifle that came with no slot free gets just one call, to name the bar" 
   expect decision.next_check == expires
 }
 
+test "inside a gap, midnight is only worth a call for a message that could go out tomorrow" {
+  (value, expected) = each((100, "00:00"), (9, "00:30"))
+  var phone = Phone { policy: Policy { daily_limit: 3, gap_minutes: 60 } }
+  _ = phone.offer(at("23:30"), [message("a", 100)])
+  expect phone.offer(at("23:40"), [message("b", value)]).next_check == at(expected) + 24h
+}
+
 test "with a limit of 0, no midnight is worth a call" {
   var phone = eager_phone(0)
   expires = moment("9999-01-01T00:00:00Z")
