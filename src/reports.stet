@@ -1,6 +1,6 @@
 // Puts decisions into words.
 
-import allowance { Dropped, Message, Obstacle, Rival }
+import allowance { Dropped, MessageKey, Obstacle }
 import printf
 import ./replay { Entry }
 
@@ -15,14 +15,14 @@ pub fn as_text(entry: Entry) -> Text {
   }
 
   for notice in decision.safety_notices { lines.push("sent    {notice.id}: a safety notice") }
-  for message in decision.sent { lines.push("sent    {name(message)}") }
+  for message in decision.sent { lines.push("sent    {name(message.key())}") }
   for each in decision.folded {
-    lines.push("folded  {name(each.message)}: {explain(each.beaten_by)}")
+    lines.push("folded  {name(each.message.key())}: {explain(each.beaten_by)}")
   }
 
   for each in decision.delayed {
     if not entry.new_keys.has(each.message.key()) { continue }
-    lines.push("delayed {name(each.message)}: {explain(each.beaten_by)}")
+    lines.push("delayed {name(each.message.key())}: {explain(each.beaten_by)}")
   }
 
   for each in decision.dropped {
@@ -34,22 +34,19 @@ pub fn as_text(entry: Entry) -> Text {
 }
 
 // A name is only for reading. A team or an id can have a slash too, so two messages can share one.
-fn name(message: Message) -> Text { "{message.team}/{message.id}" }
-
-fn rival_name(rival: Rival) -> Text { "{rival.team}/{rival.id}" }
+fn name(key: MessageKey) -> Text { "{key.team}/{key.id}" }
 
 fn explain(obstacle: Obstacle) -> Text {
   winner: Text = match obstacle {
-    :outscored(rival) => rival_name(rival)
-    :underserved_team(rival) =>
-      "{rival_name(rival)} in a close call, as {rival.team} was underserved"
+    :outscored(rival) => name(rival)
+    :underserved_team(rival) => "{name(rival)} in a close call, as {rival.team} was underserved"
     :below_bar(shortfall) => "a bar of {shortfall.bar}, with a score of {shortfall.score}"
-    :repeated_topic(rival) => "{rival_name(rival)} on the same topic"
+    :repeated_topic(rival) => "{name(rival)} on the same topic"
     :digest_slot => "the digest, which had the last slot"
-    :digest_full(rival) => "{rival_name(rival)} for the last place in the digest"
+    :digest_full(rival) => "{name(rival)} for the last place in the digest"
     :daily_limit(used_up) => "the daily limit of {used_up.limit}"
     :gap_before_digest => "the gap before the digest"
-    :gap_after_message(rival) => "the gap after {rival_name(rival)}"
+    :gap_after_message(rival) => "the gap after {name(rival)}"
     :gap_after_digest => "the gap after the digest"
     :quiet_hours => "quiet hours"
     :clock_went_back => "a clock that went back"
@@ -59,5 +56,5 @@ fn explain(obstacle: Obstacle) -> Text {
 }
 
 fn describe_drop(dropped: Dropped) -> Text {
-  "dropped {name(dropped.message)}: {dropped.cause.name}"
+  "dropped {name(dropped.message.key())}: {dropped.cause.name}"
 }

@@ -50,7 +50,7 @@ pub type Waiting = decisions.Waiting
 pub type Dropped = decisions.Dropped
 pub type DropCause = decisions.DropCause
 pub type Obstacle = decisions.Obstacle
-pub type Rival = decisions.Rival
+pub type Rival = MessageKey  // What a service may call the key in an Obstacle.
 pub type Shortfall = decisions.Shortfall
 pub type UsedUp = decisions.UsedUp
 

@@ -153,3 +153,8 @@ test "a decision can be passed on as JSON" {
       + `"beaten_by":{"kind":"daily_limit","limit":0}}],"dropped":[],`
       + `"next_check":"2027-01-08T10:00:00.000Z"}`
 }
+
+test "a rival is written in JSON by its id, and then its team" {
+  expect json.encode(Obstacle.outscored(message("a", 1).key()))
+    == `{"kind":"outscored","id":"a","team":"feed"}`
+}

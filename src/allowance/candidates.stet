@@ -14,12 +14,15 @@ pub data Message {
 }
 
 // What tells one message from another. Each team numbers its own, so an id alone doesn't.
-pub data MessageKey { team: Str, id: Str }
+pub data MessageKey { id: Text, team: Text }
 
-pub fn Message.key(self) -> MessageKey { MessageKey { team: @team, id: @id } }
+pub fn Message.key(self) -> MessageKey { MessageKey { id: @id, team: @team } }
 
-// A team's request to take back its message with this id.
+// A team's request to take back its message with this id. It isn't just another name for a key,
+// since its JSON has the team first, while decisions and saves have the id first.
 pub data Withdrawal { team: Text, id: Text }
+
+internal fn Withdrawal.key(self) -> MessageKey { MessageKey { id: @id, team: @team } }
 
 // An account safety notice. It has no team, topic or expiry, so it can't be muted or withdrawn,
 // can't expire and can't be charged to a team.

@@ -1,8 +1,8 @@
 // Chooses among the messages that may be sent, and tells each of the others what beat it.
 
-import ./candidates { Message, Value }
+import ./candidates { Message, MessageKey, Value }
 import ./days { Day, Gate }
-import ./decisions { Obstacle, Rival, RunnerUp, Shortfall, Waiting, more_telling }
+import ./decisions { Obstacle, RunnerUp, Shortfall, Waiting, more_telling }
 import ./local_time { Minute }
 import ./policies { Policy }
 import ./promises {
@@ -395,7 +395,7 @@ fn defeat(loser: Contender, winner: Contender, ledger: Ledger) -> Obstacle {
 
   is_settled_by_shares = loser.score >= winner.score
     and ledger.is_further_behind(winner.message.team, loser.message.team)
-  rival = Rival.of(winner.message)
+  rival = winner.message.key()
   if is_settled_by_shares { :underserved_team(rival) } else { :outscored(rival) }
 }
 
@@ -450,9 +450,9 @@ fn Contest.obstacle_for(self, contender: Contender, gate: Gate) -> Obstacle {
   }
 }
 
-fn Contest.latest_on(self, topic: Str) -> Rival? {
+fn Contest.latest_on(self, topic: Str) -> MessageKey? {
   delivered = try @delivered_by_topic.get(topic)
-  Rival.of(try delivered.last())
+  delivered.last()?.key()
 }
 
 // Takes out the best runners-up. Topics are discounted here too, so that one can't crowd out the
@@ -486,7 +486,7 @@ pub fn Contest.fold_digest(edit self) -> List<RunnerUp> {
   }
 
   if folded.last() is some(last) {
-    for edit left_out in @contenders { left_out.beaten_by = :digest_full(Rival.of(last.message)) }
+    for edit left_out in @contenders { left_out.beaten_by = :digest_full(last.message.key()) }
   }
 
   folded

@@ -1,7 +1,7 @@
 // How much room a person's day has for ordinary notifications.
 
 import ./candidates { Message, Value }
-import ./decisions { Obstacle, Rival, UsedUp, Waiting }
+import ./decisions { Obstacle, UsedUp, Waiting }
 import ./digests { Digest, DigestTiming }
 import ./gaps { Gap }
 import ./history { History, Interruption }
@@ -136,7 +136,7 @@ pub fn Day.is_digest_due(self, minute: Minute) -> Bool {
 pub fn Day.use_slot(edit self, message: Message) {
   @used += 1
   @singles += 1
-  @start_gap(:gap_after_message(Rival.of(message)))
+  @start_gap(:gap_after_message(message.key()))
 }
 
 pub fn Day.use_digest_slot(edit self) {

@@ -1,7 +1,7 @@
 // What the service is told to do with each candidate, and why.
 
 import json { Json }
-import ./candidates { Message, SafetyNotice, Value }
+import ./candidates { Message, MessageKey, SafetyNotice, Value }
 import ./person { DailyLimit }
 
 // Each candidate that was offered or was waiting is in just one of these lists.
@@ -31,20 +31,19 @@ internal fn Waiting.runner_up(self) -> RunnerUp {
 
 // What kept a message from being sent on its own.
 pub type Obstacle =
-  | outscored(Rival)         // A message that scored at least as much took the slot.
-  | underserved_team(Rival)  // It lost a close call to a team that was further behind its share.
-  | below_bar(Shortfall)     // The slot is being held for something better.
-  | repeated_topic(Rival)    // Only the discount for following this message put it below the bar.
-  | digest_slot              // The last slot is being held for the digest.
-  | digest_full(Rival)       // This message took the last place in the digest.
+  | outscored(MessageKey)         // This message scored at least as much, and took the slot.
+  | underserved_team(MessageKey)  // It lost a close call to a team that was further behind.
+  | below_bar(Shortfall)          // The slot is being held for something better.
+  | repeated_topic(MessageKey)    // Only the discount for following this one put it below the bar.
+  | digest_slot                   // The last slot is being held for the digest.
+  | digest_full(MessageKey)       // This message took the last place in the digest.
   | daily_limit(UsedUp)
-  | gap_before_digest         // It would hold up today's digest.
-  | gap_after_message(Rival)  // It's too close to this message, which went out on its own.
+  | gap_before_digest              // It would hold up today's digest.
+  | gap_after_message(MessageKey)  // It's too close to this message, which went out on its own.
   | gap_after_digest
   | quiet_hours
   | clock_went_back  // The clock has gone back to a day or a gap that was already forgotten.
 
-pub data Rival { id: Text, team: Text }
 pub data Shortfall { score: Value, bar: Value }
 pub data UsedUp { limit: DailyLimit }
 
@@ -60,8 +59,6 @@ pub type DropCause =
   // A message with its team and id is waiting, or went out in the last seven days. That one stands.
   | duplicate
   | withdrawn  // Its team took it back while it waited. It may be muted or expired too.
-
-internal fn Rival.of(message: Message) -> Rival { Rival { id: message.id, team: message.team } }
 
 pub Decision is Json
 pub Obstacle is Json { tag = :member("kind") }

@@ -1,6 +1,6 @@
 // Keeps ordinary notifications apart in real time, whatever the person's clock shows.
 
-import ./decisions { Obstacle, Rival }
+import ./decisions { Obstacle }
 import ./history { History, Interruption }
 import ./person { GapMinutes, Preferences }
 import ./policies { Policy }
@@ -29,8 +29,8 @@ pub fn around(past: History, gap_minutes: GapMinutes, now: Moment) -> Gap? {
 
   blocker = latest else return after_forgotten(past, length, now)
   obstacle: Obstacle = match blocker.content {
-    :single(message) => :gap_after_message(Rival.of(message))
-    :withdrawn(name) => :gap_after_message(name)
+    :single(message) => :gap_after_message(message.key())
+    :withdrawn(key) => :gap_after_message(key)
     :digest(_) => :gap_after_digest
   }
 

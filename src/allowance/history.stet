@@ -2,8 +2,7 @@
 
 import json { Json }
 import time { Date }
-import ./candidates { Message }
-import ./decisions { Rival }
+import ./candidates { Message, MessageKey }
 import ./local_time { TimeZone }
 import ./promises { are_entries_for, count_at, count_today, last_week }
 import ./withdrawals { Withdrawals }
@@ -19,7 +18,7 @@ pub data Interruption {
 pub type Content =
   | single(Message)
   | digest(List<Message>)  // It's empty if all of its lines have been withdrawn.
-  | withdrawn(Rival)       // It went out on its own. Its name is kept for its gap and its share.
+  | withdrawn(MessageKey)  // It went out on its own. Its key is kept for its gap and its share.
 
 pub fn all_messages(interruptions: [Interruption]) -> List<Message> {
   claim result == promises.messages_in(interruptions)
@@ -85,7 +84,7 @@ pub fn History.withdraw(edit self, withdrawals: Withdrawals) {
   for edit each in @interruptions {
     match edit each.content {
       :single(message) => {
-        if withdrawals.has(message) { each.content = :withdrawn(Rival.of(message)) }
+        if withdrawals.has(message) { each.content = :withdrawn(message.key()) }
       }
       :digest(lines) => lines.retain(line => not withdrawals.has(line))
       :withdrawn(_) => {}
@@ -101,7 +100,7 @@ pub fn History.charged_teams(self) -> List<Text> {
   for each in @interruptions {
     match each.content {
       :single(message) => teams.push(message.team)
-      :withdrawn(name) => teams.push(name.team)
+      :withdrawn(key) => teams.push(key.team)
       :digest(_) => {}
     }
   }

@@ -4,8 +4,8 @@
 import time { Date, TimeOfDay }
 import tzdata
 import zone
-import ./candidates { Candidate, Message, SafetyNotice, Withdrawal }
-import ./decisions { DropCause, Dropped, Obstacle, Rival, RunnerUp, Shortfall, UsedUp }
+import ./candidates { Candidate, Message, MessageKey, SafetyNotice, Withdrawal }
+import ./decisions { DropCause, Dropped, Obstacle, RunnerUp, Shortfall, UsedUp }
 import ./person { Preferences }
 import ./policies { Policy }
 
@@ -311,7 +311,7 @@ fn Model.find_winner(self, clock: zone.Zone) -> Int? {
   winner
 }
 
-fn rival(message: Message) -> Rival { Rival { id: message.id, team: message.team } }
+fn rival(message: Message) -> MessageKey { MessageKey { id: message.id, team: message.team } }
 
 fn Model.set_back(edit self, index: Int, obstacle: Obstacle) {
   @setbacks[@waiting[index]].push(obstacle)

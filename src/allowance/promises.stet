@@ -4,8 +4,8 @@
 part promises/gaps, promises/reasons, promises/room, promises/scores, promises/withdrawals
 
 import time { Date }
-import ./candidates { Candidate, Message, SafetyNotice, Withdrawal }
-import ./decisions { Decision, Dropped, Obstacle, Rival, RunnerUp, Waiting }
+import ./candidates { Candidate, Message, MessageKey, SafetyNotice, Withdrawal }
+import ./decisions { Decision, Dropped, Obstacle, RunnerUp, Waiting }
 import ./digests { DigestTiming }
 import ./history { Content, History, Interruption }
 import ./local_time { TimeZone }

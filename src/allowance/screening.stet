@@ -145,13 +145,10 @@ fn admit(
   preferences: Preferences,
   now: Moment,
 ) -> DropCause? {
-  from message
-
   if preferences.mutes(message) { return :muted }
   if message.has_expired(now) { return :expired }
-  if taken.has(message.key()) { return :duplicate }
-  taken.add(message.key())
-  none
+  is_new = taken.put(message.key())
+  if is_new { none } else { :duplicate }
 }
 
 fn Screened.add(edit self, take entrant: Entrant, drop_cause: DropCause?) {

@@ -14,12 +14,13 @@ pub type Withdrawals { keys: Set<MessageKey>, pub readonly listed: ProofOnly<Lis
 pub fn Withdrawals.new(listed: [Withdrawal]) -> Withdrawals {
   claim result.listed == listed
 
-  keys = Set.of(listed.map(each => MessageKey { team: each.team, id: each.id }))
+  keys = Set.of(listed.map(each => each.key()))
   Withdrawals { keys, listed: proof_only(listed) }
 }
 
 pub fn Withdrawals.has(self, message: Message) -> Bool {
   claim result == is_withdrawn(message, @listed)
 
-  @keys.has(message.key())
+  // Most calls withdraw nothing, and needn't make a key for each message.
+  not @keys.is_empty() and @keys.has(message.key())
 }

@@ -20,7 +20,7 @@ pub spec fn gap_minutes(policy: Policy, preferences: Preferences) -> Int {
 }
 
 pub spec fn gap_after(message: Message) -> Obstacle {
-  :gap_after_message(Rival { id: message.id, team: message.team })
+  :gap_after_message(MessageKey { id: message.id, team: message.team })
 }
 
 // Of the entries that are too close to `now`, the last of those with the latest time.

@@ -2,7 +2,7 @@
 
 part of promises
 
-pub spec fn names(rival: Rival, message: Message) -> Bool {
+pub spec fn names(rival: MessageKey, message: Message) -> Bool {
   rival.id == message.id and rival.team == message.team
 }
 

@@ -33,7 +33,7 @@ pub spec fn taken_back(entries: [Interruption], withdrawn: [Withdrawal]) -> [Int
 pub spec fn what_is_left(entry: Interruption, withdrawn: [Withdrawal]) -> Interruption {
   content: Content = match entry.content {
     :single(message) if is_withdrawn(message, withdrawn) =>
-      :withdrawn(Rival { id: message.id, team: message.team })
+      :withdrawn(MessageKey { id: message.id, team: message.team })
     :digest(lines) => :digest(lines.filter(line => not is_withdrawn(line, withdrawn)))
     else => entry.content
   }
