@@ -1,7 +1,9 @@
 // Plays the part of the notification service: it keeps an allowance for each person, passes events
 // to it, and calls it back when it asks.
 
-import allowance { Allowance, Candidate, Decision, MessageKey, Policy, Preferences, Withdrawal }
+import allowance {
+  Allowance, Candidate, Decision, MessageKey, Policy, Preferences, RunnerUp, Withdrawal,
+}
 import json { Json }
 
 pub data Event {
@@ -21,8 +23,8 @@ pub data Entry {
   at: Moment,
   person: Str,
   zone: read allowance.TimeZone,
-  new_keys: Set<MessageKey>,  // A delayed message has just arrived if its key is one of these.
   decision: read Decision,
+  newly_delayed: List<RunnerUp>,  // The other delayed messages were already waiting.
 }
 
 type Person {
@@ -76,19 +78,28 @@ fn Replay.decide<E>(
   report: fn(Entry) fails E,
 ) {
   edit person = @people[name]
-  var new_keys = Set<MessageKey>()
-  for arrival in arrivals {
-    if arrival is :ordinary(message) { new_keys.add(message.key()) }
-  }
-
-  for each in person.allowance.waiting { _ = new_keys.swap_remove(each.message.key()) }
   decision = person.allowance.decide(@policy, person.preferences, at, arrivals, withdrawn)
-  for each in decision.dropped {
-    // A new message can take a key in the very call that drops the one that had it.
-    if each.beaten_by is not none { new_keys.add(each.message.key()) }
-  }
-
   person.next_check = decision.next_check
   if decision.next_check is some(next) { @checks.push(Check { at: next, person: name }, is_sooner) }
-  report(Entry { at, person: name, zone: person.preferences.zone, new_keys, decision })
+  newly_delayed = delayed_arrivals(arrivals, decision)
+  report(Entry { at, person: name, zone: person.preferences.zone, decision, newly_delayed })
+}
+
+// A message that's already waiting can be offered again, but each such offer is dropped as it
+// arrives. So a delayed message is an arrival just if one of its offers wasn't dropped.
+fn delayed_arrivals(arrivals: [Candidate], decision: Decision) -> List<RunnerUp> {
+  if arrivals.is_empty() { return [] }
+  var offered = Map<MessageKey, Int>(), turned_away = Map<MessageKey, Int>()
+  for arrival in arrivals {
+    if arrival is :ordinary(message) { offered.increment(message.key()) }
+  }
+
+  for each in decision.dropped {
+    if not each.had_waited() { turned_away.increment(each.message.key()) }
+  }
+
+  decision.delayed.filter(each => {
+    key = each.message.key()
+    (offered.get(key) else 0) > (turned_away.get(key) else 0)
+  })
 }

@@ -11,7 +11,7 @@ pub fn as_text(entry: Entry) -> Text {
 
   // These come first, since a new message can take the name of one that was waiting.
   for each in decision.dropped {
-    if each.beaten_by is some(obstacle) { lines.push("{describe_drop(each)}, {explain(obstacle)}") }
+    if each.had_waited() { lines.push(describe_drop(each)) }
   }
 
   for notice in decision.safety_notices { lines.push("sent    {notice.id}: a safety notice") }
@@ -20,13 +20,12 @@ pub fn as_text(entry: Entry) -> Text {
     lines.push("folded  {name(each.message.key())}: {explain(each.beaten_by)}")
   }
 
-  for each in decision.delayed {
-    if not entry.new_keys.has(each.message.key()) { continue }
+  for each in entry.newly_delayed {
     lines.push("delayed {name(each.message.key())}: {explain(each.beaten_by)}")
   }
 
   for each in decision.dropped {
-    if each.beaten_by is none { lines.push(describe_drop(each)) }
+    if not each.had_waited() { lines.push(describe_drop(each)) }
   }
 
   prefix = "{entry.zone.format(entry.at)} {entry.person} "
@@ -56,5 +55,6 @@ fn explain(obstacle: Obstacle) -> Text {
 }
 
 fn describe_drop(dropped: Dropped) -> Text {
-  "dropped {name(dropped.message.key())}: {dropped.cause.name}"
+  line = "dropped {name(dropped.message.key())}: {dropped.cause.name}"
+  if dropped.beaten_by is some(obstacle) { "{line}, {explain(obstacle)}" } else { line }
 }

@@ -53,6 +53,9 @@ pub data Dropped {
   beaten_by: Obstacle?,  // What had kept it waiting. It's none if it was dropped as it arrived.
 }
 
+// Whether it was waiting before this call, and so wasn't dropped as it arrived.
+pub fn Dropped.had_waited(self) -> Bool { @beaten_by is not none }
+
 pub type DropCause =
   | muted
   | expired
