@@ -2,7 +2,8 @@
 
 import ./candidates { Message, MessageKey, Value }
 import ./days { Day, Gate }
-import ./decisions { Obstacle, RunnerUp, Shortfall, Waiting, more_telling }
+import ./decisions { Obstacle, RunnerUp, Shortfall, Waiting }
+import ./entrants { Entrant }
 import ./local_time { Minute }
 import ./policies { Policy }
 import ./promises {
@@ -11,14 +12,16 @@ import ./promises {
 }
 import ./shares { Ledger }
 
-// `beaten_by` is none for a message that has only just arrived.
-pub data Entrant { message: Message, beaten_by: Obstacle?, offered_at: Moment? }
-
 type Contender {
-  message: Message,
-  beaten_by: Obstacle?,
-  offered_at: Moment?,
+  entrant: Entrant,
   score: Value,  // Its value, less the discounts for its topic.
+}
+
+fn Contender.message(self) -> read Message { @entrant.message() }
+
+fn Contender.waiting(self) -> read Waiting {
+  :beaten(waiting) = @entrant else panic("the slots have been closed")
+  waiting
 }
 
 pub type Contest {
@@ -28,22 +31,26 @@ pub type Contest {
   delivered_by_topic: Map<Text, List<Message>>,  // What the person has had today.
   pub readonly had: ProofOnly<List<Message>>,    // The same, in order.
 }
-  claim every each in @contenders { each.score == promises.score(each.message, @had, @policy) }
+  claim every each in @contenders { each.score == promises.score(each.message(), @had, @policy) }
   claim identical(@ledger.shares, @policy.shares)
   claim every topic: Text {
     (@delivered_by_topic.get(topic) else []) == @had.filter(each => each.topic == topic)
   }
 
 pub spec fn Contest.copies_of(self, message: Message) -> Int {
-  @contenders.count(each => each.message == message)
+  @contenders.count(each => each.message() == message)
 }
 
 pub spec fn Contest.tells(self, message: Message, reason: Obstacle) -> Bool {
-  any each in @contenders { each.message == message and each.beaten_by == reason }
+  any each in @contenders {
+    each.message() == message and each.entrant.beaten_by() == reason
+  }
 }
 
 pub spec fn Contest.has_offer(self, message: Message, at: Moment?) -> Bool {
-  any each in @contenders { each.message == message and each.offered_at == at }
+  any each in @contenders {
+    each.message() == message and each.entrant.offered_at() == at
+  }
 }
 
 pub fn Contest.new(
@@ -57,34 +64,22 @@ pub fn Contest.new(
   claim result.ledger.charged == (old ledger).charged
   claim identical(result.policy, policy) and result.had == delivered_today
   claim every message: Message {
-    result.copies_of(message) == entrants.count(each => each.message == message)
+    result.copies_of(message) == entrants.count(each => each.message() == message)
   }
 
-  claim every each in result.contenders {
-    any entrant in entrants {
-      entrant.message == each.message
-        and entrant.beaten_by == each.beaten_by
-        and entrant.offered_at == each.offered_at
-    }
-  }
+  claim every each in result.contenders { entrants.has(each.entrant) }
 
   delivered_by_topic = delivered_today.group_by(message => copy message.topic)
   contenders = entrants.map(each => {
-    repeats = delivered_by_topic.get(each.message.topic)?.size else 0
-    score = policy.discounted(each.message.value, repeats)
-    Contender {
-      message: each.message,
-      beaten_by: each.beaten_by,
-      offered_at: each.offered_at,
-      score,
-    }
+    repeats = delivered_by_topic.get(each.message().topic)?.size else 0
+    Contender { entrant: each, score: policy.discounted(each.message().value, repeats) }
   })
 
   Contest { policy, ledger, contenders, delivered_by_topic, had: proof_only(delivered_today) }
 }
 
 // The least comes first: the highest score, and then the soonest to expire.
-fn Contender.rank(self) -> (Int, Moment) { (-@score, @message.expires) }
+fn Contender.rank(self) -> (Int, Moment) { (-@score, @message().expires) }
 
 pub fn Contest.best_score(self) -> Value? { @contenders.max_by(each => each.score)?.score }
 
@@ -98,7 +93,10 @@ pub fn Contest.award_slots(edit self, edit day: Day, minute: Minute) -> List<Mes
   claim every turn in 0..result.size { room.after(result[..turn]).is_open() }
   claim result.is_empty() or room.is_open()
   claim result.size <= 1 or promises.gap_minutes(room.policy, room.preferences) == 0
-  claim every each in @contenders { (old self).has_offer(each.message, each.offered_at) }
+  claim every each in @contenders {
+    (old self).has_offer(each.message(), each.entrant.offered_at())
+  }
+
   claim identical(@policy, old @policy)
   claim result.is_empty() or (day.used <= day.limit() and not day.preferences.is_quiet(minute))
   claim every message: Message {
@@ -159,9 +157,9 @@ pub fn Contest.award_slots(edit self, edit day: Day, minute: Minute) -> List<Mes
   }
 
   claim every each in @contenders {
-    each.beaten_by is some(reason)
-      and ((old self).tells(each.message, reason)
-        or got_no_slot(each.message, reason, room, had, charged, result))
+    each.entrant.beaten_by() is some(reason)
+      and ((old self).tells(each.message(), reason)
+        or got_no_slot(each.message(), reason, room, had, charged, result))
   }
 
   var sent = List<Message>()
@@ -204,9 +202,9 @@ pub fn Contest.award_slots(edit self, edit day: Day, minute: Minute) -> List<Mes
     }
 
     invariant every each in @contenders {
-      if each.beaten_by is some(reason) {
-        (old self).tells(each.message, reason)
-          or lost_a_turn(each.message, reason, had, charged, sent, @policy)
+      if each.entrant.beaten_by() is some(reason) {
+        (old self).tells(each.message(), reason)
+          or lost_a_turn(each.message(), reason, had, charged, sent, @policy)
       }
     }
 
@@ -226,7 +224,10 @@ fn Contest.award_slot(edit self, bar: Value) -> Message? {
     @copies_of(message) + (if result == message { 1 } else { 0 }) == (old self).copies_of(message)
   }
 
-  claim every each in @contenders { (old self).has_offer(each.message, each.offered_at) }
+  claim every each in @contenders {
+    (old self).has_offer(each.message(), each.entrant.offered_at())
+  }
+
   claim identical(@policy, old @policy)
   claim if result is some(winner) {
     @had == old @had + [winner]
@@ -242,21 +243,21 @@ fn Contest.award_slot(edit self, bar: Value) -> Message? {
 
   claim if result is some(winner) {
     any best in old @contenders {
-      (old self).copies_of(best.message) > 0
-        and promises.score(best.message, old @had, @policy) >= bar
+      (old self).copies_of(best.message()) > 0
+        and promises.score(best.message(), old @had, @policy) >= bar
         and every other: Message {
           (old self).copies_of(other) == 0
             or not deserves_edge(other, winner, old @had, old @ledger.charged, @policy)
-            or is_clearly_better(best.message, other, old @had, @policy)
+            or is_clearly_better(best.message(), other, old @had, @policy)
         }
     }
   }
 
   claim if result is some(winner) {
     every each in @contenders {
-      if each.beaten_by is some(reason) {
-        (old self).tells(each.message, reason)
-          or lost_to(winner, each.message, reason, old @had, old @ledger.charged, @policy)
+      if each.entrant.beaten_by() is some(reason) {
+        (old self).tells(each.message(), reason)
+          or lost_to(winner, each.message(), reason, old @had, old @ledger.charged, @policy)
       }
     }
   }
@@ -264,12 +265,12 @@ fn Contest.award_slot(edit self, bar: Value) -> Message? {
   winner = @contenders.remove(try @find_winner(bar))
   for edit loser in @contenders {
     // One that's below the bar wouldn't have had the slot on its own.
-    if loser.score >= bar { loser.beaten_by = defeat(loser, winner, @ledger) }
+    if loser.score >= bar { loser.entrant.lose_to(defeat(loser, winner, @ledger)) }
   }
 
-  @ledger.charge(winner.message.team)
-  @discount_topic_of(winner.message)
-  winner.message
+  @ledger.charge(winner.message().team)
+  @discount_topic_of(winner.message())
+  winner.message()
 }
 
 // Once the best score reaches the bar, the team that's furthest behind wins, of those that are
@@ -293,8 +294,8 @@ fn Contest.find_winner(self, bar: Value) -> Int? {
     every other in @contenders {
       other.score <= @contenders[index].score
         or is_further_behind(
-          @contenders[index].message.team,
-          other.message.team,
+          @contenders[index].message().team,
+          other.message().team,
           @ledger.charged,
           @policy.shares,
         )
@@ -305,8 +306,13 @@ fn Contest.find_winner(self, bar: Value) -> Int? {
   claim if result is some(index) {
     any best in @contenders {
       best.score >= bar and every other in @contenders {
-        not deserves_edge(other.message, @contenders[index].message, @had, @ledger.charged, @policy)
-          or is_clearly_better(best.message, other.message, @had, @policy)
+        not deserves_edge(
+          other.message(),
+          @contenders[index].message(),
+          @had,
+          @ledger.charged,
+          @policy,
+        ) or is_clearly_better(best.message(), other.message(), @had, @policy)
       }
     }
   }
@@ -357,17 +363,17 @@ fn Contender.goes_before(self, other: Contender, ledger: Ledger) -> Bool {
   claim if result { @stays_ahead_of(other, ledger) } else { other.stays_ahead_of(self, ledger) }
 
   if @rank() < other.rank() {
-    not ledger.is_further_behind(other.message.team, @message.team)
+    not ledger.is_further_behind(other.message().team, @message().team)
   } else {
-    ledger.is_further_behind(@message.team, other.message.team)
+    ledger.is_further_behind(@message().team, other.message().team)
   }
 }
 
 // What the claims need of `goes_before`, which leaves out how a tie in score is broken.
 spec fn Contender.stays_ahead_of(self, other: Contender, ledger: Ledger) -> Bool {
-  not is_further_behind(other.message.team, @message.team, ledger.charged, ledger.shares)
+  not is_further_behind(other.message().team, @message().team, ledger.charged, ledger.shares)
     and (@score >= other.score
-      or is_further_behind(@message.team, other.message.team, ledger.charged, ledger.shares))
+      or is_further_behind(@message().team, other.message().team, ledger.charged, ledger.shares))
 }
 
 proof fn lead_passes_on(a: Contender, b: Contender, c: Contender, ledger: Ledger) {
@@ -375,7 +381,7 @@ proof fn lead_passes_on(a: Contender, b: Contender, c: Contender, ledger: Ledger
     a.stays_ahead_of(c, ledger)
   }
 
-  spec (x, y, z) = (a.message.team, b.message.team, c.message.team)
+  spec (x, y, z) = (a.message().team, b.message().team, c.message().team)
   promises.teams_are_in_order(x, y, z, ledger.charged, ledger.shares)
   promises.teams_are_in_order(y, z, x, ledger.charged, ledger.shares)
   promises.teams_are_in_order(z, x, y, ledger.charged, ledger.shares)
@@ -383,19 +389,19 @@ proof fn lead_passes_on(a: Contender, b: Contender, c: Contender, ledger: Ledger
 
 fn defeat(loser: Contender, winner: Contender, ledger: Ledger) -> Obstacle {
   spec is_behind =
-    is_further_behind(winner.message.team, loser.message.team, ledger.charged, ledger.shares)
+    is_further_behind(winner.message().team, loser.message().team, ledger.charged, ledger.shares)
 
   claim match result {
     :underserved_team(rival) =>
-      promises.names(rival, winner.message) and loser.score >= winner.score and is_behind
+      promises.names(rival, winner.message()) and loser.score >= winner.score and is_behind
     :outscored(rival) =>
-      promises.names(rival, winner.message) and (loser.score < winner.score or not is_behind)
+      promises.names(rival, winner.message()) and (loser.score < winner.score or not is_behind)
     else => false
   }
 
   is_settled_by_shares = loser.score >= winner.score
-    and ledger.is_further_behind(winner.message.team, loser.message.team)
-  rival = winner.message.key()
+    and ledger.is_further_behind(winner.message().team, loser.message().team)
+  rival = winner.message().key()
   if is_settled_by_shares { :underserved_team(rival) } else { :outscored(rival) }
 }
 
@@ -405,15 +411,15 @@ fn Contest.discount_topic_of(edit self, delivered: Message) {
   claim identical(@ledger, old @ledger)
   claim @contenders.size == old @contenders.size
   claim every index, each in @contenders {
-    each.message == (old @contenders)[index].message
-      and each.beaten_by == (old @contenders)[index].beaten_by
-      and each.offered_at == (old @contenders)[index].offered_at
+    each.message() == (old @contenders)[index].message()
+      and each.entrant.beaten_by() == (old @contenders)[index].entrant.beaten_by()
+      and each.entrant.offered_at() == (old @contenders)[index].entrant.offered_at()
   }
 
   @had = proof_only(@had + [delivered])
   @delivered_by_topic.get_or_insert(delivered.topic, []).push(delivered)
   for edit each in @contenders {
-    if each.message.topic == delivered.topic { each.score = @policy.discounted(each.score, 1) }
+    if each.message().topic == delivered.topic { each.score = @policy.discounted(each.score, 1) }
   }
 }
 
@@ -421,19 +427,21 @@ fn Contest.discount_topic_of(edit self, delivered: Message) {
 fn Contest.close_slots(edit self, gate: Gate) {
   claim every message: Message { @copies_of(message) == (old self).copies_of(message) }
   claim identical(@policy, old @policy) and @had == old @had
-  claim every each in @contenders { (old self).has_offer(each.message, each.offered_at) }
   claim every each in @contenders {
-    each.beaten_by is some(reason)
-      and ((old self).tells(each.message, reason) or match gate {
+    (old self).has_offer(each.message(), each.entrant.offered_at())
+  }
+
+  claim every each in @contenders {
+    each.entrant.beaten_by() is some(reason)
+      and ((old self).tells(each.message(), reason) or match gate {
         :closed(obstacle) => reason == obstacle
-        :open(bar) => each.score >= bar or missed_bar(each.message, reason, bar, @had, @policy)
+        :open(bar) => each.score >= bar or missed_bar(each.message(), reason, bar, @had, @policy)
       })
   }
 
   for index in 0..@contenders.size {
     latest = @obstacle_for(@contenders[index], gate)
-    edit contender = @contenders[index]
-    contender.beaten_by = more_telling(contender.beaten_by, latest)
+    @contenders[index].entrant.lose_to(latest)
   }
 }
 
@@ -441,7 +449,8 @@ fn Contest.obstacle_for(self, contender: Contender, gate: Gate) -> Obstacle {
   match gate {
     :closed(obstacle) => obstacle
     :open(bar) => {
-      if contender.message.value >= bar and @latest_on(contender.message.topic) is some(earlier) {
+      if contender.message().value >= bar
+          and @latest_on(contender.message().topic) is some(earlier) {
         return :repeated_topic(earlier)
       }
 
@@ -463,30 +472,33 @@ pub fn Contest.fold_digest(edit self) -> List<RunnerUp> {
       == (old self).copies_of(message)
   }
 
-  claim every each in @contenders { (old self).has_offer(each.message, each.offered_at) }
+  claim every each in @contenders {
+    (old self).has_offer(each.message(), each.entrant.offered_at())
+  }
+
   claim identical(@policy, old @policy)
   claim result.size <= @policy.digest_size
   claim result.size == @policy.digest_size or @contenders.is_empty()
 
   claim every each in result { (old self).tells(each.message, each.beaten_by) }
   claim every each in @contenders {
-    each.beaten_by is some(reason) and missed_digest(reason, result, @policy)
+    each.entrant.beaten_by() is some(reason) and missed_digest(reason, result, @policy)
   }
 
   var folded = List<RunnerUp>()
   while folded.size < @policy.digest_size {
     invariant every each in folded { (old self).tells(each.message, each.beaten_by) }
     invariant every each in @contenders {
-      if each.beaten_by is some(reason) { (old self).tells(each.message, reason) }
+      if each.entrant.beaten_by() is some(reason) { (old self).tells(each.message(), reason) }
     }
 
     best = @contenders.remove(@contenders.find_min_by(each => each.rank()) else break)
-    @discount_topic_of(best.message)
+    @discount_topic_of(best.message())
     folded.push(best.waiting().runner_up())
   }
 
   if folded.last() is some(last) {
-    for edit left_out in @contenders { left_out.beaten_by = :digest_full(last.message.key()) }
+    for edit left_out in @contenders { left_out.entrant.lose_to(:digest_full(last.message.key())) }
   }
 
   folded
@@ -501,9 +513,4 @@ pub fn Contest.still_waiting(self) -> List<Waiting> {
   }
 
   @contenders.map(each => each.waiting())
-}
-
-fn Contender.waiting(self) -> Waiting {
-  beaten_by = @beaten_by else panic("the slots have been closed")
-  Waiting { message: @message, beaten_by, offered_at: @offered_at }
 }

@@ -66,16 +66,6 @@ pub type DropCause =
 pub Decision is Json
 pub Obstacle is Json { tag = :member("kind") }
 
-// A message that lost to a rival at noon was beaten by that rival, and not by the night that
-// followed. So a later obstacle replaces an earlier one only if it says as much.
-internal fn more_telling(earlier: Obstacle?, latest: Obstacle) -> Obstacle {
-  if earlier is some(kept) and latest.detail().says_less_than(kept.detail()) {
-    kept
-  } else {
-    latest
-  }
-}
-
 // How much an obstacle tells a team, from the least to the most.
 internal type Detail = wrong_time | no_slot | bar | rival
 

@@ -1,8 +1,8 @@
 // Sorts out which candidates have to compete for a slot.
 
 import ./candidates { Candidate, Message, MessageKey, SafetyNotice }
-import ./contests { Entrant }
 import ./decisions { DropCause, Dropped, RunnerUp, Waiting }
+import ./entrants { Entrant }
 import ./person { Preferences }
 import ./promises { has_true_cause, is_wanted, keeps_reason, messages_of, times_offered, with_id }
 import ./withdrawals { Withdrawals }
@@ -13,10 +13,11 @@ pub data Screened {
   dropped: List<Dropped> = [],
 }
 
-pub spec fn Screened.entered(self) -> [Message] { @entrants.map(each => each.message) }
+pub spec fn Screened.entered(self) -> [Message] { @entrants.map(each => each.message()) }
 
 spec fn Screened.times_listed(self, message: Message) -> Int {
-  @entrants.count(each => each.message == message) + @dropped.count(each => each.message == message)
+  @entrants.count(each => each.message() == message)
+    + @dropped.count(each => each.message == message)
 }
 
 spec fn Screened.is_tracked_by(self, taken: Set<MessageKey>, delivered: [Message]) -> Bool {
@@ -41,17 +42,17 @@ pub fn screen(
   spec standing = promises.still_standing(waiting, withdrawals.listed)
 
   claim result.safety_notices == promises.safety_notices(arrivals)
-  claim every each in result.entrants { is_wanted(each.message, preferences, now) }
+  claim every each in result.entrants { is_wanted(each.message(), preferences, now) }
   claim every each in result.entrants {
-    if each.beaten_by is some(reason) {
+    if each.beaten_by() is some(reason) {
       any earlier in standing {
-        earlier.message == each.message and earlier.beaten_by == reason
+        earlier.message == each.message() and earlier.beaten_by == reason
       }
     }
   }
 
   claim every each in result.entrants {
-    promises.is_offer_time(each.message, each.offered_at, standing, arrivals, now)
+    promises.is_offer_time(each.message(), each.offered_at(), standing, arrivals, now)
   }
 
   claim every message: Message {
@@ -65,7 +66,8 @@ pub fn screen(
 
   claim every message: Message {
     if promises.is_withdrawn(message, withdrawals.listed) {
-      result.entrants.count(each => each.message == message) <= times_offered(message, [], arrivals)
+      result.entrants.count(each => each.message() == message)
+        <= times_offered(message, [], arrivals)
     }
   }
 
@@ -84,7 +86,7 @@ pub fn screen(
   }
 
   claim every message: Message {
-    result.entrants.count(each => each.message == message)
+    result.entrants.count(each => each.message() == message)
         + result.dropped.count(each => each.message == message)
       == times_offered(message, waiting, arrivals)
   }
@@ -107,13 +109,7 @@ pub fn screen(
       admit(each.message, edit taken, preferences, now)
     }
 
-    entrant = Entrant {
-      message: each.message,
-      beaten_by: each.beaten_by,
-      offered_at: each.offered_at,
-    }
-
-    screened.add(entrant, cause)
+    screened.add(:beaten(each), cause)
   }
 
   for index, arrival in arrivals {
@@ -130,7 +126,7 @@ pub fn screen(
       :safety(notice) => screened.safety_notices.push(notice)
       :ordinary(message) => {
         cause = admit(message, edit taken, preferences, now)
-        screened.add(Entrant { message, beaten_by: none, offered_at: now }, cause)
+        screened.add(:arrived(message, now), cause)
       }
     }
   }
@@ -153,7 +149,7 @@ fn admit(
 
 fn Screened.add(edit self, take entrant: Entrant, drop_cause: DropCause?) {
   if drop_cause is some(cause) {
-    @dropped.push(Dropped { message: entrant.message, cause, beaten_by: entrant.beaten_by })
+    @dropped.push(Dropped { message: entrant.message(), cause, beaten_by: entrant.beaten_by() })
   } else {
     @entrants.push(entrant)
   }
@@ -170,7 +166,7 @@ pub proof fn ids_carry_over(
     sent.count(each => each == message)
         + folded.count(each => each.message == message)
         + delayed.count(each => each.message == message)
-      == screened.entrants.count(each => each.message == message)
+      == screened.entrants.count(each => each.message() == message)
   }
 
   spec accepted = sent + messages_of(folded) + messages_of(delayed)
@@ -190,7 +186,7 @@ pub proof fn ids_carry_over(
     messages_of(folded).count_of(message) == folded.count(each => each.message == message)
       and messages_of(delayed).count_of(message) == delayed.count(each => each.message == message)
       and screened.entered().count_of(message)
-        == screened.entrants.count(each => each.message == message)
+        == screened.entrants.count(each => each.message() == message)
       and sent.count_of(message) == sent.count(each => each == message)
   }
 
