@@ -298,8 +298,7 @@ pub fn Allowance.decide(
   @past.withdraw(taken_back)
   prove @past.interruptions == week
   prove promises.charged_teams(@past.interruptions) == charged
-  delivered = history.all_messages(@past.interruptions)
-  screened = screening.screen(@waiting, taken_back, arrivals, delivered, preferences, now)
+  screened = screening.screen(@waiting, taken_back, arrivals, @past, preferences, now)
   minute = preferences.zone.minute(now)
   var day = Day.new(policy, preferences, now, @past, @waiting, taken_back)
   prove day.earlier == promises.earlier_today(week, preferences.zone, now)

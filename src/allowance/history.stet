@@ -4,7 +4,7 @@ import json { Json }
 import time { Date }
 import ./candidates { Message, MessageKey }
 import ./local_time { TimeZone }
-import ./promises { are_entries_for, count_at, count_today, last_week }
+import ./promises { are_entries_for, count_at, count_today, last_week, messages_in, with_id }
 import ./withdrawals { Withdrawals }
 
 pub const memory = 7 * 24h
@@ -21,7 +21,7 @@ pub type Content =
   | withdrawn(MessageKey)  // It went out on its own. Its key is kept for its gap and its share.
 
 pub fn all_messages(interruptions: [Interruption]) -> List<Message> {
-  claim result == promises.messages_in(interruptions)
+  claim result == messages_in(interruptions)
 
   var messages = List<Message>()
   for interruption in interruptions {
@@ -44,6 +44,27 @@ pub type History {
 pub History is Json
 
 pub fn History.new() -> History { History { interruptions: [] } }
+
+// The key of each message that has gone out, alone or in a digest, and hasn't been withdrawn.
+pub fn History.keys(self) -> Set<MessageKey> {
+  claim every team: Text {
+    every id: Text {
+      result.has(MessageKey { team, id }) == (with_id(messages_in(@interruptions), team, id) > 0)
+    }
+  }
+
+  var keys = Set<MessageKey>()
+  keys.reserve(@interruptions.size)
+  for each in @interruptions {
+    match each.content {
+      :single(message) => keys.put(message.key())
+      :digest(lines) => for line in lines { keys.put(line.key()) }
+      :withdrawn(_) => {}
+    }
+  }
+
+  keys
+}
 
 pub fn History.record(
   edit self,

@@ -3,6 +3,7 @@
 import ./candidates { Candidate, Message, MessageKey, SafetyNotice }
 import ./decisions { DropCause, Dropped, RunnerUp, Waiting }
 import ./entrants { Entrant }
+import ./history { History }
 import ./person { Preferences }
 import ./promises { has_true_cause, is_wanted, keeps_reason, messages_of, times_offered, with_id }
 import ./withdrawals { Withdrawals }
@@ -35,11 +36,12 @@ pub fn screen(
   waiting: [Waiting],
   withdrawals: Withdrawals,
   arrivals: [Candidate],
-  delivered: [Message],
+  past: History,
   preferences: Preferences,
   now: Moment,
 ) -> Screened {
   spec standing = promises.still_standing(waiting, withdrawals.listed)
+  spec delivered = promises.messages_in(past.interruptions)
 
   claim result.safety_notices == promises.safety_notices(arrivals)
   claim every each in result.entrants { is_wanted(each.message(), preferences, now) }
@@ -92,7 +94,7 @@ pub fn screen(
   }
 
   var screened = Screened {}
-  var taken = Set.of(delivered.map(message => message.key()))  // And then each entrant's.
+  var taken = past.keys()  // And then each entrant's.
   for index, each in waiting {
     invariant every message: Message {
       screened.times_listed(message) == promises.times_waiting(message, waiting[..index])
