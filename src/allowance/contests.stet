@@ -7,7 +7,7 @@ import ./entrants { Entrant }
 import ./local_time { Minute }
 import ./policies { Policy }
 import ./promises {
-  deserves_edge, got_no_slot, is_clearly_better, is_further_behind, lost_a_turn, lost_to,
+  Room, deserves_edge, got_no_slot, is_clearly_better, is_further_behind, lost_a_turn, lost_to,
   may_go_ahead, missed_bar, missed_digest, teams_of,
 }
 import ./shares { Ledger }
@@ -109,53 +109,18 @@ pub fn Contest.award_slots(edit self, edit day: Day, minute: Minute) -> List<Mes
   spec charged = old @ledger.charged
 
   claim @had == had + result
-  claim every turn, winner in result {
-    promises.score(winner, had + result[..turn], @policy) >= @policy.lowest_bar
-      and any best: Message {
-        (@copies_of(best) > 0 or result[turn..].has(best))
-          and promises.score(best, had + result[..turn], @policy)
-            >= room.after(result[..turn]).bar()
-      }
-  }
+  claim @winners_earned_slots(result, had, room)
+  claim @no_edge_was_missed(result, had, charged)
+  claim @only_close_calls_overtook(result, had, charged)
 
-  claim every turn, winner in result {
-    every other: Message {
-      if (@copies_of(other) > 0 or result[turn..].has(other))
-          and deserves_edge(
-            other,
-            winner,
-            had + result[..turn],
-            charged + teams_of(result[..turn]),
-            @policy,
-          ) {
-        any better: Message {
-          (@copies_of(better) > 0 or result[turn..].has(better))
-            and is_clearly_better(better, other, had + result[..turn], @policy)
-        }
-      }
-    }
-  }
-
-  claim every turn, winner in result {
-    every other: Message {
-      if @copies_of(other) > 0 or result[turn..].has(other) {
-        may_go_ahead(
-          winner,
-          other,
-          had + result[..turn],
-          charged + teams_of(result[..turn]),
-          @policy,
-        )
-      }
-    }
-  }
-
+  // It only stops when no slot is open or nothing reaches the bar.
   claim if room.after(result).is_open() {
     every other: Message {
       @copies_of(other) == 0 or promises.score(other, @had, @policy) < room.after(result).bar()
     }
   }
 
+  // Each message that's left keeps the reason that it had, or gets a true one.
   claim every each in @contenders {
     each.entrant.beaten_by() is some(reason)
       and ((old self).tells(each.message(), reason)
@@ -167,40 +132,9 @@ pub fn Contest.award_slots(edit self, edit day: Day, minute: Minute) -> List<Mes
     invariant identical(@policy, old @policy) and @had == had + sent
     invariant @ledger.charged == charged + teams_of(sent)
     invariant identical(day.room(minute), room.after(sent))
-    invariant every turn, winner in sent {
-      promises.score(winner, had + sent[..turn], @policy) >= @policy.lowest_bar
-        and any best: Message {
-          (@copies_of(best) > 0 or sent[turn..].has(best))
-            and promises.score(best, had + sent[..turn], @policy) >= room.after(sent[..turn]).bar()
-        }
-    }
-
-    invariant every turn, winner in sent {
-      every other: Message {
-        if (@copies_of(other) > 0 or sent[turn..].has(other))
-            and deserves_edge(
-              other,
-              winner,
-              had + sent[..turn],
-              charged + teams_of(sent[..turn]),
-              @policy,
-            ) {
-          any better: Message {
-            (@copies_of(better) > 0 or sent[turn..].has(better))
-              and is_clearly_better(better, other, had + sent[..turn], @policy)
-          }
-        }
-      }
-    }
-
-    invariant every turn, winner in sent {
-      every other: Message {
-        if @copies_of(other) > 0 or sent[turn..].has(other) {
-          may_go_ahead(winner, other, had + sent[..turn], charged + teams_of(sent[..turn]), @policy)
-        }
-      }
-    }
-
+    invariant @winners_earned_slots(sent, had, room)
+    invariant @no_edge_was_missed(sent, had, charged)
+    invariant @only_close_calls_overtook(sent, had, charged)
     invariant every each in @contenders {
       if each.entrant.beaten_by() is some(reason) {
         (old self).tells(each.message(), reason)
@@ -215,6 +149,72 @@ pub fn Contest.award_slots(edit self, edit day: Day, minute: Minute) -> List<Mes
 
   @close_slots(day.gate(minute))
   sent
+}
+
+// It competed for the slot that `sent[turn]` won. Here and below, `sent` has the winners so far,
+// and `had`, `charged` and `room` are as they were before the first of them.
+pub spec fn Contest.competed(self, message: Message, sent: [Message], turn: Int) -> Bool {
+  require 0 <= turn < sent.size
+
+  @copies_of(message) > 0 or sent[turn..].has(message)
+}
+
+// Some score reached the bar for each slot, and the winner's was at least the lowest bar.
+pub spec fn Contest.winners_earned_slots(
+  self,
+  sent: [Message],
+  had: [Message],
+  room: Room,
+) -> Bool {
+  every turn, winner in sent {
+    promises.score(winner, had + sent[..turn], @policy) >= @policy.lowest_bar
+      and any best: Message {
+        @competed(best, sent, turn)
+          and promises.score(best, had + sent[..turn], @policy) >= room.after(sent[..turn]).bar()
+      }
+  }
+}
+
+// A team that was further behind than a winner's only lost if its message wasn't a close call.
+pub spec fn Contest.no_edge_was_missed(
+  self,
+  sent: [Message],
+  had: [Message],
+  charged: [Text],
+) -> Bool {
+  every turn, winner in sent {
+    every other: Message {
+      if @competed(other, sent, turn)
+          and deserves_edge(
+            other,
+            winner,
+            had + sent[..turn],
+            charged + teams_of(sent[..turn]),
+            @policy,
+          ) {
+        any better: Message {
+          @competed(better, sent, turn)
+            and is_clearly_better(better, other, had + sent[..turn], @policy)
+        }
+      }
+    }
+  }
+}
+
+// A winner only went ahead of a better score in a close call that a share settled.
+pub spec fn Contest.only_close_calls_overtook(
+  self,
+  sent: [Message],
+  had: [Message],
+  charged: [Text],
+) -> Bool {
+  every turn, winner in sent {
+    every other: Message {
+      if @competed(other, sent, turn) {
+        may_go_ahead(winner, other, had + sent[..turn], charged + teams_of(sent[..turn]), @policy)
+      }
+    }
+  }
 }
 
 // Gives one slot away, and returns the message that won it, or none if no score reaches the bar.
