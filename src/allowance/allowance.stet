@@ -291,46 +291,43 @@ pub fn Allowance.decide(
       or promises.missed_digest(each.beaten_by, result.folded, policy)
   }
 
+  // 1. Bring the history up to date.
+  withdrawals = Withdrawals.new(withdrawn)
   @past.forget_old(now)
-  spec remembered = @past.interruptions
-  prove remembered == promises.last_week(old @past, now)
-  taken_back = Withdrawals.new(withdrawn)
-  @past.withdraw(taken_back)
-  prove @past.interruptions == week
-  prove promises.charged_teams(@past.interruptions) == charged
-  screened = screening.screen(@waiting, taken_back, arrivals, @past, preferences, now)
-  minute = preferences.zone.minute(now)
-  var day = Day.new(policy, preferences, now, @past, @waiting, taken_back)
-  prove day.earlier == promises.earlier_today(week, preferences.zone, now)
-  spec gap_minutes = promises.gap_minutes(policy, preferences)
-  proof promises.slots_stay_used(remembered, withdrawn, preferences.zone, now)
-  proof promises.gap_stays(remembered, withdrawn, @past.latest_forgotten, gap_minutes, now)
-  spec digest_start = promises.digest_start(preferences, now)
-  proof promises.digest_stays_put_off(
-    remembered, withdrawn, @past.latest_forgotten, gap_minutes, digest_start,
-  )
-  prove day.room(minute).digest_put_off_to == room.digest_put_off_to
-  prove identical(day.room(minute), room)
+  @past.withdraw(withdrawals)
 
+  // 2. Find which messages may compete, and how much room the day has for them.
+  screened = screening.screen(@waiting, withdrawals, arrivals, @past, preferences, now)
+  var day = Day.new(policy, preferences, now, @past, @waiting, withdrawals)
+  minute = preferences.zone.minute(now)
   ledger = Ledger.new(policy.shares, @past.charged_teams())
   var contest = Contest.new(policy, ledger, screened.entrants, history.all_messages(day.earlier))
 
-  prove contest.had == had
-  prove contest.ledger.charged == charged
+  // Proof: the contest starts from the history and the room that the claims speak of.
+  prove @past.interruptions == week
+  prove contest.had == had and contest.ledger.charged == charged
+  proof promises.room_stays(old @past, @past, withdrawn, standing, policy, preferences, now)
+  prove identical(day.room(minute), room)
   prove every message: Message {
     contest.copies_of(message) == 0 or is_wanted(message, preferences, now)
   }
 
   spec before_slots = contest
+
+  // 3. Give the slots away, and then fill the digest if it's due.
   sent = contest.award_slots(edit day, minute)
   spec after_slots = contest
-  prove every message in sent { is_wanted(message, preferences, now) }
-  prove if room.after(sent).has_slot_to_spare() { room.after(sent).is_open() }
   folded: List<RunnerUp> = if day.is_digest_due(minute) { contest.fold_digest() } else { [] }
   if not folded.is_empty() { day.use_digest_slot() }
+
+  // 4. Record what goes out, and keep the rest.
   @past.record(preferences.zone, now, sent, folded.map(each => each.message))
   @waiting = contest.still_waiting()
   delayed = @waiting.map(each => each.runner_up())
+
+  // Proof: the folded and the delayed are just the messages that won no slot.
+  prove every message in sent { is_wanted(message, preferences, now) }
+  prove if room.after(sent).has_slot_to_spare() { room.after(sent).is_open() }
   prove every each in @waiting { before_slots.has_offer(each.message, each.offered_at) }
   prove every each in delayed { contest.tells(each.message, each.beaten_by) }
   prove every each in folded { after_slots.copies_of(each.message) > 0 }
@@ -342,7 +339,34 @@ pub fn Allowance.decide(
     promises.counted_is_listed(other, folded, delayed)
   }
 
+  prove every turn in 0..sent.size {
+    every other: Message {
+      after_slots.competed(other, sent, turn)
+        == (sent[turn..] + messages_of(folded + delayed)).has(other)
+    }
+  }
+
+  prove every each in folded { after_slots.tells(each.message, each.beaten_by) }
+  prove every message: Message {
+    every reason: Obstacle {
+      if before_slots.tells(message, reason) {
+        promises.named_while_waiting(message, reason, standing)
+      }
+    }
+  }
+
+  prove every message: Message {
+    every reason: Obstacle {
+      if after_slots.tells(message, reason) {
+        before_slots.tells(message, reason)
+          or promises.got_no_slot(message, reason, room, had, charged, sent)
+      }
+    }
+  }
+
   proof screening.ids_carry_over(screened, sent, folded, delayed)
+
+  // 5. Say what to do now, and when to call again.
   Decision {
     safety_notices: screened.safety_notices,
     sent,

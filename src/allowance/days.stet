@@ -36,7 +36,7 @@ pub spec fn Day.room(self, minute: Int) -> Room {
     digest_minute: @digest.map(digest => Int(digest.minute)),
     digest_timing: @digest?.timing else :on_time,
     digest_put_off_to: @digest?.put_off_to,
-    has_had_digest: @digest?.has_gone_out else false,
+    has_had_digest: @digest?.has_gone_out else @earlier.any(each => each.content is :digest(_)),
     is_digest_near: @digest?.is_near else false,
     has_gone_back: @has_gone_back,
     blocker: @gap?.obstacle,
@@ -52,18 +52,16 @@ pub fn Day.new(
   withdrawals: Withdrawals,
 ) -> Day {
   from policy, preferences
-  claim result.digest?.put_off_to
-    == if promises.digest_start(preferences, now) is some(start) {
-      promises.end_of_gap_over(
-        start,
-        past.interruptions,
-        past.latest_forgotten,
-        promises.gap_minutes(policy, preferences),
-      )
-    } else {
-      none
-    }
+  proved require promises.is_all_recent(past, now)
+  spec standing = promises.still_standing(waiting, withdrawals.listed)
 
+  claim result.earlier == promises.earlier_today(past.interruptions, preferences.zone, now)
+  claim identical(
+    result.room(preferences.zone.minute(now)),
+    Room.at(past, standing, policy, preferences, now),
+  )
+
+  proof promises.nothing_to_forget(past, now)
   earlier = past.on_same_day(preferences.zone, now)
   Day {
     policy,

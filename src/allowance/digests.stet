@@ -37,6 +37,16 @@ pub fn Digest.of_today(
   waiting: [Waiting],
   withdrawals: Withdrawals,
 ) -> Digest? {
+  spec standing = promises.still_standing(waiting, withdrawals.listed)
+
+  claim (result?.timing else :on_time) == promises.digest_timing(standing, preferences, now)
+  claim if result?.timing != :missed and promises.digest_end(preferences, now) is some(deadline) {
+    now < deadline or any each in standing {
+      promises.is_wanted(each.message, preferences, now)
+        and promises.was_offered_before(each, deadline)
+    }
+  }
+
   date = preferences.zone.date(now)
   minute = try preferences.digest_minute(date)
   start = preferences.zone.first_reaches(date, minute)
@@ -64,16 +74,13 @@ fn time_digest(
   preferences: Preferences,
   now: Moment,
 ) -> DigestTiming {
-  proved require promises.digest_start(preferences, now) == start
-  spec standing = promises.still_standing(waiting, withdrawals.listed)
-
-  claim result == promises.digest_timing(standing, preferences, now)
-  claim if result != :missed and promises.digest_end(preferences, now) is some(deadline) {
-    now < deadline or any each in standing {
-      promises.is_wanted(each.message, preferences, now)
-        and promises.was_offered_before(each, deadline)
-    }
+  spec is_owed = any each in promises.still_standing(waiting, withdrawals.listed) {
+    promises.is_wanted(each.message, preferences, now)
+      and promises.was_offered_before(each, start + 1m)
   }
+
+  claim (result == :on_time) == (now < start + 1m)
+  claim result == :on_time or (result == :late) == is_owed
 
   end = start + 1m
   if now < end { return :on_time }

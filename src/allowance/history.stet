@@ -47,23 +47,33 @@ pub fn History.new() -> History { History { interruptions: [] } }
 
 // The key of each message that has gone out, alone or in a digest, and hasn't been withdrawn.
 pub fn History.keys(self) -> Set<MessageKey> {
-  claim every team: Text {
-    every id: Text {
-      result.has(MessageKey { team, id }) == (with_id(messages_in(@interruptions), team, id) > 0)
-    }
-  }
+  claim are_keys_of(result, messages_in(@interruptions))
 
   var keys = Set<MessageKey>()
   keys.reserve(@interruptions.size)
-  for each in @interruptions {
+  for index, each in @interruptions {
+    invariant are_keys_of(keys, messages_in(@interruptions[..index]))
+
     match each.content {
       :single(message) => keys.put(message.key())
-      :digest(lines) => for line in lines { keys.put(line.key()) }
+      :digest(lines) => for done, line in lines {
+        invariant are_keys_of(keys, messages_in(@interruptions[..index]) + lines[..done])
+
+        keys.put(line.key())
+      }
       :withdrawn(_) => {}
     }
   }
 
   keys
+}
+
+pub spec fn are_keys_of(keys: Set<MessageKey>, messages: [Message]) -> Bool {
+  every team: Text {
+    every id: Text {
+      keys.has(MessageKey { team, id }) == (with_id(messages, team, id) > 0)
+    }
+  }
 }
 
 pub fn History.record(
@@ -161,6 +171,7 @@ pub fn History.has_gone_back(self, zone: TimeZone, now: Moment) -> Bool {
 
 pub fn History.on_same_day(self, zone: TimeZone, now: Moment) -> List<Interruption> {
   claim result.size == count_today(self, zone, now)
+  claim result == promises.earlier_today(@interruptions, zone, now)
 
   today = zone.date(now)
   @interruptions.filter(each => each.is_on(today, zone))

@@ -34,6 +34,10 @@ pub spec fn last_week(past: History, now: Moment) -> [Interruption] {
   past.interruptions.filter(each => each.at > now - 168h)
 }
 
+pub spec fn is_all_recent(past: History, now: Moment) -> Bool {
+  every each in past.interruptions { each.at > now - 168h }
+}
+
 pub spec fn messages_in(entries: [Interruption]) -> [Message] {
   entries.flat_map(entry => match entry.content {
     :single(message) => [message]
@@ -76,8 +80,12 @@ pub proof fn counted_is_listed(message: Message, folded: [RunnerUp], delayed: [R
 
 // The time of the latest entry that has left the week, whether now or in an earlier call.
 pub spec fn latest_forgotten(past: History, now: Moment) -> Moment? {
+  claim if is_all_recent(past, now) { result == past.latest_forgotten }
+
   var latest = past.latest_forgotten
   for each in past.interruptions {
+    invariant if is_all_recent(past, now) { latest == past.latest_forgotten }
+
     if each.at <= now - 168h and each.at >= (latest else each.at) { latest = each.at }
   }
 
@@ -86,14 +94,25 @@ pub spec fn latest_forgotten(past: History, now: Moment) -> Moment? {
 
 // The latest date that the person's clock showed for any of those entries.
 pub spec fn latest_forgotten_date(past: History, now: Moment) -> Date? {
+  claim if is_all_recent(past, now) { result == past.latest_forgotten_date }
+
   var latest = past.latest_forgotten_date
   for each in past.interruptions {
+    invariant if is_all_recent(past, now) { latest == past.latest_forgotten_date }
+
     if each.at <= now - 168h and each.date is some(date) and date >= (latest else date) {
       latest = date
     }
   }
 
   latest
+}
+
+pub proof fn nothing_to_forget(past: History, now: Moment) {
+  require is_all_recent(past, now)
+  claim last_week(past, now) == past.interruptions
+  claim latest_forgotten(past, now) == past.latest_forgotten
+  claim latest_forgotten_date(past, now) == past.latest_forgotten_date
 }
 
 pub spec fn has_gone_back(past: History, zone: TimeZone, now: Moment) -> Bool {

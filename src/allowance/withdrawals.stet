@@ -21,6 +21,8 @@ pub fn Withdrawals.new(listed: [Withdrawal]) -> Withdrawals {
 pub fn Withdrawals.has(self, message: Message) -> Bool {
   claim result == is_withdrawn(message, @listed)
 
+  prove @keys.has(message.key()) == is_withdrawn(message, @listed)
+
   // Most calls withdraw nothing, and needn't make a key for each message.
   not @keys.is_empty() and @keys.has(message.key())
 }

@@ -41,8 +41,40 @@ pub spec fn what_is_left(entry: Interruption, withdrawn: [Withdrawal]) -> Interr
   Interruption { ..entry, content }
 }
 
+// Forgetting what's old and taking back what's withdrawn leave the day's room as it was.
+pub proof fn room_stays(
+  before: History,
+  after: History,
+  withdrawn: [Withdrawal],
+  waiting: [Waiting],
+  policy: Policy,
+  preferences: Preferences,
+  now: Moment,
+) {
+  require after.interruptions == taken_back(last_week(before, now), withdrawn)
+  require after.latest_forgotten == latest_forgotten(before, now)
+  require after.latest_forgotten_date == latest_forgotten_date(before, now)
+  claim identical(
+    Room.at(after, waiting, policy, preferences, now),
+    Room.at(before, waiting, policy, preferences, now),
+  )
+
+  spec week = last_week(before, now)
+  spec minutes = gap_minutes(policy, preferences)
+  nothing_to_forget(after, now)
+  slots_stay_used(week, withdrawn, preferences.zone, now)
+  gap_stays(week, withdrawn, after.latest_forgotten, minutes, now)
+  digest_stays_put_off(
+    week,
+    withdrawn,
+    after.latest_forgotten,
+    minutes,
+    digest_start(preferences, now),
+  )
+}
+
 // The same slots are used, by messages and by a digest.
-pub proof fn slots_stay_used(
+proof fn slots_stay_used(
   entries: [Interruption],
   withdrawn: [Withdrawal],
   zone: TimeZone,
@@ -58,7 +90,7 @@ pub proof fn slots_stay_used(
     == any each in before { each.content is :digest(_) }
 }
 
-pub proof fn gap_stays(
+proof fn gap_stays(
   entries: [Interruption],
   withdrawn: [Withdrawal],
   forgotten: Moment?,
@@ -87,7 +119,7 @@ proof fn same_entry_is_too_close(
   }
 }
 
-pub proof fn digest_stays_put_off(
+proof fn digest_stays_put_off(
   entries: [Interruption],
   withdrawn: [Withdrawal],
   forgotten: Moment?,
