@@ -68,9 +68,7 @@ These are the ones that neither SPEC.md nor README.md gives.
 - A waiting message that's withdrawn is dropped as `withdrawn`, even if it's also muted or expired.
 
 ### The command
-- A person has the default preferences until an event gives theirs, which replace all earlier ones.
-  Each event is decided by itself, so candidates that should compete at the same moment go in one
-  event. A message's delay is printed only once.
+- A message's delay is printed only once.
 - A decision's lines begin with the dropped messages that were already waiting, in the order that
   they arrived, whatever the cause. Then come the safety notices, the sent, the folded and the
   delayed, and last those that were dropped as they arrived.

@@ -1,38 +1,132 @@
 # A daily allowance of interruptions
 
-A library that shares each person's few daily notifications among competing teams. It holds room
-for better messages later, folds the runners-up into a digest, and tells each message what beat it.
-The library is in src/allowance, and a small command replays a log of events through it.
+Every team at a social network wants to buzz the same phone. This library lets a notification
+service share each person's few daily notifications among those teams. It holds room for better
+messages later, folds the runners-up into a digest, and tells each message what beat it. The library
+is in src/allowance, and a small command replays a log of events through it.
 
 ## Try it
 
-    stet build
-    tmp/main demo/policy.json demo/day.jsonl
+The command takes a policy and a log of events. Here Ann may have one notification a day, and two
+teams each offer her a message. Run this from the project's top folder:
 
-That prints what became of each candidate, at the person's own time. An ordinary message is named as
-`TEAM/ID`, and a safety notice by its id alone:
+```sh
+stet build
+echo '{"daily_limit": 1}' > tmp/policy.json
+tmp/main tmp/policy.json <<'END'
+{"at": "2027-01-08T09:00:00Z", "person": "ann", "candidates": [{"kind": "ordinary", "id": "tip", "team": "growth", "topic": "tips", "value": 30, "expires": "2027-01-08T23:00:00Z"}]}
+{"at": "2027-01-08T12:00:00Z", "person": "ann", "candidates": [{"kind": "ordinary", "id": "tag", "team": "friends", "topic": "photos", "value": 95, "expires": "2027-01-08T23:00:00Z"}]}
+{"at": "2027-01-08T15:00:00Z", "person": "ann", "candidates": [{"kind": "safety", "id": "new-login"}]}
+END
+```
 
-    2027-01-08 03:10 ann sent    new-login: a safety notice
-    2027-01-08 03:10 ann delayed friends/photo-tag: beaten by quiet hours
-    2027-01-08 07:00 ann sent    friends/photo-tag
-    2027-01-08 08:30 ann delayed friends/photo-like: beaten by friends/photo-tag on the same topic
-    2027-01-08 08:30 ann delayed growth/people-you-know: beaten by a bar of 51, with a score of 15
-    2027-01-08 09:00 ann delayed friends/birthday: beaten by a bar of 50, with a score of 45
-    2027-01-08 09:00 ann delayed events/concert: beaten by a bar of 50, with a score of 30
-    2027-01-08 10:51 ann sent    friends/birthday
-    2027-01-08 11:00 ann dropped friends/photo-like: expired, beaten by a bar of 71, with a score of 33
-    2027-01-08 14:00 ann sent    groups/club-vote
-    2027-01-08 14:00 ann delayed friends/comment: beaten by groups/club-vote in a close call, as groups was underserved
-    2027-01-08 14:00 ann delayed events/meetup: beaten by the digest, which had the last slot
-    2027-01-08 16:00 ann dropped growth/people-you-know: muted, beaten by a bar of 71, with a score of 15
-    2027-01-08 19:00 ann folded  friends/comment: beaten by groups/club-vote in a close call, as groups was underserved
-    2027-01-08 19:00 ann folded  events/meetup: beaten by the digest, which had the last slot
-    2027-01-08 19:00 ann folded  events/concert: beaten by a bar of 71, with a score of 30
+It prints what became of each candidate, at the person's own time:
 
-The events are JSON, one to a line and in order of time, from a file or from standard input. Each
-has `at` and `person`, and may have `preferences`, `candidates` and `withdrawn`. After the last one,
-time runs on until nothing is waiting. The command exits with 1 at a bad policy or event, and with 2
-if a file can't be read.
+```text
+2027-01-08 09:00 ann delayed growth/tip: beaten by a bar of 63, with a score of 30
+2027-01-08 12:00 ann sent    friends/tag
+2027-01-08 15:00 ann sent    new-login: a safety notice
+2027-01-08 23:00 ann dropped growth/tip: expired, beaten by a bar of 63, with a score of 30
+```
+
+The tip isn't good enough for Ann's only notification so early in the day, which leaves room for the
+photo tag. The safety notice goes out whatever her limit is. An ordinary message is named as
+`TEAM/ID`, and a safety notice by its id alone.
+
+For a fuller day, with quiet hours, shares and a digest, run
+`tmp/main demo/policy.json demo/day.jsonl`.
+
+## The fields
+
+The policy is a JSON file. The events are JSON too, one to a line and in order of time, from a file
+or from standard input. Each has `at` and `person`, and may have `preferences`, `candidates` and
+`withdrawn`. After the last one, time runs on until nothing is waiting. The command exits with 1 at
+a bad policy or event, and with 2 if a file can't be read.
+
+- **An event's preferences replace all of that person's earlier ones.** So giving only a zone clears
+  the mutes and the quiet hours. A person has the defaults until an event gives theirs.
+- **Events with the same time are decided one by one, in order.** So candidates that should compete
+  go in one event, and a withdrawal can be too late for what the event before it sent.
+
+| Candidate | Its fields |
+|-|-|
+| `"kind": "ordinary"` | `id` (its team's own), `team`, `topic`, `value` (a whole number from 0) and `expires` |
+| `"kind": "safety"` | `id` alone, so it can't be muted or expire |
+
+| Preference | Default | Example |
+|-|-|-|
+| `zone` | UTC | `"Europe/Berlin"` |
+| `quiet_hours` | none | `{"from": "22:00", "until": "07:00"}` |
+| `digest_at` | no digest | `"19:00"` |
+| `daily_limit` | the policy's, which it can only lower | `2` |
+| `gap_minutes` | the policy's, which it can only lengthen | `120` |
+| `muted_teams`, `muted_topics` | none | `["growth"]`, in which a name may be repeated |
+
+| Policy | Default | Meaning |
+|-|-|-|
+| `daily_limit` | required | Ordinary notifications in a person's calendar day. A digest is one. |
+| `shares` | none | Each team's weight. |
+| `highest_bar`, `lowest_bar` | 90, 20 | The range of the bar. These suit values from 0 to 100. |
+| `repeat_discount_percent` | 40 | What a score loses for each message on its topic that day. |
+| `close_call_percent` | 10 | How far below the best score an underserved team can win. |
+| `digest_size` | 5 | The most messages in a digest. |
+| `paced` | false | Whether the bar spreads the slots over the waking day. |
+| `gap_minutes` | 0 | The least time between ordinary notifications, from 0 to 1440. |
+
+## How it decides
+
+A person's day has a *slot* for each notification that their limit allows. The *bar* is the score
+that a message needs to get one, and it falls as the day runs out. Each decision takes these steps:
+
+1. Safety notices go out. Withdrawn, muted, expired and duplicate messages are dropped.
+2. A message's score is its value, less the discounts for its topic.
+3. A slot is given away if no gap is in the way and a score reaches the bar, which is
+   `lowest + (highest - lowest) × the part of the waking day that's left ÷ free slots`. With
+   `paced`, the second term is also multiplied by the day's slots, which are the free ones plus the
+   messages that have gone on their own today, and the bar is never above `highest_bar`.
+4. Of the messages that are close to the best and score at least `lowest_bar`, the one whose team is
+   furthest behind wins. A team is underserved if it has had less than its share of this person's
+   last seven days, and the furthest behind is the underserved one that has had the smallest part of
+   its share. Between equal parts, or if no team is underserved, the best score wins.
+5. One slot is held for the digest, which takes the best of those still waiting at its time. A call
+   up to an hour after that, or after a gap that puts it off, still sends it if a message that was
+   offered by the end of the digest's minute is waiting. If none is, the slot is free.
+6. The rest are delayed, and compete again in each later decision until they go out or are dropped.
+
+## Use the library
+
+Keep an `Allowance` for each person. Call `decide` when candidates arrive or are withdrawn, when the
+preferences or the policy change, and at the last decision's `next_check`. It reads no clock and
+sends nothing.
+
+```stet
+import allowance { Allowance, Message, Policy, Preferences }
+
+fn main() {
+  policy = Policy { daily_limit: 3, shares: Map.of_pairs([("friends", 2), ("groups", 1)]) }
+  now = Clock.now()
+  tag = Message { id: "tag-1", team: "friends", topic: "photos", value: 95, expires: now + 6h }
+
+  var ann = Allowance.new()
+  decision = ann.decide(policy, Preferences {}, now, [:ordinary(tag)])
+  for notice in decision.safety_notices { Console.print("send {notice.id}") }
+  for message in decision.sent { Console.print("send {message.id}") }
+  if not decision.folded.is_empty() { Console.print("send a digest of {decision.folded.size}") }
+  if decision.next_check is some(next) { Console.print("call again at {next}") }
+}
+```
+
+A decision also lists what's `delayed` and `dropped`, each with `beaten_by`. A service has two more
+things to take care of:
+
+- **Decode preferences strictly,** with `json.decode_strict<Preferences>`, as the command does.
+  `json.decode` skips a key that it doesn't know, so a misspelled `muted_team` loses the mute.
+- **Save before you send,** so that a crash can't refill a person's day, and make one person's calls
+  one at a time. An `Allowance` can be saved as JSON, and older saves still load.
+
+Going back to an older release is harder. One from before `gap_minutes` can't load a save in which a
+waiting message names a gap. One from before withdrawals can't load a save that remembers a message
+as withdrawn after it went out on its own.
 
 ## Pace the day, and keep a gap
 
@@ -89,42 +183,17 @@ its message waits, and then after it has gone out:
   needs a slot of its own, and may have to wait, or expire while it does.
 - A message that went out on its own still counts toward its team's share, and a correction that
   goes out on its own counts as well.
-- A withdrawal that matches nothing does nothing. But one that's repeated after a correction has
-  taken the id takes back the correction, so don't retry an event that has already been decided.
+- A withdrawal that matches nothing does nothing, and isn't remembered. **So one that comes before
+  its message doesn't stop it.**
+- A withdrawal that's repeated after a correction has taken the id takes back the correction, so
+  don't retry an event that has already been decided.
 
-## Use the library
-
-Keep an `Allowance` for each person. Call `decide` when candidates arrive or are withdrawn, when the
-preferences or the policy change, and at the last decision's `next_check`. It reads no clock and
-sends nothing.
-
-```stet
-import allowance { Allowance, Message, Policy, Preferences }
-
-fn main() {
-  policy = Policy { daily_limit: 3, shares: Map.of_pairs([("friends", 2), ("groups", 1)]) }
-  now = Clock.now()
-  tag = Message { id: "tag-1", team: "friends", topic: "photos", value: 95, expires: now + 6h }
-
-  var ann = Allowance.new()
-  decision = ann.decide(policy, Preferences {}, now, [:ordinary(tag)])
-  for notice in decision.safety_notices { Console.print("send {notice.id}") }
-  for message in decision.sent { Console.print("send {message.id}") }
-  if not decision.folded.is_empty() { Console.print("send a digest of {decision.folded.size}") }
-  if decision.next_check is some(next) { Console.print("call again at {next}") }
-}
-```
-
-To correct that message, pass a `Withdrawal` along with the new one:
+A service corrects a message by passing a `Withdrawal` along with the new one:
 
     withdrawn = [Withdrawal { team: "friends", id: "tag-1" }]
     ann.decide(policy, Preferences {}, later, [:ordinary(corrected)], withdrawn)
 
-A decision also lists what's `delayed` and `dropped`, with `beaten_by`. An `Allowance` can be saved
-as JSON. Make one person's calls one at a time, and save before you send, so that a crash can't
-refill their day. A release from before `gap_minutes` can't load a save in which a waiting message
-names a gap. One from before withdrawals can't load a save that remembers a message as withdrawn
-after it went out on its own.
+## If the clock is wrong
 
 With a wrong clock, the daily limit comes first, and that has a cost. An allowance forgets what's a
 week old, and sends nothing ordinary on or before a day that it has forgotten. So if something is
@@ -133,51 +202,23 @@ person gets only safety notices for those 100 days. Even one call that's over a 
 silence the rest of the real day, and lets a message that's offered again go out twice. A clock
 that's ahead also drops waiting messages as expired too soon.
 
-| Candidate | Its fields |
-|-|-|
-| `"kind": "ordinary"` | `id` (its team's own), `team`, `topic`, `value` (a whole number from 0) and `expires` |
-| `"kind": "safety"` | `id` alone, so it can't be muted or expire |
-
-| Preference | Default | Example |
-|-|-|-|
-| `zone` | UTC | `"Europe/Berlin"` |
-| `quiet_hours` | none | `{"from": "22:00", "until": "07:00"}` |
-| `digest_at` | no digest | `"19:00"` |
-| `daily_limit` | the policy's, which it can only lower | `2` |
-| `gap_minutes` | the policy's, which it can only lengthen | `120` |
-| `muted_teams`, `muted_topics` | none | `["growth"]`, in which a name may be repeated |
-
-| Policy | Default | Meaning |
-|-|-|-|
-| `daily_limit` | required | Ordinary notifications in a person's calendar day. A digest is one. |
-| `shares` | none | Each team's weight. |
-| `highest_bar`, `lowest_bar` | 90, 20 | The range of the bar. These suit values from 0 to 100. |
-| `repeat_discount_percent` | 40 | What a score loses for each message on its topic that day. |
-| `close_call_percent` | 10 | How far below the best score an underserved team can win. |
-| `digest_size` | 5 | The most messages in a digest. |
-| `paced` | false | Whether the bar spreads the slots over the waking day. |
-| `gap_minutes` | 0 | The least time between ordinary notifications, from 0 to 1440. |
-
-## How it decides
-
-1. Safety notices go out. Withdrawn, muted, expired and duplicate messages are dropped.
-2. A message's score is its value, less the discounts for its topic.
-3. A slot is given away if no gap is in the way and a score reaches the bar, which is
-   `lowest + (highest - lowest) × the part of the waking day that's left ÷ free slots`. With
-   `paced`, the second term is also multiplied by the day's slots, which are the free ones plus the
-   messages that have gone on their own today, and the bar is never above `highest_bar`.
-4. Of the messages that are close to the best and score at least `lowest_bar`, the one whose team is
-   furthest behind wins. A team is underserved if it has had less than its share of this person's
-   last seven days, and the furthest behind is the underserved one that has had the smallest part of
-   its share. Between equal parts, or if no team is underserved, the best score wins.
-5. One slot is held for the digest, which takes the best of those still waiting at its time. A call
-   up to an hour after that, or after a gap that puts it off, still sends it if a message that was
-   offered by the end of the digest's minute is waiting. If none is, the slot is free.
-
 ## What's proved, and what's tested
 
-These are proved of every call of `decide` that returns, under any policy and preferences. The
-*record* is the allowance's memory of what went out in the last seven days.
+The compiler proves the library's main rules, so they hold for every input, and not just for those
+that a test tries. It's proved that a decision never takes a person over their daily limit, never
+sends anything ordinary in their quiet hours, never sends a muted or expired message, and always
+sends a safety notice. It's also proved that no message is lost: each is marked sent, delayed,
+folded or dropped.
+
+Each proof is about one call of `decide` that returns, and takes the person's local date and time as
+given. Working out that time, saving and loading, asking for the next call in time, never crashing
+and the command itself are only tested. `stet prove --thorough` checks the proofs, and
+`stet test --thorough --scripts` runs the tests.
+
+### Proved
+
+These hold under any policy and preferences. The *record* is the allowance's memory of what went out
+in the last seven days.
 
 **What reaches the person**
 - No ordinary notification goes out that would take the day's count over the policy's limit or the
@@ -247,8 +288,8 @@ These are proved of every call of `decide` that returns, under any policy and pr
 - A dropped message keeps the reason that it had while it waited. It has none only if it has just
   been offered.
 
-The proofs take the person's local date and time as given, and are about one call. These are only
-tested:
+### Only tested
+
 - Working out local time, including when a digest's minute begins and ends, and where it moves to
   when the clocks skip it. The time zone rules are built in, so rebuild when they change.
 - That over a whole day, no earlier message holds up the digest.
@@ -263,6 +304,8 @@ tested:
 The tests compare whole decisions, apart from `next_check`, with a plain model over months of random
 events. Those include changing policies and gaps, safety notices, withdrawals and corrections,
 clocks that go back and restarts from a saved allowance.
+
+## Speed
 
 A call takes time in proportion to the messages that are waiting, times those that go out. The
 command replays 100,000 candidates for 5,000 people in two or three seconds, or about five with
