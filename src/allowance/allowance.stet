@@ -346,6 +346,24 @@ pub fn Allowance.decide(
     }
   }
 
+  prove every turn in 0..sent.size {
+    every other in sent[turn..] + messages_of(folded + delayed) {
+      after_slots.competed(other, sent, turn)
+    }
+  }
+
+  prove every turn in 0..sent.size {
+    every other: Message {
+      if after_slots.competed(other, sent, turn) {
+        any each in sent[turn..] + messages_of(folded + delayed) { each == other }
+      }
+    }
+  }
+
+  prove identical(after_slots.policy, policy)
+  prove after_slots.winners_earned_slots(sent, had, room)
+  prove after_slots.no_edge_was_missed(sent, had, charged)
+  prove after_slots.only_close_calls_overtook(sent, had, charged)
   prove every each in folded { after_slots.tells(each.message, each.beaten_by) }
   prove every message: Message {
     every reason: Obstacle {
