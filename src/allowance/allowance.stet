@@ -325,7 +325,10 @@ pub fn Allowance.decide(
   @waiting = contest.still_waiting()
   delayed = @waiting.map(each => each.runner_up())
 
-  // Proof: the folded and the delayed are just the messages that won no slot.
+  // 5. Work out when to call again.
+  next_check = wakeups.next_check(@waiting, contest.best_score(), day)
+
+  // Proof: the folded and the delayed are just the messages that won no slot, with true reasons.
   prove every message in sent { is_wanted(message, preferences, now) }
   prove if room.after(sent).has_slot_to_spare() { room.after(sent).is_open() }
   prove every each in @waiting { before_slots.has_offer(each.message, each.offered_at) }
@@ -339,31 +342,7 @@ pub fn Allowance.decide(
     promises.counted_is_listed(other, folded, delayed)
   }
 
-  prove every turn in 0..sent.size {
-    every other: Message {
-      after_slots.competed(other, sent, turn)
-        == (sent[turn..] + messages_of(folded + delayed)).has(other)
-    }
-  }
-
-  prove every turn in 0..sent.size {
-    every other in sent[turn..] + messages_of(folded + delayed) {
-      after_slots.competed(other, sent, turn)
-    }
-  }
-
-  prove every turn in 0..sent.size {
-    every other: Message {
-      if after_slots.competed(other, sent, turn) {
-        any each in sent[turn..] + messages_of(folded + delayed) { each == other }
-      }
-    }
-  }
-
-  prove identical(after_slots.policy, policy)
-  prove after_slots.winners_earned_slots(sent, had, room)
-  prove after_slots.no_edge_was_missed(sent, had, charged)
-  prove after_slots.only_close_calls_overtook(sent, had, charged)
+  proof contests.competitors_are_listed(after_slots, sent, messages_of(folded + delayed))
   prove every each in folded { after_slots.tells(each.message, each.beaten_by) }
   prove every message: Message {
     every reason: Obstacle {
@@ -384,13 +363,12 @@ pub fn Allowance.decide(
 
   proof screening.ids_carry_over(screened, sent, folded, delayed)
 
-  // 5. Say what to do now, and when to call again.
   Decision {
     safety_notices: screened.safety_notices,
     sent,
     folded,
     delayed,
     dropped: screened.dropped,
-    next_check: wakeups.next_check(@waiting, contest.best_score(), day),
+    next_check,
   }
 }

@@ -159,6 +159,23 @@ pub spec fn Contest.competed(self, message: Message, sent: [Message], turn: Int)
   @copies_of(message) > 0 or sent[turn..].has(message)
 }
 
+// `waited` lists the messages that are left in the contest.
+pub proof fn competitors_are_listed(contest: Contest, sent: [Message], waited: [Message]) {
+  require every message in waited { contest.copies_of(message) > 0 }
+  require every message: Message { contest.copies_of(message) == 0 or waited.has(message) }
+  claim every turn in 0..sent.size {
+    every each in sent[turn..] + waited { contest.competed(each, sent, turn) }
+  }
+
+  claim every turn in 0..sent.size {
+    every message: Message {
+      if contest.competed(message, sent, turn) {
+        any each in sent[turn..] + waited { each == message }
+      }
+    }
+  }
+}
+
 // Some score reached the bar for each slot, and the winner's was at least the lowest bar.
 pub spec fn Contest.winners_earned_slots(
   self,
@@ -410,11 +427,7 @@ fn Contest.discount_topic_of(edit self, delivered: Message) {
   claim identical(@policy, old @policy) and @had == old @had + [delivered]
   claim identical(@ledger, old @ledger)
   claim @contenders.size == old @contenders.size
-  claim every index, each in @contenders {
-    each.message() == (old @contenders)[index].message()
-      and each.entrant.beaten_by() == (old @contenders)[index].entrant.beaten_by()
-      and each.entrant.offered_at() == (old @contenders)[index].entrant.offered_at()
-  }
+  claim every index, each in @contenders { each.entrant == (old @contenders)[index].entrant }
 
   @had = proof_only(@had + [delivered])
   @delivered_by_topic.get_or_insert(delivered.topic, []).push(delivered)

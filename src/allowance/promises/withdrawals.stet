@@ -74,7 +74,7 @@ pub proof fn room_stays(
 }
 
 // The same slots are used, by messages and by a digest.
-proof fn slots_stay_used(
+pub proof fn slots_stay_used(
   entries: [Interruption],
   withdrawn: [Withdrawal],
   zone: TimeZone,
@@ -90,7 +90,7 @@ proof fn slots_stay_used(
     == any each in before { each.content is :digest(_) }
 }
 
-proof fn gap_stays(
+pub proof fn gap_stays(
   entries: [Interruption],
   withdrawn: [Withdrawal],
   forgotten: Moment?,
@@ -119,7 +119,7 @@ proof fn same_entry_is_too_close(
   }
 }
 
-proof fn digest_stays_put_off(
+pub proof fn digest_stays_put_off(
   entries: [Interruption],
   withdrawn: [Withdrawal],
   forgotten: Moment?,
