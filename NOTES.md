@@ -30,6 +30,8 @@ These are the ones that neither SPEC.md nor README.md gives.
 - Nothing limits how many messages wait.
 - A tie in score goes to the message that expires sooner, and then to the one that arrived first.
 - A team with no share can win on its score, but never gets the edge.
+- If a message is withdrawn after it went out on its own, the bar and pacing still count its slot as
+  used, and it's still part of the total that's shared, even if an older release saved it.
 
 ### The digest
 - A digest has no bar, and goes out even with one message. Since its slot is held, someone with a
@@ -38,9 +40,10 @@ These are the ones that neither SPEC.md nor README.md gives.
 - A digest's time is one whole minute. If it's set for quiet hours, it moves to their end. If the
   clocks skip it, it moves to when they change, or just before if that ends the day. If they repeat
   it, only the first counts, and any call after that is late.
-- A late call looks just once for a message that was in time. If it finds one, the digest may
-  include later arrivals, and goes out even if that message wins a slot of its own. If it finds
-  none, or the digest's hour is over, the slot is free for any message, and the bar counts it so.
+- A late call looks just once for a message that was in time, as one that was saved without the time
+  of its offer is taken to be. If it finds one, the digest may include later arrivals, and goes out
+  even if that message wins a slot of its own. If it finds none, or the digest's hour is over, the
+  slot is free for any message, and the bar counts it as free.
 - That hour is on the person's clock, unless the gap after a notification covers any of the digest's
   minute. Then it's real time from the end of the last such gap, even if that notification has been
   withdrawn or forgotten. The slot is held through the hour, even if quiet hours or midnight will
